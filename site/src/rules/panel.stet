@@ -1,0 +1,81 @@
+// A solar panel: what its label says, where it lies, and how its cells are joined into chains.
+import json { Json }
+import ./roof { Area, Square }
+
+// A chain is two neighboring rows of cells, with one bypass diode across its ends.
+pub table Model | chain_count: Int | row_length: Int {
+  compact       | 2                | 8
+  standard      | 2                | 9
+  wide          | 3                | 8
+  large         | 3                | 10
+}
+
+pub type Hundredths = Decimal(2)
+pub type Reading = Hundredths where 0.10 <= it <= 999.99, "Enter a number from 0.1 to 999.99."
+
+// The four figures on the back of a panel: Vmp, Imp, Voc and Isc.
+pub data Rating { volts: Reading, amps: Reading, open_volts: Reading, short_amps: Reading }
+  where volts <= open_volts and amps <= short_amps
+
+pub type X = Int where 0 <= it < roof.length
+pub type Y = Int where 0 <= it < roof.width
+
+// The rows run fore and aft, unless the panel is turned.
+pub data Panel { model: Model, rating: Rating, x: X, y: Y, is_turned: Bool }
+pub Panel is Json
+
+// These are typical figures, for cells of half a volt and ten amps.
+pub table usual_rating(model: Model) -> Rating {
+  :compact  => Rating { volts: 16, amps: 10, open_volts: 19.5, short_amps: 10.5 }
+  :standard => Rating { volts: 18, amps: 10, open_volts: 22, short_amps: 10.5 }
+  :wide     => Rating { volts: 24, amps: 10, open_volts: 29, short_amps: 10.5 }
+  :large    => Rating { volts: 30, amps: 10, open_volts: 37, short_amps: 10.5 }
+}
+
+pub fn Model.cell_count(self) -> Int { @chain_count * 2 * @row_length }
+
+pub fn Panel.new(model: Model, x: X, y: Y, is_turned: Bool = false) -> Panel {
+  Panel { model, rating: usual_rating(model), x, y, is_turned }
+}
+
+pub fn Panel.area(self) -> Area {
+  (along, across) = (@model.row_length, @model.chain_count * 2)
+  (length, width) = if @is_turned { (across, along) } else { (along, across) }
+  Area { left: @x, top: @y, right: @x + length, bottom: @y + width }
+}
+
+fn Panel.cell(self, row: Int, place: Int) -> Square {
+  if @is_turned {
+    Square { x: @x + row, y: @y + place }
+  } else {
+    Square { x: @x + place, y: @y + row }
+  }
+}
+
+// One chain's cells, in the order that the current meets them: out along a row and back by the
+// next.
+pub fn Panel.chain_cells(self, chain: Size) -> List<Square> {
+  length = @model.row_length
+  List.filled_by(2 * length, step => {
+    if step < length { @cell(2 * chain, step) } else { @cell(2 * chain + 1, 2 * length - 1 - step) }
+  })
+}
+
+// Every cell of a panel belongs to exactly one chain, and no chain strays off its panel.
+pub proof fn one_chain_for_each_cell(panel: Panel, square: Square) {
+  spec chains = panel.model.chain_count
+  claim panel.area().has(square) == any chain in 0..chains { panel.chain_cells(chain).has(square) }
+  claim every first in 0..chains {
+    every second in 0..first {
+      not (panel.chain_cells(first).has(square) and panel.chain_cells(second).has(square))
+    }
+  }
+
+  // The cell's row says which chain has it, and how far along.
+  if panel.area().has(square) {
+    (dx, dy) = (square.x - panel.x, square.y - panel.y)
+    (row, place) = if panel.is_turned { (dx, dy) } else { (dy, dx) }
+    step = if row % 2 == 0 { place } else { 2 * panel.model.row_length - 1 - place }
+    prove panel.chain_cells(row / 2)[step] == square
+  }
+}
