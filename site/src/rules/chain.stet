@@ -11,7 +11,7 @@ pub data Chain { millivolts: Milli, limit: Milli }
 // A current that's too much for the chain goes round it, through its diode.
 pub fn Chain.is_bypassed_at(self, milliamps: Int) -> Bool { milliamps > @limit }
 
-pub fn Chain.voltage_at(self, milliamps: Int) -> Int {
+pub fn Chain.voltage_added_at(self, milliamps: Int) -> Int {
   if @is_bypassed_at(milliamps) { 0 } else { @millivolts }
 }
 
@@ -26,15 +26,32 @@ pub spec fn carried_voltage(chains: [Chain], milliamps: Int) -> Int {
 pub fn voltage_at(chains: [Chain], milliamps: Int) -> Int {
   claim result == carried_voltage(chains, milliamps)
 
-  chains.sum(chain => chain.voltage_at(milliamps))
+  chains.sum(chain => chain.voltage_added_at(milliamps))
 }
 
-// The current at which a controller would settle, since it draws the most power. Only the chains'
-// own limits are worth trying, as any other current could be raised without losing a chain.
-pub fn best_current(chains: [Chain]) -> Milli {
-  claim every chain in chains {
-    chain.limit * carried_voltage(chains, chain.limit) <= result * carried_voltage(chains, result)
+pub spec fn power_at(chains: [Chain], milliamps: Int) -> Int {
+  milliamps * carried_voltage(chains, milliamps)
+}
+
+spec fn most_power_up_to(chains: [Chain], top: Milli) -> Int {
+  opaque
+
+  claim every milliamps in 0..=top { power_at(chains, milliamps) <= result }
+  claim any milliamps in 0..=top { power_at(chains, milliamps) == result }
+
+  if top == 0 {
+    power_at(chains, 0)
+  } else {
+    max(power_at(chains, top), most_power_up_to(chains, top - 1))
   }
+}
+
+// The most that these chains could give by themselves, found by trying every current.
+pub spec fn most_power(chains: [Chain]) -> Int { most_power_up_to(chains, max_milli) }
+
+// The current at which a controller would settle, since it draws the most power.
+pub fn best_current(chains: [Chain]) -> Milli {
+  claim power_at(chains, result) == most_power(chains)
 
   var best: Milli = 0
   for chain in chains {
@@ -43,19 +60,25 @@ pub fn best_current(chains: [Chain]) -> Milli {
     }
   }
 
+  prove every milliamps in 0..=max_milli {
+    power_at(chains, milliamps) <= power_at(chains, best)
+  } by {
+    only_limits_are_worth_trying(chains, best, milliamps)
+  }
+
   best
 }
 
-pub proof fn no_current_beats_best(chains: [Chain], milliamps: Milli) {
-  spec best = best_current(chains)
-  claim milliamps * carried_voltage(chains, milliamps) <= best * carried_voltage(chains, best)
+proof fn only_limits_are_worth_trying(chains: [Chain], best: Milli, milliamps: Milli) {
+  require every chain in chains { power_at(chains, chain.limit) <= power_at(chains, best) }
+  claim power_at(chains, milliamps) <= power_at(chains, best)
 
-  // Raise the current a milliamp at a time, until it meets a chain's limit or has passed them all.
+  // Any other current can be raised without losing a chain, unless it has lost them all already.
   if chains.all(chain => chain.limit < milliamps) {
     prove carried_voltage(chains, milliamps) == 0
   } else if chains.all(chain => chain.limit != milliamps) {
     prove carried_voltage(chains, milliamps) == carried_voltage(chains, milliamps + 1)
-    no_current_beats_best(chains, milliamps + 1)
+    only_limits_are_worth_trying(chains, best, milliamps + 1)
   }
 }
 

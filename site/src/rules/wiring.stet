@@ -1,0 +1,100 @@
+// The three ways to wire the panels. Here a panel is just its list of chains.
+import ./chain {
+  Chain, Milli, best_current, carried_voltage, current_at, most_power, power_at, voltage_at,
+}
+
+pub table Wiring | label: Str {
+  series         | "Series"
+  parallel       | "Parallel"
+  separate       | "Separate controllers"
+}
+
+// A panel at work.
+pub type Output {
+  pub readonly chains: List<Chain>,
+  pub readonly millivolts: Int,
+  pub readonly milliamps: Milli,
+}
+  // All of its voltage, and so all of its power, comes from chains that aren't bypassed.
+  claim 0 <= @millivolts <= carried_voltage(@chains, @milliamps)
+
+pub fn Output.microwatts(self) -> Int {
+  claim 0 <= result <= most_power(@chains)
+  claim if @millivolts == carried_voltage(@chains, @milliamps) {
+    result == power_at(@chains, @milliamps)
+  }
+
+  prove @millivolts * @milliamps <= power_at(@chains, @milliamps)
+  @millivolts * @milliamps
+}
+
+// One chain's part of the panel's voltage.
+pub fn Output.voltage_from(self, chain: Chain) -> Int {
+  claim if chain.limit < @milliamps { result == 0 }
+
+  if @millivolts == 0 { return 0 }
+  @millivolts * chain.voltage_added_at(@milliamps) / voltage_at(@chains, @milliamps)
+}
+
+fn at_current(chains: [Chain], milliamps: Milli) -> Output {
+  Output { chains, millivolts: voltage_at(chains, milliamps), milliamps }
+}
+
+// A panel that can't reach the voltage gives nothing, and takes nothing back.
+fn at_voltage(chains: [Chain], millivolts: Int) -> Output {
+  require millivolts >= 0
+
+  milliamps = current_at(chains, millivolts)
+  Output { chains, millivolts: if milliamps == 0 { 0 } else { millivolts }, milliamps }
+}
+
+// In series, one current passes through every panel.
+fn in_series(panels: [List<Chain>]) -> List<Output> {
+  milliamps = best_current(panels.flat_map(chains => chains))
+  panels.map(chains => at_current(chains, milliamps))
+}
+
+// In parallel, the panels share one voltage. The best is one that some panel only just reaches.
+fn in_parallel(panels: [List<Chain>]) -> List<Output> {
+  voltages = panels.flat_map(chains => chains.map(chain => voltage_at(chains, chain.limit)))
+  best =
+    voltages.max_by(voltage => voltage * panels.sum(chains => current_at(chains, voltage))) else 0
+  panels.map(chains => at_voltage(chains, best))
+}
+
+// With a controller of its own, a panel works at its own best current.
+fn alone(chains: [Chain]) -> Output { at_current(chains, best_current(chains)) }
+
+// What each panel gives, in the same order.
+pub fn Wiring.run(self, panels: [List<Chain>]) -> List<Output> {
+  claim result.size == panels.size
+  claim every i, output in result { identical(output.chains, panels[i]) }
+  claim if self == :separate {
+    every output in result {
+      output.millivolts * output.milliamps == most_power(output.chains)
+    }
+  }
+
+  match self {
+    :series => in_series(panels)
+    :parallel => in_parallel(panels)
+    :separate => panels.map(chains => alone(chains))
+  }
+}
+
+pub fn Wiring.microwatts(self, panels: [List<Chain>]) -> Int {
+  // No wiring yields more than the panels would separately.
+  claim 0 <= result <= panels.sum(most_power)
+  claim if self == :separate { result == panels.sum(most_power) }
+
+  outputs = @run(panels)
+  var total = 0
+  for i, output in outputs {
+    invariant 0 <= total <= panels[..i].sum(most_power)
+    invariant if self == :separate { total == panels[..i].sum(most_power) }
+
+    total += output.microwatts()
+  }
+
+  total
+}
