@@ -1,0 +1,71 @@
+// Where the panels lie on the roof.
+import json { Json }
+import ./panel { Model, Panel }
+import ./roof { Square }
+
+pub type Layout { pub readonly panels: List<Panel> }
+  // Every panel is wholly on the roof, and none lies on another. So a square has at most one cell.
+  claim every placed in @panels { placed.area().is_on_roof() }
+  claim every i, first in @panels {
+    every j, second in @panels { i == j or first.area().is_clear_of(second.area()) }
+  }
+
+pub Layout is Json
+
+pub fn Layout.new() -> Layout { Layout { panels: [] } }
+
+pub fn Layout.panel_at(self, square: Square) -> Size? {
+  @panels.find_where(placed => placed.area().has(square))
+}
+
+// `lifted` is the position in the list of a panel that's being moved, and so isn't in the way.
+fn Layout.has_room_for(self, wanted: Panel, lifted: Size?) -> Bool {
+  for i, placed in @panels {
+    if lifted != i and not placed.area().is_clear_of(wanted.area()) { return false }
+  }
+
+  wanted.area().is_on_roof()
+}
+
+// Returns false if the panel doesn't fit there.
+pub fn Layout.add(edit self, wanted: Panel) -> Bool {
+  claim @panels == if result { old @panels + [wanted] } else { old @panels }
+
+  if not @has_room_for(wanted, none) { return false }
+  @panels.push(wanted)
+  true
+}
+
+// Returns false if there's no such panel, or the new one doesn't fit.
+pub fn Layout.replace(edit self, index: Size, wanted: Panel) -> Bool {
+  claim @panels.size == old @panels.size
+  claim every i, was in old @panels {
+    @panels[i] == if result and i == index { wanted } else { was }
+  }
+
+  if index >= @panels.size or not @has_room_for(wanted, index) { return false }
+  @panels[index] = wanted
+  true
+}
+
+pub fn Layout.remove(edit self, index: Size) {
+  if index < @panels.size { _ = @panels.remove(index) }
+}
+
+// The same panel, in the closest place where it fits.
+pub fn Layout.nearest_fit(self, wanted: Panel, lifted: Size? = none) -> Panel? {
+  var fits = List<Panel>()
+  for y in 0..roof.width {
+    for x in 0..roof.length {
+      moved = Panel { ..wanted, x, y }
+      if @has_room_for(moved, lifted) { fits.push(moved) }
+    }
+  }
+
+  fits.min_by(fit => (fit.x - wanted.x).pow(2) + (fit.y - wanted.y).pow(2))
+}
+
+// A new panel in a free place, turned only if it has to be.
+pub fn Layout.place_for(self, model: Model) -> Panel? {
+  @nearest_fit(Panel(model, 0, 0)) else @nearest_fit(Panel(model, 0, 0, is_turned: true))
+}
