@@ -6,6 +6,7 @@ import ./roof { Square }
 pub type Layout { pub readonly panels: List<Panel> }
   // Every panel is wholly on the roof, and none lies on another. So a square has at most one cell.
   claim every placed in @panels { placed.area().is_on_roof() }
+  // allow(slow-guard): At most 15 panels fit, so the test of a longer list soon fails.
   claim every i, first in @panels {
     every j, second in @panels { i == j or first.area().is_clear_of(second.area()) }
   }

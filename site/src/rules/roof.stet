@@ -26,3 +26,30 @@ pub fn Area.is_clear_of(self, other: Area) -> Bool {
 
   @right <= other.left or other.right <= @left or @bottom <= other.top or other.bottom <= @top
 }
+
+pub fn Area.squares(self) -> List<Square> {
+  var squares = List<Square>()
+  for y in @top..@bottom {
+    for x in @left..@right { squares.push(Square { x, y }) }
+  }
+
+  squares
+}
+
+// This square, and those within `reach` of it on every side.
+pub fn Square.around(self, reach: Int) -> Area {
+  Area { left: @x - reach, top: @y - reach, right: @x + reach + 1, bottom: @y + reach + 1 }
+}
+
+// A straight line that's one square thick, has no gaps, and includes both ends.
+pub fn line(from: Square, to: Square) -> List<Square> {
+  (dx, dy) = (to.x - from.x, to.y - from.y)
+  steps = max(dx.abs(), dy.abs())
+  if steps == 0 { return [from] }
+  List.filled_by(steps + 1, step => Square {
+    x: from.x + rounded_ratio(dx * step, steps),
+    y: from.y + rounded_ratio(dy * step, steps),
+  })
+}
+
+fn rounded_ratio(top: Int, bottom: Int) -> Int { (2 * top + bottom).floor_div(2 * bottom) }
