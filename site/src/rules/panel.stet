@@ -1,6 +1,8 @@
 // A solar panel: what its label says, where it lies, and how its cells are joined into chains.
 import json { Json }
+import ./chain { Chain }
 import ./roof { Area, Square }
+import ./shading { Shadows, Time }
 
 // A chain is two neighboring rows of cells, with one bypass diode across its ends.
 pub table Model | chain_count: Int | row_length: Int {
@@ -77,5 +79,25 @@ pub proof fn one_chain_for_each_cell(panel: Panel, square: Square) {
     (row, place) = if panel.is_turned { (dx, dy) } else { (dy, dx) }
     step = if row % 2 == 0 { place } else { 2 * panel.model.row_length - 1 - place }
     prove panel.chain_cells(row / 2)[step] == square
+  }
+}
+
+fn Panel.cell_milliamps(self, cell: Square, shadows: Shadows, time: Time) -> Int {
+  rated_milliamps = @rating.amps.units * 10
+  rated_milliamps * time.sun * shadows.at(cell).lets_through / (100 * 100)
+}
+
+pub fn Panel.darkest_cell(self, index: Size, shadows: Shadows) -> Square {
+  @chain_cells(index).min_by(cell => shadows.at(cell).lets_through) else panic("a chain has cells")
+}
+
+pub fn Panel.lit_chain(self, index: Size, shadows: Shadows, time: Time) -> Chain {
+  // A chain carries as much as its darkest cell can, and no more.
+  claim every cell in @chain_cells(index) { result.limit <= @cell_milliamps(cell, shadows, time) }
+  claim any cell in @chain_cells(index) { result.limit == @cell_milliamps(cell, shadows, time) }
+
+  Chain {
+    millivolts: @rating.volts.units * 10 / @model.chain_count,
+    limit: @cell_milliamps(@darkest_cell(index, shadows), shadows, time),
   }
 }

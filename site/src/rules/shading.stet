@@ -1,6 +1,13 @@
 // Shade lies on the roof and not on a panel, so a panel can be moved out from under it.
 import ./roof { Square }
 
+// `sun` is the sun's strength on a flat roof, as a percentage of what panels are rated in.
+pub table Time | label: Str  | sun: Int {
+  morning      | "Morning"   | 50
+  noon         | "Noon"      | 100
+  afternoon    | "Afternoon" | 50
+}
+
 // `lets_through` is a percentage of the sunlight, and `mark` is how the shade is saved.
 pub table Shade | label: Str | lets_through: Int | mark: Char {
   clear         | "No"       | 100               | '.'

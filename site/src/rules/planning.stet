@@ -1,0 +1,68 @@
+// All that the skipper tells the page, and the power and energy that follow from it.
+import json { Json }
+import ./layout { Layout }
+import ./roof { Square }
+import ./shading { Shade, Shadows, Time }
+import ./wiring { Output, Wiring }
+import ./chain { Chain }
+
+pub type Tenths = Decimal(1)
+pub type SunHours = Tenths where 0.1 <= it <= 12, "Enter from 0.1 to 12 hours."
+pub type WattHours = Int where 1 <= it <= 99_999, "Enter a whole number from 1 to 99999."
+pub type Limit = Tenths where 0.1 <= it <= 9999, "Enter a number from 0.1 to 9999."
+
+pub data Settings {
+  fridge_watt_hours: WattHours = 2000,
+  sun_hours: SunHours = 5,
+  max_volts: Limit = 100,
+  max_amps: Limit = 50,
+}
+
+pub data Plan {
+  layout: Layout = Layout(),
+  shadows: [Shadows; 3] = [Shadows(), Shadows(), Shadows()],
+  settings: Settings = Settings {},
+}
+
+pub Plan is Json
+
+pub fn Plan.shadows_at(self, time: Time) -> read Shadows { @shadows[Int(time)] }
+
+pub fn Plan.paint(edit self, time: Time, squares: [Square], shade: Shade) {
+  @shadows[Int(time)].paint(squares, shade)
+}
+
+// Each panel's chains, as they're lit at this time.
+pub fn Plan.chains(self, time: Time) -> List<List<Chain>> {
+  @layout.panels.map(panel => {
+    List.filled_by(panel.model.chain_count, i => panel.lit_chain(i, @shadows_at(time), time))
+  })
+}
+
+pub fn Plan.outputs(self, wiring: Wiring, time: Time) -> List<Output> { wiring.run(@chains(time)) }
+
+pub fn Plan.microwatts(self, wiring: Wiring, time: Time) -> Int { wiring.microwatts(@chains(time)) }
+
+// The sun's strengths at the three times add up to two full suns. So each time counts for half of
+// the day's hours of full sun, and an unshaded panel gives its rated power for just those hours.
+pub fn Plan.watt_hours(self, wiring: Wiring) -> Int {
+  power =
+    @microwatts(wiring, :morning) + @microwatts(wiring, :noon) + @microwatts(wiring, :afternoon)
+  from_micro(power * @settings.sun_hours.units / (2 * 10))
+}
+
+pub proof fn no_day_beats_separate(plan: Plan, wiring: Wiring) {
+  claim plan.watt_hours(wiring) <= plan.watt_hours(:separate)
+}
+
+// Rounds microwatts to watts, or microwatt-hours to watt-hours.
+pub fn from_micro(micro: Int) -> Int { (micro + 500_000) / 1_000_000 }
+
+pub fn Plan.unshaded(self) -> Plan { Plan { layout: @layout, settings: @settings } }
+
+pub fn Plan.cell_count(self) -> Int { @layout.panels.sum(panel => panel.model.cell_count()) }
+
+pub fn Plan.shaded_cell_count(self, time: Time) -> Int {
+  shadows = @shadows_at(time)
+  @layout.panels.sum(panel => panel.area().squares().count(cell => shadows.at(cell) != :clear))
+}

@@ -1,0 +1,35 @@
+import ./panel { Panel }
+
+// One panel of 18 V and 10 A. Its chains are rows 0 and 1, and rows 2 and 3.
+fn one_panel() -> Plan {
+  var plan = Plan {}
+  expect plan.layout.add(Panel(:standard, 0, 0))
+  plan
+}
+
+fn noon_watts(plan: Plan) -> Int { from_micro(plan.microwatts(:series, :noon)) }
+
+test "an unshaded panel gives its rated power for the day's hours of full sun" {
+  var plan = one_panel()
+  expect Time.all.map(time => from_micro(plan.microwatts(:series, time))) == [90, 180, 90]
+  plan.settings.sun_hours = 3.5
+  expect plan.watt_hours(:series) == 630
+}
+
+test "the darkest cell limits its chain, however many others are shaded" {
+  var plan = one_panel()
+  plan.paint(:noon, roof.line(Square { x: 0, y: 2 }, Square { x: 8, y: 2 }), :light)
+  plan.paint(:noon, [Square { x: 4, y: 3 }], :medium)
+  expect plan.chains(:noon)[0].map(lit => lit.limit) == [10_000, 4000]
+  expect plan.chains(:morning)[0].map(lit => lit.limit) == [5000, 5000]
+}
+
+test "a stripe across the chains costs far more than a longer one along them" {
+  var across = one_panel(), along = one_panel()
+  across.paint(:noon, roof.line(Square { x: 4, y: 0 }, Square { x: 4, y: 17 }), :deep)
+  along.paint(:noon, roof.line(Square { x: 0, y: 1 }, Square { x: 27, y: 1 }), :deep)
+  expect (across.shaded_cell_count(:noon), noon_watts(across)) == (4, 18)
+  expect (along.shaded_cell_count(:noon), noon_watts(along)) == (9, 90)
+  expect across.watt_hours(:series) == 495  // That's 90 + 18 + 90 W, for 2.5 hours each.
+  expect noon_watts(across.unshaded()) == 180
+}
