@@ -1,0 +1,41 @@
+import ./panel { Panel }
+import ./roof { Square }
+
+fn three_panels() -> Plan {
+  var plan = Plan {}
+  for y in [0, 5, 10] { expect plan.layout.add(Panel(:standard, 0, y)) }
+  plan
+}
+
+// At noon, one panel has a dark chain and another a dim one. That leaves 360 W in series, 324 W in
+// parallel and 396 W separately. The morning and the afternoon give 270 W each.
+fn shaded() -> Plan {
+  var plan = three_panels()
+  plan.paint(:noon, [Square { x: 0, y: 0 }], :deep)
+  plan.paint(:noon, [Square { x: 0, y: 5 }], :light)
+  plan
+}
+
+test "the most energy wins, and a tie goes to the simplest wiring" {
+  expect Wiring.all.map(wiring => shaded().watt_hours(wiring)) == [2250, 2160, 2340]
+  expect best(shaded()) == :separate
+  expect best(three_panels()) == :series
+}
+
+test "tighter limits rule out one wiring after another" {
+  var plan = three_panels()
+  plan.settings.max_volts = 70
+  expect best(plan) == :parallel
+  plan.settings.max_amps = 30
+  expect best(plan) == :separate and enough_on_one_controller(plan) is none
+  plan.settings.max_amps = 10
+  expect best(plan) is none
+}
+
+test "one controller is enough only if it covers all of the fridge's use" {
+  var plan = shaded()
+  plan.settings.fridge_watt_hours = 2250
+  expect enough_on_one_controller(plan) == :series and percent_covered(plan, :series) == 100
+  plan.settings.fridge_watt_hours = 2251
+  expect enough_on_one_controller(plan) is none and percent_covered(plan, :series) == 99
+}
