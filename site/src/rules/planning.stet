@@ -12,7 +12,7 @@ pub type WattHours = Int where 1 <= it <= 99_999, "Enter a whole number from 1 t
 pub type Limit = Tenths where 0.1 <= it <= 9999, "Enter a number from 0.1 to 9999."
 
 pub data Settings {
-  fridge_watt_hours: WattHours = 2000,
+  fridge_watt_hours: WattHours = 2200,
   sun_hours: SunHours = 5,
   max_volts: Limit = 100,
   max_amps: Limit = 50,

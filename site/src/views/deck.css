@@ -1,0 +1,31 @@
+.sea {
+  container-type: inline-size;
+  overflow: clip;
+  background: linear-gradient(var(--sunward), var(--glow), transparent 70%), light-dark(#1593a5, #0d5867);
+}
+.sea-morning { --sunward: 200deg; --glow: #ffc9b0b0 }
+.sea-noon { --sunward: 270deg; --glow: #62dcd070 }
+.sea-afternoon { --sunward: 340deg; --glow: #ffb347b0 }
+
+.scene { --square: 2cqw; position: relative }
+
+/* On a small screen, the boat is cropped so that its roof fills the width. */
+@container (width < 640px) {
+  .scene { --square: calc(100cqw / 30); margin: calc(-2 * var(--square)) 0 calc(-2 * var(--square)) calc(-5 * var(--square)) }
+}
+
+.roof {
+  position: absolute;
+  top: calc(4.5 * var(--square));
+  left: calc(6 * var(--square));
+  width: calc(28 * var(--square));
+  overflow: visible;
+}
+
+.frame { fill: #bcd0ee; stroke: #66788c; stroke-width: .16; paint-order: stroke }
+.cells { fill: var(--cell); stroke: var(--cell); stroke-width: .2; stroke-linejoin: round }
+
+.shade { fill: var(--shadow) }
+.shade-light { opacity: .3 }
+.shade-medium { opacity: .58 }
+.shade-deep { opacity: .86 }
