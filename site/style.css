@@ -5,7 +5,8 @@
 :root {
   --font-heading: "Iowan Old Style", Charter, Georgia, "Liberation Serif", serif;
   --paper: light-dark(#f7f4ec, #0e171b);
-  --cell: #2f63c8;
+  --cell: #2a5bbd;
+  --power: #ffd43b;
   --shadow: #070b1c;
 }
 
@@ -26,10 +27,7 @@ h2 { font-size: 1.35rem }
 .masthead { grid-column: 1 / -1; display: flex; flex-wrap: wrap; gap: .5rem; align-items: center }
 .masthead hgroup { margin-inline-end: auto }
 
-.bench { border: 1px solid var(--border); border-radius: .9rem; background: var(--card) }
-.bench [role=tablist] { gap: 0; margin: 0; border: 0 }
-.bench [role=tab] { flex: 1; justify-content: center; min-height: 2.75rem }
-.bench [role=tabpanel] { margin: 0; padding: 0 }
+.sheet { padding: 1rem; border: 1px solid var(--border); border-radius: .9rem; background: var(--card) }
 
 @media (width < 64rem) {
   main { grid-template-columns: minmax(0, 1fr); padding-inline: .6rem }

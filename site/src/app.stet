@@ -1,11 +1,12 @@
-import icons { Icon }
-import widgets/tabs
 import ./rules/examples
-import ./rules/shading { Time }
+import ./rules/explain
 import ./state/viewing
-import ./views/deck { Deck }
+import ./views/bench { Bench }
 
 view Page() {
+  live plan = examples.one_rope()
+  live reports = explain.panel_reports(@plan, viewing.wiring, viewing.time)
+
   <main>
     <header class="masthead">
       <hgroup>
@@ -13,26 +14,6 @@ view Page() {
         <p>"Paint a rope's shadow on the roof, and see which wiring still runs the fridge."</p>
       </hgroup>
     </header>
-    <section class="bench" aria-label="The boat">
-      <tabs.Tabs
-        id="times"
-        aria-label="Time of day"
-        items={Time.all}
-        selected={viewing.time}
-        on.select={viewing.show_time(value)}
-      >
-        view label(time) { <TimeLabel time={time}/> }
-      </tabs.Tabs>
-      <tabs.Panel id="times"><Deck plan={examples.one_rope()}/></tabs.Panel>
-    </section>
+    <Bench plan={@plan} reports={@reports}/>
   </main>
-}
-
-view TimeLabel(time: Time) {
-  match time {
-    :morning => <Icon name={icons.sunrise}/>
-    :noon => <Icon name={icons.sun}/>
-    :afternoon => <Icon name={icons.sunset}/>
-  }
-  {time.label}
 }

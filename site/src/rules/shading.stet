@@ -29,10 +29,6 @@ pub fn Shadows.at(self, square: Square) -> Shade {
 
 pub fn Shadows.is_clear(self) -> Bool { @shades.all(shade => shade == :clear) }
 
-pub fn Shadows.squares_in(self, shade: Shade) -> List<Square> {
-  roof.whole.squares().filter(square => @at(square) == shade)
-}
-
 // Whatever falls off the roof is ignored.
 pub fn Shadows.paint(edit self, squares: [Square], shade: Shade) {
   for square in squares {

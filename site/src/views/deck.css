@@ -22,10 +22,5 @@
   overflow: visible;
 }
 
-.frame { fill: #bcd0ee; stroke: #66788c; stroke-width: .16; paint-order: stroke }
-.cells { fill: var(--cell); stroke: var(--cell); stroke-width: .2; stroke-linejoin: round }
-
-.shade { fill: var(--shadow) }
-.shade-light { opacity: .3 }
-.shade-medium { opacity: .58 }
-.shade-deep { opacity: .86 }
+/* Shade that misses the panels costs nothing, so it's drawn softly. */
+.bare { opacity: .55; filter: blur(.22px) }
