@@ -7,6 +7,7 @@
   --paper: light-dark(#f7f4ec, #0e171b);
   --cell: #2a5bbd;
   --power: #ffd43b;
+  --harvest: #f2b21b;
   --shadow: #070b1c;
 }
 
@@ -28,6 +29,7 @@ h2 { font-size: 1.35rem }
 .masthead hgroup { margin-inline-end: auto }
 
 .sheet { padding: 1rem; border: 1px solid var(--border); border-radius: .9rem; background: var(--card) }
+aside { display: grid; gap: .7rem; align-content: start }
 
 @media (width < 64rem) {
   main { grid-template-columns: minmax(0, 1fr); padding-inline: .6rem }

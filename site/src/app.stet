@@ -2,6 +2,7 @@ import ./rules/examples
 import ./rules/explain
 import ./state/viewing
 import ./views/bench { Bench }
+import ./views/verdict { Comparison, Verdict }
 
 view Page() {
   live plan = examples.one_rope()
@@ -15,5 +16,9 @@ view Page() {
       </hgroup>
     </header>
     <Bench plan={@plan} reports={@reports}/>
+    <aside>
+      <Verdict plan={@plan}/>
+      <Comparison plan={@plan}/>
+    </aside>
   </main>
 }

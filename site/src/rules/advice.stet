@@ -11,11 +11,12 @@ pub fn is_allowed(plan: Plan, wiring: Wiring) -> Bool {
 pub fn best(plan: Plan) -> Wiring? {
   claim if result is some(chosen) { not overloads(chosen, plan.layout.panels, plan.settings) }
   claim every other: Wiring {
-    if is_allowed(plan, other) {
+    if is_allowed(plan, other) and not plan.layout.panels.is_empty() {
       result is some(chosen) and plan.watt_hours(chosen) >= plan.watt_hours(other)
     }
   }
 
+  if plan.layout.panels.is_empty() { return none }
   better(plan, best_on_one_controller(plan), :separate)
 }
 

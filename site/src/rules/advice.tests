@@ -39,3 +39,5 @@ test "one controller is enough only if it covers all of the fridge's use" {
   plan.settings.fridge_watt_hours = 2251
   expect enough_on_one_controller(plan) is none and percent_covered(plan, :series) == 99
 }
+
+expect best(Plan {}) is none

@@ -1,0 +1,35 @@
+.verdict { min-height: 7.6rem; padding: .9rem 1rem; border-radius: .9rem; background: #12333f; color: #e6f4f5 }
+.verdict p { margin: 0 }
+.verdict h2 { margin: .05rem 0 .3rem; color: var(--power); font-size: 1.7rem; line-height: 1.15 }
+.eyebrow { font-size: .7rem; font-weight: 600; letter-spacing: .08em; text-transform: uppercase }
+
+.comparison { display: grid; gap: .45rem }
+
+.choice {
+  display: grid;
+  grid-template-columns: minmax(0, 1fr);
+  gap: .35rem;
+  padding: .55rem .9rem;
+  border: 1px solid var(--border);
+  border-radius: .7rem;
+  background: var(--card);
+  cursor: pointer;
+}
+.choice:hover { border-color: var(--primary-text) }
+.choice[aria-pressed=true] { border-color: var(--primary-text); box-shadow: 0 0 0 1.5px var(--primary-text) }
+
+.line { display: flex; justify-content: space-between; align-items: center; gap: .5rem; min-height: 1.3rem }
+.energy, .covered { font-size: .8rem; font-variant-numeric: tabular-nums }
+
+.bar { position: relative; height: .75rem; background: var(--muted) }
+.bar i { position: absolute; inset-block: 0; left: 0; transition: width .2s, left .2s }
+.bar .need { inset-block: -.2rem }
+.gained { background: var(--harvest) }
+.unsafe .gained { background: #98a2a8 }
+.possible { background: repeating-linear-gradient(135deg, #8795a1aa 0 1.5px, transparent 0 5px) }
+.need { width: 2px; background: var(--foreground) }
+
+.key { display: flex; justify-content: center; gap: 1rem; margin: 0; color: var(--muted-foreground); font-size: .75rem }
+.key span { display: flex; gap: .35rem; align-items: center }
+.key i { height: .75rem }
+.key i:not(.need) { width: .75rem }

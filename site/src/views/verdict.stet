@@ -1,0 +1,93 @@
+// Which wiring best covers the fridge, and how the three compare.
+import ../rules/advice
+import ../rules/controller
+import ../rules/planning { Plan }
+import ../rules/wiring { Wiring }
+import ../state/viewing
+import ./words
+
+pub view Verdict(plan: Plan) {
+  <section class="verdict" aria-label="Verdict">
+    <p class="eyebrow">"Best for the fridge"</p>
+    if plan.layout.panels.is_empty() {
+      <h2>"No panels yet"</h2>
+      <p class="reason">"Add one, and the three wirings are compared here."</p>
+    } else if advice.best(plan) is some(best) {
+      <h2>{best.label}</h2>
+      <p class="reason">"{coverage(plan, best)} {alternative(plan, best)}"</p>
+    } else {
+      <h2>"None is safe"</h2>
+      <p class="reason">"A single panel is already over the controller's limits."</p>
+    }
+  </section>
+}
+
+fn coverage(plan: Plan, best: Wiring) -> Text {
+  spare = plan.watt_hours(best) - plan.settings.fridge_watt_hours
+  if spare < 0 {
+    return "Even so, the fridge is {words.energy(-spare)} short each day."
+  }
+
+  "The fridge is covered, with {if spare == 0 { "nothing" } else { words.energy(spare) }} to spare."
+}
+
+fn alternative(plan: Plan, best: Wiring) -> Text {
+  if best != :separate { return "More controllers would add nothing." }
+  enough = advice.enough_on_one_controller(plan) else return ""
+  "One controller would do too, {words.how(enough)}."
+}
+
+pub view Comparison(plan: Plan) {
+  live best = advice.best(plan)
+  live scale = max(plan.unshaded().watt_hours(:separate), plan.settings.fridge_watt_hours)
+
+  <div class="comparison" role="group" aria-label="Wiring to show on the boat">
+    for wiring in Wiring.all {
+      <Choice plan={plan} wiring={wiring} is_best={@best == wiring} scale={@scale}/>
+    }
+    <p class="key" aria-hidden="true">
+      <span><i class="gained"></i>"A day's energy"</span>
+      <span><i class="possible"></i>"Lost to shade"</span>
+      <span><i class="need"></i>"The fridge"</span>
+    </p>
+  </div>
+}
+
+// `scale` is the number of watt-hours that fills the bar.
+view Choice(plan: Plan, wiring: Wiring, is_best: Bool, scale: Int) {
+  watt_hours = plan.watt_hours(wiring)
+  covered = advice.percent_covered(plan, wiring)
+  is_allowed = advice.is_allowed(plan, wiring)
+
+  <button
+    class="plain choice choice-{wiring.name}"
+    class.unsafe={not is_allowed}
+    aria-pressed={viewing.wiring == wiring}
+    on.click={viewing.show_wiring(wiring)}
+  >
+    <span class="line">
+      <strong>{wiring.label}</strong>
+      if is_best { <span class="badge success">"Best"</span> }
+      if not is_allowed { <span class="badge danger">{excess(plan, wiring)}</span> }
+    </span>
+    <span class="bar">
+      <i class="possible" style.width="{percent(plan.unshaded().watt_hours(wiring), scale)}%"></i>
+      <i class="gained" style.width="{percent(watt_hours, scale)}%"></i>
+      <i class="need" style.left="{percent(plan.settings.fridge_watt_hours, scale)}%"></i>
+    </span>
+    <span class="line">
+      <span class="energy">{words.energy(watt_hours)}</span>
+      <span class="covered" class.danger={covered < 100}>"{covered}% of the fridge's use"</span>
+    </span>
+  </button>
+}
+
+fn percent(part: Int, whole: Int) -> F64 { F64(part * 1000 / whole) / 10.0 }
+
+fn excess(plan: Plan, wiring: Wiring) -> Text {
+  peak = controller.peak(wiring, plan.layout.panels)
+  var over = List<Text>()
+  if peak.is_over_voltage(plan.settings) { over.push(words.at_most(peak.millivolts, "V")) }
+  if peak.is_over_current(plan.settings) { over.push(words.at_most(peak.milliamps, "A")) }
+  "Over the limit: {over.join(", ")}"
+}
