@@ -31,6 +31,9 @@ h2 { font-size: 1.35rem }
 .sheet { padding: 1rem; border: 1px solid var(--border); border-radius: .9rem; background: var(--card) }
 aside { display: grid; gap: .7rem; align-content: start }
 
+.fields { display: grid; grid-template-columns: repeat(2, minmax(0, 1fr)); gap: .6rem .75rem; align-items: end }
+.fields label { margin: 0; font-size: .8rem }
+
 @media (width < 64rem) {
   main { grid-template-columns: minmax(0, 1fr); padding-inline: .6rem }
 }

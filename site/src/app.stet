@@ -1,11 +1,13 @@
-import ./rules/examples
+import icons { Icon }
 import ./rules/explain
+import ./state/saved
 import ./state/viewing
 import ./views/bench { Bench }
+import ./views/settings { SettingsFields }
 import ./views/verdict { Comparison, Verdict }
 
 view Page() {
-  live plan = examples.one_rope()
+  live plan = saved.plan
   live reports = explain.panel_reports(@plan, viewing.wiring, viewing.time)
 
   <main>
@@ -14,11 +16,18 @@ view Page() {
         <h1>"Shade on Solar Panels"</h1>
         <p>"Paint a rope's shadow on the roof, and see which wiring still runs the fridge."</p>
       </hgroup>
+      <button class="ghost" disabled={not saved.can_undo} on.click={saved.step_back()}>
+        <Icon name={icons.undo_2}/>"Undo"
+      </button>
+      <button class="ghost" disabled={not saved.can_redo} on.click={saved.step_forward()}>
+        <Icon name={icons.redo_2}/>"Redo"
+      </button>
     </header>
     <Bench plan={@plan} reports={@reports}/>
     <aside>
       <Verdict plan={@plan}/>
       <Comparison plan={@plan}/>
+      <SettingsFields/>
     </aside>
   </main>
 }

@@ -1,0 +1,36 @@
+// The plan, which the browser keeps, and its earlier versions.
+import storage
+import extra/undo
+import ../rules/examples
+import ../rules/planning { Plan }
+
+var history = undo.History<Plan>.new(max_steps: 200)
+
+// Undo would erase another tab's work, so that tab's change ends the history.
+live slot = storage.slot("plan", examples.one_rope(), on.outside_change: @history.clear())
+
+pub live plan = @slot.value
+pub live can_undo = @history.can_undo()
+pub live can_redo = @history.can_redo()
+
+// Saves a change as one step to undo, unless it leaves the plan as it was.
+pub fn change(make_change: fn(edit Plan)) {
+  @slot.read_again()
+  var next = copy @plan
+  make_change(edit next)
+  if next == @plan { return }
+  @history.record(@plan)
+  @slot.set(next)
+}
+
+pub fn step_back() {
+  @slot.read_again()
+  var next = copy @plan
+  if @history.undo(edit next) { @slot.set(next) }
+}
+
+pub fn step_forward() {
+  @slot.read_again()
+  var next = copy @plan
+  if @history.redo(edit next) { @slot.set(next) }
+}

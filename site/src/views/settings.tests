@@ -1,0 +1,64 @@
+import test_tabs { css, open_blank_tab, open_tab }
+import ../helpers { enter, text_of }
+
+with test_tabs
+
+const fridge = "Fridge uses Wh/day"
+const max_volts = "Controller max voltage V"
+const max_amps = "Controller max current A"
+
+test "a hungrier fridge or a duller day leaves a shortfall" {
+  tab = open_tab("/")
+  enter(tab, fridge, "2475")
+  expect text_of(tab, ".reason") == "The fridge is covered, with nothing to spare."
+  enter(tab, "Full sun h/day", "4")
+  expect text_of(tab, ".reason") == "Even so, the fridge is 495 Wh short each day."
+}
+
+test "a wiring that's over a limit is marked, and is never suggested" {
+  tab = open_tab("/")
+  enter(tab, max_amps, "41.9")
+  expect text_of(tab, ".choice .badge") == "Over the limit: 42 A | Best"
+  expect text_of(tab, ".reason") == "The fridge is covered, with 275 Wh to spare."
+  enter(tab, max_volts, "24")
+  expect text_of(tab, ".verdict h2") == "None is safe"
+  expect text_of(tab, ".choice .badge")
+    == "Over the limit: 96.8 V | Over the limit: 24.2 V, 42 A | Over the limit: 24.2 V"
+}
+
+test "an entry that makes no sense changes nothing" {
+  tab = open_tab("/")
+  for typed in ["", "0", "-5", "lots"] {
+    enter(tab, fridge, typed)
+    expect tab.has_text(css(".reason"), "275 Wh to spare")
+  }
+}
+
+test "settings outlast a reload, and two tabs keep each other's changes" {
+  (first, second) = (open_tab("/"), open_tab("/"))
+  first.type(fridge, "900")
+  enter(second, max_amps, "30")
+  first.press("enter")
+  second.reload()
+  expect (second.value(fridge), second.value(max_amps)) == ("900", "30.0")
+}
+
+test "a saved plan whose panels overlap isn't loaded" {
+  tab = open_tab("/")
+  enter(tab, fridge, "900")
+  good = tab.stored(:local, "plan") else panic("the plan was saved")
+  tab.store(:local, "plan", good.replace(`"x":14`, `"x":5`))
+  tab.reload()
+  expect tab.value(fridge) == "2200"
+}
+
+test "a change can be undone and redone, until another tab makes one" {
+  (first, second) = (open_tab("/"), open_tab("/"))
+  enter(first, fridge, "900")
+  first.click("Undo")
+  expect first.value(fridge) == "2200" and first.is_disabled("Undo")
+  first.click("Redo")
+  expect first.value(fridge) == "900" and first.is_enabled("Undo")
+  enter(second, max_amps, "30")
+  expect first.is_disabled("Undo")
+}
