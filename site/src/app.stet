@@ -1,5 +1,7 @@
 import icons { Icon }
+import widgets/tooltips
 import ./rules/explain
+import ./state/editing
 import ./state/saved
 import ./state/viewing
 import ./views/bench { Bench }
@@ -7,7 +9,7 @@ import ./views/settings { SettingsFields }
 import ./views/verdict { Comparison, Verdict }
 
 view Page() {
-  live plan = saved.plan
+  live plan = editing.plan
   live reports = explain.panel_reports(@plan, viewing.wiring, viewing.time)
 
   <main>
@@ -29,5 +31,6 @@ view Page() {
       <Comparison plan={@plan}/>
       <SettingsFields/>
     </aside>
+    <tooltips.Tooltips/>
   </main>
 }

@@ -13,3 +13,20 @@ pub fn enter(tab: BrowserTab, field: Str, text: Str) {
   tab.type(field, text)
   tab.press("enter")
 }
+
+// Points at the middle of a square of the roof.
+pub fn point(tab: BrowserTab, square: (Int, Int)) {
+  tab.point_at(css(".roof"), F64(square.0) + 0.5, F64(square.1) + 0.5)
+}
+
+// Presses on the first square and moves through the rest, without letting go.
+pub fn hold(tab: BrowserTab, path: [(Int, Int)]) {
+  point(tab, path[0])
+  tab.pointer_down()
+  for square in path[1..] { point(tab, square) }
+}
+
+pub fn drag(tab: BrowserTab, path: [(Int, Int)]) {
+  hold(tab, path)
+  tab.pointer_up()
+}

@@ -7,6 +7,7 @@ import ../rules/shading { Time }
 import ../state/viewing
 import ./deck { Deck }
 import ./panel_art { Legend }
+import ./toolbar { Toolbar }
 import ./words
 
 pub view Bench(plan: Plan, reports: [PanelReport]) {
@@ -22,6 +23,7 @@ pub view Bench(plan: Plan, reports: [PanelReport]) {
     </tabs.Tabs>
     <tabs.Panel id="times">
       <Deck reports={reports} shadows={plan.shadows_at(viewing.time)}/>
+      <Toolbar/>
       <footer>
         <p class="cost"><Cost plan={plan}/></p>
         <Legend reports={reports}/>

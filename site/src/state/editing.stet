@@ -1,0 +1,75 @@
+// The tool in hand, and the drag that's under way.
+import ../rules/gestures { Gesture, Paint, Purpose }
+import ../rules/planning { Plan }
+import ../rules/roof { Square }
+import ../rules/shading { Shade }
+import ./saved
+import ./viewing
+
+pub table Tool | label: Str | hint: Str {
+  rope         | "Rope"     | "Drag across the roof to lay a straight shadow."
+  brush        | "Brush"    | "Drag to brush shade over the cells."
+  erase        | "Erase"    | "Drag to wipe shade away."
+}
+
+pub var tool = Tool.brush
+pub var shade = Shade.medium
+pub var is_wide = false
+
+// The square that's being pointed at.
+pub var cursor: Square? = none
+
+var gesture: Gesture? = none
+
+pub live is_dragging = @gesture is not none
+
+// The plan as it would be if the drag ended now. The whole page shows this one.
+pub live plan = preview(saved.plan, @gesture)
+
+fn preview(take shown: Plan, drag: Gesture?) -> Plan {
+  if drag is some(unfinished) { unfinished.apply(edit shown) }
+  shown
+}
+
+pub fn choose_tool(chosen: Tool) { @tool = chosen }
+
+// Someone who picks a shade means to paint with it.
+pub fn choose_shade(chosen: Shade) {
+  @shade = chosen
+  if @tool != :rope { @tool = :brush }
+}
+
+pub fn toggle_wide() { @is_wide = not @is_wide }
+
+pub fn begin(square: Square) {
+  paint = Paint { time: viewing.time, shade: @shade, is_wide: @is_wide }
+  purpose: Purpose = match @tool {
+    :rope => :straight(paint)
+    :brush => :freehand(paint)
+    :erase => :freehand(Paint { ..paint, shade: :clear })
+  }
+
+  @cursor = square
+  @gesture = Gesture(purpose, square)
+}
+
+pub fn point_at(square: Square) {
+  if @cursor == square { return }
+  @cursor = square
+  if edit @gesture is some(drag) { drag.move_to(square) }
+}
+
+pub fn point_away() {
+  if not @is_dragging { @cursor = none }
+}
+
+pub fn finish() {
+  drag = @gesture.take() else return
+  saved.change(it => drag.apply(edit it))
+}
+
+pub fn cancel() { @gesture = none }
+
+pub fn clear_shade() {
+  saved.change(it => it.paint(viewing.time, roof.whole.squares(), :clear))
+}

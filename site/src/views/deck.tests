@@ -1,0 +1,69 @@
+import test_tabs { css, open_tab }
+import ../helpers { drag, hold, panel_watts, point, text_of }
+
+with test_tabs
+
+test "one dab bypasses a chain, at the time that's showing and no other" {
+  tab = open_tab("/")
+  tab.click("Afternoon")
+  drag(tab, [(16, 3)])
+  expect panel_watts(tab) == [90, 45, 45, 45]
+  tab.reload()
+  expect panel_watts(tab) == [0, 180, 0, 180]
+  tab.click("Afternoon")
+  expect panel_watts(tab) == [90, 45, 45, 45]
+}
+
+test "a fast stroke leaves no gaps, and is one step to undo" {
+  tab = open_tab("/")
+  drag(tab, [(16, 0), (16, 9), (16, 17)])
+  expect panel_watts(tab) == [72, 72, 72, 72]
+  expect tab.count(css(".chain.limited")) == 8
+  tab.click("Undo")
+  expect panel_watts(tab) == [0, 180, 0, 180] and tab.is_disabled("Undo")
+}
+
+test "a rope swings about its first end, and is laid only where it's let go" {
+  tab = open_tab("/")
+  tab.click("Rope")
+  hold(tab, [(22, 0), (22, 17)])
+  expect text_of(tab, ".cost strong") == "16 of 144 cells | 60% of the power"
+  point(tab, (40, 17))
+  tab.pointer_up()
+  expect text_of(tab, ".cost strong") == "8 of 144 cells | 50% of the power"
+}
+
+test "light shade holds a panel back where deep shade is bypassed" {
+  tab = open_tab("/")
+  tab.click("Clear noon")
+  expect text_of(tab, ".cost") == "No cell is shaded at noon, and the roof gives 720 W in series."
+  tab.click(css(".choice-separate"))
+  tab.click("Light")
+  drag(tab, [(5, 3)])
+  tab.click("Deep")
+  drag(tab, [(15, 3)])
+  expect panel_watts(tab) == [126, 90, 180, 180]
+}
+
+test "a wide eraser wipes three squares across" {
+  tab = open_tab("/")
+  tab.click("Erase")
+  tab.click("Wide")
+  drag(tab, [(9, 4)])
+  expect tab.texts(css(".cost strong"))[0] == "5 of 144 cells"
+}
+
+test "a touch that's interrupted paints nothing, and a second finger is ignored" {
+  tab = open_tab("/")
+  tab.finger_down(css(".roof"), 16.5, 3.5)
+  tab.cancel_touch()
+  expect tab.texts(css(".cost strong"))[0] == "8 of 144 cells" and tab.is_disabled("Undo")
+
+  tab.finger_down(css(".roof"), 16.5, 3.5)
+  tab.finger_down(css(".roof"), 16.5, 12.5, finger: 2)
+  tab.finger_move(css(".roof"), 20.5, 12.5, finger: 2)
+  tab.finger_up(finger: 2)
+  tab.finger_move(css(".roof"), 17.5, 3.5)
+  tab.finger_up()
+  expect tab.texts(css(".cost strong"))[0] == "10 of 144 cells"
+}
