@@ -1,4 +1,5 @@
 import icons { Icon }
+import widgets/toasts
 import widgets/tooltips
 import ./rules/explain
 import ./state/editing
@@ -32,5 +33,6 @@ view Page() {
       <SettingsFields/>
     </aside>
     <tooltips.Tooltips/>
+    <toasts.ToastList/>
   </main>
 }

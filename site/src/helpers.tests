@@ -30,3 +30,9 @@ pub fn drag(tab: BrowserTab, path: [(Int, Int)]) {
   hold(tab, path)
   tab.pointer_up()
 }
+
+pub fn add_panel(tab: BrowserTab, description: Str) {
+  tab.click("Panels")
+  tab.click("Add panel")
+  tab.click(description)
+}

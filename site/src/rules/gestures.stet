@@ -1,10 +1,11 @@
 // A drag across the roof. It's kept apart from the plan until it ends, so it can be called off.
+import ./panel { Panel }
 import ./planning { Plan }
 import ./roof { Square }
 import ./shading { Shade, Time }
 
 pub data Paint { time: Time, shade: Shade, is_wide: Bool }
-pub type Purpose = freehand(Paint) | straight(Paint)
+pub type Purpose = freehand(Paint) | straight(Paint) | carry(Panel)
 
 pub type Gesture { purpose: Purpose, start: Square, end: Square, trail: List<Square> }
 
@@ -21,11 +22,16 @@ pub fn Gesture.move_to(edit self, square: Square) {
   @end = square
 }
 
-pub fn Gesture.apply(self, edit plan: Plan) {
+// If it carries a panel, this returns that panel in its new place.
+pub fn Gesture.apply(self, edit plan: Plan) -> Panel? {
   match @purpose {
     :freehand(paint) => paint.apply(edit plan, @trail)
     :straight(paint) => paint.apply(edit plan, roof.line(@start, @end))
+    :carry(held) =>
+      return plan.layout.exchange(held, held.moved_by(@end.x - @start.x, @end.y - @start.y))
   }
+
+  none
 }
 
 pub fn footprint(square: Square, is_wide: Bool) -> roof.Area {

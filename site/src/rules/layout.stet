@@ -49,8 +49,8 @@ pub fn Layout.replace(edit self, index: Size, wanted: Panel) -> Bool {
   true
 }
 
-pub fn Layout.remove(edit self, index: Size) {
-  if index < @panels.size { _ = @panels.remove(index) }
+pub fn Layout.remove(edit self, unwanted: Panel) {
+  if @panels.find(unwanted) is some(index) { _ = @panels.remove(index) }
 }
 
 // The same panel, in the closest place where it fits.
@@ -69,4 +69,12 @@ pub fn Layout.nearest_fit(self, wanted: Panel, lifted: Size? = none) -> Panel? {
 // A new panel in a free place, turned only if it has to be.
 pub fn Layout.place_for(self, model: Model) -> Panel? {
   @nearest_fit(Panel(model, 0, 0)) else @nearest_fit(Panel(model, 0, 0, is_turned: true))
+}
+
+// Puts `wanted` in place of `was`, as close as it fits to where it asks to be, and returns it as it
+// was placed. If there's no room, or `was` has gone, nothing changes.
+pub fn Layout.exchange(edit self, was: Panel, wanted: Panel) -> Panel? {
+  index = try @panels.find(was)
+  placed = try @nearest_fit(wanted, lifted: index)
+  if @replace(index, placed) { placed } else { none }
 }

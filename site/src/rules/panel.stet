@@ -34,6 +34,8 @@ pub table usual_rating(model: Model) -> Rating {
   :large    => Rating { volts: 30, amps: 10, open_volts: 37, short_amps: 10.5 }
 }
 
+pub fn Rating.microwatts(self) -> Int { @volts.units * @amps.units * 100 }
+
 pub fn Model.cell_count(self) -> Int { @chain_count * 2 * @row_length }
 
 pub fn Panel.new(model: Model, x: X, y: Y, is_turned: Bool = false) -> Panel {
@@ -44,6 +46,18 @@ pub fn Panel.area(self) -> Area {
   (along, across) = (@model.row_length, @model.chain_count * 2)
   (length, width) = if @is_turned { (across, along) } else { (along, across) }
   Area { left: @x, top: @y, right: @x + length, bottom: @y + width }
+}
+
+// This only keeps the panel's corner on the roof. A layout decides where the whole of it fits.
+pub fn Panel.moved_by(self, dx: Int, dy: Int) -> Panel {
+  Panel { ..self, x: (@x + dx).clamp(0, roof.length - 1), y: (@y + dy).clamp(0, roof.width - 1) }
+}
+
+// A quarter turn about its middle.
+pub fn Panel.turned(self) -> Panel {
+  area = @area()
+  shift = ((area.right - area.left) - (area.bottom - area.top)) / 2
+  Panel { ..@moved_by(shift, -shift), is_turned: not @is_turned }
 }
 
 fn Panel.cell(self, row: Int, place: Int) -> Square {

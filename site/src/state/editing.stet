@@ -1,5 +1,6 @@
-// The tool in hand, and the drag that's under way.
+// The tool in hand, the selected panel, and the drag that's under way.
 import ../rules/gestures { Gesture, Paint, Purpose }
+import ../rules/panel { Model, Panel }
 import ../rules/planning { Plan }
 import ../rules/roof { Square }
 import ../rules/shading { Shade }
@@ -10,6 +11,7 @@ pub table Tool | label: Str | hint: Str {
   rope         | "Rope"     | "Drag across the roof to lay a straight shadow."
   brush        | "Brush"    | "Drag to brush shade over the cells."
   erase        | "Erase"    | "Drag to wipe shade away."
+  panels       | "Panels"   | "Drag a panel to move it, or select one to change it."
 }
 
 pub var tool = Tool.brush
@@ -21,35 +23,49 @@ pub var cursor: Square? = none
 
 var gesture: Gesture? = none
 
+// A panel is known by its value, so the selection lapses if Undo or another tab changes it.
+var picked: Panel? = none
+
+pub live selected_index = saved.plan.layout.panels.find_where(panel => panel == @picked)
+pub live selected = if @selected_index is none { none } else { @picked }
+
 pub live is_dragging = @gesture is not none
 
 // The plan as it would be if the drag ended now. The whole page shows this one.
 pub live plan = preview(saved.plan, @gesture)
 
 fn preview(take shown: Plan, drag: Gesture?) -> Plan {
-  if drag is some(unfinished) { unfinished.apply(edit shown) }
+  if drag is some(unfinished) { _ = unfinished.apply(edit shown) }
   shown
 }
 
-pub fn choose_tool(chosen: Tool) { @tool = chosen }
+pub fn choose_tool(chosen: Tool) {
+  @tool = chosen
+  @picked = none
+}
 
 // Someone who picks a shade means to paint with it.
 pub fn choose_shade(chosen: Shade) {
   @shade = chosen
-  if @tool != :rope { @tool = :brush }
+  if @tool != :rope { choose_tool(:brush) }
 }
 
 pub fn toggle_wide() { @is_wide = not @is_wide }
 
 pub fn begin(square: Square) {
+  @cursor = square
   paint = Paint { time: viewing.time, shade: @shade, is_wide: @is_wide }
   purpose: Purpose = match @tool {
     :rope => :straight(paint)
     :brush => :freehand(paint)
     :erase => :freehand(Paint { ..paint, shade: :clear })
+    :panels => {
+      layout = saved.plan.layout
+      @picked = layout.panel_at(square).map(index => layout.panels[index])
+      :carry(@picked else return)
+    }
   }
 
-  @cursor = square
   @gesture = Gesture(purpose, square)
 }
 
@@ -65,11 +81,30 @@ pub fn point_away() {
 
 pub fn finish() {
   drag = @gesture.take() else return
-  saved.change(it => drag.apply(edit it))
+  @picked = saved.change(it => drag.apply(edit it))
 }
 
 pub fn cancel() { @gesture = none }
 
 pub fn clear_shade() {
   saved.change(it => it.paint(viewing.time, roof.whole.squares(), :clear))
+}
+
+// Returns false if there's no room.
+pub fn add_panel(model: Model) -> Bool {
+  added = saved.plan.layout.place_for(model) else return false
+  @picked = added
+  saved.change(it => it.layout.add(added))
+}
+
+// Returns false if there's no room.
+pub fn turn_selected() -> Bool {
+  was = @selected else return true
+  @picked = saved.change(it => it.layout.exchange(was, was.turned())) else return false
+  true
+}
+
+pub fn remove_selected() {
+  unwanted = @picked.take() else return
+  saved.change(it => it.layout.remove(unwanted))
 }

@@ -14,13 +14,16 @@ pub live can_undo = @history.can_undo()
 pub live can_redo = @history.can_redo()
 
 // Saves a change as one step to undo, unless it leaves the plan as it was.
-pub fn change(make_change: fn(edit Plan)) {
+pub fn change<R: Owned>(make_change: fn(edit Plan) -> R) -> R {
   @slot.read_again()
   var next = copy @plan
-  make_change(edit next)
-  if next == @plan { return }
-  @history.record(@plan)
-  @slot.set(next)
+  outcome = make_change(edit next)
+  if next != @plan {
+    @history.record(@plan)
+    @slot.set(next)
+  }
+
+  outcome
 }
 
 pub fn step_back() {

@@ -47,7 +47,7 @@ view Cost(plan: Plan) {
   power = words.watts(plan.microwatts(wiring, time))
 
   if plan.layout.panels.is_empty() {
-    "The roof is bare. Add a panel to begin."
+    "The roof is bare. Choose Panels, and add one to begin."
   } else if shaded == 0 {
     "No cell is shaded {words.when(time)}, and the roof gives {power} {words.how(wiring)}."
   } else {

@@ -28,6 +28,9 @@
 /* Shade that misses the panels costs nothing, so it's drawn softly. */
 .bare { opacity: .55; filter: blur(.22px) }
 
-.cursor { fill: #fff4; stroke: #f76707; stroke-width: .12 }
+.selection { fill: none; stroke: #f76707; stroke-width: .25 }
+.tool-panels { cursor: default }
+.tool-panels :global(.panel) { cursor: grab }
+.cursor { pointer-events: none; fill: #fff4; stroke: #f76707; stroke-width: .12 }
 
 .hint { position: relative; margin: 0; padding: .3rem 1rem; background: #12333f; color: #e6f4f5; font-size: .8rem; text-align: center }

@@ -15,9 +15,15 @@ pub view Deck(reports: [PanelReport], shadows: Shadows) {
       <Surface>
         <g class="bare"><ShadeOver squares={roof.whole.squares()} shadows={shadows}/></g>
         for report in reports { <PanelArt report={report} shadows={shadows}/> }
+        if editing.selected_index is some(index) and reports.get(index) is some(chosen) {
+          <Outline class="selection" area={chosen.panel.area()}/>
+        }
         for report in reports { <PanelTag report={report}/> }
         if editing.cursor is some(square) and roof.whole.has(square) {
-          <Outline class="cursor" area={gestures.footprint(square, editing.is_wide)}/>
+          <Outline
+            class="cursor"
+            area={gestures.footprint(square, editing.is_wide and editing.tool != :panels)}
+          />
         }
       </Surface>
     </div>

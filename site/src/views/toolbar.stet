@@ -3,6 +3,7 @@ import icons { Icon }
 import ../rules/shading { Shade }
 import ../state/editing { Tool }
 import ../state/viewing
+import ./panel_tools { PanelTools }
 
 pub view Toolbar() {
   <div class="toolbar">
@@ -14,7 +15,7 @@ pub view Toolbar() {
         </button>
       }
     </div>
-    <ShadeOptions/>
+    if editing.tool == :panels { <PanelTools/> } else { <ShadeOptions/> }
   </div>
 }
 
@@ -23,6 +24,7 @@ view ToolIcon(tool: Tool) {
     :rope => <Icon name={icons.slash}/>
     :brush => <Icon name={icons.brush}/>
     :erase => <Icon name={icons.eraser}/>
+    :panels => <Icon name={icons.move}/>
   }
 }
 

@@ -1,0 +1,36 @@
+// Adding panels, and changing the one that's selected.
+import icons { Icon }
+import widgets/menus
+import widgets/toasts
+import ../rules/panel { Model, usual_rating }
+import ../state/editing
+import ./words
+
+pub view PanelTools() {
+  <menus.Menu>
+    view label() { <Icon name={icons.plus}/> "Add panel" }
+    for model in Model.all {
+      <menus.MenuItem on.click={add(model)}>{describe(model)}</menus.MenuItem>
+    }
+  </menus.Menu>
+  <button class="ghost" disabled={editing.selected is none} on.click={turn()}>
+    <Icon name={icons.rotate_cw}/>"Turn"
+  </button>
+  <button class="ghost" disabled={editing.selected is none} on.click={editing.remove_selected()}>
+    <Icon name={icons.trash_2}/>"Remove"
+  </button>
+}
+
+fn describe(model: Model) -> Text {
+  "{words.watts(usual_rating(model).microwatts())}, {model.cell_count()} cells in {model.chain_count} chains"
+}
+
+fn add(model: Model) {
+  if not editing.add_panel(model) {
+    toasts.show("There's no room for that panel. Move or remove another.")
+  }
+}
+
+pub fn turn() {
+  if not editing.turn_selected() { toasts.show("There's no room to turn this panel.") }
+}
