@@ -1,6 +1,6 @@
 // The tool in hand, the selected panel, and the drag that's under way.
 import ../rules/gestures { Gesture, Paint, Purpose }
-import ../rules/panel { Model, Panel }
+import ../rules/panel { Model, Panel, Rating }
 import ../rules/planning { Plan }
 import ../rules/roof { Square }
 import ../rules/shading { Shade }
@@ -102,6 +102,11 @@ pub fn turn_selected() -> Bool {
   was = @selected else return true
   @picked = saved.change(it => it.layout.exchange(was, was.turned())) else return false
   true
+}
+
+pub fn relabel_selected(rating: Rating) {
+  was = @selected else return
+  @picked = saved.change(it => it.layout.exchange(was, Panel { ..was, rating }))
 }
 
 pub fn remove_selected() {

@@ -2,8 +2,9 @@
 import icons { Icon }
 import widgets/menus
 import widgets/toasts
-import ../rules/panel { Model, usual_rating }
+import ../rules/panel { Model, Rating, usual_rating }
 import ../state/editing
+import ./label_form { LabelForm }
 import ./words
 
 pub view PanelTools() {
@@ -13,12 +14,29 @@ pub view PanelTools() {
       <menus.MenuItem on.click={add(model)}>{describe(model)}</menus.MenuItem>
     }
   </menus.Menu>
+  <EditLabel key={editing.selected_index else -1}/>
   <button class="ghost" disabled={editing.selected is none} on.click={turn()}>
     <Icon name={icons.rotate_cw}/>"Turn"
   </button>
   <button class="ghost" disabled={editing.selected is none} on.click={editing.remove_selected()}>
     <Icon name={icons.trash_2}/>"Remove"
   </button>
+}
+
+view EditLabel() {
+  var is_open = false
+
+  fn save(rating: Rating) {
+    editing.relabel_selected(rating)
+    @is_open = false
+  }
+
+  <button class="ghost" disabled={editing.selected is none} on.click={@is_open = true}>
+    <Icon name={icons.tag}/>"Edit label"
+  </button>
+  if @is_open and editing.selected is some(chosen) {
+    <LabelForm rating={chosen.rating} on.save={save(value)} on.close={@is_open = false}/>
+  }
 }
 
 fn describe(model: Model) -> Text {
