@@ -23,13 +23,25 @@ main {
 }
 
 h1 { font-size: 1.9rem }
-h2 { font-size: 1.35rem }
+h2 { font-family: var(--font-heading); font-size: 1.35rem }
 
 .masthead { grid-column: 1 / -1; display: flex; flex-wrap: wrap; gap: .5rem; align-items: center }
 .masthead hgroup { margin-inline-end: auto }
 
 .sheet { padding: 1rem; border: 1px solid var(--border); border-radius: .9rem; background: var(--card) }
-aside { display: grid; gap: .7rem; align-content: start }
+main > .sheet { grid-column: 1 }
+.sheet > p { margin-block: .5rem .75rem }
+
+aside { display: grid; gap: .7rem; align-self: start }
+
+@media (width >= 64rem) {
+  aside { grid-area: 2 / 2 / span 4 }
+}
+
+/* The comparison stays in sight, where the window is tall enough for all of it. */
+@media (width >= 64rem) and (height >= 42rem) {
+  aside { position: sticky; top: 1rem }
+}
 
 .fields { display: grid; grid-template-columns: repeat(2, minmax(0, 1fr)); gap: .6rem .75rem; align-items: end }
 .fields label { margin: 0; font-size: .8rem }

@@ -6,6 +6,7 @@ import ./state/editing
 import ./state/saved
 import ./state/viewing
 import ./views/bench { Bench }
+import ./views/diagram { Diagram }
 import ./views/settings { SettingsFields }
 import ./views/verdict { Comparison, Verdict }
 
@@ -32,6 +33,7 @@ view Page() {
       <Comparison plan={@plan}/>
       <SettingsFields/>
     </aside>
+    <Diagram plan={@plan} reports={@reports}/>
     <tooltips.Tooltips/>
     <toasts.ToastList/>
   </main>

@@ -16,14 +16,23 @@ pub table State | label: Str {
 
 // `darkest` is none for a chain that has no shade on it.
 pub data ChainReport { state: State, darkest: Square? }
-pub data PanelReport { key number: Int, panel: Panel, output: Output, chains: List<ChainReport> }
+
+// `sunlit_milliamps` is what each of its chains could carry at this time with no shade.
+pub data PanelReport {
+  key number: Int,
+  panel: Panel,
+  output: Output,
+  chains: List<ChainReport>,
+  sunlit_milliamps: Int,
+}
 
 pub fn panel_reports(plan: Plan, wiring: Wiring, time: Time) -> List<PanelReport> {
   var reports = List<PanelReport>()
   for i, output in plan.outputs(wiring, time) {
     panel = plan.layout.panels[i]
     chains = chain_reports(panel, output, plan.shadows_at(time))
-    reports.push(PanelReport { number: i + 1, panel, output, chains })
+    sunlit_milliamps = panel.lit_chain(0, Shadows(), time).limit
+    reports.push(PanelReport { number: i + 1, panel, output, chains, sunlit_milliamps })
   }
 
   reports

@@ -7,10 +7,14 @@ pub fn watts(microwatts: Int) -> Text { "{from_micro(microwatts).with_commas()} 
 
 pub fn energy(watt_hours: Int) -> Text { "{watt_hours.with_commas()} Wh" }
 
+pub fn volts(millivolts: Int) -> Text { in_tenths((millivolts + 50) / 100, "V") }
+
+pub fn amps(milliamps: Int) -> Text { in_tenths((milliamps + 50) / 100, "A") }
+
 // Rounds up to a tenth, so that a peak that's over a limit never looks as if it's within it.
 pub fn at_most(thousandths: Int, unit: Str) -> Text { in_tenths(thousandths.ceil_div(100), unit) }
 
-pub fn in_tenths(tenths: Int, unit: Str) -> Text {
+fn in_tenths(tenths: Int, unit: Str) -> Text {
   if tenths % 10 == 0 { "{tenths / 10} {unit}" } else { "{tenths / 10}.{tenths % 10} {unit}" }
 }
 

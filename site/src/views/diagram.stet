@@ -1,0 +1,124 @@
+// The wiring, from each panel down to the battery, with the reason for what each panel gives.
+import icons { Icon }
+import ../rules/explain { PanelReport }
+import ../rules/planning { Plan }
+import ../rules/shading { Time }
+import ../rules/wiring { Wiring }
+import ../state/viewing
+import ./gauge { Gauge }
+import ./words
+
+type Place = first | later | last
+
+// One row's two wires, in a box of 60 by 100 whose right edge has terminals at 35 and 65.
+table wires(wiring: Wiring, place: Place) -> (Str, Str) {
+  _       | :first => ("M60 35H12V100", "M60 65H36V100")
+  _       | :last  => ("M12 0V65H60", "M36 0V35H60")
+  :series | :later => ("M12 0V100M36 0V35H60", "M60 65H36V100")
+  _       | :later => ("M12 0V100M12 35H60", "M36 0V100M36 65H60")
+}
+
+pub view Diagram(plan: Plan, reports: [PanelReport]) {
+  tallest = reports.map(report => report.sunlit_milliamps).max() else return
+
+  <section class="sheet diagram">
+    <header>
+      <h2>"Follow the current"</h2>
+      <select
+        aria-label="Wiring in the diagram"
+        value={viewing.wiring}
+        on.change={viewing.show_wiring(value)}
+      >
+        for wiring in Wiring.all { <option value={wiring.name}>{wiring.label}</option> }
+      </select>
+      <select
+        aria-label="Time in the diagram"
+        value={viewing.time}
+        on.change={viewing.show_time(value)}
+      >
+        for time in Time.all { <option value={time.name}>{words.when(time)}</option> }
+      </select>
+    </header>
+    <p class="muted">
+      "{principle(viewing.wiring)} Each bar is a chain of cells, as tall as the current that its darkest cell lets through. "
+      "Gold is the power that's taken from it, and a chain that can't reach the line is skipped."
+    </p>
+    <ol>
+      for report in reports { <PanelRow report={report} tallest={tallest}/> }
+      <li>
+        <Wires place={:last} has_controller={viewing.wiring != :separate}/>
+        <span class="battery">
+          <Icon name={icons.battery_charging}/><Icon name={icons.refrigerator}/>
+        </span>
+        <p class="total">
+          <strong>{words.watts(plan.microwatts(viewing.wiring, viewing.time))}</strong>
+          " for the battery and the fridge"
+        </p>
+      </li>
+    </ol>
+  </section>
+}
+
+view PanelRow(report: PanelReport, tallest: Int) {
+  output = report.output
+
+  <li>
+    <Wires
+      place={if report.number == 1 { :first } else { :later }}
+      has_controller={viewing.wiring == :separate}
+    />
+    <Gauge report={report} tallest={tallest}/>
+    <p>
+      <span class="sum">
+        <strong>"#{report.number} gives {words.watts(output.microwatts())}"</strong>
+        " ({words.volts(output.millivolts)} × {words.amps(output.milliamps)})"
+      </span>
+      <span class="why muted">{reason(report, viewing.wiring)}</span>
+    </p>
+  </li>
+}
+
+view Wires(place: Place, has_controller: Bool) {
+  (negative, positive) = wires(viewing.wiring, place)
+
+  <span class="wires">
+    <svg viewBox="0 0 60 100" preserveAspectRatio="none" aria-hidden="true">
+      <path class="negative" d={negative}/>
+      <path class="positive" d={positive}/>
+    </svg>
+  </span>
+  if has_controller { <span class="controller">"Controller"</span> }
+}
+
+table principle(wiring: Wiring) -> Str {
+  :series   => "In series, one current has to pass through every panel."
+  :parallel => "In parallel, every panel has to work at the same voltage."
+  :separate => "With a controller of its own, each panel finds its own best current."
+}
+
+fn reason(report: PanelReport, wiring: Wiring) -> Text {
+  states = report.chains.map(chain => chain.state)
+  current = words.amps(report.output.milliamps)
+  skipped = states.count(state => state == :bypassed)
+  if states.has(:idle) { return "It can't reach the voltage that the others work at." }
+  if skipped == states.size {
+    return "No chain can carry {current}, so the current skips the whole panel."
+  }
+
+  var causes = List<Text>()
+  if skipped > 0 {
+    causes.push(
+      "The current skips {skipped.with_noun("chain", "chains")} that can't carry {current}."
+    )
+  }
+
+  if states.has(:limited) {
+    causes.push("Its darkest working cell lets only {current} through.")
+  } else if states.has(:held) {
+    causes.push(
+      "It could give more, but a weaker panel sets the {if wiring == :series { "current" } else { "voltage" }}."
+    )
+  }
+
+  if causes.is_empty() { "Every chain is at full power." } else { causes.join(" ") }
+}

@@ -1,0 +1,48 @@
+import test_tabs { BrowserTab, css, open_tab }
+import ../helpers { add_panel, drag, text_of }
+
+with test_tabs
+
+// The width and height of a bar for the first panel's first chain. A full one is 66 by 52.
+fn first_bar(tab: BrowserTab, kind: Str) -> List<F64?> {
+  bar = css("li:first-child .gauge g:first-of-type .{kind}")
+  ["width", "height"].map(side => (try tab.attribute(bar, side)).to_float())
+}
+
+test "in series, the current skips the panels under the rope" {
+  tab = open_tab("/")
+  expect tab.texts(css(".sum"))[..2]
+    == ["#1 gives 0 W (0 V × 10 A)", "#2 gives 180 W (18 V × 10 A)"]
+  expect tab.texts(css(".why"))[..2] == [
+    "No chain can carry 10 A, so the current skips the whole panel.",
+    "Every chain is at full power.",
+  ]
+  expect tab.texts(css(".gauge text"))[..4] == ["4 A", "4 A", "10 A", "10 A"]
+  expect first_bar(tab, "limit") == [66.0, 20.8] and first_bar(tab, "taken")[0] == 0.0
+  expect (tab.count(css(".gauge .diode")), tab.count(css(".controller"))) == (4, 1)
+  expect text_of(tab, ".total strong") == "360 W"
+}
+
+test "separately, the shaded panels keep working at a lower current" {
+  tab = open_tab("/")
+  tab.type("Wiring in the diagram", "Separate controllers")
+  expect tab.texts(css(".why"))[0] == "Its darkest working cell lets only 4 A through."
+  expect first_bar(tab, "taken") == [66.0, 20.8]
+  expect (tab.count(css(".gauge .diode")), tab.count(css(".controller"))) == (0, 4)
+  expect text_of(tab, ".total strong") == "504 W"
+  tab.type("Time in the diagram", "in the afternoon")
+  expect tab.texts(css(".why"))[2] == "The current skips 1 chain that can't carry 5 A."
+  expect first_bar(tab, "taken") == [66.0, 52.0]
+}
+
+test "a sunlit panel says when a weaker one holds it back" {
+  tab = open_tab("/")
+  tab.click("Clear noon")
+  tab.click("Light")
+  drag(tab, [(5, 0), (5, 17)])
+  expect tab.texts(css(".why"))[1] == "It could give more, but a weaker panel sets the current."
+  add_panel(tab, "160 W, 32 cells in 2 chains")
+  tab.type("Wiring in the diagram", "Parallel")
+  expect tab.texts(css(".sum"))[1] == "#2 gives 160 W (16 V × 10 A)"
+  expect tab.texts(css(".why"))[1] == "It could give more, but a weaker panel sets the voltage."
+}
