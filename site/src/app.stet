@@ -7,6 +7,7 @@ import ./state/saved
 import ./state/viewing
 import ./views/bench { Bench }
 import ./views/diagram { Diagram }
+import ./views/figures { Assumptions, FiguresTable }
 import ./views/settings { SettingsFields }
 import ./views/verdict { Comparison, Verdict }
 
@@ -34,6 +35,8 @@ view Page() {
       <SettingsFields/>
     </aside>
     <Diagram plan={@plan} reports={@reports}/>
+    <FiguresTable plan={@plan}/>
+    <Assumptions/>
     <tooltips.Tooltips/>
     <toasts.ToastList/>
   </main>

@@ -1,0 +1,103 @@
+// Every figure side by side, and the model that they come from.
+import fields
+import extra/data_table
+import ../rules/controller { cold_margin_percent }
+import ../rules/planning { Plan }
+import ../rules/wiring { Wiring }
+import ./words
+
+// The three times are in microwatts.
+data Figures {
+  wiring: Wiring,
+  morning: Int,
+  noon: Int,
+  afternoon: Int,
+  watt_hours: Int,
+  millivolts: Int,
+  milliamps: Int,
+}
+
+Figures is fields.Fields
+
+fn figures_for(plan: Plan, wiring: Wiring) -> Figures {
+  peak = controller.peak(wiring, plan.layout.panels)
+  Figures {
+    wiring,
+    morning: plan.microwatts(wiring, :morning),
+    noon: plan.microwatts(wiring, :noon),
+    afternoon: plan.microwatts(wiring, :afternoon),
+    watt_hours: plan.watt_hours(wiring),
+    millivolts: peak.millivolts,
+    milliamps: peak.milliamps,
+  }
+}
+
+pub view FiguresTable(plan: Plan) {
+  live columns = [
+    data_table.column("wiring", "Wiring"),
+    data_table.column("morning", "Morning", sortable: false, numeric: true),
+    data_table.column("noon", "Noon", sortable: false, numeric: true),
+    data_table.column("afternoon", "Afternoon", sortable: false, numeric: true),
+    data_table.column("watt_hours", "Whole day", numeric: true),
+    data_table.column("millivolts", "Peak voltage", numeric: true),
+    data_table.column("milliamps", "Peak current", numeric: true),
+  ]
+  live rows = Wiring.all.map(wiring => figures_for(plan, wiring))
+  live table = data_table.table(@rows, row => row.wiring.name, @columns)
+
+  <section class="sheet figures">
+    <h2>"Side by side"</h2>
+    <p class="muted">
+      "The peaks are the most that one controller could get once the shade has moved off: the labels' short-circuit "
+      "current, and their open-circuit voltage plus {cold_margin_percent}% for a cold morning."
+    </p>
+    <data_table.Table table={@table} label="The three wirings">
+      view cell(row, field) { <Figure plan={plan} row={row} field={field}/> }
+    </data_table.Table>
+  </section>
+}
+
+view Figure(plan: Plan, row: Figures, field: Str) {
+  peak = controller.Peak { millivolts: row.millivolts, milliamps: row.milliamps }
+
+  match field {
+    "morning" => "{words.watts(row.morning)}"
+    "noon" => "{words.watts(row.noon)}"
+    "afternoon" => "{words.watts(row.afternoon)}"
+    "watt_hours" => <strong>{words.energy(row.watt_hours)}</strong>
+    "millivolts" => <PeakFigure
+      text={words.at_most(row.millivolts, "V")}
+      is_over={peak.is_over_voltage(plan.settings)}
+    />
+    "milliamps" => <PeakFigure
+      text={words.at_most(row.milliamps, "A")}
+      is_over={peak.is_over_current(plan.settings)}
+    />
+    else => "{row.wiring.label}"
+  }
+}
+
+view PeakFigure(text: Str, is_over: Bool) {
+  if is_over { <span class="danger">"{text}, too high"</span> } else { "{text}" }
+}
+
+pub view Assumptions() {
+  <details class="sheet">
+    <summary>"How the model works, and what it leaves out"</summary>
+    <ul>
+      <li>
+        "Two rows of cells make a chain. The same current passes through all of them, so the darkest cell limits the chain, as one kink limits a hose."
+      </li>
+      <li>
+        "Each chain has a bypass diode. A larger current goes round the chain, which then gives nothing. A controller always finds the current that gives the most power."
+      </li>
+      <li>
+        "The morning and afternoon sun is half as strong as noon's. So noon brings half of an unshaded day's energy, and the others a quarter each. “Full sun” is the day's peak sun hours: about 5 in the tropics."
+      </li>
+      <li>"If you know the fridge's use in amp-hours, multiply that by the battery's voltage."</li>
+      <li>
+        "Nothing is lost to heat, diodes, cables or the battery, and a controller can use any voltage, however low. A real boat gets less, so check with the makers before you rewire."
+      </li>
+    </ul>
+  </details>
+}

@@ -1,0 +1,13 @@
+import test_tabs { css, open_tab }
+import ../helpers { enter }
+
+test "the table has every figure, and says which limit is passed" with test_tabs {
+  tab = open_tab("/")
+  enter(tab, "Controller max voltage V", "75")
+  enter(tab, "Controller max current A", "15")
+  expect tab.texts(css(".figures tbody tr")) == [
+    "Series 180 W 360 W 270 W 2,025 Wh 96.8 V, too high 10.5 A",
+    "Parallel 198 W 504 W 252 W 2,385 Wh 24.2 V 42 A, too high",
+    "Separate controllers 216 W 504 W 270 W 2,475 Wh 24.2 V 10.5 A",
+  ]
+}
