@@ -8,6 +8,7 @@ import ./state/viewing
 import ./views/bench { Bench }
 import ./views/diagram { Diagram }
 import ./views/figures { Assumptions, FiguresTable }
+import ./views/keys { KeyHelp }
 import ./views/settings { SettingsFields }
 import ./views/verdict { Comparison, Verdict }
 
@@ -15,7 +16,7 @@ view Page() {
   live plan = editing.plan
   live reports = explain.panel_reports(@plan, viewing.wiring, viewing.time)
 
-  <main>
+  <main on.keydown={keys.on_page(event)}>
     <header class="masthead">
       <hgroup>
         <h1>"Shade on Solar Panels"</h1>
@@ -27,6 +28,9 @@ view Page() {
       <button class="ghost" disabled={not saved.can_redo} on.click={saved.step_forward()}>
         <Icon name={icons.redo_2}/>"Redo"
       </button>
+      <button class="ghost wide-only" on.click={keys.open_help()}>
+        <Icon name={icons.keyboard}/>"Keys"
+      </button>
     </header>
     <Bench plan={@plan} reports={@reports}/>
     <aside>
@@ -37,6 +41,7 @@ view Page() {
     <Diagram plan={@plan} reports={@reports}/>
     <FiguresTable plan={@plan}/>
     <Assumptions/>
+    <KeyHelp/>
     <tooltips.Tooltips/>
     <toasts.ToastList/>
   </main>

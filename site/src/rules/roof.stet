@@ -10,6 +10,7 @@ pub data Square { x: Int, y: Int }
 pub data Area { left: Int, top: Int, right: Int, bottom: Int }
 
 pub const whole = Area { left: 0, top: 0, right: length, bottom: width }
+pub const middle = Square { x: length / 2, y: width / 2 }
 
 pub fn Area.has(self, square: Square) -> Bool {
   @left <= square.x < @right and @top <= square.y < @bottom

@@ -75,6 +75,19 @@ pub fn point_at(square: Square) {
   if edit @gesture is some(drag) { drag.move_to(square) }
 }
 
+// For the keyboard, the cursor starts in the middle of the roof and stays on it.
+pub fn step_cursor(dx: Int, dy: Int) {
+  from = @cursor else roof.middle
+  point_at(Square {
+    x: (from.x + dx).clamp(0, roof.length - 1),
+    y: (from.y + dy).clamp(0, roof.width - 1),
+  })
+}
+
+pub fn press_or_release() {
+  if @is_dragging { finish() } else { begin(@cursor else roof.middle) }
+}
+
 pub fn point_away() {
   if not @is_dragging { @cursor = none }
 }

@@ -1,4 +1,5 @@
 .sea {
+  position: relative;
   container-type: inline-size;
   overflow: clip;
   background: linear-gradient(var(--sunward), var(--glow), transparent 70%), light-dark(#1593a5, #0d5867);
@@ -34,3 +35,7 @@
 .cursor { pointer-events: none; fill: #fff4; stroke: #f76707; stroke-width: .12 }
 
 .hint { position: relative; margin: 0; padding: .3rem 1rem; background: #12333f; color: #e6f4f5; font-size: .8rem; text-align: center }
+
+.roof-keys { display: none; position: absolute; inset: 0 0 auto; margin: 0; padding: .2rem; background: #12333fe0; color: #fff; font-size: .8rem; text-align: center }
+.sea:has(.roof:focus-visible) .roof-keys { display: block }
+.roof:focus:not(:focus-visible) { outline: none }

@@ -6,6 +6,7 @@ import ../rules/shading { Shadows }
 import ../state/editing
 import ../state/viewing
 import ./boat { Boat }
+import ./keys
 import ./panel_art { PanelArt, PanelTag, ShadeOver }
 
 pub view Deck(reports: [PanelReport], shadows: Shadows) {
@@ -27,8 +28,23 @@ pub view Deck(reports: [PanelReport], shadows: Shadows) {
         }
       </Surface>
     </div>
-    <p class="hint">{editing.tool.hint}</p>
+    <p id="roof-keys" class="roof-keys">"Arrows move. Space begins and ends a drag."</p>
+    <p class="hint" aria-live="polite">
+      {cell_under_cursor(reports, shadows) else editing.tool.hint}
+    </p>
   </div>
+}
+
+fn cell_under_cursor(reports: [PanelReport], shadows: Shadows) -> Text? {
+  square = try editing.cursor
+  report = try reports.first_where(it => it.panel.area().has(square))
+  for i, chain in report.chains {
+    if report.panel.chain_cells(i).has(square) {
+      return "{shadows.at(square).label} shade here. Chain {i + 1} of #{report.number}: {chain.state.label.lower_ascii()}."
+    }
+  }
+
+  none
 }
 
 view Outline(area: Area, ...rect) {
@@ -63,6 +79,13 @@ view Surface(children: view()) {
     viewBox="0 0 {roof.length} {roof.width}"
     role="application"
     aria-label="Roof"
+    tabindex="0"
+    aria-describedby="roof-keys"
+    on.keydown={keys.on_roof(event)}
+    on.blur={
+      editing.cancel()
+      editing.point_away()
+    }
     on.pointerdown={press(event)}
     on.pointermove={
       if @holder is none or @holder == event.id { editing.point_at(square_under(event)) }

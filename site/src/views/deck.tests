@@ -67,3 +67,9 @@ test "a touch that's interrupted paints nothing, and a second finger is ignored"
   tab.finger_up()
   expect tab.texts(css(".cost strong"))[0] == "10 of 144 cells"
 }
+
+test "pointing at a cell says how its chain is doing" {
+  tab = open_tab("/")
+  point(tab, (4, 5))
+  expect text_of(tab, ".hint") == "No shade here. Chain 2 of #1: bypassed."
+}
