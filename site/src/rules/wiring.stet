@@ -48,18 +48,46 @@ fn at_voltage(chains: [Chain], millivolts: Int) -> Output {
   Output { chains, millivolts: if milliamps == 0 { 0 } else { millivolts }, milliamps }
 }
 
+// What a controller takes from all of its panels together.
+pub data Draw { millivolts: Int, milliamps: Int }
+
+pub fn Draw.microwatts(self) -> Int { @millivolts * @milliamps }
+
+// The draws that a shared controller chooses among, with the most powerful first. At each of them,
+// some chain is just at its limit.
+pub fn Wiring.draws(self, panels: [List<Chain>]) -> List<Draw> {
+  var found = List<Draw>()
+  for chains in panels {
+    for chain in chains {
+      draw = match self {
+        :series => Draw {
+          millivolts: panels.sum(other => voltage_at(other, chain.limit)),
+          milliamps: chain.limit,
+        }
+        :parallel => {
+          millivolts = voltage_at(chains, chain.limit)
+          Draw { millivolts, milliamps: panels.sum(other => current_at(other, millivolts)) }
+        }
+        :separate => return []
+      }
+
+      if not found.has(draw) { found.push(draw) }
+    }
+  }
+
+  found.sorted_by(draw => -draw.microwatts())
+}
+
 // In series, one current passes through every panel.
 fn in_series(panels: [List<Chain>]) -> List<Output> {
   milliamps = best_current(panels.flat_map(chains => chains))
   panels.map(chains => at_current(chains, milliamps))
 }
 
-// In parallel, the panels share one voltage. The best is one that some panel only just reaches.
+// In parallel, the panels share one voltage.
 fn in_parallel(panels: [List<Chain>]) -> List<Output> {
-  voltages = panels.flat_map(chains => chains.map(chain => voltage_at(chains, chain.limit)))
-  best =
-    voltages.max_by(voltage => voltage * panels.sum(chains => current_at(chains, voltage))) else 0
-  panels.map(chains => at_voltage(chains, best))
+  millivolts = Wiring.parallel.draws(panels).first()?.millivolts else 0
+  panels.map(chains => at_voltage(chains, millivolts))
 }
 
 // With a controller of its own, a panel works at its own best current.

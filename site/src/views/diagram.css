@@ -2,7 +2,8 @@ header { display: flex; flex-wrap: wrap; gap: .5rem; align-items: center }
 h2 { margin-inline-end: auto }
 select { width: auto }
 
-ol { margin: 0; padding: 0 }
+.circuit { display: flex; flex-wrap: wrap; gap: 1rem; align-items: start }
+ol { flex: 99 1 28rem; margin: 0; padding: 0 }
 li { display: flex; align-items: center; min-height: 5.75rem; margin: 0 }
 li p { flex: 1; margin: 0 0 0 1rem }
 .why { display: block }

@@ -6,6 +6,7 @@ import ../rules/shading { Time }
 import ../rules/wiring { Wiring }
 import ../state/viewing
 import ./gauge { Gauge }
+import ./options { Options }
 import ./words
 
 type Place = first | later | last
@@ -41,21 +42,24 @@ pub view Diagram(plan: Plan, reports: [PanelReport]) {
     </header>
     <p class="muted">
       "{principle(viewing.wiring)} Each bar is a chain of cells, as tall as the current that its darkest cell lets through. "
-      "Gold is the power that's taken from it, and a chain that can't reach the line is skipped."
+      "Gold is power that's taken, and blue goes unused. A chain that can't reach the white line is skipped."
     </p>
-    <ol>
-      for report in reports { <PanelRow report={report} tallest={tallest}/> }
-      <li>
-        <Wires place={:last} has_controller={viewing.wiring != :separate}/>
-        <span class="battery">
-          <Icon name={icons.battery_charging}/><Icon name={icons.refrigerator}/>
-        </span>
-        <p class="total">
-          <strong>{words.watts(plan.microwatts(viewing.wiring, viewing.time))}</strong>
-          " for the battery and the fridge"
-        </p>
-      </li>
-    </ol>
+    <div class="circuit">
+      <ol>
+        for report in reports { <PanelRow report={report} tallest={tallest}/> }
+        <li>
+          <Wires place={:last} has_controller={viewing.wiring != :separate}/>
+          <span class="battery">
+            <Icon name={icons.battery_charging}/><Icon name={icons.refrigerator}/>
+          </span>
+          <p class="total">
+            <strong>{words.watts(plan.microwatts(viewing.wiring, viewing.time))}</strong>
+            " for the battery and the fridge"
+          </p>
+        </li>
+      </ol>
+      <Options draws={viewing.wiring.draws(plan.chains(viewing.time))}/>
+    </div>
   </section>
 }
 

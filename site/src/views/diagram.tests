@@ -46,3 +46,12 @@ test "a sunlit panel says when a weaker one holds it back" {
   expect tab.texts(css(".sum"))[1] == "#2 gives 160 W (16 V × 10 A)"
   expect tab.texts(css(".why"))[1] == "It could give more, but a weaker panel sets the voltage."
 }
+
+test "a shared controller's choices are listed, if it has more than one" {
+  tab = open_tab("/")
+  expect text_of(tab, ".option") == "36 V × 10 A = 360 W | 72 V × 4 A = 288 W"
+  tab.click(css(".choice-parallel"))
+  expect text_of(tab, ".option") == ""
+  tab.click("Afternoon")
+  expect text_of(tab, ".option") == "18 V × 14 A = 252 W | 9 V × 20 A = 180 W"
+}
