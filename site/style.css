@@ -30,6 +30,7 @@ h2 { font-family: var(--font-heading); font-size: 1.35rem }
 
 .sheet { padding: 1rem; border: 1px solid var(--border); border-radius: .9rem; background: var(--card) }
 main > .sheet { grid-column: 1 }
+details.sheet { padding-block: .25rem }
 .sheet > p { margin-block: .5rem .75rem }
 
 aside { display: grid; gap: .7rem; align-self: start }

@@ -27,7 +27,7 @@
 }
 
 /* Shade that misses the panels costs nothing, so it's drawn softly. */
-.bare { opacity: .55; filter: blur(.22px) }
+.bare { opacity: .6 }
 
 .selection { fill: none; stroke: #f76707; stroke-width: .25 }
 .tool-panels { cursor: default }

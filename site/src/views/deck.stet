@@ -14,7 +14,10 @@ pub view Deck(reports: [PanelReport], shadows: Shadows) {
     <div class="scene">
       <Boat/>
       <Surface>
-        <g class="bare"><ShadeOver squares={roof.whole.squares()} shadows={shadows}/></g>
+        <filter id="soft" filterUnits="userSpaceOnUse"><feGaussianBlur stdDeviation=".36"/></filter>
+        <g class="bare" filter="url(#soft)">
+          <ShadeOver squares={roof.whole.squares()} shadows={shadows}/>
+        </g>
         for report in reports { <PanelArt report={report} shadows={shadows}/> }
         if editing.selected_index is some(index) and reports.get(index) is some(chosen) {
           <Outline class="selection" area={chosen.panel.area()}/>

@@ -1,5 +1,5 @@
 header { display: flex; flex-wrap: wrap; gap: .5rem; align-items: center }
-h2 { margin-inline-end: auto }
+h2 { margin: 0 auto 0 0 }
 select { width: auto }
 
 .circuit { display: flex; flex-wrap: wrap; gap: 1rem; align-items: start }
@@ -14,7 +14,7 @@ li p { flex: 1; margin: 0 0 0 1rem }
 .negative { stroke: light-dark(#33444f, #a9b8c2) }
 .positive { stroke: #e03131 }
 
-.controller, .battery { flex: none; align-self: stretch; margin-block: .4rem; border-radius: .4rem }
+.controller, .battery { flex: none; align-self: stretch; margin: .4rem 0; border-radius: .4rem }
 .controller { padding: .1rem .3rem; background: #0b7285; color: #fff; font-size: .72rem; text-align: center; writing-mode: vertical-rl; rotate: 180deg }
 .battery { display: flex; gap: .3rem; align-items: center; padding-inline: .8rem; background: #12333f; color: var(--power); font-size: 1.75rem }
 

@@ -1,5 +1,8 @@
-.frame { fill: #86a6dd; stroke: #66788c; stroke-width: .2; paint-order: stroke }
+.frame { fill: #9bb0d6; stroke: #66788c; stroke-width: .2; paint-order: stroke }
 .cells { fill: var(--cell); stroke: var(--cell); stroke-width: .2; stroke-linejoin: round }
+
+/* A chain that gives nothing goes gray, which shows how far one dark cell reaches. */
+.bypassed, .idle { --cell: #667085 }
 
 .shade { fill: var(--shadow) }
 .shade-light { opacity: .36 }

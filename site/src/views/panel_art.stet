@@ -16,7 +16,12 @@ pub view PanelArt(report: PanelReport, shadows: Shadows) {
       height={area.bottom - area.top}
       rx=".1"
     />
-    <path class="cells" d={outline(area.squares(), inset: 0.125)}/>
+    for i, chain in report.chains key i {
+      <path
+        class="cells {chain.state.name}"
+        d={outline(report.panel.chain_cells(i), inset: 0.125)}
+      />
+    }
     <ShadeOver squares={area.squares()} shadows={shadows}/>
     for i, chain in report.chains key i {
       <Current cells={report.panel.chain_cells(i)} chain={chain}/>

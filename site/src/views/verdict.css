@@ -18,7 +18,12 @@
 .choice:hover { border-color: var(--primary-text) }
 .choice[aria-pressed=true] { border-color: var(--primary-text); box-shadow: 0 0 0 1.5px var(--primary-text) }
 
-.line { display: flex; justify-content: space-between; align-items: center; gap: .5rem; min-height: 1.3rem }
+/* A dot like a radio button's shows which wiring is on the boat. */
+.choice strong { display: flex; gap: .45rem; align-items: center }
+.choice strong::before { content: ""; flex: none; width: .85rem; height: .85rem; border: 1.5px solid var(--muted-foreground); border-radius: 50% }
+.choice[aria-pressed=true] strong::before { border: .27rem solid var(--primary-text) }
+
+.line { display: flex; flex-wrap: wrap; justify-content: space-between; align-items: center; gap: .5rem; min-height: 1.3rem }
 .energy, .covered { font-size: .8rem; font-variant-numeric: tabular-nums }
 
 .bar { position: relative; height: .75rem; background: var(--muted) }
