@@ -1,5 +1,9 @@
-import test_tabs { css, open_tab }
-import ./helpers { panel_watts, text_of }
+import json
+import test_tabs { BrowserTab, css, open_blank_tab, open_tab }
+import ./helpers { drag, panel_watts, text_of }
+import ./rules/panel { Panel, Rating, Reading }
+import ./rules/planning { Plan, Settings }
+import ./rules/roof { Square }
 
 with test_tabs
 
@@ -36,4 +40,50 @@ test "the page fits a phone" {
 test "random use breaks nothing" {
   set_time_limit(120s)
   open_tab("/").run_random_steps(60)
+}
+
+fn open_plan(plan: Plan) -> BrowserTab {
+  tab = open_blank_tab()
+  tab.store(:local, "plan", json.encode(plan))
+  tab.visit("/")
+  tab
+}
+
+// Fourteen small panels, with the same figure in all four places on their labels.
+fn full_roof(figure: Reading, settings: Settings) -> Plan {
+  rating = Rating { volts: figure, amps: figure, open_volts: figure, short_amps: figure }
+  var plan = Plan { settings }
+  while plan.layout.place_for(:compact) is some(found) {
+    expect plan.layout.add(Panel { ..found, rating })
+  }
+
+  plan
+}
+
+test "a full roof of the largest labels adds up, and has no room to turn a panel" {
+  tab = open_plan(full_roof(999.99, Settings { fridge_watt_hours: 1, sun_hours: 12 }))
+  expect tab.texts(css(".energy")) == List.filled(3, "167,996,640 Wh")
+  tab.click("Panels")
+  drag(tab, [(1, 1)])
+  tab.click("Turn")
+  expect tab.is_visible("There's no room to turn this panel.") and tab.is_disabled("Undo")
+}
+
+test "the smallest labels in the deepest shade still draw" {
+  var plan = full_roof(0.1, Settings { sun_hours: 0.1 })
+  plan.paint(:noon, roof.whole.squares(), :deep)
+  tab = open_plan(plan)
+  expect text_of(tab, ".cost strong") == "448 of 448 cells | 90% of the power"
+  expect tab.count(css(".gauge")) == 14
+}
+
+test "a panel that can't reach the shared voltage says so, on the roof and in the diagram" {
+  var plan = Plan {}
+  expect plan.layout.add(Panel(:compact, 0, 0)) and plan.layout.add(Panel(:large, 0, 5))
+  plan.paint(:noon, [Square { x: 2, y: 0 }], :light)
+  tab = open_plan(plan)
+  expect not tab.is_visible("Voltage too low")
+  tab.click(css(".choice-parallel"))
+  expect tab.is_visible("Voltage too low") and panel_watts(tab) == [0, 300]
+  expect tab.texts(css(".why"))[0] == "It can't reach the voltage that the others work at."
 }

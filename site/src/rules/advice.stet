@@ -10,6 +10,7 @@ pub fn is_allowed(plan: Plan, wiring: Wiring) -> Bool {
 // The allowed wiring that gives the most energy. A tie goes to the simplest, which comes first.
 pub fn best(plan: Plan) -> Wiring? {
   claim if result is some(chosen) { not overloads(chosen, plan.layout.panels, plan.settings) }
+  claim if result is some(chosen) { is_allowed(plan, chosen) }
   claim every other: Wiring {
     if is_allowed(plan, other) and not plan.layout.panels.is_empty() {
       result is some(chosen) and plan.watt_hours(chosen) >= plan.watt_hours(other)

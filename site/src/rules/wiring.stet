@@ -56,6 +56,8 @@ pub fn Draw.microwatts(self) -> Int { @millivolts * @milliamps }
 // The draws that a shared controller chooses among, with the most powerful first. At each of them,
 // some chain is just at its limit.
 pub fn Wiring.draws(self, panels: [List<Chain>]) -> List<Draw> {
+  claim every draw in result { draw.millivolts >= 0 }
+
   var found = List<Draw>()
   for chains in panels {
     for chain in chains {
@@ -97,6 +99,16 @@ fn alone(chains: [Chain]) -> Output { at_current(chains, best_current(chains)) }
 pub fn Wiring.run(self, panels: [List<Chain>]) -> List<Output> {
   claim result.size == panels.size
   claim every i, output in result { identical(output.chains, panels[i]) }
+  claim every a in result {
+    every b in result {
+      match self {
+        :series => a.milliamps == b.milliamps
+        :parallel => a.millivolts == b.millivolts or a.milliamps == 0 or b.milliamps == 0
+        :separate => true
+      }
+    }
+  }
+
   claim if self == :separate {
     every output in result {
       output.millivolts * output.milliamps == most_power(output.chains)

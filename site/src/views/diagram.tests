@@ -55,3 +55,11 @@ test "a shared controller's choices are listed, if it has more than one" {
   tab.click("Afternoon")
   expect text_of(tab, ".option") == "18 V × 14 A = 252 W | 9 V × 20 A = 180 W"
 }
+
+test "the second panel's negative wire comes from the first panel only in series" {
+  tab = open_tab("/")
+  wire = css("li:nth-child(2) .negative")
+  expect tab.attribute(wire, "d") == "M12 0V100M36 0V35H60"
+  tab.click(css(".choice-parallel"))
+  expect tab.attribute(wire, "d") == "M12 0V100M12 35H60"
+}
