@@ -46,6 +46,8 @@ view Cost(plan: Plan) {
   shaded = plan.shaded_cell_count(time)
   power = words.watts(plan.microwatts(wiring, time))
 
+  possible = words.watts(plan.unshaded().microwatts(wiring, time))
+
   if plan.layout.panels.is_empty() {
     "The roof is bare. Choose Panels, and add one to begin."
   } else if shaded == 0 {
@@ -53,6 +55,6 @@ view Cost(plan: Plan) {
   } else {
     "Shade on " <strong>"{shaded} of {plan.cell_count()} cells"</strong>
     " costs " <strong>"{explain.percent_lost(plan, wiring, time)}% of the power"</strong>
-    " {words.how(wiring)}, which leaves {power} of {words.watts(plan.unshaded().microwatts(wiring, time))}."
+    " {words.how(wiring)}, which leaves {power} of {possible}."
   }
 }

@@ -43,7 +43,8 @@ fn cell_under_cursor(reports: [PanelReport], shadows: Shadows) -> Text? {
   report = try reports.first_where(it => it.panel.area().has(square))
   for i, chain in report.chains {
     if report.panel.chain_cells(i).has(square) {
-      return "{shadows.at(square).label} shade here. Chain {i + 1} of #{report.number}: {chain.state.label.lower_ascii()}."
+      (shade, state) = (shadows.at(square).label, chain.state.label.lower_ascii())
+      return "{shade} shade here. Chain {i + 1} of #{report.number}: {state}."
     }
   }
 

@@ -41,8 +41,9 @@ pub view Diagram(plan: Plan, reports: [PanelReport]) {
       </select>
     </header>
     <p class="muted">
-      "{principle(viewing.wiring)} Each bar is a chain of cells, as tall as the current that its darkest cell lets through. "
-      "Gold is power that's taken, and blue goes unused. A chain that can't reach the white line is skipped."
+      "{principle(viewing.wiring)} Each bar is a chain of cells, as tall as the current that its "
+      "darkest cell lets through. Gold is power that's taken, and blue goes unused. A chain that "
+      "can't reach the white line is skipped."
     </p>
     <div class="circuit">
       <ol>
@@ -119,9 +120,8 @@ fn reason(report: PanelReport, wiring: Wiring) -> Text {
   if states.has(:limited) {
     causes.push("Its darkest working cell lets only {current} through.")
   } else if states.has(:held) {
-    causes.push(
-      "It could give more, but a weaker panel sets the {if wiring == :series { "current" } else { "voltage" }}."
-    )
+    shared = if wiring == :series { "current" } else { "voltage" }
+    causes.push("It could give more, but a weaker panel sets the {shared}.")
   }
 
   if causes.is_empty() { "Every chain is at full power." } else { causes.join(" ") }

@@ -48,8 +48,9 @@ pub view FiguresTable(plan: Plan) {
   <section class="sheet figures">
     <h2>"Side by side"</h2>
     <p class="muted">
-      "The peaks are the most that one controller could get once the shade has moved off: the labels' short-circuit "
-      "current, and their open-circuit voltage plus {cold_margin_percent}% for a cold morning."
+      "The peaks are the most that one controller could get once the shade has moved off: the "
+      "labels' short-circuit current, and their open-circuit voltage plus {cold_margin_percent}% "
+      "for a cold morning."
     </p>
     <data_table.Table table={@table} label="The three wirings">
       view cell(row, field) { <Figure plan={plan} row={row} field={field}/> }
@@ -86,17 +87,22 @@ pub view Assumptions() {
     <summary>"How the model works, and what it leaves out"</summary>
     <ul>
       <li>
-        "Two rows of cells make a chain. The same current passes through all of them, so the darkest cell limits the chain, as one kink limits a hose."
+        "Two rows of cells make a chain. The same current passes through all of them, so the "
+        "darkest cell limits the chain, as one kink limits a hose."
       </li>
       <li>
-        "Each chain has a bypass diode. A larger current goes round the chain, which then gives nothing. A controller always finds the current that gives the most power."
+        "Each chain has a bypass diode. A larger current goes round the chain, which then gives "
+        "nothing. A controller always finds the current that gives the most power."
       </li>
       <li>
-        "The morning and afternoon sun is half as strong as noon's. So noon brings half of an unshaded day's energy, and the others a quarter each. “Full sun” is the day's peak sun hours: about 5 in the tropics."
+        "The morning and afternoon sun is half as strong as noon's. So noon brings half of an "
+        "unshaded day's energy, and the others a quarter each. “Full sun” is the day's peak sun "
+        "hours: about 5 in the tropics."
       </li>
       <li>"If you know the fridge's use in amp-hours, multiply that by the battery's voltage."</li>
       <li>
-        "Nothing is lost to heat, diodes, cables or the battery, and a controller can use any voltage, however low. A real boat gets less, so check with the makers before you rewire."
+        "Nothing is lost to heat, diodes, cables or the battery, and a controller can use any "
+        "voltage, however low. A real boat gets less, so check with the makers before you rewire."
       </li>
     </ul>
   </details>

@@ -40,7 +40,8 @@ view EditLabel() {
 }
 
 fn describe(model: Model) -> Text {
-  "{words.watts(usual_rating(model).microwatts())}, {model.cell_count()} cells in {model.chain_count} chains"
+  power = words.watts(usual_rating(model).microwatts())
+  "{power}, {model.cell_count()} cells in {model.chain_count} chains"
 }
 
 fn add(model: Model) {
