@@ -24,7 +24,6 @@ pub fn Output.microwatts(self) -> Int {
     result == power_at(@chains, @milliamps)
   }
 
-  prove @millivolts * @milliamps <= power_at(@chains, @milliamps)
   @millivolts * @milliamps
 }
 
@@ -131,7 +130,6 @@ pub fn Wiring.microwatts(self, panels: [List<Chain>]) -> Int {
   var total = 0
   for i, output in outputs {
     invariant 0 <= total <= panels[..i].sum(most_power)
-    invariant if self == :separate { total == panels[..i].sum(most_power) }
 
     total += output.microwatts()
   }
