@@ -73,3 +73,24 @@ test "pointing at a cell says how its chain is doing" {
   point(tab, (4, 5))
   expect text_of(tab, ".hint") == "No shade here. Chain 2 of #1: bypassed."
 }
+
+test "the shade and the lit diodes are drawn on the cells that they belong to" {
+  tab = open_tab("/")
+  tab.click("Morning")
+
+  // The rope clips only the second chain of the third panel, which has rows 13 and 14.
+  third = ".panel:has(.frame[x='4'][y='11'])"
+  expect tab.attribute(css("{third} .shade-medium"), "d") == "M12 13h1v1h-1zM11 14h1v1h-1z"
+  expect tab.attribute(css("{third} .bypassed .diode"), "transform")
+    == "translate(4 13.5) rotate(0)"
+  expect tab.attribute(css("{third} .cells.bypassed"), "d")?.starts_with("M4.125 13.125") == true
+}
+
+test "clearing one time of day leaves the others" {
+  tab = open_tab("/")
+  tab.click("Morning")
+  tab.click("Clear morning")
+  expect panel_watts(tab) == [90, 90, 90, 90] and tab.is_disabled("Clear morning")
+  tab.click("Noon")
+  expect panel_watts(tab) == [0, 180, 0, 180]
+}

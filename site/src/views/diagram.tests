@@ -27,7 +27,8 @@ test "separately, the shaded panels keep working at a lower current" {
   tab = open_tab("/")
   tab.type("Wiring in the diagram", "Separate controllers")
   expect tab.texts(css(".why"))[0] == "Its darkest working cell lets only 4 A through."
-  expect first_bar(tab, "taken") == [66.0, 20.8]
+  expect first_bar(tab, "taken") == [66.0, 20.8] and first_bar(tab, "sunlit") == [66.0, 52.0]
+  expect tab.attribute(css("li:first-child .level"), "d")?.starts_with("M0 41.2h") == true
   expect (tab.count(css(".gauge .diode")), tab.count(css(".controller"))) == (0, 4)
   expect text_of(tab, ".total strong") == "504 W"
   tab.type("Time in the diagram", "in the afternoon")
@@ -50,6 +51,8 @@ test "a sunlit panel says when a weaker one holds it back" {
 test "a shared controller's choices are listed, if it has more than one" {
   tab = open_tab("/")
   expect text_of(tab, ".option") == "36 V × 10 A = 360 W | 72 V × 4 A = 288 W"
+  expect text_of(tab, ".chosen b") == "360 W"
+  expect tab.attribute(css(".option:not(.chosen) i"), "style")?.contains("80%") == true
   tab.click(css(".choice-parallel"))
   expect text_of(tab, ".option") == ""
   tab.click("Afternoon")

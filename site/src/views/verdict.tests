@@ -10,6 +10,7 @@ test "the three wirings are compared over the whole day" {
   // controllers 216 + 504 + 270 W.
   expect text_of(tab, ".energy") == "2,025 Wh | 2,385 Wh | 2,475 Wh"
   expect tab.texts(css(".covered")) == [92, 108, 112].map(n => "{n}% of the fridge's use")
+  expect text_of(tab, ".covered.danger") == "92% of the fridge's use"
   expect text_of(tab, ".verdict h2") == "Separate controllers"
   expect text_of(tab, ".choice:has(.success) strong") == "Separate controllers"
   expect text_of(tab, ".reason")
