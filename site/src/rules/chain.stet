@@ -1,18 +1,24 @@
 // Chains of cells that are joined end to end, as they are inside a panel or along a string of
-// panels. The figures are whole millivolts, milliamps and microwatts, so comparing them is exact.
+// panels. The figures are whole numbers, so comparing them is exact.
+
+// A voltage is counted in 600ths of a volt, so that two or three chains can share a label's
+// hundredths with nothing left over. A power is such a voltage times milliamps.
+pub const volt = 600
+pub const watt = volt * 1000
 
 const max_milli = 1_000_000
 
 pub type Milli = Int where 0 <= it <= max_milli
+pub type Voltage = Int where 0 <= it <= 1000 * volt
 
 // A chain always makes the same voltage, and can carry any current up to its `limit`.
-pub data Chain { millivolts: Milli, limit: Milli }
+pub data Chain { voltage: Voltage, limit: Milli }
 
 // A current that's too much for the chain goes round it, through its diode.
 pub fn Chain.is_bypassed_at(self, milliamps: Int) -> Bool { milliamps > @limit }
 
 pub fn Chain.voltage_added_at(self, milliamps: Int) -> Int {
-  if @is_bypassed_at(milliamps) { 0 } else { @millivolts }
+  if @is_bypassed_at(milliamps) { 0 } else { @voltage }
 }
 
 // The claims are stated in terms of this: only the chains that can carry a current add their
@@ -20,7 +26,7 @@ pub fn Chain.voltage_added_at(self, milliamps: Int) -> Int {
 pub spec fn carried_voltage(chains: [Chain], milliamps: Int) -> Int {
   claim result >= 0
 
-  chains.sum(chain => if chain.limit >= milliamps { chain.millivolts } else { 0 })
+  chains.sum(chain => if chain.limit >= milliamps { chain.voltage } else { 0 })
 }
 
 pub fn voltage_at(chains: [Chain], milliamps: Int) -> Int {
@@ -84,15 +90,15 @@ proof fn only_limits_are_worth_trying(chains: [Chain], best: Milli, milliamps: M
 
 // The most current that the chains can give while keeping up this voltage. It's 0 if they can't
 // reach the voltage at all.
-pub fn current_at(chains: [Chain], millivolts: Int) -> Milli {
-  claim result == 0 or carried_voltage(chains, result) >= millivolts
+pub fn current_at(chains: [Chain], voltage: Int) -> Milli {
+  claim result == 0 or carried_voltage(chains, result) >= voltage
   claim every chain in chains {
-    if carried_voltage(chains, chain.limit) >= millivolts { chain.limit <= result }
+    if carried_voltage(chains, chain.limit) >= voltage { chain.limit <= result }
   }
 
   var most: Milli = 0
   for chain in chains {
-    if chain.limit > most and voltage_at(chains, chain.limit) >= millivolts { most = chain.limit }
+    if chain.limit > most and voltage_at(chains, chain.limit) >= voltage { most = chain.limit }
   }
 
   most

@@ -1,5 +1,5 @@
 fn nine_volt_chains(limits: [Milli]) -> List<Chain> {
-  limits.map(limit => Chain { millivolts: 9000, limit })
+  limits.map(limit => Chain { voltage: 9 * volt, limit })
 }
 
 test "a slightly shaded chain holds its neighbor back, and a dark one is bypassed" {
@@ -11,6 +11,6 @@ test "a slightly shaded chain holds its neighbor back, and a dark one is bypasse
 
 test "a higher voltage needs more chains, so the darker ones set the current" {
   chains = nine_volt_chains([4000, 10_000, 7000])
-  expect [9000, 9001, 18_000, 27_000, 27_001].map(millivolts => current_at(chains, millivolts))
-    == [10_000, 7000, 7000, 4000, 0]
+  voltages = [9 * volt, 9 * volt + 1, 18 * volt, 27 * volt, 27 * volt + 1]
+  expect voltages.map(voltage => current_at(chains, voltage)) == [10_000, 7000, 7000, 4000, 0]
 }

@@ -53,14 +53,14 @@ fn state_of(output: Output, index: Size, is_shaded: Bool) -> State {
   chain = output.chains[index]
   if output.milliamps == 0 { return :idle }
   if chain.is_bypassed_at(output.milliamps) { return :bypassed }
-  has_volts_to_spare = voltage_at(output.chains, output.milliamps) > output.millivolts
+  has_volts_to_spare = voltage_at(output.chains, output.milliamps) > output.voltage
   if chain.limit > output.milliamps or has_volts_to_spare { return :held }
   if is_shaded { :limited } else { :full }
 }
 
 // The share of its unshaded power that a wiring loses. A small loss isn't rounded away.
 pub fn percent_lost(plan: Plan, wiring: Wiring, time: Time) -> Int {
-  possible = plan.unshaded().microwatts(wiring, time)
-  lost = possible - plan.microwatts(wiring, time)
+  possible = plan.unshaded().power(wiring, time)
+  lost = possible - plan.power(wiring, time)
   if lost == 0 { 0 } else { max(1, (lost * 100 + possible / 2) / possible) }
 }

@@ -1,3 +1,5 @@
+import ./panel { Model, Rating }
+
 fn states(plan: Plan, wiring: Wiring) -> List<State> {
   panel_reports(plan, wiring, :noon).flat_map(report => report.chains.map(it => it.state))
 }
@@ -15,3 +17,24 @@ test "each chain's state says what stops it from giving more" {
 }
 
 expect percent_lost(Plan {}, :series, :noon) == 0
+
+// 20 V isn't three times any whole number of millivolts.
+fn twenty_volt_pair(first: Model, second: Model) -> Plan {
+  rating = Rating { volts: 20, amps: 10, open_volts: 24, short_amps: 10.5 }
+  var plan = Plan {}
+  expect plan.layout.add(Panel { ..Panel(first, 0, 0), rating })
+  expect plan.layout.add(Panel { ..Panel(second, 0, 6), rating })
+  plan
+}
+
+test "equal labels don't hold each other back, however many chains share them" {
+  plan = twenty_volt_pair(:standard, :large)
+  expect states(plan, :parallel) == List.filled(5, State.full)
+  expect Wiring.parallel.draws(plan.chains(:noon)).size == 1
+}
+
+test "like panels don't hold each other back when each has lost a different chain" {
+  var plan = twenty_volt_pair(:large, :large)
+  plan.paint(:noon, [Square { x: 0, y: 0 }, Square { x: 0, y: each(8, 10) }], :deep)
+  expect states(plan, :parallel).count(state => state == :full) == 4
+}

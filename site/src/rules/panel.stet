@@ -1,6 +1,6 @@
 // A solar panel: what its label says, where it lies, and how its cells are joined into chains.
 import json { Json }
-import ./chain { Chain }
+import ./chain { Chain, volt }
 import ./roof { Area, Square }
 import ./shading { Shadows, Time }
 
@@ -34,7 +34,11 @@ pub table usual_rating(model: Model) -> Rating {
   :large    => Rating { volts: 30, amps: 10, open_volts: 37, short_amps: 10.5 }
 }
 
-pub fn Rating.microwatts(self) -> Int { @volts.units * @amps.units * 100 }
+fn Rating.voltage(self) -> Int { @volts.units * volt / 100 }
+
+fn Rating.milliamps(self) -> Int { @amps.units * 10 }
+
+pub fn Rating.power(self) -> Int { @voltage() * @milliamps() }
 
 pub fn Model.cell_count(self) -> Int { @chain_count * 2 * @row_length }
 
@@ -97,8 +101,7 @@ pub proof fn one_chain_for_each_cell(panel: Panel, square: Square) {
 }
 
 fn Panel.cell_milliamps(self, cell: Square, shadows: Shadows, time: Time) -> Int {
-  rated_milliamps = @rating.amps.units * 10
-  rated_milliamps * time.sun * shadows.at(cell).lets_through / (100 * 100)
+  @rating.milliamps() * time.sun * shadows.at(cell).lets_through / (100 * 100)
 }
 
 pub fn Panel.darkest_cell(self, index: Size, shadows: Shadows) -> Square {
@@ -111,7 +114,7 @@ pub fn Panel.lit_chain(self, index: Size, shadows: Shadows, time: Time) -> Chain
   claim any cell in @chain_cells(index) { result.limit == @cell_milliamps(cell, shadows, time) }
 
   Chain {
-    millivolts: @rating.volts.units * 10 / @model.chain_count,
+    voltage: @rating.voltage() / @model.chain_count,
     limit: @cell_milliamps(@darkest_cell(index, shadows), shadows, time),
   }
 }

@@ -4,7 +4,7 @@ import ./layout { Layout }
 import ./roof { Square }
 import ./shading { Shade, Shadows, Time }
 import ./wiring { Output, Wiring }
-import ./chain { Chain }
+import ./chain { Chain, watt }
 
 pub type Tenths = Decimal(1)
 pub type SunHours = Tenths where 0.1 <= it <= 12, "Enter from 0.1 to 12 hours."
@@ -41,22 +41,21 @@ pub fn Plan.chains(self, time: Time) -> List<List<Chain>> {
 
 pub fn Plan.outputs(self, wiring: Wiring, time: Time) -> List<Output> { wiring.run(@chains(time)) }
 
-pub fn Plan.microwatts(self, wiring: Wiring, time: Time) -> Int { wiring.microwatts(@chains(time)) }
+pub fn Plan.power(self, wiring: Wiring, time: Time) -> Int { wiring.power(@chains(time)) }
 
 // The sun's strengths at the three times add up to two full suns. So each time counts for half of
 // the day's hours of full sun, and an unshaded panel gives its rated power for just those hours.
 pub fn Plan.watt_hours(self, wiring: Wiring) -> Int {
-  power =
-    @microwatts(wiring, :morning) + @microwatts(wiring, :noon) + @microwatts(wiring, :afternoon)
-  from_micro(power * @settings.sun_hours.units / (2 * 10))
+  power = @power(wiring, :morning) + @power(wiring, :noon) + @power(wiring, :afternoon)
+  to_watts(power * @settings.sun_hours.units / (2 * 10))
 }
 
 pub proof fn no_day_beats_separate(plan: Plan, wiring: Wiring) {
   claim plan.watt_hours(wiring) <= plan.watt_hours(:separate)
 }
 
-// Rounds microwatts to watts, or microwatt-hours to watt-hours.
-pub fn from_micro(micro: Int) -> Int { (micro + 500_000) / 1_000_000 }
+// Rounds a power to watts, or a power times hours to watt-hours.
+pub fn to_watts(power: Int) -> Int { (power + watt / 2) / watt }
 
 pub fn Plan.unshaded(self) -> Plan { Plan { layout: @layout, settings: @settings } }
 

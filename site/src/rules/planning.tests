@@ -7,11 +7,11 @@ fn one_panel() -> Plan {
   plan
 }
 
-fn noon_watts(plan: Plan) -> Int { from_micro(plan.microwatts(:series, :noon)) }
+fn noon_watts(plan: Plan) -> Int { to_watts(plan.power(:series, :noon)) }
 
 test "an unshaded panel gives its rated power for the day's hours of full sun" {
   var plan = one_panel()
-  expect Time.all.map(time => from_micro(plan.microwatts(:series, time))) == [90, 180, 90]
+  expect Time.all.map(time => to_watts(plan.power(:series, time))) == [90, 180, 90]
   plan.settings.sun_hours = 3.5
   expect plan.watt_hours(:series) == 630
 }

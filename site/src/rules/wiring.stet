@@ -12,62 +12,62 @@ pub table Wiring | label: Str {
 // A panel at work.
 pub type Output {
   pub readonly chains: List<Chain>,
-  pub readonly millivolts: Int,
+  pub readonly voltage: Int,
   pub readonly milliamps: Milli,
 }
   // All of its voltage, and so all of its power, comes from chains that aren't bypassed.
-  claim 0 <= @millivolts <= carried_voltage(@chains, @milliamps)
+  claim 0 <= @voltage <= carried_voltage(@chains, @milliamps)
 
-pub fn Output.microwatts(self) -> Int {
+pub fn Output.power(self) -> Int {
   claim 0 <= result <= most_power(@chains)
-  claim if @millivolts == carried_voltage(@chains, @milliamps) {
+  claim if @voltage == carried_voltage(@chains, @milliamps) {
     result == power_at(@chains, @milliamps)
   }
 
-  @millivolts * @milliamps
+  @voltage * @milliamps
 }
 
 // One chain's part of the panel's voltage.
 pub fn Output.voltage_from(self, chain: Chain) -> Int {
   claim if chain.limit < @milliamps { result == 0 }
 
-  if @millivolts == 0 { return 0 }
-  @millivolts * chain.voltage_added_at(@milliamps) / voltage_at(@chains, @milliamps)
+  if @voltage == 0 { return 0 }
+  @voltage * chain.voltage_added_at(@milliamps) / voltage_at(@chains, @milliamps)
 }
 
 fn at_current(chains: [Chain], milliamps: Milli) -> Output {
-  Output { chains, millivolts: voltage_at(chains, milliamps), milliamps }
+  Output { chains, voltage: voltage_at(chains, milliamps), milliamps }
 }
 
 // A panel that can't reach the voltage gives nothing, and takes nothing back.
-fn at_voltage(chains: [Chain], millivolts: Int) -> Output {
-  require millivolts >= 0
+fn at_voltage(chains: [Chain], voltage: Int) -> Output {
+  require voltage >= 0
 
-  milliamps = current_at(chains, millivolts)
-  Output { chains, millivolts: if milliamps == 0 { 0 } else { millivolts }, milliamps }
+  milliamps = current_at(chains, voltage)
+  Output { chains, voltage: if milliamps == 0 { 0 } else { voltage }, milliamps }
 }
 
 // What a controller takes from all of its panels together.
-pub data Draw { millivolts: Int, milliamps: Int }
+pub data Draw { voltage: Int, milliamps: Int }
 
-pub fn Draw.microwatts(self) -> Int { @millivolts * @milliamps }
+pub fn Draw.power(self) -> Int { @voltage * @milliamps }
 
 // The draws that a shared controller chooses among, with the most powerful first. At each of them,
 // some chain is just at its limit.
 pub fn Wiring.draws(self, panels: [List<Chain>]) -> List<Draw> {
-  claim every draw in result { draw.millivolts >= 0 }
+  claim every draw in result { draw.voltage >= 0 }
 
   var found = List<Draw>()
   for chains in panels {
     for chain in chains {
       draw = match self {
         :series => Draw {
-          millivolts: panels.sum(other => voltage_at(other, chain.limit)),
+          voltage: panels.sum(other => voltage_at(other, chain.limit)),
           milliamps: chain.limit,
         }
         :parallel => {
-          millivolts = voltage_at(chains, chain.limit)
-          Draw { millivolts, milliamps: panels.sum(other => current_at(other, millivolts)) }
+          voltage = voltage_at(chains, chain.limit)
+          Draw { voltage, milliamps: panels.sum(other => current_at(other, voltage)) }
         }
         :separate => return []
       }
@@ -76,7 +76,7 @@ pub fn Wiring.draws(self, panels: [List<Chain>]) -> List<Draw> {
     }
   }
 
-  found.sorted_by(draw => -draw.microwatts())
+  found.sorted_by(draw => -draw.power())
 }
 
 // In series, one current passes through every panel.
@@ -87,8 +87,8 @@ fn in_series(panels: [List<Chain>]) -> List<Output> {
 
 // In parallel, the panels share one voltage.
 fn in_parallel(panels: [List<Chain>]) -> List<Output> {
-  millivolts = Wiring.parallel.draws(panels).first()?.millivolts else 0
-  panels.map(chains => at_voltage(chains, millivolts))
+  voltage = Wiring.parallel.draws(panels).first()?.voltage else 0
+  panels.map(chains => at_voltage(chains, voltage))
 }
 
 // With a controller of its own, a panel works at its own best current.
@@ -102,7 +102,7 @@ pub fn Wiring.run(self, panels: [List<Chain>]) -> List<Output> {
     every b in result {
       match self {
         :series => a.milliamps == b.milliamps
-        :parallel => a.millivolts == b.millivolts or a.milliamps == 0 or b.milliamps == 0
+        :parallel => a.voltage == b.voltage or a.milliamps == 0 or b.milliamps == 0
         :separate => true
       }
     }
@@ -110,7 +110,7 @@ pub fn Wiring.run(self, panels: [List<Chain>]) -> List<Output> {
 
   claim if self == :separate {
     every output in result {
-      output.millivolts * output.milliamps == most_power(output.chains)
+      output.voltage * output.milliamps == most_power(output.chains)
     }
   }
 
@@ -121,7 +121,7 @@ pub fn Wiring.run(self, panels: [List<Chain>]) -> List<Output> {
   }
 }
 
-pub fn Wiring.microwatts(self, panels: [List<Chain>]) -> Int {
+pub fn Wiring.power(self, panels: [List<Chain>]) -> Int {
   // No wiring yields more than the panels would separately.
   claim 0 <= result <= panels.sum(most_power)
   claim if self == :separate { result == panels.sum(most_power) }
@@ -131,7 +131,7 @@ pub fn Wiring.microwatts(self, panels: [List<Chain>]) -> Int {
   for i, output in outputs {
     invariant 0 <= total <= panels[..i].sum(most_power)
 
-    total += output.microwatts()
+    total += output.power()
   }
 
   total

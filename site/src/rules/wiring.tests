@@ -1,11 +1,13 @@
+import ./chain { volt, watt }
+
 // A panel whose chains make 9 V each, and can carry these currents.
 fn panel(amps: [Int]) -> List<Chain> {
-  amps.map(limit => Chain { millivolts: 9000, limit: limit * 1000 })
+  amps.map(limit => Chain { voltage: 9 * volt, limit: limit * 1000 })
 }
 
 // The watts in series, in parallel and separately.
 fn watts(panels: [List<Chain>]) -> List<Int> {
-  Wiring.all.map(wiring => wiring.microwatts(panels) / 1_000_000)
+  Wiring.all.map(wiring => wiring.power(panels) / watt)
 }
 
 test "without shade, like panels give the same however they're wired" {
@@ -28,7 +30,7 @@ test "in parallel, unlike panels hold each other back even in full sun" {
 
 test "in parallel, a panel that can't reach the shared voltage gives nothing" {
   outputs = Wiring.parallel.run([panel([1, 1]), panel([10, 10, 10])])
-  expect outputs.map(output => (output.millivolts, output.milliamps)) == [(0, 0), (27_000, 10_000)]
+  expect outputs.map(output => (output.voltage, output.milliamps)) == [(0, 0), (27 * volt, 10_000)]
 }
 
 type Small = Int where 0 <= it <= 6
@@ -66,7 +68,7 @@ test "each wiring finds the most power that a full sweep does" (
   panels: List<List<(Small, Small)>>,
 ) {
   scaled = panels.map(chains => chains.map(((volts, amps)) => Chain {
-    millivolts: volts * 1000,
+    voltage: volts * volt,
     limit: amps * 1000,
   }))
 

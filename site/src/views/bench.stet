@@ -44,9 +44,9 @@ view TimeLabel(time: Time) {
 view Cost(plan: Plan) {
   (time, wiring) = (viewing.time, viewing.wiring)
   shaded = plan.shaded_cell_count(time)
-  power = words.watts(plan.microwatts(wiring, time))
+  power = words.watts(plan.power(wiring, time))
 
-  possible = words.watts(plan.unshaded().microwatts(wiring, time))
+  possible = words.watts(plan.unshaded().power(wiring, time))
 
   if plan.layout.panels.is_empty() {
     "The roof is bare. Choose Panels, and add one to begin."

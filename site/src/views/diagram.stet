@@ -54,7 +54,7 @@ pub view Diagram(plan: Plan, reports: [PanelReport]) {
             <Icon name={icons.battery_charging}/><Icon name={icons.refrigerator}/>
           </span>
           <p class="total">
-            <strong>{words.watts(plan.microwatts(viewing.wiring, viewing.time))}</strong>
+            <strong>{words.watts(plan.power(viewing.wiring, viewing.time))}</strong>
             " for the battery and the fridge"
           </p>
         </li>
@@ -75,8 +75,8 @@ view PanelRow(report: PanelReport, tallest: Int) {
     <Gauge report={report} tallest={tallest}/>
     <p>
       <span class="sum">
-        <strong>"#{report.number} gives {words.watts(output.microwatts())}"</strong>
-        " ({words.volts(output.millivolts)} × {words.amps(output.milliamps)})"
+        <strong>"#{report.number} gives {words.watts(output.power())}"</strong>
+        " ({words.volts(output.voltage)} × {words.amps(output.milliamps)})"
       </span>
       <span class="why muted">{reason(report, viewing.wiring)}</span>
     </p>

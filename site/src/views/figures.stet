@@ -6,7 +6,7 @@ import ../rules/planning { Plan }
 import ../rules/wiring { Wiring }
 import ./words
 
-// The three times are in microwatts.
+// The three times hold a power, before it's rounded to watts.
 data Figures {
   wiring: Wiring,
   morning: Int,
@@ -23,9 +23,9 @@ fn figures_for(plan: Plan, wiring: Wiring) -> Figures {
   peak = controller.peak(wiring, plan.layout.panels)
   Figures {
     wiring,
-    morning: plan.microwatts(wiring, :morning),
-    noon: plan.microwatts(wiring, :noon),
-    afternoon: plan.microwatts(wiring, :afternoon),
+    morning: plan.power(wiring, :morning),
+    noon: plan.power(wiring, :noon),
+    afternoon: plan.power(wiring, :afternoon),
     watt_hours: plan.watt_hours(wiring),
     millivolts: peak.millivolts,
     milliamps: peak.milliamps,

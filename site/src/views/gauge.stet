@@ -23,7 +23,7 @@ pub view Gauge(report: PanelReport, tallest: Int) {
     <path class="level" d="M0 {level}h{width}"/>
     for i, chain in output.chains key i {
       bar = slot - margin
-      used = F64(output.voltage_from(chain)) / F64(chain.millivolts)
+      used = F64(output.voltage_from(chain)) / F64(chain.voltage)
       <g transform="translate({margin + F64(i) * slot} 0)">
         <Bar class="sunlit" width={bar} tall={height(report.sunlit_milliamps, tallest)}/>
         <Bar class="limit" width={bar} tall={height(chain.limit, tallest)}/>

@@ -32,7 +32,7 @@ pub view LabelForm(rating: Rating, on.save: Rating, on.close) {
       </div>
       <p role="status" class.danger={@entered is none}>
         if @entered is some(valid) {
-          "That makes {words.watts(valid.microwatts())} in full sun."
+          "That makes {words.watts(valid.power())} in full sun."
         } else if @is_filled {
           "Voc can't be below Vmp, and Isc can't be below Imp."
         } else {

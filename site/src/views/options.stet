@@ -15,12 +15,12 @@ pub view Options(draws: [Draw]) {
       "More current leaves less voltage. It settles where the two make the most power."
     </p>
     for i, draw in draws[..min(draws.size, most_shown)] key i {
-      <div class="option" class.chosen={draw.microwatts() == best.microwatts()}>
+      <div class="option" class.chosen={draw.power() == best.power()}>
         <span>
-          "{words.volts(draw.millivolts)} × {words.amps(draw.milliamps)} = "
-          <b>{words.watts(draw.microwatts())}</b>
+          "{words.volts(draw.voltage)} × {words.amps(draw.milliamps)} = "
+          <b>{words.watts(draw.power())}</b>
         </span>
-        <i style.width="{draw.microwatts() * 100 / best.microwatts()}%"></i>
+        <i style.width="{draw.power() * 100 / best.power()}%"></i>
       </div>
     }
   </div>

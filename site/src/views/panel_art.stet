@@ -68,7 +68,7 @@ pub view PanelTag(report: PanelReport) {
 
   <g class="tag" transform="translate({F64(area.left + area.right) / 2.0} {area.bottom})">
     <rect x="-2" y="-.2" width="4" height="1" rx=".5"/>
-    <text y=".54">"#{report.number} · {words.watts(report.output.microwatts())}"</text>
+    <text y=".54">"#{report.number} · {words.watts(report.output.power())}"</text>
   </g>
 }
 

@@ -40,7 +40,7 @@ view EditLabel() {
 }
 
 fn describe(model: Model) -> Text {
-  power = words.watts(usual_rating(model).microwatts())
+  power = words.watts(usual_rating(model).power())
   "{power}, {model.cell_count()} cells in {model.chain_count} chains"
 }
 

@@ -1,13 +1,14 @@
 // How figures and choices are written.
-import ../rules/planning { from_micro }
+import ../rules/chain { volt }
+import ../rules/planning { to_watts }
 import ../rules/shading { Time }
 import ../rules/wiring { Wiring }
 
-pub fn watts(microwatts: Int) -> Text { "{from_micro(microwatts).with_commas()} W" }
+pub fn watts(power: Int) -> Text { "{to_watts(power).with_commas()} W" }
 
 pub fn energy(watt_hours: Int) -> Text { "{watt_hours.with_commas()} Wh" }
 
-pub fn volts(millivolts: Int) -> Text { in_tenths((millivolts + 50) / 100, "V") }
+pub fn volts(voltage: Int) -> Text { in_tenths((voltage * 10 + volt / 2) / volt, "V") }
 
 pub fn amps(milliamps: Int) -> Text { in_tenths((milliamps + 50) / 100, "A") }
 
