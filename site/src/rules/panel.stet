@@ -2,7 +2,7 @@
 import json { Json }
 import ./chain { Chain, volt }
 import ./roof { Area, Square }
-import ./shading { Shadows, Time }
+import ./shading { Shade, Shadows, Time }
 
 // A chain is two neighboring rows of cells, with one bypass diode across its ends.
 pub table Model | chain_count: Int | row_length: Int {
@@ -75,6 +75,10 @@ fn Panel.cell(self, row: Int, place: Int) -> Square {
 // One chain's cells, in the order that the current meets them: out along a row and back by the
 // next.
 pub fn Panel.chain_cells(self, chain: Size) -> List<Square> {
+  claim every cell in result {
+    2 * chain <= (if @is_turned { cell.x - @x } else { cell.y - @y }) <= 2 * chain + 1
+  }
+
   length = @model.row_length
   List.filled_by(2 * length, step => {
     if step < length { @cell(2 * chain, step) } else { @cell(2 * chain + 1, 2 * length - 1 - step) }
@@ -101,14 +105,52 @@ pub proof fn one_chain_for_each_cell(panel: Panel, square: Square) {
 }
 
 fn Panel.cell_milliamps(self, cell: Square, shadows: Shadows, time: Time) -> Int {
+  claim result == modeled_milliamps(@rating, shadows.at(cell), time)
+
   @rating.milliamps() * time.sun * shadows.at(cell).lets_through / (100 * 100)
 }
 
 pub fn Panel.darkest_cell(self, index: Size, shadows: Shadows) -> Square {
+  claim @chain_cells(index).has(result)
+  claim every cell in @chain_cells(index) {
+    shadows.at(result).lets_through <= shadows.at(cell).lets_through
+  }
+
   @chain_cells(index).min_by(cell => shadows.at(cell).lets_through) else panic("a chain has cells")
 }
 
+// The model as README.md gives it. It repeats the figures, so that a slip in a table is caught.
+pub spec fn modeled_milliamps(rating: Rating, shade: Shade, time: Time) -> Int {
+  sunlit = if time == :noon { rating.amps.units * 10 } else { rating.amps.units * 5 }
+  match shade {
+    :clear => sunlit
+    :light => sunlit * 7 / 10
+    :medium => sunlit * 4 / 10
+    :deep => sunlit / 10
+  }
+}
+
+// A chain has an equal share of the label's voltage, and the current of its darkest cell.
+pub spec fn Panel.is_modeled_by(
+  self,
+  index: Size,
+  chain: Chain,
+  shadows: Shadows,
+  time: Time,
+) -> Bool {
+  cells = @chain_cells(index)
+  chain.voltage * @model.chain_count * 100 == @rating.volts.units * volt
+    and every cell in cells {
+      chain.limit <= modeled_milliamps(@rating, shadows.at(cell), time)
+    }
+    and any cell in cells {
+      chain.limit == modeled_milliamps(@rating, shadows.at(cell), time)
+    }
+}
+
 pub fn Panel.lit_chain(self, index: Size, shadows: Shadows, time: Time) -> Chain {
+  claim @is_modeled_by(index, result, shadows, time)
+
   // A chain carries as much as its darkest cell can, and no more.
   claim every cell in @chain_cells(index) { result.limit <= @cell_milliamps(cell, shadows, time) }
   claim any cell in @chain_cells(index) { result.limit == @cell_milliamps(cell, shadows, time) }

@@ -4,7 +4,7 @@ import ./layout { Layout }
 import ./roof { Square }
 import ./shading { Shade, Shadows, Time }
 import ./wiring { Output, Wiring }
-import ./chain { Chain, watt }
+import ./chain { Chain, volt, watt }
 
 pub type Tenths = Decimal(1)
 pub type SunHours = Tenths where 0.1 <= it <= 12, "Enter from 0.1 to 12 hours."
@@ -34,6 +34,18 @@ pub fn Plan.paint(edit self, time: Time, squares: [Square], shade: Shade) {
 
 // Each panel's chains, as they're lit at this time.
 pub fn Plan.chains(self, time: Time) -> List<List<Chain>> {
+  // Each chain of each panel is there once, under this time's shade and no other's.
+  claim result.size == @layout.panels.size
+  claim every i, panel in @layout.panels { result[i].size == panel.model.chain_count }
+  claim every i, panel in @layout.panels {
+    every index, lit in result[i] { panel.is_modeled_by(index, lit, @shadows[Int(time)], time) }
+  }
+
+  // A panel's chains add up to its label's voltage, which is in hundredths.
+  claim every i, panel in @layout.panels {
+    result[i].sum(lit => lit.voltage) * 100 == panel.rating.volts.units * volt
+  }
+
   @layout.panels.map(panel => {
     List.filled_by(panel.model.chain_count, i => panel.lit_chain(i, @shadows_at(time), time))
   })

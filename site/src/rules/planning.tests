@@ -33,3 +33,16 @@ test "a stripe across the chains costs far more than a longer one along them" {
   expect across.watt_hours(:series) == 495  // That's 90 + 18 + 90 W, for 2.5 hours each.
   expect noon_watts(across.unshaded()) == 180
 }
+
+test "each panel's chains come in the layout's order, under their own time's shade" {
+  var plan = one_panel()
+  expect plan.layout.add(Panel(:large, 10, 0, is_turned: true))
+  plan.paint(:morning, [Square { x: 8, y: 1 }], :light)
+  plan.paint(:noon, [Square { x: 13, y: 9 }], :medium)
+  plan.paint(:afternoon, [Square { x: 14, y: 0 }], :deep)
+  expect Time.all.map(time => plan.chains(time).map(chains => chains.map(lit => lit.limit))) == [
+    [[3500, 5000], [5000, 5000, 5000]],
+    [[10_000, 10_000], [10_000, 4000, 10_000]],
+    [[5000, 5000], [5000, 5000, 500]],
+  ]
+}
