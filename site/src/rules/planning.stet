@@ -28,7 +28,17 @@ pub Plan is Json
 
 pub fn Plan.shadows_at(self, time: Time) -> read Shadows { @shadows[Int(time)] }
 
+// The two plans are the same, except perhaps in their shade at this time.
+pub spec fn Plan.differs_only_at(self, time: Time, other: Plan) -> Bool {
+  @layout == other.layout
+    and @settings == other.settings
+    and every kept: Time { kept == time or @shadows_at(kept) == other.shadows_at(kept) }
+}
+
 pub fn Plan.paint(edit self, time: Time, squares: [Square], shade: Shade) {
+  claim @shadows_at(time).is_painted((old self).shadows_at(time), squares, shade)
+  claim @differs_only_at(time, old self)
+
   @shadows[Int(time)].paint(squares, shade)
 }
 
@@ -69,7 +79,14 @@ pub proof fn no_day_beats_separate(plan: Plan, wiring: Wiring) {
 // Rounds a power to watts, or a power times hours to watt-hours.
 pub fn to_watts(power: Int) -> Int { (power + watt / 2) / watt }
 
-pub fn Plan.unshaded(self) -> Plan { Plan { layout: @layout, settings: @settings } }
+pub fn Plan.unshaded(self) -> Plan {
+  claim result.layout == @layout and result.settings == @settings
+  claim every time: Time {
+    every square: Square { result.shadows_at(time).at(square) == :clear }
+  }
+
+  Plan { layout: @layout, settings: @settings }
+}
 
 pub fn Plan.cell_count(self) -> Int { @layout.panels.sum(panel => panel.model.cell_count()) }
 

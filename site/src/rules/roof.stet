@@ -29,6 +29,8 @@ pub fn Area.is_clear_of(self, other: Area) -> Bool {
 }
 
 pub fn Area.squares(self) -> List<Square> {
+  claim every square: Square { result.has(square) == @has(square) }
+
   var squares = List<Square>()
   for y in @top..@bottom {
     for x in @left..@right { squares.push(Square { x, y }) }
@@ -44,6 +46,13 @@ pub fn Square.around(self, reach: Int) -> Area {
 
 // A straight line that's one square thick, has no gaps, and includes both ends.
 pub fn line(from: Square, to: Square) -> List<Square> {
+  spec last = max(max(to.x - from.x, from.x - to.x), max(to.y - from.y, from.y - to.y))
+  claim result.size == last + 1 and result.first() == from and result.last() == to
+  claim every step, square in result {
+    is_nearest(square.x - from.x, (to.x - from.x) * step, last)
+      and is_nearest(square.y - from.y, (to.y - from.y) * step, last)
+  }
+
   (dx, dy) = (to.x - from.x, to.y - from.y)
   steps = max(dx.abs(), dy.abs())
   if steps == 0 { return [from] }
@@ -53,4 +62,13 @@ pub fn line(from: Square, to: Square) -> List<Square> {
   })
 }
 
-fn rounded_ratio(top: Int, bottom: Int) -> Int { (2 * top + bottom).floor_div(2 * bottom) }
+// No whole number is closer to `top / bottom`.
+spec fn is_nearest(number: Int, top: Int, bottom: Int) -> Bool {
+  -bottom <= 2 * (number * bottom - top) <= bottom
+}
+
+fn rounded_ratio(top: Int, bottom: Int) -> Int {
+  claim if bottom > 0 { is_nearest(result, top, bottom) }
+
+  (2 * top + bottom).floor_div(2 * bottom)
+}

@@ -21,7 +21,11 @@ const square_count = roof.length * roof.width
 // The shade on every square of the roof at one time of day, a row at a time.
 pub type Shadows { shades: List<Shade> } where shades.size == square_count
 
-pub fn Shadows.new() -> Shadows { Shadows { shades: List.filled(square_count, Shade.clear) } }
+pub fn Shadows.new() -> Shadows {
+  claim every square: Square { result.at(square) == :clear }
+
+  Shadows { shades: List.filled(square_count, Shade.clear) }
+}
 
 pub fn Shadows.at(self, square: Square) -> Shade {
   if roof.whole.has(square) { @shades[square.y * roof.length + square.x] } else { :clear }
@@ -29,8 +33,18 @@ pub fn Shadows.at(self, square: Square) -> Shade {
 
 pub fn Shadows.is_clear(self) -> Bool { @shades.all(shade => shade == :clear) }
 
+// These squares have the new shade if they're on the roof, and every other has what it had.
+pub spec fn Shadows.is_painted(self, before: Shadows, squares: [Square], shade: Shade) -> Bool {
+  every square: Square {
+    @at(square)
+      == if squares.has(square) and roof.whole.has(square) { shade } else { before.at(square) }
+  }
+}
+
 // Whatever falls off the roof is ignored.
 pub fn Shadows.paint(edit self, squares: [Square], shade: Shade) {
+  claim @is_painted(old self, squares, shade)
+
   for square in squares {
     if roof.whole.has(square) { @shades[square.y * roof.length + square.x] = shade }
   }
