@@ -6,7 +6,7 @@
 pub const volt = 600
 pub const watt = volt * 1000
 
-const max_milli = 1_000_000
+pub const max_milli = 1_000_000
 
 pub type Milli = Int where 0 <= it <= max_milli
 pub type Voltage = Int where 0 <= it <= 1000 * volt
@@ -75,7 +75,7 @@ pub fn best_current(chains: [Chain]) -> Milli {
   best
 }
 
-proof fn only_limits_are_worth_trying(chains: [Chain], best: Milli, milliamps: Milli) {
+pub proof fn only_limits_are_worth_trying(chains: [Chain], best: Milli, milliamps: Milli) {
   require every chain in chains { power_at(chains, chain.limit) <= power_at(chains, best) }
   claim power_at(chains, milliamps) <= power_at(chains, best)
 

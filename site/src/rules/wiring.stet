@@ -1,6 +1,7 @@
 // The three ways to wire the panels. Here a panel is just its list of chains.
 import ./chain {
-  Chain, Milli, best_current, carried_voltage, current_at, most_power, power_at, voltage_at,
+  Chain, Milli, best_current, carried_voltage, current_at, max_milli, most_power,
+  only_limits_are_worth_trying, power_at, voltage_at,
 }
 
 pub table Wiring | label: Str {
@@ -52,10 +53,34 @@ pub data Draw { voltage: Int, milliamps: Int }
 
 pub fn Draw.power(self) -> Int { @voltage * @milliamps }
 
+// The voltage of the whole string, when this current passes through every panel.
+pub spec fn series_voltage(panels: [List<Chain>], milliamps: Int) -> Int {
+  panels.sum(chains => carried_voltage(chains, milliamps))
+}
+
 // The draws that a shared controller chooses among, with the most powerful first. At each of them,
 // some chain is just at its limit.
 pub fn Wiring.draws(self, panels: [List<Chain>]) -> List<Draw> {
   claim every draw in result { draw.voltage >= 0 }
+  claim every later, weaker in result {
+    every stronger in result[..later] {
+      stronger.voltage * stronger.milliamps >= weaker.voltage * weaker.milliamps
+    }
+  }
+
+  claim if self == :series {
+    every draw in result {
+      0 <= draw.milliamps <= max_milli and draw.voltage == series_voltage(panels, draw.milliamps)
+    }
+  }
+
+  claim if self == :series {
+    every chains in panels {
+      every chain in chains {
+        any draw in result { draw.milliamps == chain.limit }
+      }
+    }
+  }
 
   var found = List<Draw>()
   for chains in panels {
@@ -79,15 +104,64 @@ pub fn Wiring.draws(self, panels: [List<Chain>]) -> List<Draw> {
   found.sorted_by(draw => -draw.power())
 }
 
+// Where a shared controller settles. It's the first that the page lists.
+pub fn Wiring.choice(self, panels: [List<Chain>]) -> Draw {
+  claim result == (@draws(panels).first() else Draw { voltage: 0, milliamps: 0 })
+  claim result.voltage >= 0
+  claim if self == :series {
+    0 <= result.milliamps <= max_milli
+      and result.voltage == series_voltage(panels, result.milliamps)
+  }
+
+  claim if self == :series {
+    every milliamps: Milli {
+      milliamps * series_voltage(panels, milliamps) <= result.voltage * result.milliamps
+    }
+  }
+
+  choice = @draws(panels).first() else Draw { voltage: 0, milliamps: 0 }
+  prove if self == :series {
+    every milliamps: Milli {
+      milliamps * series_voltage(panels, milliamps) <= choice.voltage * choice.milliamps
+    }
+  } by {
+    series_is_best_at_a_limit(panels, choice.milliamps)
+  }
+
+  choice
+}
+
+proof fn series_is_best_at_a_limit(panels: [List<Chain>], best: Milli) {
+  spec power = best * series_voltage(panels, best)
+
+  require every chains in panels {
+    every chain in chains { chain.limit * series_voltage(panels, chain.limit) <= power }
+  }
+
+  claim every milliamps: Milli { milliamps * series_voltage(panels, milliamps) <= power }
+
+  // A string of panels is one long list of chains.
+  string = panels.flat_map(chains => chains)
+  prove every milliamps: Milli {
+    series_voltage(panels, milliamps) == carried_voltage(string, milliamps)
+  } by {
+    sum_by_pieces(string, panels, chain => if chain.limit >= milliamps { chain.voltage } else { 0 })
+  }
+
+  prove every milliamps: Milli { power_at(string, milliamps) <= power } by {
+    only_limits_are_worth_trying(string, best, milliamps)
+  }
+}
+
 // In series, one current passes through every panel.
 fn in_series(panels: [List<Chain>]) -> List<Output> {
-  milliamps = best_current(panels.flat_map(chains => chains))
+  milliamps = Wiring.series.choice(panels).milliamps
   panels.map(chains => at_current(chains, milliamps))
 }
 
 // In parallel, the panels share one voltage.
 fn in_parallel(panels: [List<Chain>]) -> List<Output> {
-  voltage = Wiring.parallel.draws(panels).first()?.voltage else 0
+  voltage = Wiring.parallel.choice(panels).voltage
   panels.map(chains => at_voltage(chains, voltage))
 }
 
@@ -108,6 +182,13 @@ pub fn Wiring.run(self, panels: [List<Chain>]) -> List<Output> {
     }
   }
 
+  // The panels work at the controller's choice, and add up to it.
+  claim if self == :series {
+    choice = @choice(panels)
+    result.sum(output => output.voltage) == choice.voltage
+      and every output in result { output.milliamps == choice.milliamps }
+  }
+
   claim if self == :separate {
     every output in result {
       output.voltage * output.milliamps == most_power(output.chains)
@@ -125,6 +206,14 @@ pub fn Wiring.power(self, panels: [List<Chain>]) -> Int {
   // No wiring yields more than the panels would separately.
   claim 0 <= result <= panels.sum(most_power)
   claim if self == :separate { result == panels.sum(most_power) }
+  claim result == @run(panels).sum(output => output.voltage * output.milliamps)
+  claim if self == :series {
+    result == @choice(panels).voltage * @choice(panels).milliamps
+  }
+
+  claim if self == :series {
+    every milliamps: Milli { milliamps * series_voltage(panels, milliamps) <= result }
+  }
 
   outputs = @run(panels)
   var total = 0

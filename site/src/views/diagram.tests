@@ -66,3 +66,13 @@ test "the second panel's negative wire comes from the first panel only in series
   tab.click(css(".choice-parallel"))
   expect tab.attribute(wire, "d") == "M12 0V100M12 35H60"
 }
+
+test "of two equal choices, only the one that the panels work at is marked" {
+  tab = open_tab("/")
+  tab.click("Deep")
+  drag(tab, [(16, 3), (16, 5)])
+  drag(tab, [(5, 3)])
+  expect text_of(tab, ".option") == "45 V × 4 A = 180 W | 18 V × 10 A = 180 W | 72 V × 1 A = 72 W"
+  expect tab.texts(css(".sum"))[3] == "#4 gives 72 W (18 V × 4 A)"
+  expect text_of(tab, ".chosen") == "45 V × 4 A = 180 W"
+}

@@ -5,7 +5,7 @@ import ./words
 
 const most_shown = 5
 
-// The draws come with the most powerful first. With only one, there was no choice to show.
+// The first draw is the one that the panels work at. With only one, there was no choice to show.
 pub view Options(draws: [Draw]) {
   [best, _, ..] = draws else return
 
@@ -15,7 +15,7 @@ pub view Options(draws: [Draw]) {
       "More current leaves less voltage. It settles where the two make the most power."
     </p>
     for i, draw in draws[..min(draws.size, most_shown)] key i {
-      <div class="option" class.chosen={draw.power() == best.power()}>
+      <div class="option" class.chosen={i == 0}>
         <span>
           "{words.volts(draw.voltage)} × {words.amps(draw.milliamps)} = "
           <b>{words.watts(draw.power())}</b>
