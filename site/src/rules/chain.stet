@@ -88,9 +88,44 @@ pub proof fn only_limits_are_worth_trying(chains: [Chain], best: Milli, milliamp
   }
 }
 
+spec fn carried_current_up_to(chains: [Chain], voltage: Int, top: Milli) -> Milli {
+  opaque
+
+  claim result <= top and (result == 0 or carried_voltage(chains, result) >= voltage)
+  claim every milliamps in result + 1..=top { carried_voltage(chains, milliamps) < voltage }
+
+  if top == 0 or carried_voltage(chains, top) >= voltage {
+    top
+  } else {
+    carried_current_up_to(chains, voltage, top - 1)
+  }
+}
+
+// The most current that leaves these chains this voltage, found by trying every current.
+pub spec fn carried_current(chains: [Chain], voltage: Int) -> Milli {
+  carried_current_up_to(chains, voltage, max_milli)
+}
+
+pub proof fn most_current_is_a_limit(chains: [Chain], voltage: Int) {
+  require voltage > 0
+
+  spec most = carried_current(chains, voltage)
+  claim most == 0 or any chain in chains { chain.limit == most }
+
+  // Any other current could be raised without losing a chain.
+  if chains.all(chain => chain.limit != most) {
+    prove carried_voltage(chains, most) == carried_voltage(chains, most + 1)
+    prove carried_voltage(chains, max_milli + 1) == 0
+  }
+}
+
 // The most current that the chains can give while keeping up this voltage. It's 0 if they can't
 // reach the voltage at all.
 pub fn current_at(chains: [Chain], voltage: Int) -> Milli {
+  claim if voltage > 0 { result == carried_current(chains, voltage) } by {
+    most_current_is_a_limit(chains, voltage)
+  }
+
   claim result == 0 or carried_voltage(chains, result) >= voltage
   claim every chain in chains {
     if carried_voltage(chains, chain.limit) >= voltage { chain.limit <= result }

@@ -1,8 +1,10 @@
 // The three ways to wire the panels. Here a panel is just its list of chains.
 import ./chain {
-  Chain, Milli, best_current, carried_voltage, current_at, max_milli, most_power,
-  only_limits_are_worth_trying, power_at, voltage_at,
+  Chain, Milli, best_current, carried_current, most_current_is_a_limit, carried_voltage, current_at,
+  max_milli, most_power, only_limits_are_worth_trying, power_at, voltage_at,
 }
+
+part proofs/wiring
 
 pub table Wiring | label: Str {
   series         | "Series"
@@ -58,6 +60,33 @@ pub spec fn series_voltage(panels: [List<Chain>], milliamps: Int) -> Int {
   panels.sum(chains => carried_voltage(chains, milliamps))
 }
 
+// The current from all of the panels, when each is held at this voltage.
+pub spec fn parallel_current(panels: [List<Chain>], voltage: Int) -> Int {
+  panels.sum(chains => carried_current(chains, voltage))
+}
+
+// The panels could really give this to a shared controller.
+pub spec fn Wiring.can_give(self, panels: [List<Chain>], draw: Draw) -> Bool {
+  match self {
+    :series =>
+      0 <= draw.milliamps <= max_milli and draw.voltage == series_voltage(panels, draw.milliamps)
+    :parallel => draw.voltage == 0 or draw.milliamps == parallel_current(panels, draw.voltage)
+    :separate => false
+  }
+}
+
+// At no current in series, and at no voltage in parallel, would the panels give more than this. No
+// panel reaches a higher voltage than all of their chains would end to end.
+pub spec fn Wiring.never_beats(self, panels: [List<Chain>], power: Int) -> Bool {
+  match self {
+    :series => every milliamps: Milli { milliamps * series_voltage(panels, milliamps) <= power }
+    :parallel => every voltage in 1..=series_voltage(panels, 0) {
+      voltage * parallel_current(panels, voltage) <= power
+    }
+    :separate => panels.sum(most_power) <= power
+  }
+}
+
 // The draws that a shared controller chooses among, with the most powerful first. At each of them,
 // some chain is just at its limit.
 pub fn Wiring.draws(self, panels: [List<Chain>]) -> List<Draw> {
@@ -68,16 +97,13 @@ pub fn Wiring.draws(self, panels: [List<Chain>]) -> List<Draw> {
     }
   }
 
-  claim if self == :series {
-    every draw in result {
-      0 <= draw.milliamps <= max_milli and draw.voltage == series_voltage(panels, draw.milliamps)
-    }
-  }
-
-  claim if self == :series {
-    every chains in panels {
-      every chain in chains {
-        any draw in result { draw.milliamps == chain.limit }
+  claim every draw in result { @can_give(panels, draw) }
+  claim every chains in panels {
+    every chain in chains {
+      match self {
+        :series => any draw in result { draw.milliamps == chain.limit }
+        :parallel => any draw in result { draw.voltage == carried_voltage(chains, chain.limit) }
+        :separate => true
       }
     }
   }
@@ -108,49 +134,20 @@ pub fn Wiring.draws(self, panels: [List<Chain>]) -> List<Draw> {
 pub fn Wiring.choice(self, panels: [List<Chain>]) -> Draw {
   claim result == (@draws(panels).first() else Draw { voltage: 0, milliamps: 0 })
   claim result.voltage >= 0
-  claim if self == :series {
-    0 <= result.milliamps <= max_milli
-      and result.voltage == series_voltage(panels, result.milliamps)
-  }
-
-  claim if self == :series {
-    every milliamps: Milli {
-      milliamps * series_voltage(panels, milliamps) <= result.voltage * result.milliamps
-    }
-  }
+  claim self == :separate or @can_give(panels, result)
+  claim self == :separate or @never_beats(panels, result.voltage * result.milliamps)
 
   choice = @draws(panels).first() else Draw { voltage: 0, milliamps: 0 }
-  prove if self == :series {
-    every milliamps: Milli {
-      milliamps * series_voltage(panels, milliamps) <= choice.voltage * choice.milliamps
-    }
-  } by {
+  spec power = choice.voltage * choice.milliamps
+  prove if self == :series { @never_beats(panels, power) } by {
     series_is_best_at_a_limit(panels, choice.milliamps)
   }
 
+  prove if self == :parallel { @never_beats(panels, power) } by {
+    parallel_is_best_at_a_limit(panels, power)
+  }
+
   choice
-}
-
-proof fn series_is_best_at_a_limit(panels: [List<Chain>], best: Milli) {
-  spec power = best * series_voltage(panels, best)
-
-  require every chains in panels {
-    every chain in chains { chain.limit * series_voltage(panels, chain.limit) <= power }
-  }
-
-  claim every milliamps: Milli { milliamps * series_voltage(panels, milliamps) <= power }
-
-  // A string of panels is one long list of chains.
-  string = panels.flat_map(chains => chains)
-  prove every milliamps: Milli {
-    series_voltage(panels, milliamps) == carried_voltage(string, milliamps)
-  } by {
-    sum_by_pieces(string, panels, chain => if chain.limit >= milliamps { chain.voltage } else { 0 })
-  }
-
-  prove every milliamps: Milli { power_at(string, milliamps) <= power } by {
-    only_limits_are_worth_trying(string, best, milliamps)
-  }
 }
 
 // In series, one current passes through every panel.
@@ -189,6 +186,14 @@ pub fn Wiring.run(self, panels: [List<Chain>]) -> List<Output> {
       and every output in result { output.milliamps == choice.milliamps }
   }
 
+  claim if self == :parallel {
+    choice = @choice(panels)
+    (choice.voltage == 0 or result.sum(output => output.milliamps) == choice.milliamps)
+      and every output in result {
+        output.voltage == if output.milliamps == 0 { 0 } else { choice.voltage }
+      }
+  }
+
   claim if self == :separate {
     every output in result {
       output.voltage * output.milliamps == most_power(output.chains)
@@ -207,13 +212,8 @@ pub fn Wiring.power(self, panels: [List<Chain>]) -> Int {
   claim 0 <= result <= panels.sum(most_power)
   claim if self == :separate { result == panels.sum(most_power) }
   claim result == @run(panels).sum(output => output.voltage * output.milliamps)
-  claim if self == :series {
-    result == @choice(panels).voltage * @choice(panels).milliamps
-  }
-
-  claim if self == :series {
-    every milliamps: Milli { milliamps * series_voltage(panels, milliamps) <= result }
-  }
+  claim self == :separate or result == @choice(panels).voltage * @choice(panels).milliamps
+  claim @never_beats(panels, result)
 
   outputs = @run(panels)
   var total = 0
@@ -223,5 +223,26 @@ pub fn Wiring.power(self, panels: [List<Chain>]) -> Int {
     total += output.power()
   }
 
+  // What the panels share is a factor of each one's power.
+  spec choice = @choice(panels)
+  prove if self == :series { total == choice.voltage * choice.milliamps } by {
+    sum_scaled(outputs, choice.milliamps, it => it.voltage, it => it.voltage * it.milliamps)
+  }
+
+  prove if self == :parallel { total == choice.voltage * choice.milliamps } by {
+    sum_scaled(outputs, choice.voltage, it => it.milliamps, it => it.voltage * it.milliamps)
+  }
+
   total
+}
+
+// Sharing a controller can waste panels, but never all of them.
+pub proof fn no_worse_than_one_panel(wiring: Wiring, panels: [List<Chain>], index: Size) {
+  require index < panels.size
+  claim wiring.power(panels) >= most_power(panels[index])
+
+  spec power = wiring.power(panels)
+  prove every milliamps: Milli { power_at(panels[index], milliamps) <= power } by {
+    could_follow_one_panel(wiring, panels, power, index, milliamps)
+  }
 }
