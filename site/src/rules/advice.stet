@@ -1,10 +1,25 @@
 // Which wiring to recommend.
-import ./controller { overloads }
+import ./controller { fits_alone, is_within_limits, overloads }
 import ./planning { Plan }
 import ./wiring { Wiring }
 
 pub fn is_allowed(plan: Plan, wiring: Wiring) -> Bool {
+  claim result == is_within_limits(wiring, plan.layout.panels, plan.settings)
+
   controller.can_take(wiring, plan.layout.panels, plan.settings)
+}
+
+// More energy wins. A tie goes to series, and then to parallel.
+spec fn beats(plan: Plan, winner: Wiring, loser: Wiring) -> Bool {
+  wins_a_tie = winner == :series or loser == :separate
+  plan.watt_hours(winner) > plan.watt_hours(loser)
+    or (plan.watt_hours(winner) == plan.watt_hours(loser) and wins_a_tie)
+}
+
+spec fn would_do_on_one_controller(plan: Plan, wiring: Wiring) -> Bool {
+  wiring != :separate
+    and is_allowed(plan, wiring)
+    and plan.watt_hours(wiring) >= plan.settings.fridge_watt_hours
 }
 
 // The allowed wiring that gives the most energy. A tie goes to the simplest, which comes first.
@@ -17,6 +32,18 @@ pub fn best(plan: Plan) -> Wiring? {
     }
   }
 
+  claim if result is some(chosen) {
+    every other: Wiring {
+      if other != chosen and is_allowed(plan, other) { beats(plan, chosen, other) }
+    }
+  }
+
+  // The verdict says "A single panel is already over" and "More controllers would add nothing".
+  claim (result is none)
+    == (plan.layout.panels.is_empty()
+      or plan.layout.panels.any(panel => not fits_alone(panel, plan.settings)))
+  claim if result is some(chosen) { plan.watt_hours(chosen) == plan.watt_hours(:separate) }
+
   if plan.layout.panels.is_empty() { return none }
   better(plan, best_on_one_controller(plan), :separate)
 }
@@ -25,6 +52,12 @@ pub fn best(plan: Plan) -> Wiring? {
 pub fn enough_on_one_controller(plan: Plan) -> Wiring? {
   claim if result is some(chosen) { not overloads(chosen, plan.layout.panels, plan.settings) }
   claim if result is some(chosen) { plan.watt_hours(chosen) >= plan.settings.fridge_watt_hours }
+  claim (result is not none) == any wiring: Wiring { would_do_on_one_controller(plan, wiring) }
+  claim if result is some(chosen) {
+    would_do_on_one_controller(plan, chosen) and every other: Wiring {
+      if other != chosen and would_do_on_one_controller(plan, other) { beats(plan, chosen, other) }
+    }
+  }
 
   chosen = try best_on_one_controller(plan)
   if plan.watt_hours(chosen) >= plan.settings.fridge_watt_hours { chosen } else { none }
@@ -42,6 +75,9 @@ fn better(plan: Plan, so_far: Wiring?, next: Wiring) -> Wiring? {
 
 // How much of the fridge's daily use a wiring covers.
 pub fn percent_covered(plan: Plan, wiring: Wiring) -> Int {
+  spec need = plan.settings.fridge_watt_hours
+  claim result * need <= 100 * plan.watt_hours(wiring) < (result + 1) * need
+
   // Rounding never hides a shortfall.
   claim (result >= 100) == (plan.watt_hours(wiring) >= plan.settings.fridge_watt_hours)
 

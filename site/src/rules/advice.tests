@@ -41,3 +41,15 @@ test "one controller is enough only if it covers all of the fridge's use" {
 }
 
 expect best(Plan {}) is none
+
+test "when both would do on one controller, the one with more energy is suggested" {
+  var plan = three_panels()
+  plan.settings.fridge_watt_hours = 1000
+  expect enough_on_one_controller(plan) == :series
+
+  // A whole panel that's dim holds the others back only in series.
+  plan.paint(:noon, [Square { x: 0, y: 0 }, Square { x: 0, y: 2 }], :light)
+  expect enough_on_one_controller(plan) == :parallel and best(plan) == :parallel
+  plan.settings.max_amps = 30
+  expect enough_on_one_controller(plan) == :series and best(plan) == :separate
+}

@@ -41,7 +41,23 @@ pub spec fn overloads(wiring: Wiring, panels: [Panel], settings: Settings) -> Bo
     or (wiring == :parallel and panels.sum(panel => panel.rating.short_amps.units) > max_amps)
 }
 
+// One panel by itself is within the limits, with a tenth more voltage for the cold.
+pub spec fn fits_alone(panel: Panel, settings: Settings) -> Bool {
+  panel.rating.open_volts.units * 11 <= settings.max_volts.units * 100
+    and panel.rating.short_amps.units <= settings.max_amps.units * 10
+}
+
+// The rule: each panel fits, and so do the voltages in series or the currents in parallel.
+pub spec fn is_within_limits(wiring: Wiring, panels: [Panel], settings: Settings) -> Bool {
+  open_volts = panels.sum(panel => panel.rating.open_volts.units)
+  short_amps = panels.sum(panel => panel.rating.short_amps.units)
+  panels.all(panel => fits_alone(panel, settings))
+    and (wiring != :series or open_volts * 11 <= settings.max_volts.units * 100)
+    and (wiring != :parallel or short_amps <= settings.max_amps.units * 10)
+}
+
 pub fn can_take(wiring: Wiring, panels: [Panel], settings: Settings) -> Bool {
+  claim result == is_within_limits(wiring, panels, settings)
   claim if result { not overloads(wiring, panels, settings) }
 
   worst = peak(wiring, panels)

@@ -63,11 +63,20 @@ pub fn Plan.chains(self, time: Time) -> List<List<Chain>> {
 
 pub fn Plan.outputs(self, wiring: Wiring, time: Time) -> List<Output> { wiring.run(@chains(time)) }
 
-pub fn Plan.power(self, wiring: Wiring, time: Time) -> Int { wiring.power(@chains(time)) }
+pub fn Plan.power(self, wiring: Wiring, time: Time) -> Int {
+  claim result == @outputs(wiring, time).sum(output => output.voltage * output.milliamps)
+
+  wiring.power(@chains(time))
+}
 
 // The sun's strengths at the three times add up to two full suns. So each time counts for half of
 // the day's hours of full sun, and an unshaded panel gives its rated power for just those hours.
 pub fn Plan.watt_hours(self, wiring: Wiring) -> Int {
+  // It's the nearest whole watt-hour. `exact` is twenty times the energy, as the hours are in
+  // tenths.
+  spec exact = Time.all.sum(time => @power(wiring, time)) * @settings.sun_hours.units
+  claim result >= 0 and -10 * watt < result * 20 * watt - exact <= 10 * watt
+
   power = @power(wiring, :morning) + @power(wiring, :noon) + @power(wiring, :afternoon)
   to_watts(power * @settings.sun_hours.units / (2 * 10))
 }
