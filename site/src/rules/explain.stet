@@ -1,10 +1,10 @@
 // Why a chain gives what it does.
-import ./chain { voltage_at }
-import ./panel { Panel }
+import ./chain { carried_voltage, voltage_at }
+import ./panel { Panel, modeled_milliamps }
 import ./planning { Plan }
 import ./roof { Square }
 import ./shading { Shadows, Time }
-import ./wiring { Output, Wiring }
+import ./wiring { Output, Wiring, lit_panels_work }
 
 pub table State | label: Str {
   full          | "Full power"
@@ -26,16 +26,89 @@ pub data PanelReport {
   sunlit_milliamps: Int,
 }
 
+// What a mark tells the skipper about one of a panel's chains.
+spec fn PanelReport.is_true_of(self, index: Size, shadows: Shadows) -> Bool {
+  (lit, mark, cells) = (@output.chains[index], @chains[index], @panel.chain_cells(index))
+  is_flat_out = lit.limit == @output.milliamps
+    and @output.voltage == carried_voltage(@output.chains, @output.milliamps)
+  is_shaded = any cell in cells { shadows.at(cell) != :clear }
+  is_ringed = mark.darkest == if is_shaded { @panel.darkest_cell(index, shadows) } else { none }
+  is_ringed and match mark.state {
+    :full => is_flat_out and not is_shaded
+    :limited => is_flat_out and is_shaded
+    :held => 0 < @output.milliamps <= lit.limit and not is_flat_out
+    :bypassed => @output.milliamps > lit.limit
+    :idle => @output.milliamps == 0
+  }
+}
+
+// A chain gives nothing just when it's marked "Bypassed" or "Voltage too low".
+spec fn PanelReport.marks_the_dead_chains(self) -> Bool {
+  every index, lit in @output.chains {
+    if @output.voltage_from(lit) returns share {
+      (share * @output.milliamps == 0) == (@chains[index].state is :bypassed | :idle)
+    }
+  }
+}
+
 pub fn panel_reports(plan: Plan, wiring: Wiring, time: Time) -> List<PanelReport> {
+  claim result.size == plan.layout.panels.size
+  claim every i, report in result {
+    report.number == i + 1
+      and report.panel == plan.layout.panels[i]
+      and report.output == wiring.run(plan.chains(time))[i]
+      and report.chains.size == report.output.chains.size
+  }
+
+  claim every report in result {
+    every index in 0..report.chains.size { report.is_true_of(index, plan.shadows_at(time)) }
+  }
+
+  claim every report in result {
+    report.sunlit_milliamps == modeled_milliamps(report.panel.rating, :clear, time)
+  }
+
+  claim every report in result { report.marks_the_dead_chains() }
+  claim wiring == :parallel or every report in result {
+    every mark in report.chains { mark.state != :idle }
+  }
+
   var reports = List<PanelReport>()
   for i, output in plan.outputs(wiring, time) {
     panel = plan.layout.panels[i]
     chains = chain_reports(panel, output, plan.shadows_at(time))
     sunlit_milliamps = panel.lit_chain(0, Shadows(), time).limit
-    reports.push(PanelReport { number: i + 1, panel, output, chains, sunlit_milliamps })
+    report = PanelReport { number: i + 1, panel, output, chains, sunlit_milliamps }
+    proof lit_panels_work(wiring, plan.chains(time), i)
+    proof true_marks_show_the_dead_chains(report, wiring, plan.shadows_at(time))
+    reports.push(report)
   }
 
   reports
+}
+
+proof fn true_marks_show_the_dead_chains(report: PanelReport, wiring: Wiring, shadows: Shadows) {
+  spec output = report.output
+
+  require wiring.keeps_working(output) and report.chains.size == output.chains.size <= 3
+  require every lit in output.chains {
+    lit.voltage == output.chains[0].voltage > 0 and lit.limit > 0
+  }
+
+  require every index in 0..report.chains.size { report.is_true_of(index, shadows) }
+
+  claim report.marks_the_dead_chains()
+
+  // A working chain has at least a third of the panel's voltage, which is too much to round away.
+  prove every lit in output.chains {
+    if 0 < output.milliamps <= lit.limit {
+      if output.voltage_from(lit) returns share { share > 0 }
+    }
+  } by {
+    spec whole = carried_voltage(output.chains, output.milliamps)
+    prove lit.voltage <= whole <= 3 * lit.voltage
+    prove whole <= output.voltage * lit.voltage
+  }
 }
 
 fn chain_reports(panel: Panel, output: Output, shadows: Shadows) -> List<ChainReport> {

@@ -3,7 +3,7 @@ import json { Json }
 import ./layout { Layout }
 import ./roof { Square }
 import ./shading { Shade, Shadows, Time }
-import ./wiring { Output, Wiring }
+import ./wiring { Output, Wiring, are_lit }
 import ./chain { Chain, volt, watt }
 
 pub type Tenths = Decimal(1)
@@ -50,6 +50,8 @@ pub fn Plan.chains(self, time: Time) -> List<List<Chain>> {
   claim every i, panel in @layout.panels {
     every index, lit in result[i] { panel.is_modeled_by(index, lit, @shadows[Int(time)], time) }
   }
+
+  claim are_lit(result)
 
   // A panel's chains add up to its label's voltage, which is in hundredths.
   claim every i, panel in @layout.panels {

@@ -33,6 +33,10 @@ pub fn Output.power(self) -> Int {
 // One chain's part of the panel's voltage.
 pub fn Output.voltage_from(self, chain: Chain) -> Int {
   claim if chain.limit < @milliamps { result == 0 }
+  spec whole = carried_voltage(@chains, @milliamps)
+  claim if chain.limit >= @milliamps and @voltage > 0 {
+    result * whole <= @voltage * chain.voltage < (result + 1) * whole
+  }
 
   if @voltage == 0 { return 0 }
   @voltage * chain.voltage_added_at(@milliamps) / voltage_at(@chains, @milliamps)
@@ -123,6 +127,7 @@ pub fn Wiring.draws(self, panels: [List<Chain>]) -> List<Draw> {
         :separate => return []
       }
 
+      prove @can_give(panels, draw)
       if not found.has(draw) { found.push(draw) }
     }
   }
@@ -200,6 +205,10 @@ pub fn Wiring.run(self, panels: [List<Chain>]) -> List<Output> {
     }
   }
 
+  claim self == :parallel or every output in result {
+    output.voltage == carried_voltage(output.chains, output.milliamps)
+  }
+
   match self {
     :series => in_series(panels)
     :parallel => in_parallel(panels)
@@ -244,5 +253,40 @@ pub proof fn no_worse_than_one_panel(wiring: Wiring, panels: [List<Chain>], inde
   spec power = wiring.power(panels)
   prove every milliamps: Milli { power_at(panels[index], milliamps) <= power } by {
     could_follow_one_panel(wiring, panels, power, index, milliamps)
+  }
+}
+
+// A real chain gives a little, even with the smallest label and in the deepest shade.
+pub const least_voltage = 20
+
+pub spec fn are_lit(panels: [List<Chain>]) -> Bool {
+  every chains in panels {
+    chains.size > 0 and every chain in chains { chain.voltage >= least_voltage and chain.limit > 0 }
+  }
+}
+
+// Only in parallel can a panel be left with no current, or held below its chains' voltage.
+pub spec fn Wiring.keeps_working(self, output: Output) -> Bool {
+  if self == :parallel {
+    output.milliamps == 0 or output.voltage >= least_voltage
+  } else {
+    output.milliamps > 0 and output.voltage == carried_voltage(output.chains, output.milliamps)
+  }
+}
+
+pub proof fn lit_panels_work(wiring: Wiring, panels: [List<Chain>], index: Size) {
+  require are_lit(panels) and index < panels.size
+  claim wiring.keeps_working(wiring.run(panels)[index])
+
+  first = panels[index][0]
+  prove carried_voltage(panels[index], first.limit) >= first.voltage
+  prove power_at(panels[index], first.limit) > 0
+  if wiring != :separate {
+    choice = wiring.choice(panels)
+    could_follow_one_panel(wiring, panels, choice.voltage * choice.milliamps, index, first.limit)
+    prove choice.voltage > 0 and choice.milliamps > 0
+    if wiring == :parallel and choice.voltage < least_voltage {
+      a_low_voltage_is_beaten(panels, choice.voltage)
+    }
   }
 }

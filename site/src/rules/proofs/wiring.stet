@@ -98,3 +98,21 @@ proof fn could_follow_one_panel(
     :separate => { prove most_power(panels[index]) <= panels.sum(most_power) }
   }
 }
+
+// Below one chain's voltage, a higher one costs no current.
+proof fn a_low_voltage_is_beaten(panels: [List<Chain>], voltage: Int) {
+  require are_lit(panels) and 0 < voltage < least_voltage and parallel_current(panels, voltage) > 0
+  claim not Wiring.parallel.never_beats(panels, voltage * parallel_current(panels, voltage))
+
+  prove every chains in panels {
+    carried_current(chains, voltage) <= carried_current(chains, least_voltage)
+  } by {
+    spec reached = carried_voltage(chains, carried_current(chains, voltage))
+    prove reached == 0 or reached >= least_voltage
+  }
+
+  prove parallel_current(panels, voltage) <= parallel_current(panels, least_voltage)
+  prove panels[0][0].voltage <= carried_voltage(panels[0], 0) <= series_voltage(panels, 0)
+  prove voltage * parallel_current(panels, voltage)
+    < least_voltage * parallel_current(panels, least_voltage)
+}
