@@ -34,7 +34,10 @@ pub fn Gesture.apply(self, edit plan: Plan) -> Panel? {
   claim match @purpose {
     :freehand(paint) => paint.is_laid(@trail, old plan, plan)
     :straight(paint) => paint.is_laid(roof.line(@start, @end), old plan, plan)
-    :carry(_) => plan.shadows == old plan.shadows and plan.settings == old plan.settings
+    :carry(held) => plan.shadows == old plan.shadows
+      and plan.settings == old plan.settings
+      and plan.layout.panels.size == old plan.layout.panels.size
+      and every i, was in old plan.layout.panels { was == held or plan.layout.panels[i] == was }
   }
 
   match @purpose {

@@ -19,6 +19,12 @@ pub fn Layout.panel_at(self, square: Square) -> Size? {
   @panels.find_where(placed => placed.area().has(square))
 }
 
+// It's wholly on the roof, and clear of every panel but the lifted one.
+pub spec fn Layout.fits(self, wanted: Panel, lifted: Size?) -> Bool {
+  wanted.area().is_on_roof()
+    and every i, placed in @panels { lifted == i or placed.area().is_clear_of(wanted.area()) }
+}
+
 // `lifted` is the position in the list of a panel that's being moved, and so isn't in the way.
 fn Layout.has_room_for(self, wanted: Panel, lifted: Size?) -> Bool {
   for i, placed in @panels {
@@ -30,6 +36,7 @@ fn Layout.has_room_for(self, wanted: Panel, lifted: Size?) -> Bool {
 
 // Returns false if the panel doesn't fit there.
 pub fn Layout.add(edit self, wanted: Panel) -> Bool {
+  claim result == (old self).fits(wanted, none)
   claim @panels == if result { old @panels + [wanted] } else { old @panels }
 
   if not @has_room_for(wanted, none) { return false }
@@ -39,6 +46,7 @@ pub fn Layout.add(edit self, wanted: Panel) -> Bool {
 
 // Returns false if there's no such panel, or the new one doesn't fit.
 pub fn Layout.replace(edit self, index: Size, wanted: Panel) -> Bool {
+  claim result == (index < old @panels.size and (old self).fits(wanted, index))
   claim @panels.size == old @panels.size
   claim every i, was in old @panels {
     @panels[i] == if result and i == index { wanted } else { was }
@@ -50,11 +58,21 @@ pub fn Layout.replace(edit self, index: Size, wanted: Panel) -> Bool {
 }
 
 pub fn Layout.remove(edit self, unwanted: Panel) {
+  claim every placed in old @panels { @panels.has(placed) == (placed != unwanted) }
+  claim every placed in @panels { (old @panels).has(placed) }
+
   if @panels.find(unwanted) is some(index) { _ = @panels.remove(index) }
 }
 
 // The same panel, in the closest place where it fits.
 pub fn Layout.nearest_fit(self, wanted: Panel, lifted: Size? = none) -> Panel? {
+  claim match result {
+    some(fit) => @fits(fit, lifted) and fit == Panel { ..wanted, x: fit.x, y: fit.y }
+    none => every y in 0..roof.width {
+      every x in 0..roof.length { not @fits(Panel { ..wanted, x, y }, lifted) }
+    }
+  }
+
   var fits = List<Panel>()
   for y in 0..roof.width {
     for x in 0..roof.length {
@@ -74,6 +92,13 @@ pub fn Layout.place_for(self, model: Model) -> Panel? {
 // Puts `wanted` in place of `was`, as close as it fits to where it asks to be, and returns it as it
 // was placed. If there's no room, or `was` has gone, nothing changes.
 pub fn Layout.exchange(edit self, was: Panel, wanted: Panel) -> Panel? {
+  claim @panels.size == old @panels.size
+  claim every i, before in old @panels {
+    @panels[i] == if before == was { result else was } else { before }
+  }
+
+  claim if result is some(fit) { fit == Panel { ..wanted, x: fit.x, y: fit.y } }
+
   index = try @panels.find(was)
   placed = try @nearest_fit(wanted, lifted: index)
   if @replace(index, placed) { placed } else { none }

@@ -17,6 +17,12 @@ pub fn Area.has(self, square: Square) -> Bool {
 }
 
 pub fn Area.is_on_roof(self) -> Bool {
+  claim if result {
+    every square: Square {
+      if @has(square) { whole.has(square) }
+    }
+  }
+
   @left >= 0 and @top >= 0 and @right <= length and @bottom <= width
 }
 
