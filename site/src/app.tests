@@ -1,6 +1,5 @@
-import json
-import test_tabs { BrowserTab, css, open_blank_tab, open_tab }
-import ./helpers { drag, panel_watts, text_of }
+import test_tabs { css, open_tab }
+import ./helpers { drag, open_plan, panel_watts, text_of }
 import ./rules/panel { Panel, Rating, Reading }
 import ./rules/planning { Plan, Settings }
 import ./rules/roof { Square }
@@ -40,13 +39,6 @@ test "the page fits a phone" {
 test "random use breaks nothing" {
   set_time_limit(120s)
   open_tab("/").run_random_steps(60)
-}
-
-fn open_plan(plan: Plan) -> BrowserTab {
-  tab = open_blank_tab()
-  tab.store(:local, "plan", json.encode(plan))
-  tab.visit("/")
-  tab
 }
 
 // Fourteen small panels, with the same figure in all four places on their labels.

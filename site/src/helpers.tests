@@ -1,6 +1,15 @@
 // What the page tests share. The page opens at noon, with four panels of 18 V and 10 A in series.
 // Their corners are at (4, 3), (14, 3), (4, 11) and (14, 11), and medium shade leaves a chain 4 A.
-import test_tabs { BrowserTab, css }
+import json
+import test_tabs { BrowserTab, css, open_blank_tab }
+import ./rules/planning { Plan }
+
+pub fn open_plan(plan: Plan) -> BrowserTab {
+  tab = open_blank_tab()
+  tab.store(:local, "plan", json.encode(plan))
+  tab.visit("/")
+  tab
+}
 
 // The watts on each panel's tag.
 pub fn panel_watts(tab: BrowserTab) -> List<Int> {
@@ -35,4 +44,22 @@ pub fn add_panel(tab: BrowserTab, description: Str) {
   tab.click("Panels")
   tab.click("Add panel")
   tab.click(description)
+}
+
+// The numbers in an attribute, such as a path or a style, each to three decimals.
+pub fn numbers(tab: BrowserTab, selector: Str, name: Str) -> List<F64> {
+  text = tab.attribute(css(selector), name) else panic("{selector} has no {name}")
+  var spaced = ""
+  for c in text.chars {
+    spaced.add(if c == '-' { " -" } else if c.is_digit() or c == '.' { "{c}" } else { " " })
+  }
+
+  rounded(spaced.words().list().filter_map(word => word.to_float()))
+}
+
+pub fn rounded(figures: [F64]) -> List<F64> { figures.map(it => (it * 1000.0).round() / 1000.0) }
+
+// A rectangle's x, y, width and height.
+pub fn box_of(tab: BrowserTab, selector: Str) -> List<F64> {
+  ["x", "y", "width", "height"].flat_map(name => numbers(tab, selector, name))
 }
