@@ -1,5 +1,6 @@
 import test_tabs { BrowserTab, css, open_tab }
-import ../helpers { add_panel, drag, text_of }
+import ../helpers { add_panel, drag, numbers, text_of }
+import ../samples { Sample, sample_count }
 
 with test_tabs
 
@@ -75,4 +76,73 @@ test "of two equal choices, only the one that the panels work at is marked" {
   expect text_of(tab, ".option") == "45 V × 4 A = 180 W | 18 V × 10 A = 180 W | 72 V × 1 A = 72 W"
   expect tab.texts(css(".sum"))[3] == "#4 gives 72 W (18 V × 4 A)"
   expect text_of(tab, ".chosen") == "45 V × 4 A = 180 W"
+}
+
+test "each row gives its own panel's sum, and the rows add up to the controller's choice" {
+  set_time_limit(120s)
+  sample = Sample(each(0..sample_count))
+  (tab, reports) = (sample.open(), sample.reports())
+  expect tab.value("Wiring in the diagram") == sample.wiring.name
+  expect tab.value("Time in the diagram") == sample.time.name
+  expect tab.texts(css(".sum")) == reports.map(report => {
+    (voltage, milliamps) = (report.output.voltage, report.output.milliamps)
+    factors = "{words.volts(voltage)} × {words.amps(milliamps)}"
+    "#{report.number} gives {words.watts(voltage * milliamps)} ({factors})"
+  })
+
+  total = reports.sum(report => report.output.power())
+  expect text_of(tab, ".total strong") == words.watts(total)
+  expect text_of(tab, ".chosen b")
+    == if sample.wiring == :separate { "" } else { words.watts(total) }
+
+  var draws = sample.wiring.draws(sample.plan.chains(sample.time))
+  draws.truncate(5)
+  expect tab.texts(css(".option")) == draws.map(draw => {
+    "{words.volts(draw.voltage)} × {words.amps(draw.milliamps)} = {words.watts(draw.power())}"
+  })
+
+  for i, draw in draws {
+    expect numbers(tab, ".option:nth-of-type({i + 1}) i", "style")
+      == [F64(100 * draw.power() / total)]
+  }
+}
+
+fn wires_of(tab: BrowserTab, row: Int) -> List<Text?> {
+  ["negative", "positive"].map(pole => tab.attribute(css("li:nth-child({row}) .{pole}"), "d"))
+}
+
+test "each wiring has its own principle, wires and controllers" {
+  (wiring, opening, controllers) = each(
+    ("series", "In series, one current", [0, 0, 0, 0, 1]),
+    ("parallel", "In parallel, every panel", [0, 0, 0, 0, 1]),
+    ("separate", "With a controller of its own", [1, 1, 1, 1, 0]),
+  )
+  tab = open_tab("/")
+  tab.click(css(".choice-{wiring}"))
+  expect text_of(tab, ".diagram > p").starts_with(opening)
+  expect [1, 2, 3, 4, 5].map(row => tab.count(css("li:nth-child({row}) .controller")))
+    == controllers
+
+  expect wires_of(tab, 1) == ["M60 35H12V100", "M60 65H36V100"]
+  expect wires_of(tab, 4)
+    == if wiring == "series" {
+      ["M12 0V100M36 0V35H60", "M60 65H36V100"]
+    } else {
+      ["M12 0V100M12 35H60", "M36 0V100M36 65H60"]
+    }
+
+  expect wires_of(tab, 5) == ["M12 0V65H60", "M36 0V35H60"]
+}
+
+test "a panel with two causes gives both" {
+  tab = open_tab("/")
+  tab.click("Clear noon")
+  tab.click("Light")
+  drag(tab, [(5, 0), (5, 17)])
+  tab.click("Deep")
+  drag(tab, [(6, 3), (16, 3)])
+  expect tab.texts(css(".why"))[..2] == [
+    "The current skips 1 chain that can't carry 7 A. Its darkest working cell lets only 7 A through.",
+    "The current skips 1 chain that can't carry 7 A. It could give more, but a weaker panel sets the current.",
+  ]
 }
