@@ -1,3 +1,4 @@
+import ../samples { random_plan }
 import ./panel { Model, Rating }
 
 fn states(plan: Plan, wiring: Wiring) -> List<State> {
@@ -37,4 +38,26 @@ test "like panels don't hold each other back when each has lost a different chai
   var plan = twenty_volt_pair(:large, :large)
   plan.paint(:noon, [Square { x: 0, y: 0 }, Square { x: 0, y: each(8, 10) }], :deep)
   expect states(plan, :parallel).count(state => state == :full) == 4
+}
+
+test "more shade never gives more power, and the loss is from 0 to 100%" (seed: u32, x: u8) {
+  plan = random_plan(seed)
+  var darker = copy plan
+  darker.paint(:noon, roof.line(roof.middle, Square { x: x % 28, y: 0 }), :deep)
+  for wiring in Wiring.all {
+    expect darker.power(wiring, :noon)
+      <= plan.power(wiring, :noon)
+      <= plan.unshaded().power(wiring, :noon)
+    expect 0 <= percent_lost(plan, wiring, :noon) <= percent_lost(darker, wiring, :noon) <= 100
+  }
+}
+
+test "a loss too small to round to 1% still shows" {
+  var plan = Plan {}
+  rating = Rating { volts: 0.2, amps: 10, open_volts: 1, short_amps: 10 }
+  expect plan.layout.add(Panel { ..Panel(:compact, 0, 0), rating })
+  expect plan.layout.add(Panel(:large, 0, 5))
+  plan.paint(:noon, [Square { x: 0, y: 0 }], :deep)
+  expect percent_lost(plan, :series, :noon) == 1  // That's 1 W of 302 W.
+  expect percent_lost(plan, :series, :morning) == 0
 }

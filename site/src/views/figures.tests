@@ -1,5 +1,5 @@
 import test_tabs { css, open_tab }
-import ../helpers { enter }
+import ../helpers { enter, text_of }
 
 test "the table has every figure, and says which limit is passed" with test_tabs {
   tab = open_tab("/")
@@ -10,4 +10,12 @@ test "the table has every figure, and says which limit is passed" with test_tabs
     "Parallel 198 W 504 W 252 W 2,385 Wh 24.2 V 42 A, too high",
     "Separate controllers 216 W 504 W 270 W 2,475 Wh 24.2 V 10.5 A",
   ]
+}
+
+test "the columns are named in the figures' order, and sort by their own figure" with test_tabs {
+  tab = open_tab("/")
+  expect text_of(tab, ".figures thead th")
+    == "Wiring | Morning | Noon | Afternoon | Whole day | Peak voltage | Peak current"
+  tab.click("Peak current")
+  expect tab.texts(css(".figures tbody tr"))[2] == "Parallel 198 W 504 W 252 W 2,385 Wh 24.2 V 42 A"
 }
