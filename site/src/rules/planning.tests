@@ -46,3 +46,46 @@ test "each panel's chains come in the layout's order, under their own time's sha
     [[5000, 5000], [5000, 5000, 500]],
   ]
 }
+
+// It's written by hand, so a change to the format can't go unnoticed by changing both ways at once.
+fn saved_text() -> Text {
+  label = `{"volts":20.50,"amps":9.25,"open_volts":24.00,"short_amps":9.75}`
+  first = `{"model":"wide","rating":` + label + `,"x":2,"y":1,"is_turned":true}`
+  second = `{"model":"compact","rating":` + label + `,"x":8,"y":1,"is_turned":false}`
+  shadows = ["-", ".+", "..#"].map(marks => marks.pad_end(504, fill: '.')).join(`","`)
+  settings = `{"fridge_watt_hours":900,"sun_hours":4.5,"max_volts":75.0,"max_amps":15.0}`
+  `{"layout":{"panels":[`
+    + first
+    + ","
+    + second
+    + `]},"shadows":["`
+    + shadows
+    + `"],"settings":`
+    + settings
+    + "}"
+}
+
+test "a saved plan means what it always has" {
+  plan = json.decode<Plan>(saved_text())
+  expect json.encode(plan) == saved_text()
+  expect Time.all.map(time => plan.shadows_at(time).at(Square { x: Int(time), y: 0 }))
+    == [:light, :medium, :deep]
+  expect plan.shadows_at(:morning).at(Square { x: 0, y: 0 }) == :light
+  expect plan.watt_hours(:separate) == 1707  // That's twice 20.5 V by 9.25 A, for 4.5 hours.
+}
+
+test "a saved plan that breaks a rule is refused" {
+  (good, bad) = each(
+    (`"x":8`, `"x":7`),
+    (`"x":8`, `"x":21`),
+    (`"y":1,`, `"y":11,`),
+    (`"open_volts":24.00`, `"open_volts":20.49`),
+    (`"short_amps":9.75`, `"short_amps":9.24`),
+    (`"volts":20.50`, `"volts":0.09`),
+    (`"fridge_watt_hours":900`, `"fridge_watt_hours":0`),
+    (`"sun_hours":4.5`, `"sun_hours":12.1`),
+    (`"max_amps":15.0`, `"max_amps":0`),
+    ("..#", "..##"),
+  )
+  expect json.try_decode<Plan>(saved_text().replace(good, bad)) is none
+}

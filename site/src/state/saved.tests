@@ -1,0 +1,48 @@
+import json
+import test_tabs { BrowserTab, css, open_tab }
+import ../helpers { drag, enter, hold, panel_watts }
+
+with test_tabs
+
+const fridge = "Fridge uses Wh/day"
+const max_amps = "Controller max current A"
+
+// Another tab lowers the limit, and the news hasn't reached this one.
+fn lower_the_limit_unheard(tab: BrowserTab) {
+  var theirs = json.decode<Plan>(tab.stored(:local, "plan") else panic("the plan was saved"))
+  theirs.settings.max_amps = 30
+  tab.store(:local, "plan", json.encode(theirs), is_heard: false)
+}
+
+test "neither a change, Undo nor Redo loses a limit that another tab has just lowered" {
+  tab = open_tab("/")
+  enter(tab, fridge, "900")
+  enter(tab, fridge, "800")
+  tab.click("Undo")
+  lower_the_limit_unheard(tab)
+  tab.click(each("Clear noon", "Undo", "Redo"))
+  tab.reload()
+  expect (tab.value(fridge), tab.value(max_amps)) == ("900", "30.0")
+}
+
+test "a stroke is laid on top of what another tab saved while it was under way" {
+  tab = open_tab("/")
+  enter(tab, fridge, "900")
+  hold(tab, [(16, 3)])
+  lower_the_limit_unheard(tab)
+  tab.pointer_up()
+  tab.reload()
+  expect tab.value(max_amps) == "30.0" and tab.texts(css(".cost strong"))[0] == "9 of 144 cells"
+}
+
+test "a panel that another tab removes while it's being carried stays removed" {
+  tab = open_tab("/")
+  tab.click("Panels")
+  hold(tab, [(6, 4), (6, 1)])
+  var theirs = examples.one_rope()
+  theirs.layout.remove(copy theirs.layout.panels[0])
+  tab.store(:local, "plan", json.encode(theirs))
+  tab.pointer_up()
+  expect panel_watts(tab) == [180, 0, 180] and tab.is_disabled("Remove")
+  expect tab.stored(:local, "plan") == json.encode(theirs)
+}
