@@ -29,6 +29,9 @@ var picked: Panel? = none
 pub live selected_index = saved.plan.layout.panels.find_where(panel => panel == @picked)
 pub live selected = if @selected_index is none { none } else { @picked }
 
+// Otherwise a key could turn or remove a panel while the skipper is painting.
+tested claim @selected is none or @tool == :panels
+
 pub live is_dragging = @gesture is not none
 
 // The plan as it would be if the drag ended now. The whole page shows this one.

@@ -1,5 +1,5 @@
 import test_tabs { css, open_tab }
-import ../helpers { drag, hold, panel_watts, point, text_of }
+import ../helpers { box_of, drag, hold, panel_watts, point, text_of }
 
 with test_tabs
 
@@ -93,4 +93,31 @@ test "clearing one time of day leaves the others" {
   expect panel_watts(tab) == [90, 90, 90, 90] and tab.is_disabled("Clear morning")
   tab.click("Noon")
   expect panel_watts(tab) == [0, 180, 0, 180]
+}
+
+test "the hint follows the pointer, and goes back to the tool's once it's off the panels" {
+  tab = open_tab("/")
+  tab.click("Morning")
+  point(tab, (12, 13))
+  expect text_of(tab, ".hint") == "Medium shade here. Chain 2 of #3: bypassed."
+  point(tab, (12, 12))
+  expect text_of(tab, ".hint") == "No shade here. Chain 1 of #3: full power."
+  point(tab, (1, 1))
+  expect text_of(tab, ".hint") == "Drag to brush shade over the cells."
+}
+
+test "the cursor outlines what a press would paint, and only while it's on the roof" {
+  tab = open_tab("/")
+  tab.click("Wide")
+  hold(tab, [(2, 8)])
+  expect box_of(tab, ".cursor") == [1.0, 7.0, 3.0, 3.0]
+  point(tab, (-1, 8))
+  expect tab.count(css(".cursor")) == 0
+  point(tab, (2, 8))
+  tab.pointer_up()
+  tab.hover("Panels")
+  expect tab.count(css(".cursor")) == 0
+  tab.click("Panels")
+  point(tab, (2, 8))
+  expect box_of(tab, ".cursor") == [2.0, 8.0, 1.0, 1.0]
 }

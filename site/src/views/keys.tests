@@ -1,5 +1,5 @@
 import test_tabs { css, open_tab }
-import ../helpers { drag, hold, panel_watts, point }
+import ../helpers { box_of, drag, hold, panel_watts, point, text_of }
 
 with test_tabs
 
@@ -46,4 +46,65 @@ test "digits that are typed in a field don't change the time" {
   expect tab.is_visible("Clear noon")
   tab.click("Keys")
   expect tab.is_visible("Turn the selected panel")
+}
+
+test "each tool and time has its own key" {
+  tab = open_tab("/")
+  tab.focus(css(".roof"))
+  for (key, tool) in [("r", "Rope"), ("e", "Erase"), ("p", "Panels"), ("b", "Brush")] {
+    tab.press(key)
+    expect text_of(tab, "[aria-label=Tool] [aria-pressed=true]") == tool
+  }
+
+  for (key, time) in [("1", "Morning"), ("3", "Afternoon"), ("2", "Noon")] {
+    tab.press(key)
+    expect text_of(tab, "[role=tab][aria-selected=true]") == time
+  }
+
+  tab.press("?")
+  expect tab.count(css("dialog[open]")) == 1
+  tab.click("Close")
+  expect tab.count(css("dialog[open]")) == 0
+}
+
+test "the keys that turn and remove a panel do nothing unless one is selected" {
+  tab = open_tab("/")
+  tab.click("Panels")
+  drag(tab, [(15, 4)])
+  for key in ["t", "ctrl+z", "ctrl+shift+z"] { tab.press(key) }
+  expect box_of(tab, ".selection") == [16.0, 1.0, 4.0, 9.0]
+
+  before = tab.stored(:local, "plan")
+  for key in ["b", "t", "delete"] { tab.press(key) }
+  expect tab.stored(:local, "plan") == before and tab.count(css(".selection")) == 0
+  expect not tab.screen().contains("no room")
+}
+
+test "the arrows move the cursor a square at a time, and stop at the roof's edges" {
+  tab = open_tab("/")
+  tab.focus(css(".roof"))
+  for (key, x, y) in [
+    ("left", 13.0, 9.0), ("up", 13.0, 8.0), ("right", 14.0, 8.0), ("down", 14.0, 9.0),
+  ] {
+    tab.press(key)
+    expect box_of(tab, ".cursor") == [x, y, 1.0, 1.0]
+  }
+
+  point(tab, (0, 0))
+  for key in ["left", "up"] { tab.press(key) }
+  expect box_of(tab, ".cursor") == [0.0, 0.0, 1.0, 1.0]
+  point(tab, (27, 17))
+  for key in ["right", "down"] { tab.press(key) }
+  expect box_of(tab, ".cursor") == [27.0, 17.0, 1.0, 1.0]
+}
+
+test "holding Enter down begins just one drag" {
+  tab = open_tab("/")
+  tab.focus(css(".roof"))
+  tab.key_down("enter")
+  tab.key_repeat("enter")
+  tab.key_up("enter")
+  expect tab.is_disabled("Undo")
+  tab.press("enter")
+  expect tab.is_enabled("Undo")
 }

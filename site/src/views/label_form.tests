@@ -40,3 +40,32 @@ test "the form closes for good if another tab moves its panel" {
   drag(tab, [(5, 4)])
   expect tab.count(css("dialog form")) == 0
 }
+
+test "each of the four figures goes to its own place, and comes back from it" {
+  tab = open_second_panel()
+  figures = [
+    ("Working voltage, Vmp V", "20.00"), ("Working current, Imp A", "11.00"),
+    ("Open circuit, Voc V", "30.00"), ("Short circuit, Isc A", "12.00"),
+  ]
+  for (field, figure) in figures[..3] { tab.type(field, figure) }
+  expect tab.is_disabled("Save")
+  expect text_of(tab, "dialog .danger") == "Voc can't be below Vmp, and Isc can't be below Imp."
+  tab.type(figures[3].0, figures[3].1)
+  expect text_of(tab, "dialog [role=status]:not(.danger)") == "That makes 220 W in full sun."
+  tab.click("Save")
+  expect tab.texts(css(".figures tbody tr"))[2].ends_with(" 33 V 12 A")
+  tab.click("Edit label")
+  for (field, figure) in figures { expect tab.value(field) == figure }
+}
+
+test "a label may have equal figures, and Cancel saves nothing" {
+  tab = open_second_panel()
+  tab.type("Open circuit, Voc V", "18")
+  tab.type("Short circuit, Isc A", "10")
+  expect tab.is_enabled("Save")
+
+  // The page's shortcuts don't reach the panel behind the form.
+  for key in ["t", "delete"] { tab.press_in("Cancel", key) }
+  tab.click("Cancel")
+  expect tab.count(css("dialog form")) == 0 and tab.is_disabled("Undo")
+}

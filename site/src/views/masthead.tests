@@ -1,4 +1,5 @@
-import test_tabs { BrowserTab, css, open_tab }
+import json
+import test_tabs { BrowserTab, css, open_tab, wait }
 import ../helpers { drag, enter, panel_watts, text_of }
 
 with test_tabs
@@ -39,4 +40,16 @@ test "an example keeps the skipper's limits, and can be undone" {
   expect text_of(tab, ".verdict h2") == "Separate controllers"
   tab.click("Undo")
   expect tab.count(css(".frame")) == 4
+}
+
+test "each example opens at noon, with its own boat, wiring and lesson" {
+  tab = open_tab("/")
+  for example in Example.all.reversed() {
+    tab.click("Morning")
+    open_example(tab, example.label)
+    expect tab.stored(:local, "plan") == json.encode(example.plan())
+    expect tab.is_visible("Clear noon") and tab.is_visible(example.lesson)
+    expect text_of(tab, ".choice[aria-pressed=true] strong") == example.wiring.label
+    wait(10s)
+  }
 }

@@ -1,5 +1,5 @@
 import test_tabs { BrowserTab, css, open_tab }
-import ../helpers { add_panel, drag, panel_watts, text_of }
+import ../helpers { add_panel, box_of, drag, panel_watts, text_of }
 
 with test_tabs
 
@@ -70,4 +70,14 @@ test "a bare roof gets no recommendation, until it has a panel" {
   expect text_of(tab, ".verdict h2") == "No panels yet" and tab.count(css(".choice .badge")) == 0
   add_panel(tab, large)
   expect text_of(tab, ".verdict h2") == "Series" and panel_watts(tab) == [300]
+}
+
+test "a new panel is selected, until Undo takes it away" {
+  tab = open_tab("/")
+  add_panel(tab, "160 W, 32 cells in 2 chains")
+  buttons = ["Edit label", "Turn", "Remove"]
+  expect box_of(tab, ".selection") == [0.0, 7.0, 8.0, 4.0]
+  expect buttons.all(button => tab.is_enabled(button)) and not tab.screen().contains("no room")
+  tab.click("Undo")
+  expect buttons.all(button => tab.is_disabled(button)) and tab.count(css(".selection")) == 0
 }
