@@ -122,10 +122,7 @@ pub proof fn most_current_is_a_limit(chains: [Chain], voltage: Int) {
 // The most current that the chains can give while keeping up this voltage. It's 0 if they can't
 // reach the voltage at all.
 pub fn current_at(chains: [Chain], voltage: Int) -> Milli {
-  claim if voltage > 0 { result == carried_current(chains, voltage) } by {
-    most_current_is_a_limit(chains, voltage)
-  }
-
+  claim if voltage > 0 { result == carried_current(chains, voltage) }
   claim result == 0 or carried_voltage(chains, result) >= voltage
   claim every chain in chains {
     if carried_voltage(chains, chain.limit) >= voltage { chain.limit <= result }
@@ -135,6 +132,11 @@ pub fn current_at(chains: [Chain], voltage: Int) -> Milli {
   for chain in chains {
     if chain.limit > most and voltage_at(chains, chain.limit) >= voltage { most = chain.limit }
   }
+
+  // Each of the two is a current that the other was compared with.
+  spec swept = carried_current(chains, voltage)
+  prove most <= swept
+  prove if voltage > 0 { swept <= most } by { most_current_is_a_limit(chains, voltage) }
 
   most
 }

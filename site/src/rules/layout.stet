@@ -27,6 +27,8 @@ pub spec fn Layout.fits(self, wanted: Panel, lifted: Size?) -> Bool {
 
 // `lifted` is the position in the list of a panel that's being moved, and so isn't in the way.
 fn Layout.has_room_for(self, wanted: Panel, lifted: Size?) -> Bool {
+  claim result == @fits(wanted, lifted)
+
   for i, placed in @panels {
     if lifted != i and not placed.area().is_clear_of(wanted.area()) { return false }
   }
@@ -79,6 +81,11 @@ pub fn Layout.nearest_fit(self, wanted: Panel, lifted: Size? = none) -> Panel? {
       moved = Panel { ..wanted, x, y }
       if @has_room_for(moved, lifted) { fits.push(moved) }
     }
+  }
+
+  // Saying this of the whole list makes the proof much quicker.
+  prove every fit in fits {
+    @fits(fit, lifted) and fit == Panel { ..wanted, x: fit.x, y: fit.y }
   }
 
   fits.min_by(fit => (fit.x - wanted.x).pow(2) + (fit.y - wanted.y).pow(2))

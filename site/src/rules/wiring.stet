@@ -280,11 +280,9 @@ pub proof fn lit_panels_work(wiring: Wiring, panels: [List<Chain>], index: Size)
 
   first = panels[index][0]
   prove carried_voltage(panels[index], first.limit) >= first.voltage
-  prove power_at(panels[index], first.limit) > 0
   if wiring != :separate {
     choice = wiring.choice(panels)
     could_follow_one_panel(wiring, panels, choice.voltage * choice.milliamps, index, first.limit)
-    prove choice.voltage > 0 and choice.milliamps > 0
     if wiring == :parallel and choice.voltage < least_voltage {
       a_low_voltage_is_beaten(panels, choice.voltage)
     }

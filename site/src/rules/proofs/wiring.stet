@@ -51,12 +51,11 @@ proof fn raise_to_a_limit(panels: [List<Chain>], power: Int, voltage: Int) {
   claim voltage * parallel_current(panels, voltage) <= power
 
   if voltage > series_voltage(panels, 0) {
+    // No panel can reach this voltage, which ends the climb.
     prove every chains in panels { carried_current(chains, voltage) == 0 } by {
       prove carried_voltage(chains, carried_current(chains, voltage)) <= carried_voltage(chains, 0)
       prove carried_voltage(chains, 0) <= series_voltage(panels, 0)
     }
-
-    prove parallel_current(panels, voltage) == 0
   } else if every chains in panels {
     every chain in chains { carried_voltage(chains, chain.limit) != voltage }
   } {
@@ -66,7 +65,6 @@ proof fn raise_to_a_limit(panels: [List<Chain>], power: Int, voltage: Int) {
       most_current_is_a_limit(chains, voltage)
     }
 
-    prove 0 <= parallel_current(panels, voltage) <= parallel_current(panels, voltage + 1)
     raise_to_a_limit(panels, power, voltage + 1)
   }
 }
@@ -84,10 +82,7 @@ proof fn could_follow_one_panel(
 
   voltage = carried_voltage(panels[index], milliamps)
   match wiring {
-    :series => {
-      prove voltage <= series_voltage(panels, milliamps)
-      prove milliamps * series_voltage(panels, milliamps) <= power
-    }
+    :series => { prove voltage <= series_voltage(panels, milliamps) }
     :parallel => if voltage > 0 {
       prove voltage <= carried_voltage(panels[index], 0) <= series_voltage(panels, 0)
       prove milliamps
@@ -95,7 +90,7 @@ proof fn could_follow_one_panel(
         <= parallel_current(panels, voltage)
       prove voltage * parallel_current(panels, voltage) <= power
     }
-    :separate => { prove most_power(panels[index]) <= panels.sum(most_power) }
+    :separate => {}
   }
 }
 
@@ -112,7 +107,4 @@ proof fn a_low_voltage_is_beaten(panels: [List<Chain>], voltage: Int) {
   }
 
   prove parallel_current(panels, voltage) <= parallel_current(panels, least_voltage)
-  prove panels[0][0].voltage <= carried_voltage(panels[0], 0) <= series_voltage(panels, 0)
-  prove voltage * parallel_current(panels, voltage)
-    < least_voltage * parallel_current(panels, least_voltage)
 }
