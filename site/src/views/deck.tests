@@ -121,3 +121,16 @@ test "the cursor outlines what a press would paint, and only while it's on the r
   point(tab, (2, 8))
   expect box_of(tab, ".cursor") == [2.0, 8.0, 1.0, 1.0]
 }
+
+test "the right button paints nothing, and the left takes over from a drag by keys" {
+  tab = open_tab("/")
+  tab.right_click(css(".roof"))
+  expect tab.is_disabled("Undo")
+
+  tab.focus(css(".roof"))
+  point(tab, (16, 3))
+  for key in ["space", "down"] { tab.press(key) }
+  expect tab.texts(css(".cost strong"))[0] == "10 of 144 cells"
+  drag(tab, [(20, 12)])
+  expect tab.texts(css(".cost strong"))[0] == "9 of 144 cells"
+}

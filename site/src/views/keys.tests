@@ -61,10 +61,12 @@ test "each tool and time has its own key" {
     expect text_of(tab, "[role=tab][aria-selected=true]") == time
   }
 
-  tab.press("?")
-  expect tab.count(css("dialog[open]")) == 1
-  tab.click("Close")
-  expect tab.count(css("dialog[open]")) == 0
+  for by_key in [true, false] {
+    tab.press("?")
+    expect tab.count(css("dialog[open]")) == 1
+    if by_key { tab.press("escape") } else { tab.click("Close") }
+    expect tab.count(css("dialog[open]")) == 0
+  }
 }
 
 test "the keys that turn and remove a panel do nothing unless one is selected" {

@@ -69,3 +69,18 @@ test "a label may have equal figures, and Cancel saves nothing" {
   tab.click("Cancel")
   expect tab.count(css("dialog form")) == 0 and tab.is_disabled("Undo")
 }
+
+test "the form asks for all four figures, whichever one is missing" {
+  tab = open_second_panel()
+  for field in [
+    "Working voltage, Vmp V",
+    "Working current, Imp A",
+    "Open circuit, Voc V",
+    "Short circuit, Isc A",
+  ] {
+    figure = tab.value(field)
+    tab.type(field, "")
+    expect tab.is_disabled("Save") and tab.has_text(css("dialog"), "Enter all four")
+    tab.type(field, figure)
+  }
+}
