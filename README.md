@@ -20,26 +20,38 @@ It's written in Stet, whose pages are experimental, and has been tried only in C
 
 ## The model, and what the brief left open
 
-- **"Best" means the most energy in a day,** among the wirings that are within the limits. A tie goes to series, and then to parallel. Separate controllers often win, so the page also says when one controller would cover the fridge.
+- **"Best" means the most energy in a day,** among the wirings that are within the limits. A tie, in whole watt-hours, goes to series, and then to parallel. Separate controllers often win, so the page also says when one controller would cover the fridge.
 - **The limits are on the controller's input,** and not on what it sends to the battery. Shade moves, so they're compared with the labels' short-circuit current, and their open-circuit voltage plus 10% for cold. Separate controllers each have the same limits.
-- A chain is two rows of cells with one diode. It makes a fixed voltage, and carries any current up to what its darkest cell allows. Shade blocks 30%, 60% or 90% of a cell's light.
+- A chain is two rows of cells with one diode. It makes an equal share of its label's voltage, and carries any current up to what its darkest cell allows. Shade blocks 30%, 60% or 90% of a cell's light.
+- If two currents or voltages give the same power, a controller takes the one that's set by the earlier panel or chain.
 - The morning and afternoon sun is half of noon's, and each of the three counts for half of the day's hours of full sun.
 - Diodes, cables and controllers lose nothing, and a controller can use any voltage, however low. A real boat gets less.
 
 ## What's proved, and what's only tested
 
-The rules are in site/src/rules. A proof is about calls that return, so it doesn't rule out a panic. The largest and smallest labels are tested on a full roof.
+The proofs cover site/src/rules, from a plan to the figures and marks that are handed to the views. They're about calls that return, so they don't rule out a panic. The largest and smallest labels are tested on a full roof.
 
 | Rule | Proved | Only tested |
 |-|-|-|
-| Every cell belongs to exactly one chain | Each cell of a panel is in just one of its chains, no chain leaves its panel, and no two panels overlap. | Refusing a saved plan whose panels overlap. |
-| The darkest cell limits its chain | A chain's limit is the least of its cells' currents. | A cell's current for its shade and the time of day, and giving each time its own shade. |
-| A bypassed chain contributes no power | A panel's voltage is never more than its other chains make, and a bypassed chain's share of it is zero. | Marking that chain as bypassed on the page. |
-| No wiring yields more than the panels would separately | That holds at each time and over the day. Separately, each panel gives the most that it could at any current. Panels in series share a current, and those that give power in parallel share a voltage. | That series and parallel each find their best power, against a model that tries every current and voltage. Turning watts into watt-hours. |
-| An arrangement over a limit is never recommended | Neither the best wiring nor the one-controller suggestion has labels that exceed a limit, singly or added up as they're wired. | The 10% for cold, and that a wiring within the limits is allowed. |
-| The recommendation best covers the fridge | If there are panels and any wiring is allowed, one is recommended, and no allowed wiring gives more. A shortfall is never rounded up to 100%. | The verdict's words. |
+| Every cell belongs to exactly one chain | Each cell of a panel is in just one of its chains, no chain leaves its panel, and no two panels overlap. Each chain reaches the wiring once, under that time's shade, and a panel's chains add up to exactly its label's voltage. | How many cells and chains each model has. |
+| The darkest cell limits its chain | A chain's limit is the least of its cells' currents. Those follow from the label, the sun and the shade by the figures above, rounded down to a milliamp. | That more shade never gives more power. The count of shaded cells, and the percentage lost. |
+| A bypassed chain contributes no power | A panel's voltage is never more than its other chains make. A chain is marked "Bypassed" just when the current is over its limit. It gives nothing just when it's marked that or "Voltage too low", which happens only in parallel. The other marks, and the ring on the darkest cell, are right too. | The sentence that explains each panel. |
+| No wiring yields more than the panels would separately | That holds at each time and over the day. Separately, each panel gives the most that it could at any current. | |
+| Each wiring gives all that it can | Series gives the most that any shared current would, and parallel the most that any shared voltage would. Neither gives less than its best panel would alone. The panels work at the first draw in "The controller's choice", and add up to it. | Which of two equal draws comes first. |
+| An arrangement over a limit is never recommended | Neither the best wiring nor the one-controller suggestion has labels that exceed a limit, singly or added up as they're wired. A wiring is allowed just when it's within both limits, with 10% more voltage for cold. | The peaks that are shown, and which limit is said to be passed. |
+| The recommendation best covers the fridge | One is recommended unless the roof is bare or a single panel is over a limit. No allowed wiring gives more, and ties go as above. One controller is suggested just when series or parallel is allowed and covers the fridge, and it's the better of those that do. A day's energy is rounded to the nearest watt-hour, and a shortfall is never rounded up to 100%. | The verdict's words, and the energy that's spare or short. |
+| Painting changes only what's painted | A stroke gives its shade to the roof's squares on its path, and to their neighbors if it's wide. It changes no other square, time of day, panel or setting. A rope's path is the straight line between its ends. | Finding the square under the pointer, and giving a stroke the chosen tool, shade, width and time. |
+| Changing a panel leaves the rest | A panel is accepted just where it fits. Adding, moving, turning, relabeling or removing one leaves the other panels, and dragging one leaves the shade and the settings. | That it lands in the closest free place, and turns about its middle. |
 
-All that the page draws, and its gestures, keys, undo and saving, are only tested. The page tests compare its figures with ones worked out by hand.
+**Checked as the page runs:** each number that's typed has to be in its range. A saved plan is checked for that too, and for panels that overlap or leave the roof, and isn't loaded if it fails.
+
+**Only tested:** all that the page draws, and its pointer, keys, selection, undo and saving.
+
+- The figures and sentences for the examples are compared with ones worked out by hand.
+- On nine random boats, one for each wiring at each time, every panel, chain, shadow, gauge and wiring's card is read back and compared with what the rules give.
+- Shuffled sessions of painting, Undo, Redo and reloading are compared with a plain model after each step. Other tests have a second tab save in the middle of a change.
+
+**Not checked:** colors, icons and most of the layout, and the limit of 200 steps to undo.
 
 ## The code
 
