@@ -33,6 +33,14 @@ test "in parallel, a panel that can't reach the shared voltage gives nothing" {
   expect outputs.map(output => (output.voltage, output.milliamps)) == [(0, 0), (27 * volt, 10_000)]
 }
 
+test "of two equal draws, the one that the earlier chain sets is taken" {
+  // 5 A at 18 V is as good as 10 A at 9 V.
+  for wiring in Wiring.all {
+    expect wiring.run([panel([5, 10])])[0].milliamps == 5000
+    expect wiring.run([panel([10, 5])])[0].milliamps == 10_000
+  }
+}
+
 type Small = Int where 0 <= it <= 6
 
 // A slow model, which tries every current and voltage. A chain is its volts and its limit in amps.

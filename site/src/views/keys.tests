@@ -38,6 +38,7 @@ test "a drag by keys is called off when the focus leaves the roof" {
   tab.focus(css(".roof"))
   for key in ["space", "down", "down", "tab"] { tab.press(key) }
   expect panel_watts(tab) == [0, 180, 0, 180] and tab.is_disabled("Undo")
+  expect tab.count(css(".cursor")) == 0
 }
 
 test "digits that are typed in a field don't change the time" {
