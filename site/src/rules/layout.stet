@@ -104,6 +104,10 @@ pub fn Layout.exchange(edit self, was: Panel, wanted: Panel) -> Panel? {
     @panels[i] == if before == was { result else was } else { before }
   }
 
+  claim every i, before in old @panels {
+    if before == was and (old self).fits(wanted, i) { result is not none }
+  }
+
   claim if result is some(fit) { fit == Panel { ..wanted, x: fit.x, y: fit.y } }
 
   index = try @panels.find(was)
