@@ -1,5 +1,7 @@
 import test_tabs { BrowserTab, css, open_tab }
-import ../helpers { add_panel, drag, numbers, text_of }
+import ../helpers { add_panel, drag, numbers, open_plan, point, text_of }
+import ../rules/panel { Panel, Rating }
+import ../rules/roof { Square }
 import ../samples { Sample, sample_count }
 
 with test_tabs
@@ -145,4 +147,19 @@ test "a panel with two causes gives both" {
     "The current skips 1 chain that can't carry 7 A. Its darkest working cell lets only 7 A through.",
     "The current skips 1 chain that can't carry 7 A. It could give more, but a weaker panel sets the current.",
   ]
+}
+
+test "in parallel, a dark cell is named even if its panel has a little voltage to spare" {
+  rating = Rating { volts: 18.1, amps: 10, open_volts: 22, short_amps: 10.5 }
+  var plan = Plan {}
+  expect plan.layout.add(Panel { ..Panel(:standard, 0, 0), rating })
+  expect plan.layout.add(Panel(:standard, 0, 6)) and plan.layout.add(Panel(:standard, 0, 12))
+  plan.paint(:noon, [Square { x: 3, y: 0 }], :deep)
+  tab = open_plan(plan)
+  tab.click(css(".choice-parallel"))
+  expect tab.texts(css(".sum strong")) == ["#1 gives 18 W", "#2 gives 180 W", "#3 gives 180 W"]
+  expect tab.texts(css(".why"))[0]
+    == "Its darkest working cell lets only 1 A through. It could give more, but another panel sets the voltage."
+  point(tab, (3, 0))
+  expect text_of(tab, ".hint") == "Deep shade here. Chain 1 of #1: limited by its darkest cell."
 }
