@@ -51,6 +51,11 @@ spec fn PanelReport.marks_the_dead_chains(self) -> Bool {
   }
 }
 
+// If the panel works at less than its sunlit current, a dark cell of its own is marked as the cause.
+spec fn PanelReport.blames_its_own_shade(self) -> Bool {
+  if 0 < @output.milliamps < @sunlit_milliamps { any mark in @chains { mark.state == :limited } }
+}
+
 pub fn panel_reports(plan: Plan, wiring: Wiring, time: Time) -> List<PanelReport> {
   claim result.size == plan.layout.panels.size
   claim every i, report in result {
@@ -72,6 +77,9 @@ pub fn panel_reports(plan: Plan, wiring: Wiring, time: Time) -> List<PanelReport
   claim wiring == :parallel or every report in result {
     every mark in report.chains { mark.state != :idle }
   }
+
+  // Only in series can another panel lower this one's current.
+  claim wiring == :series or every report in result { report.blames_its_own_shade() }
 
   var reports = List<PanelReport>()
   for i, output in plan.outputs(wiring, time) {

@@ -2,7 +2,7 @@ import test_tabs { BrowserTab, css, open_tab }
 import ../helpers { add_panel, drag, numbers, open_plan, point, text_of }
 import ../rules/panel { Panel, Rating }
 import ../rules/roof { Square }
-import ../samples { Sample, sample_count }
+import ../samples { Sample, random_plan, sample_count }
 
 with test_tabs
 
@@ -162,4 +162,24 @@ test "in parallel, a dark cell is named even if its panel has a little voltage t
     == "Its darkest working cell lets only 1 A through. It could give more, but another panel sets the voltage."
   point(tab, (3, 0))
   expect text_of(tab, ".hint") == "Deep shade here. Chain 1 of #1: limited by its darkest cell."
+}
+
+test "a panel's sentence names its dark cell, and calls no stronger panel weaker" (seed: u32) {
+  plan = random_plan(seed)
+  for wiring in Wiring.all {
+    reports = explain.panel_reports(plan, wiring, :noon)
+    for report in reports {
+      (said, output) = (reason(report, wiring), report.output)
+      is_at_a_dark_cells_limit = output.milliamps < report.sunlit_milliamps
+        and output.chains.any(chain => chain.limit == output.milliamps)
+      expect said.contains("Its darkest working cell") == is_at_a_dark_cells_limit
+      if said.contains("weaker") {
+        expect reports.any(other => other.output.power() < output.power())
+      }
+
+      if said.contains("It could give more") {
+        expect output.power() < Wiring.separate.power([output.chains])
+      }
+    }
+  }
 }
