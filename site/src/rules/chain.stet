@@ -58,6 +58,7 @@ pub spec fn most_power(chains: [Chain]) -> Int { most_power_up_to(chains, max_mi
 // The current at which a controller would settle, since it draws the most power.
 pub fn best_current(chains: [Chain]) -> Milli {
   claim power_at(chains, result) == most_power(chains)
+  claim result == 0 or any chain in chains { chain.limit == result }
 
   var best: Milli = 0
   for chain in chains {
@@ -124,6 +125,7 @@ pub proof fn most_current_is_a_limit(chains: [Chain], voltage: Int) {
 pub fn current_at(chains: [Chain], voltage: Int) -> Milli {
   claim if voltage > 0 { result == carried_current(chains, voltage) }
   claim result == 0 or carried_voltage(chains, result) >= voltage
+  claim result == 0 or any chain in chains { chain.limit == result }
   claim every chain in chains {
     if carried_voltage(chains, chain.limit) >= voltage { chain.limit <= result }
   }

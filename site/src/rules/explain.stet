@@ -1,5 +1,5 @@
 // Why a chain gives what it does.
-import ./chain { carried_voltage, voltage_at }
+import ./chain { carried_voltage }
 import ./panel { Panel, modeled_milliamps }
 import ./planning { Plan }
 import ./roof { Square }
@@ -29,14 +29,15 @@ pub data PanelReport {
 // What a mark tells the skipper about one of a panel's chains.
 spec fn PanelReport.is_true_of(self, index: Size, shadows: Shadows) -> Bool {
   (lit, mark, cells) = (@output.chains[index], @chains[index], @panel.chain_cells(index))
+  is_shaded = any cell in cells { shadows.at(cell) != :clear }
+  is_limited = is_shaded and lit.limit == @output.milliamps
   is_flat_out = lit.limit == @output.milliamps
     and @output.voltage == carried_voltage(@output.chains, @output.milliamps)
-  is_shaded = any cell in cells { shadows.at(cell) != :clear }
   is_ringed = mark.darkest == if is_shaded { @panel.darkest_cell(index, shadows) } else { none }
   is_ringed and match mark.state {
     :full => is_flat_out and not is_shaded
-    :limited => is_flat_out and is_shaded
-    :held => 0 < @output.milliamps <= lit.limit and not is_flat_out
+    :limited => is_limited
+    :held => 0 < @output.milliamps <= lit.limit and not is_flat_out and not is_limited
     :bypassed => @output.milliamps > lit.limit
     :idle => @output.milliamps == 0
   }
@@ -51,9 +52,12 @@ spec fn PanelReport.marks_the_dead_chains(self) -> Bool {
   }
 }
 
-// If the panel works at less than its sunlit current, a dark cell of its own is marked as the cause.
+// If the panel works at less than its sunlit current, a dark cell of its own is marked as the
+// cause.
 spec fn PanelReport.blames_its_own_shade(self) -> Bool {
-  if 0 < @output.milliamps < @sunlit_milliamps { any mark in @chains { mark.state == :limited } }
+  if 0 < @output.milliamps < @sunlit_milliamps {
+    any mark in @chains { mark.state == :limited }
+  }
 }
 
 pub fn panel_reports(plan: Plan, wiring: Wiring, time: Time) -> List<PanelReport> {
@@ -134,9 +138,9 @@ fn state_of(output: Output, index: Size, is_shaded: Bool) -> State {
   chain = output.chains[index]
   if output.milliamps == 0 { return :idle }
   if chain.is_bypassed_at(output.milliamps) { return :bypassed }
-  has_volts_to_spare = voltage_at(output.chains, output.milliamps) > output.voltage
-  if chain.limit > output.milliamps or has_volts_to_spare { return :held }
-  if is_shaded { :limited } else { :full }
+  if chain.limit > output.milliamps { return :held }
+  if is_shaded { return :limited }
+  if output.has_volts_to_spare() { :held } else { :full }
 }
 
 // The share of its unshaded power that a wiring loses. A small loss isn't rounded away.

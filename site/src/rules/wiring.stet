@@ -30,6 +30,9 @@ pub fn Output.power(self) -> Int {
   @voltage * @milliamps
 }
 
+// In parallel, a panel can be held below the voltage that its working chains make.
+pub fn Output.has_volts_to_spare(self) -> Bool { voltage_at(@chains, @milliamps) > @voltage }
+
 // One chain's part of the panel's voltage.
 pub fn Output.voltage_from(self, chain: Chain) -> Int {
   claim if chain.limit < @milliamps { result == 0 }
@@ -203,6 +206,11 @@ pub fn Wiring.run(self, panels: [List<Chain>]) -> List<Output> {
     every output in result {
       output.voltage * output.milliamps == most_power(output.chains)
     }
+  }
+
+  // Unless the current is shared, one of a panel's own chains sets it.
+  claim self == :series or every output in result {
+    output.milliamps == 0 or any chain in output.chains { chain.limit == output.milliamps }
   }
 
   claim self == :parallel or every output in result {

@@ -117,11 +117,14 @@ fn reason(report: PanelReport, wiring: Wiring) -> Text {
     )
   }
 
-  if states.has(:limited) {
+  is_limited = states.has(:limited)
+  if is_limited {
     causes.push("Its darkest working cell lets only {current} through.")
-  } else if states.has(:held) {
+  }
+
+  if report.output.has_volts_to_spare() or (states.has(:held) and not is_limited) {
     shared = if wiring == :series { "current" } else { "voltage" }
-    causes.push("It could give more, but a weaker panel sets the {shared}.")
+    causes.push("It could give more, but another panel sets the {shared}.")
   }
 
   if causes.is_empty() { "Every chain is at full power." } else { causes.join(" ") }

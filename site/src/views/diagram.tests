@@ -2,6 +2,7 @@ import test_tabs { BrowserTab, css, open_tab }
 import ../helpers { add_panel, drag, numbers, open_plan, point, text_of }
 import ../rules/panel { Panel, Rating }
 import ../rules/roof { Square }
+import ../rules/wiring { Output }
 import ../samples { Sample, random_plan, sample_count }
 
 with test_tabs
@@ -39,16 +40,16 @@ test "separately, the shaded panels keep working at a lower current" {
   expect first_bar(tab, "taken") == [66.0, 52.0]
 }
 
-test "a sunlit panel says when a weaker one holds it back" {
+test "a sunlit panel says when another holds it back" {
   tab = open_tab("/")
   tab.click("Clear noon")
   tab.click("Light")
   drag(tab, [(5, 0), (5, 17)])
-  expect tab.texts(css(".why"))[1] == "It could give more, but a weaker panel sets the current."
+  expect tab.texts(css(".why"))[1] == "It could give more, but another panel sets the current."
   add_panel(tab, "160 W, 32 cells in 2 chains")
   tab.type("Wiring in the diagram", "Parallel")
   expect tab.texts(css(".sum"))[1] == "#2 gives 160 W (16 V × 10 A)"
-  expect tab.texts(css(".why"))[1] == "It could give more, but a weaker panel sets the voltage."
+  expect tab.texts(css(".why"))[1] == "It could give more, but another panel sets the voltage."
 }
 
 test "a shared controller's choices are listed, if it has more than one" {
@@ -145,7 +146,7 @@ test "a panel with two causes gives both" {
   drag(tab, [(6, 3), (16, 3)])
   expect tab.texts(css(".why"))[..2] == [
     "The current skips 1 chain that can't carry 7 A. Its darkest working cell lets only 7 A through.",
-    "The current skips 1 chain that can't carry 7 A. It could give more, but a weaker panel sets the current.",
+    "The current skips 1 chain that can't carry 7 A. It could give more, but another panel sets the current.",
   ]
 }
 
@@ -164,7 +165,14 @@ test "in parallel, a dark cell is named even if its panel has a little voltage t
   expect text_of(tab, ".hint") == "Deep shade here. Chain 1 of #1: limited by its darkest cell."
 }
 
-test "a panel's sentence names its dark cell, and calls no stronger panel weaker" (seed: u32) {
+// It's at one chain's limit, and gives all the voltage of the chains that can carry that.
+fn is_flat_out(output: Output) -> Bool {
+  working = output.chains.filter(chain => chain.limit >= output.milliamps)
+  working.any(chain => chain.limit == output.milliamps)
+    and working.sum(chain => chain.voltage) == output.voltage
+}
+
+test "a panel's sentence names its dark cell, and blames another only if it should" (seed: u32) {
   plan = random_plan(seed)
   for wiring in Wiring.all {
     reports = explain.panel_reports(plan, wiring, :noon)
@@ -173,12 +181,9 @@ test "a panel's sentence names its dark cell, and calls no stronger panel weaker
       is_at_a_dark_cells_limit = output.milliamps < report.sunlit_milliamps
         and output.chains.any(chain => chain.limit == output.milliamps)
       expect said.contains("Its darkest working cell") == is_at_a_dark_cells_limit
-      if said.contains("weaker") {
-        expect reports.any(other => other.output.power() < output.power())
-      }
-
-      if said.contains("It could give more") {
+      if said.contains("It could give more, but another panel sets") {
         expect output.power() < Wiring.separate.power([output.chains])
+        expect reports.any(other => other.number != report.number and is_flat_out(other.output))
       }
     }
   }
