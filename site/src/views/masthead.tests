@@ -1,6 +1,6 @@
 import json
 import test_tabs { BrowserTab, css, open_tab, wait }
-import ../helpers { drag, enter, panel_watts, text_of }
+import ../helpers { add_panel, drag, enter, panel_watts, text_of }
 
 with test_tabs
 
@@ -52,4 +52,12 @@ test "each example opens at noon, with its own boat, wiring and lesson" {
     expect text_of(tab, ".choice[aria-pressed=true] strong") == example.wiring.label
     wait(10s)
   }
+}
+
+test "a look at an example doesn't cost the skipper his own boat" {
+  tab = open_tab("/")
+  add_panel(tab, "160 W, 32 cells in 2 chains")
+  open_example(tab, "Odd panels")
+  tab.reload()
+  expect tab.count(css(".frame")) == 5
 }
