@@ -1,6 +1,9 @@
 import json
 import test_tabs { BrowserTab, css, open_tab, wait }
 import ../helpers { add_panel, drag, enter, panel_watts, text_of }
+import ../rules/panel { Panel, usual_rating }
+import ../rules/roof { Square }
+import ../rules/shading { Time }
 
 with test_tabs
 
@@ -60,4 +63,41 @@ test "a look at an example doesn't cost the skipper his own boat" {
   open_example(tab, "Odd panels")
   tab.reload()
   expect tab.count(css(".frame")) == 5
+}
+
+// The first example, after each of the smallest changes that a skipper could make to its roof.
+fn own_boats() -> List<Plan> {
+  var boats = List<Plan>()
+  for time in Time.all {
+    var boat = examples.one_rope()
+    boat.paint(time, [Square { x: 0, y: 0 }], :light)
+    boats.push(boat)
+  }
+
+  first = examples.one_rope().layout.panels[0]
+  for changed in [
+    first.moved_by(0, 1),
+    first.turned(),
+    Panel { ..first, rating: usual_rating(:wide) },
+  ] {
+    var boat = examples.one_rope()
+    expect boat.layout.exchange(first, changed) is not none
+    boats.push(boat)
+  }
+
+  var fewer = examples.one_rope()
+  fewer.layout.remove(first)
+  boats + [fewer]
+}
+
+test "no change to the roof is saved over unasked, even one that another tab has just made" {
+  set_time_limit(120s)
+  tab = open_tab("/")
+  for i, boat in own_boats() {
+    tab.store(:local, "plan", json.encode(examples.one_rope()))
+    tab.store(:local, "plan", json.encode(boat), is_heard: i % 2 == 0)
+    open_example(tab, Example.all[i % Example.all.size].label)
+    tab.press("escape")
+    expect tab.stored(:local, "plan") == json.encode(boat)
+  }
 }
