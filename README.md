@@ -16,7 +16,7 @@ It's written in Stet, whose pages are experimental, and has been tried only in C
 3. Enter the fridge's daily use, the hours of full sun and the controller's limits.
 4. Pick a wiring to see it on the boat. **Follow the current** says why each panel gives what it does.
 
-**Examples** has boats to start from, and **Keys** shows how to work without a pointer.
+**Examples** has boats to start from, and asks before it replaces your own. **Keys** shows how to work without a pointer.
 
 ## The model, and what the brief left open
 

@@ -1,3 +1,4 @@
+import widgets/dialog
 import widgets/toasts
 import widgets/tooltips
 import ./rules/explain
@@ -27,6 +28,7 @@ view Page() {
     <FiguresTable plan={@plan}/>
     <Assumptions/>
     <KeyHelp/>
+    <dialog.ConfirmDialog/>
     <tooltips.Tooltips/>
     <toasts.ToastList/>
   </main>

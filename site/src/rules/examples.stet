@@ -26,6 +26,11 @@ pub fn Example.plan(self) -> Plan {
   }
 }
 
+// Its panels or its shade are the skipper's own, so no example could bring them back.
+pub fn is_own_work(plan: Plan) -> Bool {
+  Example.all.all(example => Plan { ..example.plan(), settings: plan.settings } != plan)
+}
+
 pub fn one_rope() -> Plan {
   var plan = four_panels()
   plan.paint(:morning, stripe((25, 0), (8, 17)), :medium)

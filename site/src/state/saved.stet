@@ -13,10 +13,15 @@ pub live plan = @slot.value
 pub live can_undo = @history.can_undo()
 pub live can_redo = @history.can_redo()
 
+// The plan with any change by another tab, even one that hasn't been heard of yet.
+pub fn newest() -> Plan {
+  @slot.read_again()
+  @plan
+}
+
 // Saves a change as one step to undo, unless it leaves the plan as it was.
 pub fn change<R: Owned>(make_change: fn(edit Plan) -> R) -> R {
-  @slot.read_again()
-  var next = copy @plan
+  var next = newest()
   outcome = make_change(edit next)
   if next != @plan {
     @history.record(@plan)
@@ -27,13 +32,11 @@ pub fn change<R: Owned>(make_change: fn(edit Plan) -> R) -> R {
 }
 
 pub fn step_back() {
-  @slot.read_again()
-  var next = copy @plan
+  var next = newest()
   if @history.undo(edit next) { @slot.set(next) }
 }
 
 pub fn step_forward() {
-  @slot.read_again()
-  var next = copy @plan
+  var next = newest()
   if @history.redo(edit next) { @slot.set(next) }
 }

@@ -1,5 +1,6 @@
 // The title, and the buttons that act on the whole plan.
 import icons { Icon }
+import widgets/dialog
 import widgets/menus
 import widgets/toasts
 import ../rules/examples { Example }
@@ -32,8 +33,20 @@ pub view Masthead() {
   </header>
 }
 
-// The skipper's own fridge and limits stay, so an example can't quietly loosen a limit.
-fn load(example: Example) {
+action load(example: Example) {
+  skip if running
+
+  if examples.is_own_work(saved.newest()) {
+    is_agreed = await dialog.confirm(
+      "Replace your panels and shade?",
+      detail: "Undo can bring them back, but not after you leave or reload this page.",
+      accept: "Replace",
+      is_destructive: true,
+    )
+    if not is_agreed { return }
+  }
+
+  // The skipper's own fridge and limits stay, so an example can't quietly loosen a limit.
   saved.change(it => it = Plan { ..example.plan(), settings: it.settings })
   viewing.show_time(:noon)
   viewing.show_wiring(example.wiring)

@@ -101,3 +101,16 @@ test "no change to the roof is saved over unasked, even one that another tab has
     expect tab.stored(:local, "plan") == json.encode(boat)
   }
 }
+
+test "his own boat is replaced if he agrees, and Undo brings it back" {
+  tab = open_tab("/")
+  add_panel(tab, "160 W, 32 cells in 2 chains")
+  open_example(tab, "Odd panels")
+  tab.click("Cancel")
+  expect tab.count(css(".frame")) == 5 and not tab.is_visible(Example.odd_panels.lesson)
+  open_example(tab, "Odd panels")
+  tab.click("Replace")
+  expect tab.count(css(".frame")) == 3 and tab.is_visible(Example.odd_panels.lesson)
+  tab.click("Undo")
+  expect tab.count(css(".frame")) == 5
+}
