@@ -62,3 +62,16 @@ test "a change can be undone and redone, until another tab makes one" {
   enter(second, max_amps, "30")
   expect first.is_disabled("Undo")
 }
+
+test "a wiring isn't suggested over the limit that's in the field, even before Enter" {
+  tab = open_tab("/")
+  tab.type(max_amps, "30")
+  expect text_of(tab, ".reason") == "The fridge is covered, with 275 Wh to spare."
+
+  // A finger that paints leaves the focus in the field.
+  tab.finger_down(css(".roof"), 1.5, 1.5)
+  tab.finger_move(css(".roof"), 1.5, 8.5)
+  tab.finger_up()
+  expect tab.value(max_amps) == "30"
+  expect text_of(tab, ".choice-parallel .badge") == "Over the limit: 42 A"
+}
