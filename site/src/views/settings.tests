@@ -1,9 +1,14 @@
-import test_tabs { css, open_blank_tab, open_tab }
+import test_tabs { BrowserTab, css, open_tab }
 import ../helpers { enter, text_of }
+import ../rules/advice
+import ../rules/examples
+import ../rules/planning { Plan, Settings, Tenths }
+import ../rules/wiring { Wiring }
 
 with test_tabs
 
 const fridge = "Fridge uses Wh/day"
+const sun_hours = "Full sun h/day"
 const max_volts = "Controller max voltage V"
 const max_amps = "Controller max current A"
 
@@ -11,7 +16,7 @@ test "a hungrier fridge or a duller day leaves a shortfall" {
   tab = open_tab("/")
   enter(tab, fridge, "2475")
   expect text_of(tab, ".reason") == "The fridge is covered, with nothing to spare."
-  enter(tab, "Full sun h/day", "4")
+  enter(tab, sun_hours, "4")
   expect text_of(tab, ".reason") == "Even so, the fridge is 495 Wh short each day."
 }
 
@@ -74,4 +79,49 @@ test "a wiring isn't suggested over the limit that's in the field, even before E
   tab.finger_up()
   expect tab.value(max_amps) == "30"
   expect text_of(tab, ".choice-parallel .badge") == "Over the limit: 42 A"
+}
+
+fn tenths_in(tab: BrowserTab, field: Str) -> Tenths {
+  Tenths.read(tab.value(field)) else panic("{field} holds a number")
+}
+
+// The cards are those of the first example, under whatever the four fields hold.
+fn expect_cards_to_follow_fields(tab: BrowserTab) {
+  settings = Settings {
+    fridge_watt_hours: tenths_in(tab, fridge).units / 10,
+    sun_hours: tenths_in(tab, sun_hours),
+    max_volts: tenths_in(tab, max_volts),
+    max_amps: tenths_in(tab, max_amps),
+  }
+
+  plan = Plan { ..examples.one_rope(), settings }
+  expect tab.texts(css(".covered"))
+    == Wiring.all.map(wiring => "{advice.percent_covered(plan, wiring)}% of the fridge's use")
+  refused = Wiring.all.filter(wiring => not advice.is_allowed(plan, wiring)).map(it => it.label)
+  expect text_of(tab, ".choice.unsafe strong") == refused.join(" | ")
+}
+
+test "the comparison goes by what the fields show, however an entry begins and ends" {
+  set_time_limit(120s)
+  (field, typed) = each((fridge, "900"), (sun_hours, "3.5"), (max_volts, "75"), (max_amps, "30"))
+  tab = open_tab("/")
+  before = tab.value(field)
+  for ending in ["enter", "tab"] {
+    tab.type(field, typed)
+    expect tab.value(field) == typed
+    expect_cards_to_follow_fields(tab)
+    tab.press(ending)
+    expect_cards_to_follow_fields(tab)
+    tab.click("Undo")
+    expect tab.value(field) == before and tab.is_disabled("Undo")
+    expect_cards_to_follow_fields(tab)
+  }
+
+  // An entry that's rubbed out, or that stops making sense, leaves nothing behind.
+  for keys in [List.filled(typed.size, "backspace"), ["x"]] {
+    tab.type(field, typed)
+    for key in keys + ["tab"] { tab.press(key) }
+    expect tab.value(field) == before and tab.is_disabled("Undo")
+    expect_cards_to_follow_fields(tab)
+  }
 }
