@@ -18,6 +18,18 @@ pub data Settings {
   max_amps: Limit = 50,
 }
 
+// What one field says.
+pub type Entry = fridge(WattHours) | sun(SunHours) | max_volts(Limit) | max_amps(Limit)
+
+pub fn Settings.enter(edit self, entry: Entry) {
+  match entry {
+    :fridge(watt_hours) => @fridge_watt_hours = watt_hours
+    :sun(hours) => @sun_hours = hours
+    :max_volts(volts) => @max_volts = volts
+    :max_amps(amps) => @max_amps = amps
+  }
+}
+
 pub data Plan {
   layout: Layout = Layout(),
   shadows: [Shadows; 3] = [Shadows(), Shadows(), Shadows()],

@@ -1,7 +1,7 @@
-// The tool in hand, the selected panel, and the drag that's under way.
+// The tool in hand, the selected panel, and the drag or the typing that's under way.
 import ../rules/gestures { Gesture, Paint, Purpose }
 import ../rules/panel { Model, Panel, Rating }
-import ../rules/planning { Plan }
+import ../rules/planning { Entry, Plan }
 import ../rules/roof { Square }
 import ../rules/shading { Shade }
 import ./saved
@@ -23,6 +23,9 @@ pub var cursor: Square? = none
 
 var gesture: Gesture? = none
 
+// A setting counts as it's typed, but is saved, as one step to undo, only when it's finished.
+var typed: Entry? = none
+
 // A panel is known by its value, so the selection lapses if Undo or another tab changes it.
 var picked: Panel? = none
 
@@ -34,12 +37,28 @@ tested claim @selected is none or @tool == :panels
 
 pub live is_dragging = @gesture is not none
 
-// The plan as it would be if the drag ended now. The whole page shows this one.
-pub live plan = preview(saved.plan, @gesture)
+// The plan as it would be if the drag and the typing ended now. The whole page shows this one.
+pub live plan = preview(saved.plan, @gesture, @typed)
 
-fn preview(take shown: Plan, drag: Gesture?) -> Plan {
+fn preview(take shown: Plan, drag: Gesture?, entry: Entry?) -> Plan {
   if drag is some(unfinished) { _ = unfinished.apply(edit shown) }
+  if entry is some(unfinished) { shown.settings.enter(unfinished) }
   shown
+}
+
+// It's none while the field holds no valid number.
+pub fn set_typed(entry: Entry?) { @typed = entry }
+
+pub fn save_typed() {
+  entry = @typed.take() else return
+  saved.change(it => it.settings.enter(entry))
+}
+
+task save_typed_on_leaving {
+  loop {
+    await Window.wait_for(["pagehide"])
+    save_typed()
+  }
 }
 
 pub fn choose_tool(chosen: Tool) {

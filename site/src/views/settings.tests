@@ -125,3 +125,24 @@ test "the comparison goes by what the fields show, however an entry begins and e
     expect_cards_to_follow_fields(tab)
   }
 }
+
+test "an entry that's refused is put back, with a notice that says why" {
+  (field, typed, rule) = each(
+    (fridge, "850.5", "The fridge's use is a whole number from 1 to 99999."),
+    (sun_hours, "4.75", "Full sun is from 0.1 to 12 hours, with at most one decimal."),
+    (max_volts, "0", "A limit is from 0.1 to 9999, with at most one decimal."),
+    (max_amps, "41.95", "A limit is from 0.1 to 9999, with at most one decimal."),
+  )
+  tab = open_tab("/")
+  before = tab.value(field)
+  tab.type(field, typed)
+  tab.press("tab")
+  expect tab.value(field) == before and tab.is_visible("That entry wasn't used. {rule}")
+}
+
+test "a limit that's still being typed outlasts a reload" {
+  tab = open_tab("/")
+  tab.type(max_amps, "30")
+  tab.reload()
+  expect tab.value(max_amps) == "30.0"
+}
