@@ -1,5 +1,6 @@
 import test_tabs { BrowserTab, css, open_tab }
-import ../helpers { add_panel, box_of, drag, panel_watts, text_of }
+import ../helpers { add_panel, box_of, drag, open_plan, panel_watts, text_of }
+import ../rules/planning { Plan }
 
 with test_tabs
 
@@ -80,4 +81,11 @@ test "a new panel is selected, until Undo takes it away" {
   expect buttons.all(button => tab.is_enabled(button)) and not tab.screen().contains("no room")
   tab.click("Undo")
   expect buttons.all(button => tab.is_disabled(button)) and tab.count(css(".selection")) == 0
+}
+
+test "a press on a panel's tag doesn't select its neighbor" {
+  tab = open_plan(Plan {})
+  for _ in 0..2 { add_panel(tab, "180 W, 36 cells in 2 chains") }
+  tab.click(css(".tag", text: "#1 · 180 W"))
+  expect box_of(tab, ".selection") == [0.0, 0.0, 9.0, 4.0]
 }
