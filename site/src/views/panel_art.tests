@@ -1,5 +1,7 @@
 import test_tabs { BrowserTab, css }
-import ../helpers { box_of, numbers, text_of }
+import ../helpers { box_of, numbers, open_plan, text_of }
+import ../rules/panel { Model }
+import ../rules/planning { Plan }
 import ../rules/roof { Area }
 import ../samples { Sample, sample_count }
 
@@ -63,4 +65,29 @@ test "the legend names each state, and shows the ring and the diode beside their
   expect text_of(tab, ".legend li:has(.held)") == "Held back by others"
   expect text_of(tab, ".legend li:has(.darkest)") == "Limited by its darkest cell"
   expect text_of(tab, ".legend li:has(.diode)") == "Bypassed"
+}
+
+// How much of a row or a column of squares a span covers.
+fn overlap(from: F64, size: F64, square: Int) -> F64 {
+  max(0.0, min(from + size, F64(square + 1)) - max(from, F64(square)))
+}
+
+test "on a full roof, no tag lies on another panel, or hides more than half of a cell" {
+  set_time_limit(120s)
+  model = Model.all[each(0..4)]
+  var plan = Plan {}
+  while plan.layout.place_for(model) is some(found) { expect plan.layout.add(found) }
+  (tab, panels) = (open_plan(plan), plan.layout.panels)
+  for owner in 0..panels.size {
+    tag = ".roof > .tag:nth-of-type({2 + panels.size + owner})"
+    (at, box) = (numbers(tab, tag, "transform"), box_of(tab, "{tag} rect"))
+    expect text_of(tab, tag).starts_with("#{owner + 1} ")
+    for i, panel in panels {
+      hidden = panel.area().squares().map(cell => {
+        overlap(at[0] + box[0], box[2], cell.x) * overlap(at[1] + box[1], box[3], cell.y)
+      })
+
+      expect hidden.all(share => share <= if i == owner { 0.5 } else { 0.0 })
+    }
+  }
 }
