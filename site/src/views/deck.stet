@@ -22,7 +22,7 @@ pub view Deck(reports: [PanelReport], shadows: Shadows) {
         if editing.selected_index is some(index) and reports.get(index) is some(chosen) {
           <Outline class="selection" area={chosen.panel.area()}/>
         }
-        for report in reports { <PanelTag report={report}/> }
+        for report in reports { <PanelTag report={report} reports={reports}/> }
         if editing.cursor is some(square) and roof.whole.has(square) {
           <Outline
             class="cursor"

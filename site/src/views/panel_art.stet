@@ -1,6 +1,6 @@
 // One panel on the roof: its cells, the shade on them, and the current in each chain.
 import ../rules/explain { ChainReport, PanelReport, State }
-import ../rules/roof { Square }
+import ../rules/roof { Area, Square }
 import ../rules/shading { Shade, Shadows }
 import ./words
 
@@ -63,12 +63,17 @@ view Diode(x: F64, y: F64, angle: Int) {
   />
 }
 
-pub view PanelTag(report: PanelReport) {
+// A tag hangs below its panel. If another panel is there, it lies between two of its own rows,
+// which leaves half of each cell in sight.
+pub view PanelTag(report: PanelReport, reports: [PanelReport]) {
   area = report.panel.area()
+  below = Area { ..area, top: area.bottom, bottom: area.bottom + 1 }
+  has_room = reports.all(other => other.panel.area().is_clear_of(below))
+  y = if has_room { F64(area.bottom) + 0.3 } else { F64((area.top + area.bottom) / 2) }
 
-  <g class="tag" transform="translate({F64(area.left + area.right) / 2.0} {area.bottom})">
-    <rect x="-2" y="-.2" width="4" height="1" rx=".5"/>
-    <text y=".54">"#{report.number} · {words.watts(report.output.power())}"</text>
+  <g class="tag" transform="translate({F64(area.left + area.right) / 2.0} {y})">
+    <rect x="-2" y="-.5" width="4" height="1" rx=".5"/>
+    <text y=".24">"#{report.number} · {words.watts(report.output.power())}"</text>
   </g>
 }
 

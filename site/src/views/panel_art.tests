@@ -2,7 +2,6 @@ import test_tabs { BrowserTab, css }
 import ../helpers { box_of, numbers, open_plan, text_of }
 import ../rules/panel { Model }
 import ../rules/planning { Plan }
-import ../rules/roof { Area }
 import ../samples { Sample, sample_count }
 
 with test_tabs
@@ -53,7 +52,11 @@ test "every panel, chain and shadow is drawn where it is, and in its own state" 
     expect tab.count(css("{art} .chain")) == report.panel.model.chain_count
     for index in 0..report.chains.size { expect_chain(tab, art, report, index) }
 
-    expect text_of(tab, ".tag[transform='translate({F64(left + right) / 2.0} {bottom})']")
+    is_crowded = List
+      .filled_by(right - left, i => left + i)
+      .any(x => sample.plan.layout.panel_at(Square { x, y: bottom }) is not none)
+    y = if is_crowded { F64((top + bottom) / 2) } else { F64(bottom) + 0.3 }
+    expect text_of(tab, ".tag[transform='translate({F64(left + right) / 2.0} {y})']")
       == "#{report.number} · {words.watts(report.output.power())}"
   }
 }
