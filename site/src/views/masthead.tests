@@ -114,3 +114,15 @@ test "his own boat is replaced if he agrees, and Undo brings it back" {
   tab.click("Undo")
   expect tab.count(css(".frame")) == 5
 }
+
+test "a saved plan that can't be read isn't swapped for an example without a word" {
+  good = json.encode(examples.Example.boom.plan())
+  tab = open_tab("/")
+  expect not tab.screen().contains("couldn't be read")
+  tab.store(:local, "plan", each(good.first_bytes(200), good.replace(`"x":14`, `"x":5`)))
+  tab.reload()
+  expect text_of(tab, ".masthead [role=alert]")
+    == "Your saved plan couldn't be read, so this is an example, with its own fridge and limits."
+  tab.click("Clear noon")
+  expect not tab.screen().contains("couldn't be read")
+}
