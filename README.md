@@ -43,7 +43,7 @@ The proofs cover site/src/rules, from a plan to the figures and marks that are h
 | Painting changes only what's painted | A stroke gives its shade to the roof's squares on its path, and to their neighbors if it's wide. It changes no other square, time of day, panel or setting. A rope's path is the straight line between its ends. | Finding the square under the pointer, and giving a stroke the chosen tool, shade, width and time. |
 | Changing a panel leaves the rest | A panel is accepted just where it fits. Adding, moving, turning, relabeling or removing one leaves the other panels, and dragging one leaves the shade and the settings. | That it lands in the closest free place, and turns about its middle. |
 
-**Checked as the page runs:** each number that's typed has to be in its range. A saved plan is checked for that too, and for panels that overlap or leave the roof, and isn't loaded if it fails.
+**Checked as the page runs:** each number that's typed has to be in its range. A saved plan is checked for that too, and for panels that overlap or leave the roof, and if it fails, the page says so and shows an example.
 
 **Only tested:** all that the page draws, and its pointer, keys, selection, undo and saving.
 

@@ -27,6 +27,7 @@ h2 { font-family: var(--font-heading); font-size: 1.35rem }
 
 .masthead { grid-column: 1 / -1; display: flex; flex-wrap: wrap; gap: .5rem; align-items: center }
 .masthead hgroup { margin-inline-end: auto }
+.masthead .alert { flex: 100%; margin: 0 }
 
 .sheet { padding: 1rem; border: 1px solid var(--border); border-radius: .9rem; background: var(--card) }
 main > .sheet { grid-column: 1 }

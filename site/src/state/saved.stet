@@ -10,6 +10,7 @@ var history = undo.History<Plan>.new(max_steps: 200)
 live slot = storage.slot("plan", examples.one_rope(), on.outside_change: @history.clear())
 
 pub live plan = @slot.value
+pub live is_unreadable = @slot.is_unreadable
 pub live can_undo = @history.can_undo()
 pub live can_redo = @history.can_redo()
 

@@ -30,6 +30,11 @@ pub view Masthead() {
     <button class="ghost wide-only" on.click={keys.open_help()}>
       <Icon name={icons.keyboard}/>"Keys"
     </button>
+    if saved.is_unreadable {
+      <p class="alert warning" role="alert">
+        "Your saved plan couldn't be read, so this is an example, with its own fridge and limits."
+      </p>
+    }
   </header>
 }
 
