@@ -84,3 +84,18 @@ test "the form asks for all four figures, whichever one is missing" {
     tab.type(field, figure)
   }
 }
+
+test "a figure that's in range but too exact is told what's wrong with it" {
+  tab = open_second_panel()
+  for field in [
+    "Working voltage, Vmp V",
+    "Working current, Imp A",
+    "Open circuit, Voc V",
+    "Short circuit, Isc A",
+  ] {
+    figure = tab.value(field)
+    tab.type(field, "{figure}5")
+    expect tab.is_disabled("Save") and tab.has_text(css("dialog"), "at most two decimals")
+    tab.type(field, figure)
+  }
+}
