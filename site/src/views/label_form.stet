@@ -36,7 +36,7 @@ pub view LabelForm(rating: Rating, on.save: Rating, on.close) {
         } else if @is_filled {
           "Voc can't be below Vmp, and Isc can't be below Imp."
         } else {
-          "Enter all four, each from 0.1 to 999.99."
+          "Enter all four, each from 0.1 to 999.99, with at most two decimals."
         }
       </p>
       <footer>
