@@ -41,7 +41,7 @@ The proofs cover site/src/rules, from a plan to the figures and marks that are h
 | An arrangement over a limit is never recommended | Neither the best wiring nor the one-controller suggestion has labels that exceed a limit, singly or added up as they're wired. A wiring is allowed just when it's within both limits, with 10% more voltage for cold. | The peaks that are shown, and which limit is said to be passed. |
 | The recommendation best covers the fridge | One is recommended unless the roof is bare or a single panel is over a limit. No allowed wiring gives more, and ties go as above. One controller is suggested just when series or parallel is allowed and covers the fridge, and it's the better of those that do. A day's energy is rounded to the nearest watt-hour, and a shortfall is never rounded up to 100%. | The verdict's words, and the energy that's spare or short. |
 | Painting changes only what's painted | A stroke gives its shade to the roof's squares on its path, and to their neighbors if it's wide. It changes no other square, time of day, panel or setting. A rope's path is the straight line between its ends. | Finding the square under the pointer, and giving a stroke the chosen tool, shade, width and time. |
-| Changing a panel leaves the rest | A panel is accepted just where it fits. Adding, moving, turning, relabeling or removing one leaves the other panels, and dragging one leaves the shade and the settings. | That it lands in the closest free place, and turns about its middle. |
+| Changing a panel leaves the rest | A panel is accepted just where it's on the roof and clear of the others, and if it fits where it's put, it stays there. Adding, moving, turning, relabeling or removing one leaves the other panels, and dragging one leaves the shade and the settings. | That it otherwise lands in the closest free place, and turns about its middle. |
 
 **Checked as the page runs:** each number that's typed has to be in its range. A saved plan is checked for that too, and for panels that overlap or leave the roof, and if it fails, the page says so and shows an example.
 

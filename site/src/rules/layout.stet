@@ -75,9 +75,15 @@ pub fn Layout.nearest_fit(self, wanted: Panel, lifted: Size? = none) -> Panel? {
     }
   }
 
+  claim if @fits(wanted, lifted) { result == wanted }
+
   var fits = List<Panel>()
   for y in 0..roof.width {
+    invariant if @fits(wanted, lifted) and wanted.y < y { fits.has(wanted) }
+
     for x in 0..roof.length {
+      invariant if @fits(wanted, lifted) and (wanted.y, wanted.x) < (y, x) { fits.has(wanted) }
+
       moved = Panel { ..wanted, x, y }
       if @has_room_for(moved, lifted) { fits.push(moved) }
     }
@@ -88,7 +94,14 @@ pub fn Layout.nearest_fit(self, wanted: Panel, lifted: Size? = none) -> Panel? {
     @fits(fit, lifted) and fit == Panel { ..wanted, x: fit.x, y: fit.y }
   }
 
-  fits.min_by(fit => (fit.x - wanted.x).pow(2) + (fit.y - wanted.y).pow(2))
+  fits.min_by(fit => squared_distance(fit, wanted))
+}
+
+fn squared_distance(from: Panel, to: Panel) -> Int {
+  claim result >= 0 and (result == 0) == (from.x == to.x and from.y == to.y)
+
+  (dx, dy) = (from.x - to.x, from.y - to.y)
+  dx * dx + dy * dy
 }
 
 // A new panel in a free place, turned only if it has to be.
@@ -105,7 +118,7 @@ pub fn Layout.exchange(edit self, was: Panel, wanted: Panel) -> Panel? {
   }
 
   claim every i, before in old @panels {
-    if before == was and (old self).fits(wanted, i) { result is not none }
+    if before == was and (old self).fits(wanted, i) { result == wanted }
   }
 
   claim if result is some(fit) { fit == Panel { ..wanted, x: fit.x, y: fit.y } }

@@ -16,11 +16,19 @@ pub fn Area.has(self, square: Square) -> Bool {
   @left <= square.x < @right and @top <= square.y < @bottom
 }
 
+spec fn Area.has_squares(self) -> Bool { @left < @right and @top < @bottom }
+
 pub fn Area.is_on_roof(self) -> Bool {
   claim if result {
     every square: Square {
       if @has(square) { whole.has(square) }
     }
+  }
+
+  // Otherwise one of its corners is off the roof.
+  claim if not result and @has_squares() {
+    not whole.has(Square { x: @left, y: @top })
+      or not whole.has(Square { x: @right - 1, y: @bottom - 1 })
   }
 
   @left >= 0 and @top >= 0 and @right <= length and @bottom <= width
@@ -29,6 +37,12 @@ pub fn Area.is_on_roof(self) -> Bool {
 pub fn Area.is_clear_of(self, other: Area) -> Bool {
   claim if result {
     every square: Square { not (@has(square) and other.has(square)) }
+  }
+
+  // Otherwise they share this square.
+  spec shared = Square { x: max(@left, other.left), y: max(@top, other.top) }
+  claim if not result and @has_squares() and other.has_squares() {
+    @has(shared) and other.has(shared)
   }
 
   @right <= other.left or other.right <= @left or @bottom <= other.top or other.bottom <= @top
