@@ -79,8 +79,6 @@ pub fn Layout.nearest_fit(self, wanted: Panel, lifted: Size? = none) -> Panel? {
 
   var fits = List<Panel>()
   for y in 0..roof.width {
-    invariant if @fits(wanted, lifted) and wanted.y < y { fits.has(wanted) }
-
     for x in 0..roof.length {
       invariant if @fits(wanted, lifted) and (wanted.y, wanted.x) < (y, x) { fits.has(wanted) }
 
