@@ -9,11 +9,18 @@ It's written in Stet, whose pages are experimental, and has been tried only in C
     stet test           # runs the tests, some of them in Chromium
     stet release        # writes the site to site/dist
 
+## Open questions for the owner
+
+- **Should a controller need a least voltage?** Here it can use any. One 180 W panel with a dark cell all day works at 9 V, and is said to cover a 400 Wh fridge. A common controller can't charge a 12 V battery from that, and would get 90 Wh.
+- **Is the current limit the controller's input or its output?** Here it's the input. The 15 in a name like "100/15" is usually the output, which is about 180 W at 12 V. With 15 entered, the page still counts all 720 W of four panels in series. An output limit, like a least voltage, would need the battery's voltage.
+- **Should the current have a safety margin, as the voltage has?** It has none, so 42 A of panels is allowed on a 42 A limit. Installers often add 25%.
+- **Should a wiring that's over a limit still be shown working?** It is, so that it can be compared, and only its card and the table say that it's over. An example's lesson may say "Try parallel" whatever the limits are.
+
 ## Using it
 
 1. Choose **Panels** to add, drag, turn or remove panels. **Edit label** takes a real panel's figures.
 2. For morning, noon and afternoon, paint shade with **Rope** or **Brush**. Shade lies on the roof, so you can move a panel out from under it.
-3. Enter the fridge's daily use, the hours of full sun and the controller's limits.
+3. Enter the fridge's daily use, the hours of full sun and the controller's limits. A number counts as soon as it's typed.
 4. Pick a wiring to see it on the boat. **Follow the current** says why each panel gives what it does.
 
 **Examples** has boats to start from, and asks before it replaces your own. **Keys** shows how to work without a pointer.
@@ -24,6 +31,7 @@ It's written in Stet, whose pages are experimental, and has been tried only in C
 - **The limits are on the controller's input,** and not on what it sends to the battery. Shade moves, so they're compared with the labels' short-circuit current, and their open-circuit voltage plus 10% for cold. Separate controllers each have the same limits.
 - A chain is two rows of cells with one diode. It makes an equal share of its label's voltage, and carries any current up to what its darkest cell allows. Shade blocks 30%, 60% or 90% of a cell's light.
 - If two currents or voltages give the same power, a controller takes the one that's set by the earlier panel or chain.
+- In parallel, a panel that can't reach the shared voltage gives nothing, and takes nothing back.
 - The morning and afternoon sun is half of noon's, and each of the three counts for half of the day's hours of full sun.
 - Diodes, cables and controllers lose nothing, and a controller can use any voltage, however low. A real boat gets less.
 
@@ -35,17 +43,17 @@ The proofs cover site/src/rules, from a plan to the figures and marks that are h
 |-|-|-|
 | Every cell belongs to exactly one chain | Each cell of a panel is in just one of its chains, no chain leaves its panel, and no two panels overlap. Each chain reaches the wiring once, under that time's shade, and a panel's chains add up to exactly its label's voltage. | How many cells and chains each model has. |
 | The darkest cell limits its chain | A chain's limit is the least of its cells' currents. Those follow from the label, the sun and the shade by the figures above, rounded down to a milliamp. | That more shade never gives more power. The count of shaded cells, and the percentage lost. |
-| A bypassed chain contributes no power | A panel's voltage is never more than its other chains make. A chain is marked "Bypassed" just when the current is over its limit. It gives nothing just when it's marked that or "Voltage too low", which happens only in parallel. The other marks, and the ring on the darkest cell, are right too. | The sentence that explains each panel. |
+| A bypassed chain contributes no power | A panel's voltage is never more than its other chains make. A chain is marked "Bypassed" just when the current is over its limit. It gives nothing just when it's marked that or "Voltage too low", which happens only in parallel. It's marked "Limited by its darkest cell" just when it's shaded and carries all that it can. Except in series, a panel that works below its sunlit current always has such a chain. The ring is on the darkest cell. | The sentence that explains each panel. |
 | No wiring yields more than the panels would separately | That holds at each time and over the day. Separately, each panel gives the most that it could at any current. | |
 | Each wiring gives all that it can | Series gives the most that any shared current would, and parallel the most that any shared voltage would. Neither gives less than its best panel would alone. The panels work at the first draw in "The controller's choice", and add up to it. | Which of two equal draws comes first. |
-| An arrangement over a limit is never recommended | Neither the best wiring nor the one-controller suggestion has labels that exceed a limit, singly or added up as they're wired. A wiring is allowed just when it's within both limits, with 10% more voltage for cold. | The peaks that are shown, and which limit is said to be passed. |
-| The recommendation best covers the fridge | One is recommended unless the roof is bare or a single panel is over a limit. No allowed wiring gives more, and ties go as above. One controller is suggested just when series or parallel is allowed and covers the fridge, and it's the better of those that do. A day's energy is rounded to the nearest watt-hour, and a shortfall is never rounded up to 100%. | The verdict's words, and the energy that's spare or short. |
+| An arrangement over a limit is never recommended | Neither the best wiring nor the one-controller suggestion has labels that exceed a limit, singly or added up as they're wired. A wiring is allowed just when it's within both limits, with 10% more voltage for cold. | That the limits are those in the fields. The peaks that are shown, and which limit is said to be passed. |
+| The recommendation best covers the fridge | One is recommended unless the roof is bare or a single panel is over a limit. No allowed wiring gives more, and ties go as above. One controller is suggested just when series or parallel is allowed and covers the fridge, and it's the better of those that do. A day's energy is rounded to the nearest watt-hour, and after that a shortfall is never rounded up to 100%. | The verdict's words, and the energy that's spare or short. |
 | Painting changes only what's painted | A stroke gives its shade to the roof's squares on its path, and to their neighbors if it's wide. It changes no other square, time of day, panel or setting. A rope's path is the straight line between its ends. | Finding the square under the pointer, and giving a stroke the chosen tool, shade, width and time. |
 | Changing a panel leaves the rest | A panel is accepted just where it's on the roof and clear of the others, and if it fits where it's put, it stays there. Adding, moving, turning, relabeling or removing one leaves the other panels, and dragging one leaves the shade and the settings. | That it otherwise lands in the closest free place, and turns about its middle. |
 
 **Checked as the page runs:** each number that's typed has to be in its range. A saved plan is checked for that too, and for panels that overlap or leave the roof, and if it fails, the page says so and shows an example.
 
-**Only tested:** all that the page draws, and its pointer, keys, selection, undo and saving.
+**Only tested:** all that the page draws, and its pointer, keys, fields, selection, undo and saving. So is asking before an example replaces your boat.
 
 - The figures and sentences for the examples are compared with ones worked out by hand.
 - On nine random boats, one for each wiring at each time, every panel, chain, shadow, gauge and wiring's card is read back and compared with what the rules give.
@@ -55,6 +63,6 @@ The proofs cover site/src/rules, from a plan to the figures and marks that are h
 
 ## The code
 
-site/src/rules has no vars or views. site/src/state holds the saved plan, the drag that's under way and what's being looked at, and site/src/views draws them.
+site/src/rules has no vars or views. site/src/state holds the saved plan, the drag or the typing that's under way and what's being looked at, and site/src/views draws them.
 
 The page uses Stet's look, icons, data table, undo, tabs, menus, dialog, toasts, tooltips and shortcuts. It leaves extra/sortable, which orders lists, where panels need places on a grid. It also leaves extra/zoomable, which pans on a drag, where a drag here paints. On a phone the boat is cropped to its roof instead.
