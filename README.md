@@ -9,13 +9,6 @@ It's written in Stet, whose pages are experimental, and has been tried only in C
     stet test           # runs the tests, some of them in Chromium
     stet release        # writes the site to site/dist
 
-## Open questions for the owner
-
-- **Should a controller need a least voltage?** Here it can use any. One 180 W panel with a dark cell all day works at 9 V, and is said to cover a 400 Wh fridge. A common controller can't charge a 12 V battery from that, and would get 90 Wh.
-- **Is the current limit the controller's input or its output?** Here it's the input. The 15 in a name like "100/15" is usually the output, which is about 180 W at 12 V. With 15 entered, the page still counts all 720 W of four panels in series. An output limit, like a least voltage, would need the battery's voltage.
-- **Should the current have a safety margin, as the voltage has?** It has none, so 42 A of panels is allowed on a 42 A limit. Installers often add 25%.
-- **Should a wiring that's over a limit still be shown working?** It is, so that it can be compared, and only its card and the table say that it's over. An example's lesson may say "Try parallel" whatever the limits are.
-
 ## Using it
 
 1. Choose **Panels** to add, drag, turn or remove panels. **Edit label** takes a real panel's figures.
@@ -28,12 +21,19 @@ It's written in Stet, whose pages are experimental, and has been tried only in C
 ## The model, and what the brief left open
 
 - **"Best" means the most energy in a day,** among the wirings that are within the limits. A tie, in whole watt-hours, goes to series, and then to parallel. Separate controllers often win, so the page also says when one controller would cover the fridge.
-- **The limits are on the controller's input,** and not on what it sends to the battery. Shade moves, so they're compared with the labels' short-circuit current, and their open-circuit voltage plus 10% for cold. Separate controllers each have the same limits.
+- **The limits are on the controller's input.** Shade moves, so they're compared with the labels' short-circuit current, and their open-circuit voltage plus 10% for cold. The current has no margin: enter the maker's figure, and 42 A is within 42 A. Separate controllers each have the same limits.
 - A chain is two rows of cells with one diode. It makes an equal share of its label's voltage, and carries any current up to what its darkest cell allows. Shade blocks 30%, 60% or 90% of a cell's light.
 - If two currents or voltages give the same power, a controller takes the one that's set by the earlier panel or chain.
 - In parallel, a panel that can't reach the shared voltage gives nothing, and takes nothing back.
-- The morning and afternoon sun is half of noon's, and each of the three counts for half of the day's hours of full sun.
-- Diodes, cables and controllers lose nothing, and a controller can use any voltage, however low. A real boat gets less.
+- The morning and afternoon sun is half of noon's, and each of the three counts for half of the day's hours of full sun. Those are from 0.1 to 12, with up to two decimals.
+
+## What the model leaves out
+
+A real boat gets less, so the page can say that a fridge is covered when it wouldn't be. The first two of these would need a battery, and the model has none.
+
+- **A controller has no least voltage.** One 180 W panel with a dark cell all day works at 9 V, and is said to cover a 400 Wh fridge. A common controller can't charge a 12 V battery from that, and would get 90 Wh.
+- **A controller's output has no limit.** The 15 in a name like "100/15" is usually the output, which is about 180 W at 12 V. With 15 entered, the page still counts all 720 W of four panels in series.
+- Diodes, cables and controllers lose nothing.
 
 ## What's proved, and what's only tested
 
