@@ -57,6 +57,18 @@ test "each example opens at noon, with its own boat, wiring and lesson" {
   }
 }
 
+test "a lesson says to compare the wirings, and doesn't pick one that's over a limit" {
+  tab = open_tab("/")
+  enter(tab, "Controller max voltage V", "75")
+  open_example(tab, "Under the boom")
+  expect tab.is_visible(
+    "Each shaded panel needs its dark chain to keep up the voltage. Compare the wirings."
+  )
+  enter(tab, "Controller max current A", "30")
+  open_example(tab, "A thin awning")
+  expect tab.is_visible("Two dim panels hold back the two in full sun. Compare the wirings.")
+}
+
 test "a look at an example doesn't cost the skipper his own boat" {
   tab = open_tab("/")
   add_panel(tab, "160 W, 32 cells in 2 chains")
