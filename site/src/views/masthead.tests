@@ -1,9 +1,12 @@
 import json
 import test_tabs { BrowserTab, css, open_tab, wait }
-import ../helpers { add_panel, drag, enter, panel_watts, text_of }
+import ../helpers { add_panel, drag, enter, open_plan, panel_watts, text_of }
+import ../rules/advice
 import ../rules/panel { Panel, usual_rating }
+import ../rules/planning { Limit, Settings }
 import ../rules/roof { Square }
 import ../rules/shading { Time }
+import ../rules/wiring { Wiring }
 
 with test_tabs
 
@@ -137,4 +140,31 @@ test "a saved plan that can't be read isn't swapped for an example without a wor
     == "Your saved plan couldn't be read, so this is an example, with its own fridge and limits."
   tab.click("Clear noon")
   expect not tab.screen().contains("couldn't be read")
+}
+
+fn mentions(tab: BrowserTab, selector: Str, wiring: Wiring) -> Int {
+  text_of(tab, selector).lower_ascii().split_text(wiring.name).list().size - 1
+}
+
+// The limits rule out series, parallel, and then all three. The fridge is small, so that any wiring
+// would cover it.
+test "a wiring that's over a limit is named only where it's marked as over" {
+  set_time_limit(120s)
+  (max_volts, max_amps) =
+    each((Limit(60), Limit(50)), (Limit(100), Limit(15)), (Limit(20), Limit(5)))
+  settings = Settings { fridge_watt_hours: 100, max_volts, max_amps }
+  tab = open_plan(Plan { settings })
+  for example in Example.all {
+    open_example(tab, example.label)
+    plan = Plan { ..example.plan(), settings }
+    for over in Wiring.all.filter(wiring => not advice.is_allowed(plan, wiring)) {
+      // The wiring that's on show is named in its own figures, so another is shown.
+      tab.click(css(if over == :series { ".choice-parallel" } else { ".choice-series" }))
+      expect tab.is_visible(example.lesson)
+      expect mentions(tab, "body", over)
+        == mentions(tab, ".choice.unsafe, .figures tr:has(.danger)", over)
+    }
+
+    wait(10s)
+  }
 }
