@@ -8,8 +8,8 @@ import ./wiring { Wiring }
 pub table Example | label: Str        | wiring: Wiring | lesson: Str {
   one_rope        | "One rope"        | :series        | "One dark cell in each chain is enough to stop a panel."
   along_or_across | "Along or across" | :separate      | "The same rope darkens one chain of #1, but all of #2's. Try turning #2."
-  boom            | "Under the boom"  | :parallel      | "Each shaded panel needs its dark chain to keep up the voltage. Try series."
-  awning          | "A thin awning"   | :series        | "Two dim panels hold back the two in full sun. Try parallel."
+  boom            | "Under the boom"  | :parallel      | "Each shaded panel needs its dark chain to keep up the voltage. Compare the wirings."
+  awning          | "A thin awning"   | :series        | "Two dim panels hold back the two in full sun. Compare the wirings."
   odd_panels      | "Odd panels"      | :parallel      | "Even with no shade, panels of different voltages hold each other back."
   bare            | "A bare roof"     | :series        | "Choose Panels to lay out your own."
 }
