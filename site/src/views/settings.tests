@@ -146,3 +146,27 @@ test "a limit that's still being typed outlasts a reload" {
   tab.reload()
   expect tab.value(max_amps) == "30.0"
 }
+
+test "a limit counts with its unit, as soon as it's typed" {
+  tab = open_tab("/")
+  tab.type(max_amps, each("30 A", "30a"))
+  expect text_of(tab, ".choice-parallel .badge") == "Over the limit: 42 A"
+  expect text_of(tab, ".verdict h2") == "Separate controllers"
+  expect text_of(tab, ".reason") == "The fridge is covered, with 275 Wh to spare."
+  tab.press("enter")
+  tab.reload()
+  expect tab.value(max_amps) == "30.0"
+}
+
+test "a limit in the wrong unit has a message until it's put back" {
+  tab = open_tab("/")
+  message = "A limit is from 0.1 to 9999, with at most one decimal. 50 A is still in use."
+  tab.type(max_amps, "30 V")
+  expect text_of(tab, ".fields .problem") == message
+  tab.press("enter")
+  expect text_of(tab, ".fields .problem") == message
+  expect not tab.screen().contains("isn't valid")
+  tab.press("tab")
+  expect tab.value(max_amps) == "50.0" and tab.is_disabled("Undo")
+  expect not tab.screen().contains("still in use")
+}
