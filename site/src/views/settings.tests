@@ -1,4 +1,4 @@
-import test_tabs { BrowserTab, css, open_tab }
+import test_tabs { BrowserTab, css, open_blank_tab, open_tab }
 import ../helpers { enter, text_of }
 import ../rules/advice
 import ../rules/examples
@@ -85,7 +85,6 @@ fn tenths_in(tab: BrowserTab, field: Str) -> Tenths {
   Tenths.read(tab.value(field)) else panic("{field} holds a number")
 }
 
-// The cards are those of the first example, under whatever the four fields hold.
 fn expect_cards_to_follow_fields(tab: BrowserTab) {
   settings = Settings {
     fridge_watt_hours: tenths_in(tab, fridge).units / 10,
@@ -94,6 +93,11 @@ fn expect_cards_to_follow_fields(tab: BrowserTab) {
     max_amps: tenths_in(tab, max_amps),
   }
 
+  expect_cards(tab, settings)
+}
+
+// The cards are those of the first example, under these settings.
+fn expect_cards(tab: BrowserTab, settings: Settings) {
   plan = Plan { ..examples.one_rope(), settings }
   expect tab.texts(css(".covered"))
     == Wiring.all.map(wiring => "{advice.percent_covered(plan, wiring)}% of the fridge's use")
@@ -169,4 +173,85 @@ test "a limit in the wrong unit has a message until it's put back" {
   tab.press("tab")
   expect tab.value(max_amps) == "50.0" and tab.is_disabled("Undo")
   expect not tab.screen().contains("still in use")
+}
+
+// A field, what it holds on a fresh page, a number for it, and the settings that this makes.
+data Trial { field: Str, at_first: Str, number: Str, made: Settings, units: List<Str> = [] }
+
+test "whatever a field holds, either it counts or a message says what's in use" {
+  set_time_limit(120s)
+  trial = each(
+    Trial {
+      field: fridge,
+      at_first: "2200 Wh/day",
+      number: "900",
+      made: Settings { fridge_watt_hours: 900 },
+    },
+    Trial {
+      field: sun_hours,
+      at_first: "5 h/day",
+      number: "3.5",
+      made: Settings { sun_hours: 3.5 },
+    },
+    Trial {
+      field: max_volts,
+      at_first: "100 V",
+      number: "96.7",
+      made: Settings { max_volts: 96.7 },
+      units: ["V", "v"],
+    },
+    Trial {
+      field: max_amps,
+      at_first: "50 A",
+      number: "30",
+      made: Settings { max_amps: 30 },
+      units: ["A", "a"],
+    },
+  )
+  tab = open_tab("/")
+  for typed in ["", " ", "0", "-5", "100000", "1.234", "V", "A"] {
+    tab.type(trial.field, typed)
+    expect_message(tab, trial)
+    tab.press("enter")
+    expect_message(tab, trial)
+  }
+
+  for ending in [
+    "", " ", "V", " V", "v", " v ", "A", " A", "a", " a ", " kV", "mA", "VA", "AA", " 1",
+  ] {
+    tab.type(trial.field, trial.number + ending)
+    if ending.is_blank() or trial.units.has(ending.trim()) {
+      expect_cards(tab, trial.made)
+      expect tab.count(css(".fields .problem, [aria-invalid=true]")) == 0
+    } else {
+      expect_message(tab, trial)
+    }
+  }
+}
+
+fn expect_message(tab: BrowserTab, trial: Trial) {
+  expect_cards(tab, Settings {})
+  expect tab.count(css(".fields .problem")) == 1 and tab.is_disabled("Undo")
+  described_by = tab.attribute(trial.field, "aria-describedby") else panic("it has a message")
+  expect text_of(tab, "#{described_by}").ends_with(". {trial.at_first} is still in use.")
+  expect tab.attribute(trial.field, "aria-invalid") == "true"
+  expect not tab.screen().contains("isn't valid")
+}
+
+test "a number may be written as the reader's language writes it" {
+  set_time_limit(120s)
+  (language, entries) = each(
+    (
+      "en-US",
+      [(max_amps, "41,9", "50.0"), (max_volts, "1,000", "1000.0"), (fridge, "1,200", "1200")],
+    ),
+    ("de", [(max_amps, "41,9", "41.9"), (max_volts, "9,500", "100.0"), (fridge, "1.000", "2200")]),
+    ("ar-EG", [(max_amps, "٣٠٫٥", "30.5"), (max_volts, "75.5", "75.5"), (fridge, "٩٠٠", "900")]),
+  )
+  tab = open_blank_tab()
+  tab.set_language(language)
+  tab.visit("/")
+  for (field, typed, _) in entries { enter(tab, field, typed) }
+  tab.reload()
+  for (field, _, kept) in entries { expect tab.value(field) == kept }
 }
