@@ -13,7 +13,7 @@ It's written in Stet, whose pages are experimental, and has been tried only in C
 
 1. Choose **Panels** to add, drag, turn or remove panels. **Edit label** takes a real panel's figures.
 2. For morning, noon and afternoon, paint shade with **Rope** or **Brush**. Shade lies on the roof, so you can move a panel out from under it.
-3. Enter the fridge's daily use, the hours of full sun and the controller's limits. A number counts as soon as it's typed.
+3. Enter the fridge's daily use, the hours of full sun and the controller's limits. A number counts as soon as it's typed, and a limit may end in its own unit, as in "30 A" or "75v". While a field is blank or can't be used, a message says what it takes and which number is still in use. Leaving the field puts that number back.
 4. Pick a wiring to see it on the boat. **Follow the current** says why each panel gives what it does.
 
 **Examples** has boats to start from, and asks before it replaces your own. **Keys** shows how to work without a pointer.

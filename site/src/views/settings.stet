@@ -1,84 +1,80 @@
 // The fridge, the sun and the controller.
+import browser
 import widgets/toasts
-import ../rules/planning { Entry, Limit, Settings, SunHours, WattHours }
+import ../rules/entries { Quantity, written }
+import ../rules/planning { Entry }
 import ../state/editing
 import ../state/saved
 
-// What the fields hold. One that's blank or makes no sense is none.
-data Numbers { fridge: WattHours?, sun: SunHours?, max_volts: Limit?, max_amps: Limit? }
-
-fn Numbers.new(settings: Settings) -> Numbers {
-  Settings { fridge_watt_hours, sun_hours, max_volts, max_amps } = settings
-  Numbers { fridge: fridge_watt_hours, sun: sun_hours, max_volts, max_amps }
-}
-
-fn Numbers.broken_rule(self) -> Text? {
-  if @fridge is none { return "The fridge's use is a whole number from 1 to 99999." }
-  if @sun is none {
-    return "Full sun is from 0.1 to 12 hours, with at most one decimal."
-  }
-
-  if @max_volts is none or @max_amps is none {
-    return "A limit is from 0.1 to 9999, with at most one decimal."
-  }
-
-  none
-}
-
 pub view SettingsFields() {
-  var shown = Numbers(saved.plan.settings)
+  <section class="sheet fields" aria-label="Fridge, sun and controller">
+    for quantity in Quantity.all { <SettingField quantity={quantity}/> }
+  </section>
+}
 
-  // Undo or another tab may change a setting. One that's being typed is kept.
+// It's tied to text, since a field that's tied to a number takes no unit, and refuses an entry in
+// Stet's own words.
+view SettingField(quantity: Quantity) {
+  live in_use = quantity.entry_in(editing.plan.settings)
+
+  var text = written(@in_use)
+
+  // What the text says. It's none while that's blank or can't be used.
+  var entry: Entry? = @in_use
+
+  fn read_text() {
+    @entry = quantity.read(@text, has_decimal_comma())
+    editing.set_typed(@entry)
+  }
+
+  fn put_back() {
+    if @entry == @in_use { return }
+    @entry = @in_use
+    @text = written(@in_use)
+  }
+
+  // Undo or another tab may change the setting. A number that's being typed is kept.
   task follow_saved {
-    restart on saved.plan.settings
+    restart on quantity.entry_in(saved.plan.settings)
 
-    @shown = Numbers(editing.plan.settings)
+    put_back()
   }
 
   fn leave_field() {
     editing.save_typed()
-    if @shown.broken_rule() is some(rule) {
-      toasts.show("That entry wasn't used. {rule}", kind: :warning, duration: 9s)
+    if @entry is none {
+      toasts.show("That entry wasn't used. {quantity.rule}", kind: :warning, duration: 9s)
     }
 
-    @shown = Numbers(saved.plan.settings)
+    put_back()
   }
 
-  <section
-    class="sheet fields"
-    aria-label="Fridge, sun and controller"
-    on.change={editing.save_typed()}
-    on.focusout={leave_field()}
-  >
-    <Field label="Fridge uses" unit="Wh/day">
-      <input
-        inputmode="numeric"
-        value={edit @shown.fridge}
-        on.input={editing.set_typed(@shown.fridge.map(it => Entry.fridge(it)))}
-      />
-    </Field>
-    <Field label="Full sun" unit="h/day">
-      <input
-        inputmode="decimal"
-        value={edit @shown.sun}
-        on.input={editing.set_typed(@shown.sun.map(it => Entry.sun(it)))}
-      />
-    </Field>
-    <Field label="Controller max voltage" unit="V">
-      <input
-        inputmode="decimal"
-        value={edit @shown.max_volts}
-        on.input={editing.set_typed(@shown.max_volts.map(it => Entry.max_volts(it)))}
-      />
-    </Field>
-    <Field label="Controller max current" unit="A">
-      <input
-        inputmode="decimal"
-        value={edit @shown.max_amps}
-        on.input={editing.set_typed(@shown.max_amps.map(it => Entry.max_amps(it)))}
-      />
-    </Field>
-  </section>
+  <Field label={quantity.label} unit={quantity.unit}>
+    <input
+      inputmode={if quantity == :fridge { "numeric" } else { "decimal" }}
+      aria-invalid={@entry is none}
+      aria-describedby="problem-{quantity.name}"
+      value={edit @text}
+      on.input={read_text()}
+      on.change={editing.save_typed()}
+      on.focusout={leave_field()}
+    />
+  </Field>
+  if @entry is none {
+    <p id="problem-{quantity.name}" class="problem danger" role="alert">
+      "{quantity.rule} "
+      if quantity.takes_unit() { "It may end in {quantity.unit}. " }
+      <strong>
+        "{written(@in_use).without_trailing_zeros()} {quantity.unit} is still in use."
+      </strong>
+    </p>
+  }
+}
+
+// This goes by the reader's language, as the keys on a phone do. `locale` would go by the page's.
+fn has_decimal_comma() -> Bool {
+  format = NumberFormat(navigator.language) catch _ { return false }
+  format.format(0.5).has(',')
 }
 
 pub view Field(label: Str, unit: Str, children: view()) {

@@ -164,7 +164,8 @@ test "a limit counts with its unit, as soon as it's typed" {
 
 test "a limit in the wrong unit has a message until it's put back" {
   tab = open_tab("/")
-  message = "A limit is from 0.1 to 9999, with at most one decimal. 50 A is still in use."
+  message =
+    "A limit is from 0.1 to 9999, with at most one decimal. It may end in A. 50 A is still in use."
   tab.type(max_amps, "30 V")
   expect text_of(tab, ".fields .problem") == message
   tab.press("enter")
@@ -254,4 +255,16 @@ test "a number may be written as the reader's language writes it" {
   for (field, typed, _) in entries { enter(tab, field, typed) }
   tab.reload()
   for (field, _, kept) in entries { expect tab.value(field) == kept }
+}
+
+test "the message names the last number that was finished, and outlasts another tab's change" {
+  (first, second) = (open_tab("/"), open_tab("/"))
+  enter(first, max_volts, "75.5 v")
+  expect first.value(max_volts) == "75.5 v" and second.value(max_volts) == "75.5"
+  first.type(max_volts, "60")
+  first.press("x")
+  enter(second, fridge, "900")
+  expect text_of(first, ".problem strong") == "75.5 V is still in use."
+  enter(second, max_volts, "80")
+  expect first.value(max_volts) == "80.0" and first.count(css(".problem")) == 0
 }

@@ -1,0 +1,69 @@
+// The four settings as the skipper types them.
+import unicode
+import ./planning { Entry, Limit, Settings, SunHours, Tenths, WattHours }
+
+const limit_rule = "A limit is from 0.1 to 9999, with at most one decimal."
+
+pub table Quantity | label: Str               | unit: Str | rule: Str {
+  fridge           | "Fridge uses"            | "Wh/day"  | "The fridge's use is a whole number from 1 to 99999."
+  sun              | "Full sun"               | "h/day"   | "Full sun is from 0.1 to 12 hours, with at most one decimal."
+  max_volts        | "Controller max voltage" | "V"       | limit_rule
+  max_amps         | "Controller max current" | "A"       | limit_rule
+}
+
+pub fn Quantity.entry_in(self, settings: Settings) -> Entry {
+  match self {
+    :fridge => :fridge(settings.fridge_watt_hours)
+    :sun => :sun(settings.sun_hours)
+    :max_volts => :max_volts(settings.max_volts)
+    :max_amps => :max_amps(settings.max_amps)
+  }
+}
+
+pub fn written(entry: Entry) -> Text {
+  match entry {
+    :fridge(watt_hours) => "{watt_hours}"
+    :sun(hours) => "{hours}"
+    :max_volts(limit) | :max_amps(limit) => "{limit}"
+  }
+}
+
+// A limit may have its own unit after the number, in either case.
+pub fn Quantity.takes_unit(self) -> Bool { self is :max_volts | :max_amps }
+
+// It's none if the text can't be used.
+pub fn Quantity.read(self, typed: Str, has_decimal_comma: Bool) -> Entry? {
+  text = unicode.trim(typed).upper_ascii()
+  bare = if @takes_unit() { text.strip_suffix(@unit) else text } else { text }
+  number = respelled(unicode.trim(bare), has_decimal_comma)
+  match self {
+    :fridge => :fridge(try WattHours.of(try number.to_int()))
+    :sun => :sun(try SunHours.of(try decimal<Tenths>(number)))
+    :max_volts => :max_volts(try Limit.of(try decimal<Tenths>(number)))
+    :max_amps => :max_amps(try Limit.of(try decimal<Tenths>(number)))
+  }
+}
+
+// Gives a number plain digits and a decimal point, and takes out the commas between its thousands.
+fn respelled(number: Str, has_decimal_comma: Bool) -> Text {
+  var plain = ""
+  for c in number.chars {
+    if unicode.digit_value(c) is some(digit) {
+      plain.add("{digit}")
+    } else if c is '٫' | '．' or (c == ',' and has_decimal_comma) {
+      plain.push('.')
+    } else if not unicode.is_default_ignorable(c) {
+      plain.push_char(c)
+    }
+  }
+
+  ungrouped = plain.replace(",", "")
+  if ungrouped.with_commas() == plain and not plain.starts_with("0") { ungrouped } else { plain }
+}
+
+// Even a zero is one decimal too many, since "1.000" may mean a thousand.
+fn decimal<D: Decimal>(number: Str) -> D? {
+  (_, fraction) = number.cut('.')
+  if fraction is some(digits) and digits.size > D.places { return none }
+  D.read(number)
+}
