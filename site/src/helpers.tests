@@ -11,6 +11,11 @@ pub fn open_plan(plan: Plan) -> BrowserTab {
   tab
 }
 
+pub fn open_example(tab: BrowserTab, name: Str) {
+  tab.click("Examples")
+  tab.click(name)
+}
+
 // The watts on each panel's tag.
 pub fn panel_watts(tab: BrowserTab) -> List<Int> {
   tab.texts(css(".tag")).map(tag => tag.words().list()[2].to_int() else panic("a tag has watts"))

@@ -1,6 +1,6 @@
 import json
 import test_tabs { BrowserTab, css, open_tab, wait }
-import ../helpers { add_panel, drag, enter, open_plan, panel_watts, text_of }
+import ../helpers { add_panel, drag, enter, open_example, open_plan, panel_watts, text_of }
 import ../rules/advice
 import ../rules/panel { Panel, usual_rating }
 import ../rules/planning { Limit, Settings }
@@ -9,11 +9,6 @@ import ../rules/shading { Time }
 import ../rules/wiring { Wiring }
 
 with test_tabs
-
-fn open_example(tab: BrowserTab, name: Str) {
-  tab.click("Examples")
-  tab.click(name)
-}
 
 test "turning the second panel lines its chains up with the rope" {
   tab = open_tab("/")

@@ -1,0 +1,57 @@
+import test_tabs { BrowserTab, css, open_tab }
+import ../helpers { enter, open_example, text_of }
+
+with test_tabs
+
+const max_volts = "Controller max voltage V"
+const max_amps = "Controller max current A"
+
+// The warning is both under the boat and in the diagram.
+fn expect_warning(tab: BrowserTab, why: Str) {
+  for place in [".bench", ".diagram"] {
+    expect text_of(tab, "{place} .over-limit") == "Don't wire it this way: {why}."
+  }
+}
+
+fn expect_no_warning(tab: BrowserTab) { expect not tab.screen().contains("Don't wire") }
+
+test "a voltage that's just over the limit has a warning, and the same figures" {
+  tab = open_tab("/")
+  enter(tab, max_volts, "96.8")
+  expect_no_warning(tab)
+  enter(tab, max_volts, "96.7")
+  expect_warning(tab, "96.8 V is over the controller's 96.7 V")
+  expect text_of(tab, ".total") == "360 W for the battery and the fridge"
+  expect text_of(tab, ".cost").ends_with("leaves 360 W of 720 W.")
+  tab.click(css(".choice-parallel"))
+  expect_no_warning(tab)
+}
+
+test "the current may reach its limit, but not pass it" {
+  tab = open_tab("/")
+  enter(tab, max_amps, "42")
+  tab.click(css(".choice-parallel"))
+  expect_no_warning(tab)
+  expect text_of(tab, ".reason").ends_with("One controller would do too, in parallel.")
+  enter(tab, max_amps, "41.9")
+  expect_warning(tab, "42 A is over the controller's 41.9 A")
+}
+
+test "with both over, the voltage comes first, and a bare roof has no warning" {
+  tab = open_tab("/")
+  enter(tab, max_volts, "20")
+  enter(tab, max_amps, "30")
+  tab.click(css(".choice-parallel"))
+  expect_warning(tab, "24.2 V is over the controller's 20 V, and 42 A is over its 30 A")
+  open_example(tab, "A bare roof")
+  expect_no_warning(tab)
+}
+
+test "an example that opens on a wiring that's over a limit has the warning" {
+  tab = open_tab("/")
+  enter(tab, max_volts, "75")
+  open_example(tab, "Under the boom")
+  expect_no_warning(tab)
+  open_example(tab, "A thin awning")
+  expect_warning(tab, "96.8 V is over the controller's 75 V")
+}
