@@ -1,5 +1,8 @@
 import test_tabs { BrowserTab, css, open_tab }
 import ../helpers { enter, open_example, text_of }
+import ../rules/controller
+import ../rules/planning { Tenths }
+import ../samples { Sample, sample_count }
 
 with test_tabs
 
@@ -54,4 +57,40 @@ test "an example that opens on a wiring that's over a limit has the warning" {
   expect_no_warning(tab)
   open_example(tab, "A thin awning")
   expect_warning(tab, "96.8 V is over the controller's 75 V")
+}
+
+// Each limit is typed at the tenth that just takes the peak, or at the one below, with no Enter.
+test "any boat has the warning just when it's over a limit, with the peaks on its card" {
+  set_time_limit(120s)
+  sample = Sample(each(0..sample_count))
+  (tab, wiring) = (sample.open(), sample.wiring)
+  peak = controller.peak(wiring, sample.plan.layout.panels)
+  (volts, amps) = (peak.millivolts.ceil_div(100), peak.milliamps.ceil_div(100))
+  (peak_volts, low_volts) = (figure(volts, "V"), figure(volts - 1, "V"))
+  (peak_amps, low_amps) = (figure(amps, "A"), figure(amps - 1, "A"))
+  badge = ".choice-{wiring.name} .badge.danger"
+
+  tab.type(max_volts, peak_volts)
+  tab.type(max_amps, peak_amps)
+  expect_no_warning(tab)
+  expect text_of(tab, badge) == ""
+
+  tab.type(max_amps, low_amps)
+  expect_warning(tab, "{peak_amps} is over the controller's {low_amps}")
+  expect text_of(tab, badge) == "Over the limit: {peak_amps}"
+
+  tab.type(max_volts, low_volts)
+  expect_warning(
+    tab,
+    "{peak_volts} is over the controller's {low_volts}, and {peak_amps} is over its {low_amps}",
+  )
+  expect text_of(tab, badge) == "Over the limit: {peak_volts}, {peak_amps}"
+
+  tab.type(max_amps, peak_amps)
+  expect_warning(tab, "{peak_volts} is over the controller's {low_volts}")
+  expect text_of(tab, badge) == "Over the limit: {peak_volts}"
+}
+
+fn figure(tenths: Int, unit: Str) -> Text {
+  "{Tenths.units(tenths).text().without_trailing_zeros()} {unit}"
 }
