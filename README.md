@@ -14,9 +14,9 @@ It's written in Stet, whose pages are experimental, and has been tried only in C
 1. Choose **Panels** to add, drag, turn or remove panels. **Edit label** takes a real panel's figures.
 2. For morning, noon and afternoon, paint shade with **Rope** or **Brush**. Shade lies on the roof, so you can move a panel out from under it.
 3. Enter the fridge's daily use, the hours of full sun and the controller's limits. A number counts as soon as it's typed, and a limit may end in its own unit, as in "30 A" or "75v". While a field is blank or can't be used, a message says what it takes and which number is still in use. Leaving the field puts that number back.
-4. Pick a wiring to see it on the boat. **Follow the current** says why each panel gives what it does.
+4. Pick a wiring to see it on the boat. **Follow the current** says why each panel gives what it does. A wiring that's over a limit is still drawn working, so that it can be compared, but both places say "Don't wire it this way", and why.
 
-**Examples** has boats to start from, and asks before it replaces your own. **Keys** shows how to work without a pointer.
+**Examples** has boats to start from, and asks before it replaces your own. Their lessons never pick a wiring, since that could be over your limits. **Keys** shows how to work without a pointer.
 
 ## The model, and what the brief left open
 
@@ -46,7 +46,7 @@ The proofs cover site/src/rules, from a plan to the figures and marks that are h
 | A bypassed chain contributes no power | A panel's voltage is never more than its other chains make. A chain is marked "Bypassed" just when the current is over its limit. It gives nothing just when it's marked that or "Voltage too low", which happens only in parallel. It's marked "Limited by its darkest cell" just when it's shaded and carries all that it can. Except in series, a panel that works below its sunlit current always has such a chain. The ring is on the darkest cell. | The sentence that explains each panel. |
 | No wiring yields more than the panels would separately | That holds at each time and over the day. Separately, each panel gives the most that it could at any current. | |
 | Each wiring gives all that it can | Series gives the most that any shared current would, and parallel the most that any shared voltage would. Neither gives less than its best panel would alone. The panels work at the first draw in "The controller's choice", and add up to it. | Which of two equal draws comes first. |
-| An arrangement over a limit is never recommended | Neither the best wiring nor the one-controller suggestion has labels that exceed a limit, singly or added up as they're wired. A wiring is allowed just when it's within both limits, with 10% more voltage for cold. | That the limits are those in the fields. The peaks that are shown, and which limit is said to be passed. |
+| An arrangement over a limit is never recommended | Neither the best wiring nor the one-controller suggestion has labels that exceed a limit, singly or added up as they're wired. A wiring is allowed just when it's within both limits, with 10% more voltage for cold. The list of what's too high, which its card and its warning are written from, is empty just when it's allowed. | That the limits are those in the fields, with or without a unit. That no lesson picks a wiring, and that the warning is drawn. The peaks that are shown, and which limit is said to be passed. |
 | The recommendation best covers the fridge | One is recommended unless the roof is bare or a single panel is over a limit. No allowed wiring gives more, and ties go as above. One controller is suggested just when series or parallel is allowed and covers the fridge, and it's the better of those that do. A day's energy is rounded to the nearest watt-hour, and after that a shortfall is never rounded up to 100%. | The verdict's words, and the energy that's spare or short. |
 | Painting changes only what's painted | A stroke gives its shade to the roof's squares on its path, and to their neighbors if it's wide. It changes no other square, time of day, panel or setting. A rope's path is the straight line between its ends. | Finding the square under the pointer, and giving a stroke the chosen tool, shade, width and time. |
 | Changing a panel leaves the rest | A panel is accepted just where it's on the roof and clear of the others, and if it fits where it's put, it stays there. Adding, moving, turning, relabeling or removing one leaves the other panels, and dragging one leaves the shade and the settings. | That it otherwise lands in the closest free place, and turns about its middle. |

@@ -1,7 +1,7 @@
 // What a wiring could put on a controller. Shade moves, so this goes by the labels alone: the
 // open-circuit voltage and the short-circuit current, in full sun.
 import ./panel { Panel }
-import ./planning { Settings }
+import ./planning { Limit, Settings }
 import ./wiring { Wiring }
 
 // A cold panel makes a higher voltage than its label says.
@@ -62,4 +62,26 @@ pub fn can_take(wiring: Wiring, panels: [Panel], settings: Settings) -> Bool {
 
   worst = peak(wiring, panels)
   not worst.is_over_voltage(settings) and not worst.is_over_current(settings)
+}
+
+// A peak, in thousandths of the unit, and the limit that it's over.
+pub data Excess { peak: Int, limit: Limit, unit: Literal }
+
+// What a wiring's card and its warning say is too high. The voltage comes first.
+pub fn excesses(wiring: Wiring, panels: [Panel], settings: Settings) -> List<Excess> {
+  claim result.is_empty() == is_within_limits(wiring, panels, settings)
+  claim if overloads(wiring, panels, settings) { not result.is_empty() }
+  claim every excess in result { excess.peak > excess.limit.units * 100 }
+
+  worst = peak(wiring, panels)
+  var over = List<Excess>()
+  if worst.is_over_voltage(settings) {
+    over.push(Excess { peak: worst.millivolts, limit: settings.max_volts, unit: "V" })
+  }
+
+  if worst.is_over_current(settings) {
+    over.push(Excess { peak: worst.milliamps, limit: settings.max_amps, unit: "A" })
+  }
+
+  over
 }

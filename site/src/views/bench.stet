@@ -8,6 +8,7 @@ import ../state/viewing
 import ./deck { Deck }
 import ./panel_art { Legend }
 import ./toolbar { Toolbar }
+import ./warning { Warning }
 import ./words
 
 pub view Bench(plan: Plan, reports: [PanelReport]) {
@@ -23,6 +24,7 @@ pub view Bench(plan: Plan, reports: [PanelReport]) {
     </tabs.Tabs>
     <tabs.Panel id="times">
       <Deck reports={reports} shadows={plan.shadows_at(viewing.time)}/>
+      <Warning plan={plan} role="alert"/>
       <Toolbar/>
       <footer>
         <p class="cost"><Cost plan={plan}/></p>

@@ -7,6 +7,7 @@ import ../rules/wiring { Wiring }
 import ../state/viewing
 import ./gauge { Gauge }
 import ./options { Options }
+import ./warning { Warning }
 import ./words
 
 type Place = first | later | last
@@ -40,6 +41,7 @@ pub view Diagram(plan: Plan, reports: [PanelReport]) {
         for time in Time.all { <option value={time.name}>{words.when(time)}</option> }
       </select>
     </header>
+    <Warning plan={plan}/>
     <p class="muted">
       "{principle(viewing.wiring)} Each bar is a chain of cells, as tall as the current that its "
       "darkest cell lets through. Gold is power that's taken, and blue goes unused. A chain that "

@@ -85,9 +85,6 @@ view Choice(plan: Plan, wiring: Wiring, is_best: Bool, scale: Int) {
 fn percent(part: Int, whole: Int) -> F64 { F64(part * 1000 / whole) / 10.0 }
 
 fn excess(plan: Plan, wiring: Wiring) -> Text {
-  peak = controller.peak(wiring, plan.layout.panels)
-  var over = List<Text>()
-  if peak.is_over_voltage(plan.settings) { over.push(words.at_most(peak.millivolts, "V")) }
-  if peak.is_over_current(plan.settings) { over.push(words.at_most(peak.milliamps, "A")) }
-  "Over the limit: {over.join(", ")}"
+  over = controller.excesses(wiring, plan.layout.panels, plan.settings)
+  "Over the limit: {over.map(words.peak).join(", ")}"
 }

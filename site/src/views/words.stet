@@ -1,5 +1,6 @@
 // How figures and choices are written.
 import ../rules/chain { volt }
+import ../rules/controller { Excess }
 import ../rules/planning { to_watts }
 import ../rules/shading { Time }
 import ../rules/wiring { Wiring }
@@ -14,6 +15,10 @@ pub fn amps(milliamps: Int) -> Text { in_tenths((milliamps + 50) / 100, "A") }
 
 // Rounds up to a tenth, so that a peak that's over a limit never looks as if it's within it.
 pub fn at_most(thousandths: Int, unit: Str) -> Text { in_tenths(thousandths.ceil_div(100), unit) }
+
+pub fn peak(excess: Excess) -> Text { at_most(excess.peak, excess.unit) }
+
+pub fn limit(excess: Excess) -> Text { in_tenths(excess.limit.units, excess.unit) }
 
 fn in_tenths(tenths: Int, unit: Str) -> Text {
   if tenths % 10 == 0 { "{tenths / 10} {unit}" } else { "{tenths / 10}.{tenths % 10} {unit}" }
