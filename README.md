@@ -58,8 +58,9 @@ The proofs cover site/src/rules, from a plan to the figures and marks that are h
 - The figures and sentences for the examples are compared with ones worked out by hand.
 - On nine random boats, one for each wiring at each time, every panel, chain, shadow, gauge and wiring's card is read back and compared with what the rules give.
 - Shuffled sessions of painting, Undo, Redo and reloading are compared with a plain model after each step. Other tests have a second tab save in the middle of a change.
+- After 201 changes, Undo goes back just 200 steps, and Redo brings them all back.
 
-**Not checked:** colors, icons and most of the layout, and the limit of 200 steps to undo.
+**Not checked:** colors, icons and most of the layout.
 
 ## The code
 

@@ -46,3 +46,21 @@ test "a panel that another tab removes while it's being carried stays removed" {
   expect panel_watts(tab) == [180, 0, 180] and tab.is_disabled("Remove")
   expect tab.stored(:local, "plan") == json.encode(theirs)
 }
+
+test "Undo keeps just the last 200 steps, and Redo brings them all back" {
+  set_time_limit(10m)
+  tab = open_tab("/")
+  for use in 1001..=1201 { enter(tab, fridge, "{use}") }
+  for use in reverse 1001..=1200 {
+    tab.click("Undo")
+    expect tab.value(fridge) == "{use}"
+  }
+
+  expect tab.is_disabled("Undo")
+  for use in 1002..=1201 {
+    tab.click("Redo")
+    expect tab.value(fridge) == "{use}"
+  }
+
+  expect tab.is_disabled("Redo")
+}
