@@ -15,7 +15,7 @@ pub fn random_plan(seed: u32) -> Plan {
   var plan = Plan {
     settings: Settings {
       fridge_watt_hours: 500 + dice.below(1500),
-      sun_hours: Tenths.units(30 + dice.below(40)),
+      sun_hours: Hundredths.units(300 + dice.below(400)),
       max_volts: Tenths.units(300 + dice.below(1200)),
       max_amps: Tenths.units(100 + dice.below(400)),
     },

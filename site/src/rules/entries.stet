@@ -1,12 +1,13 @@
 // The four settings as the skipper types them.
 import unicode
+import ./panel { Hundredths }
 import ./planning { Entry, Limit, Settings, SunHours, Tenths, WattHours }
 
 const limit_rule = "A limit is from 0.1 to 9999, with at most one decimal."
 
 pub table Quantity | label: Str               | unit: Str | rule: Str {
   fridge           | "Fridge uses"            | "Wh/day"  | "The fridge's use is a whole number from 1 to 99999."
-  sun              | "Full sun"               | "h/day"   | "Full sun is from 0.1 to 12 hours, with at most one decimal."
+  sun              | "Full sun"               | "h/day"   | "Full sun is from 0.1 to 12 hours, with at most two decimals."
   max_volts        | "Controller max voltage" | "V"       | limit_rule
   max_amps         | "Controller max current" | "A"       | limit_rule
 }
@@ -38,7 +39,7 @@ pub fn Quantity.read(self, typed: Str, has_decimal_comma: Bool) -> Entry? {
   number = respelled(unicode.trim(bare), has_decimal_comma)
   match self {
     :fridge => :fridge(try WattHours.of(try number.to_int()))
-    :sun => :sun(try SunHours.of(try decimal<Tenths>(number)))
+    :sun => :sun(try SunHours.of(try decimal<Hundredths>(number)))
     :max_volts => :max_volts(try Limit.of(try decimal<Tenths>(number)))
     :max_amps => :max_amps(try Limit.of(try decimal<Tenths>(number)))
   }

@@ -1,13 +1,14 @@
 // All that the skipper tells the page, and the power and energy that follow from it.
 import json { Json }
 import ./layout { Layout }
+import ./panel { Hundredths }
 import ./roof { Square }
 import ./shading { Shade, Shadows, Time }
 import ./wiring { Output, Wiring, are_lit }
 import ./chain { Chain, volt, watt }
 
 pub type Tenths = Decimal(1)
-pub type SunHours = Tenths where 0.1 <= it <= 12, "Enter from 0.1 to 12 hours."
+pub type SunHours = Hundredths where 0.1 <= it <= 12, "Enter from 0.1 to 12 hours."
 pub type WattHours = Int where 1 <= it <= 99_999, "Enter a whole number from 1 to 99999."
 pub type Limit = Tenths where 0.1 <= it <= 9999, "Enter a number from 0.1 to 9999."
 
@@ -17,6 +18,32 @@ pub data Settings {
   max_volts: Limit = 100,
   max_amps: Limit = 50,
 }
+
+pub Settings is Json {
+  version = 2
+
+  fn upgrade(take old: SettingsV1) -> Settings {
+    SettingsV1 { fridge_watt_hours, sun_hours, max_volts, max_amps } = old
+    Settings {
+      fridge_watt_hours,
+      sun_hours: Hundredths.units(sun_hours.units * 10),
+      max_volts,
+      max_amps,
+    }
+  }
+}
+
+// The settings in older plans, whose hours have one decimal.
+data SettingsV1 {
+  fridge_watt_hours: WattHours = 2200,
+  sun_hours: SunHoursV1 = 5,
+  max_volts: Limit = 100,
+  max_amps: Limit = 50,
+}
+
+pub SettingsV1 is Json
+
+type SunHoursV1 = Tenths where 0.1 <= it <= 12
 
 // What one field says.
 pub type Entry = fridge(WattHours) | sun(SunHours) | max_volts(Limit) | max_amps(Limit)
@@ -36,7 +63,7 @@ pub data Plan {
   settings: Settings = Settings {},
 }
 
-pub Plan is Json
+pub Plan is Json { is_saved = true }
 
 pub fn Plan.shadows_at(self, time: Time) -> read Shadows { @shadows[Int(time)] }
 
@@ -86,13 +113,13 @@ pub fn Plan.power(self, wiring: Wiring, time: Time) -> Int {
 // The sun's strengths at the three times add up to two full suns. So each time counts for half of
 // the day's hours of full sun, and an unshaded panel gives its rated power for just those hours.
 pub fn Plan.watt_hours(self, wiring: Wiring) -> Int {
-  // It's the nearest whole watt-hour. `exact` is twenty times the energy, as the hours are in
-  // tenths.
+  // It's the nearest whole watt-hour. `exact` is 200 times the energy, as the hours are in
+  // hundredths.
   spec exact = Time.all.sum(time => @power(wiring, time)) * @settings.sun_hours.units
-  claim result >= 0 and -10 * watt < result * 20 * watt - exact <= 10 * watt
+  claim result >= 0 and -100 * watt < result * 200 * watt - exact <= 100 * watt
 
   power = @power(wiring, :morning) + @power(wiring, :noon) + @power(wiring, :afternoon)
-  to_watts(power * @settings.sun_hours.units / (2 * 10))
+  to_watts(power * @settings.sun_hours.units / (2 * 100))
 }
 
 pub proof fn no_day_beats_separate(plan: Plan, wiring: Wiring) {

@@ -65,13 +65,28 @@ fn saved_text() -> Text {
     + "}"
 }
 
+// The same plan, now that its hours have two decimals.
+fn saved_today() -> Text {
+  saved_text().replace(`"settings":{`, `"settings":{"stet_version":2,`).replace(`:4.5,`, `:4.50,`)
+}
+
 test "a saved plan means what it always has" {
   plan = json.decode<Plan>(saved_text())
-  expect json.encode(plan) == saved_text()
+  expect json.encode(plan) == saved_today()
+  expect json.decode<Plan>(saved_today()) == plan
   expect Time.all.map(time => plan.shadows_at(time).at(Square { x: Int(time), y: 0 }))
     == [:light, :medium, :deep]
   expect plan.shadows_at(:morning).at(Square { x: 0, y: 0 }) == :light
   expect plan.watt_hours(:separate) == 1707  // That's twice 20.5 V by 9.25 A, for 4.5 hours.
+}
+
+test "any hours that were saved with one decimal give the same energy" {
+  tenths = each(1..=120)
+  plan = json.decode<Plan>(saved_text().replace(`:4.5,`, ":{tenths / 10}.{tenths % 10},"))
+  expect plan.settings.sun_hours.units == 10 * tenths
+
+  // The three times give 758.5 W in all, for half of the hours each.
+  expect plan.watt_hours(:separate) == (7585 * tenths + 100) / 200
 }
 
 test "a saved plan that breaks a rule is refused" {
@@ -87,5 +102,7 @@ test "a saved plan that breaks a rule is refused" {
     (`"max_amps":15.0`, `"max_amps":0`),
     ("..#", "..##"),
   )
-  expect json.try_decode<Plan>(saved_text().replace(good, bad)) is none
+  for text in [saved_text(), saved_today()] {
+    expect json.try_decode<Plan>(text.replace(good, bad)) is none
+  }
 }

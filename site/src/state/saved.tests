@@ -47,6 +47,24 @@ test "a panel that another tab removes while it's being carried stays removed" {
   expect tab.stored(:local, "plan") == json.encode(theirs)
 }
 
+test "a plan that was saved with one decimal of sun opens with the same figures" {
+  tab = open_tab("/")
+  (roof, _) = json.encode(examples.one_rope()).cut_text(`"settings"`)
+  settings = `{"fridge_watt_hours":900,"sun_hours":4.5,"max_volts":75.0,"max_amps":15.0}`
+  tab.store(:local, "plan", roof + `"settings":` + settings + "}")
+  for _ in 0..2 {
+    tab.reload()
+    expect [fridge, "Full sun h/day", "Controller max voltage V", max_amps].map(
+      field => tab.value(field)
+    ) == ["900", "4.50", "75.0", "15.0"]
+    expect tab.texts(css(".energy")) == ["1,823 Wh", "2,147 Wh", "2,228 Wh"]
+
+    // This saves it in today's form.
+    enter(tab, fridge, "901")
+    tab.click("Undo")
+  }
+}
+
 test "Undo keeps just the last 200 steps, and Redo brings them all back" {
   set_time_limit(10m)
   tab = open_tab("/")

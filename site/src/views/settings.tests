@@ -2,6 +2,7 @@ import test_tabs { BrowserTab, css, open_blank_tab, open_tab }
 import ../helpers { enter, text_of }
 import ../rules/advice
 import ../rules/examples
+import ../rules/panel { Hundredths }
 import ../rules/planning { Plan, Settings, Tenths }
 import ../rules/wiring { Wiring }
 
@@ -18,6 +19,17 @@ test "a hungrier fridge or a duller day leaves a shortfall" {
   expect text_of(tab, ".reason") == "The fridge is covered, with nothing to spare."
   enter(tab, sun_hours, "4")
   expect text_of(tab, ".reason") == "Even so, the fridge is 495 Wh short each day."
+}
+
+test "full sun takes two decimals" {
+  tab = open_tab("/")
+  enter(tab, sun_hours, "4.75")
+  for _ in 0..2 {
+    // That's 810 W, 954 W and 990 W, for 2.375 hours.
+    expect text_of(tab, ".energy") == "1,924 Wh | 2,266 Wh | 2,351 Wh"
+    expect tab.has_text(css(".reason"), "with 151 Wh to spare") and tab.value(sun_hours) == "4.75"
+    tab.reload()
+  }
 }
 
 test "a wiring that's over a limit is marked, and is never suggested" {
@@ -88,7 +100,7 @@ fn tenths_in(tab: BrowserTab, field: Str) -> Tenths {
 fn expect_cards_to_follow_fields(tab: BrowserTab) {
   settings = Settings {
     fridge_watt_hours: tenths_in(tab, fridge).units / 10,
-    sun_hours: tenths_in(tab, sun_hours),
+    sun_hours: Hundredths.units(tenths_in(tab, sun_hours).units * 10),
     max_volts: tenths_in(tab, max_volts),
     max_amps: tenths_in(tab, max_amps),
   }
@@ -133,13 +145,16 @@ test "the comparison goes by what the fields show, however an entry begins and e
 test "an entry that's refused is put back, with a notice that says why" {
   (field, typed, rule) = each(
     (fridge, "850.5", "The fridge's use is a whole number from 1 to 99999."),
-    (sun_hours, "4.75", "Full sun is from 0.1 to 12 hours, with at most one decimal."),
+    (sun_hours, "4.755", "Full sun is from 0.1 to 12 hours, with at most two decimals."),
+    (sun_hours, "12.01", "Full sun is from 0.1 to 12 hours, with at most two decimals."),
+    (sun_hours, "0.09", "Full sun is from 0.1 to 12 hours, with at most two decimals."),
     (max_volts, "0", "A limit is from 0.1 to 9999, with at most one decimal."),
     (max_amps, "41.95", "A limit is from 0.1 to 9999, with at most one decimal."),
   )
   tab = open_tab("/")
   before = tab.value(field)
   tab.type(field, typed)
+  expect text_of(tab, ".problem").starts_with(rule)
   tab.press("tab")
   expect tab.value(field) == before and tab.is_visible("That entry wasn't used. {rule}")
 }
