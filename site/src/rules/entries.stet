@@ -5,11 +5,11 @@ import ./planning { Entry, Limit, Settings, SunHours, Tenths, WattHours }
 
 const limit_rule = "A limit is from 0.1 to 9999, with at most one decimal."
 
-pub table Quantity | label: Str               | unit: Str | rule: Str {
-  fridge           | "Fridge uses"            | "Wh/day"  | "The fridge's use is a whole number from 1 to 99999."
-  sun              | "Full sun"               | "h/day"   | "Full sun is from 0.1 to 12 hours, with at most two decimals."
-  max_volts        | "Controller max voltage" | "V"       | limit_rule
-  max_amps         | "Controller max current" | "A"       | limit_rule
+pub table Quantity | label: Str               | unit: Str | decimals: Int | rule: Str {
+  fridge           | "Fridge uses"            | "Wh/day"  | 0             | "The fridge's use is a whole number from 1 to 99999."
+  sun              | "Full sun"               | "h/day"   | 2             | "Full sun is from 0.1 to 12 hours, with at most two decimals."
+  max_volts        | "Controller max voltage" | "V"       | 1             | limit_rule
+  max_amps         | "Controller max current" | "A"       | 1             | limit_rule
 }
 
 pub fn Quantity.entry_in(self, settings: Settings) -> Entry {
@@ -37,11 +37,15 @@ pub fn Quantity.read(self, typed: Str, has_decimal_comma: Bool) -> Entry? {
   text = unicode.trim(typed).upper_ascii()
   bare = if @takes_unit() { text.strip_suffix(@unit) else text } else { text }
   number = respelled(unicode.trim(bare), has_decimal_comma)
+
+  // Even a zero is one decimal too many, since "1.000" may mean a thousand.
+  (_, fraction) = number.cut('.')
+  if fraction is some(digits) and digits.size > @decimals { return none }
   match self {
     :fridge => :fridge(try WattHours.of(try number.to_int()))
-    :sun => :sun(try SunHours.of(try decimal<Hundredths>(number)))
-    :max_volts => :max_volts(try Limit.of(try decimal<Tenths>(number)))
-    :max_amps => :max_amps(try Limit.of(try decimal<Tenths>(number)))
+    :sun => :sun(try SunHours.of(try Hundredths.read(number)))
+    :max_volts => :max_volts(try Limit.of(try Tenths.read(number)))
+    :max_amps => :max_amps(try Limit.of(try Tenths.read(number)))
   }
 }
 
@@ -60,11 +64,4 @@ fn respelled(number: Str, has_decimal_comma: Bool) -> Text {
 
   ungrouped = plain.replace(",", "")
   if ungrouped.with_commas() == plain and not plain.starts_with("0") { ungrouped } else { plain }
-}
-
-// Even a zero is one decimal too many, since "1.000" may mean a thousand.
-fn decimal<D: Decimal>(number: Str) -> D? {
-  (_, fraction) = number.cut('.')
-  if fraction is some(digits) and digits.size > D.places { return none }
-  D.read(number)
 }

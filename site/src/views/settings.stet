@@ -72,6 +72,7 @@ view SettingField(quantity: Quantity) {
 }
 
 // This goes by the reader's language, as the keys on a phone do. `locale` would go by the page's.
+// A browser can give a language that NumberFormat refuses, such as "en-US@posix".
 fn has_decimal_comma() -> Bool {
   format = NumberFormat(navigator.language) catch _ { return false }
   format.format(0.5).has(',')
