@@ -13,26 +13,37 @@ It's written in Stet, whose pages are experimental, and has been tried only in C
 
 1. Choose **Panels** to add, drag, turn or remove panels. **Edit label** takes a real panel's figures.
 2. For morning, noon and afternoon, paint shade with **Rope** or **Brush**. Shade lies on the roof, so you can move a panel out from under it.
-3. Enter the fridge's daily use, the hours of full sun and the controller's limits. A number counts as soon as it's typed, and a limit may end in its own unit, as in "30 A" or "75v". While a field is blank or can't be used, a message says what it takes and which number is still in use. Leaving the field puts that number back.
+3. Enter the fridge's daily use, the hours of full sun and the limits on the controller's input. Choose a **Battery** to count only what reaches it, and then enter the **Charge current**, which is the most that each controller can put out. A number counts as soon as it's typed, and a limit or the charge current may end in its own unit, as in "30 A" or "75v". While a field is blank or can't be used, a message says what it takes and which number is still in use. Leaving the field puts that number back.
 4. Pick a wiring to see it on the boat. **Follow the current** says why each panel gives what it does. A wiring that's over a limit is still drawn working, so that it can be compared, but both places say "Don't wire it this way", and why.
 
 **Examples** has boats to start from, and asks before it replaces your own. Their lessons never pick a wiring, since that could be over your limits. **Keys** shows how to work without a pointer.
 
 ## The model, and what the brief left open
 
-- **"Best" means the most energy in a day,** among the wirings that are within the limits. A tie, in whole watt-hours, goes to series, and then to parallel. Separate controllers often win, so the page also says when one controller would cover the fridge.
+- **"Best" means the most energy in a day,** among the wirings that are within the limits and can charge the battery. A tie, in whole watt-hours, goes to series, and then to parallel. Separate controllers often win, so the page also says when one controller would cover the fridge.
 - **The limits are on the controller's input.** Shade moves, so they're compared with the labels' short-circuit current, and their open-circuit voltage plus 10% for cold. The current has no margin: enter the maker's figure, and 42 A is within 42 A. Separate controllers each have the same limits.
 - A chain is two rows of cells with one diode. It makes an equal share of its label's voltage, and carries any current up to what its darkest cell allows. Shade blocks 30%, 60% or 90% of a cell's light.
 - If two currents or voltages give the same power, a controller takes the one that's set by the earlier panel or chain.
 - In parallel, a panel that can't reach the shared voltage gives nothing, and takes nothing back.
 - The morning and afternoon sun is half of noon's, and each of the three counts for half of the day's hours of full sun. Those are from 0.1 to 12, with up to two decimals.
 
+## With a battery
+
+The battery starts as "Not set", also in older plans, and then none of this applies. It and the charge current are saved, can be undone, and stay when an example is chosen.
+
+- **The least voltage** is 15, 30 or 60 V, for a battery of 12, 24 or 48 V. In series and in parallel, the controller takes the most powerful draw at or above it, even if that keeps a dark chain working. "The controller's choice" lists up to five such draws, and then up to five that are "too low to charge".
+- **A wiring that can't reach it** gives nothing, and is never recommended. Even a dark chain makes its voltage, so this goes by the labels, and is the same all day. A bare roof isn't marked.
+- **Separate controllers step the voltage up,** so they have no least voltage. The day is also worked out for ordinary ones, each with the least voltage and the charge current. If that's less, in whole watt-hours, their card says so, and so does a verdict that recommends them.
+- **Each controller passes on at most** its charge current times 12, 24 or 48 V, at each time of day. That trims the power, and never rules a wiring out or brings a warning. The panels are still drawn at the controller's choice, and "Follow the current" says what's left unused.
+- **Every total is what reaches the battery.** Shade's cost is measured against the unshaded roof with the same battery and charge current. A card's amp-hours are its whole watt-hours divided by 12, 24 or 48, to the nearest whole, with a half going up.
+- **A panel's reason names the battery** if the panel gives less than it would with no battery set, or if it gives nothing and neither it nor its string can reach the least voltage.
+
 ## What the model leaves out
 
-A real boat gets less, so the page can say that a fridge is covered when it wouldn't be. The first two of these would need a battery, and the model has none.
+A real boat gets less, so the page can say that a fridge is covered when it wouldn't be.
 
-- **A controller has no least voltage.** One 180 W panel with a dark cell all day works at 9 V, and is said to cover a 400 Wh fridge. A common controller can't charge a 12 V battery from that, and would get 90 Wh.
-- **A controller's output has no limit.** The 15 in a name like "100/15" is usually the output, which is about 180 W at 12 V. With 15 entered, the page still counts all 720 W of four panels in series.
+- **Until a battery is set, a controller has no least voltage, and its output has no limit.** So the page counts a panel that's down to 9 V, and all 720 W through a "100/15" controller.
+- The battery is never full, and its voltage never changes.
 - Diodes, cables and controllers lose nothing.
 
 ## What's proved, and what's only tested
