@@ -1,5 +1,7 @@
+import ../samples { random_plan }
 import ./panel { Panel }
 import ./roof { Square }
+import ./shading { Time }
 
 fn three_panels() -> Plan {
   var plan = Plan {}
@@ -52,4 +54,25 @@ test "when both would do on one controller, the one with more energy is suggeste
   expect enough_on_one_controller(plan) == :parallel and best(plan) == :parallel
   plan.settings.max_amps = 30
   expect enough_on_one_controller(plan) == :series and best(plan) == :separate
+}
+
+// The sum of a boat's nine powers, its day for each wiring, and the two recommendations.
+fn figures(plan: Plan) -> Text {
+  powers = Wiring.all.flat_map(wiring => Time.all.map(time => plan.power(wiring, time)))
+  days = Wiring.all.map(wiring => "{plan.watt_hours(wiring)}")
+  chosen = [best(plan), enough_on_one_controller(plan)].map(wiring => wiring?.name else "none")
+  "{powers.sum()} {days.join(" ")} {chosen.join(" ")}"
+}
+
+test "with no battery, each figure is what it was before the page had batteries" {
+  expect List.filled_by(8, seed => figures(random_plan(u32(seed)))) == [
+    "1551403257 2303 2431 3010 none none",
+    "1569852594 1776 2139 2731 separate none",
+    "1953896064 2621 3000 3985 separate parallel",
+    "1163451228 1620 1721 2049 separate parallel",
+    "1183346310 2106 2005 2437 separate series",
+    "1681112730 2278 2309 2978 separate parallel",
+    "1329649200 2322 2322 2836 separate series",
+    "1625414862 1560 1822 2185 separate parallel",
+  ]
 }
