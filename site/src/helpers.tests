@@ -28,6 +28,8 @@ pub fn enter(tab: BrowserTab, field: Str, text: Str) {
   tab.press("enter")
 }
 
+pub fn choose_battery(tab: BrowserTab, label: Str) { tab.type("Battery", label) }
+
 // Points at the middle of a square of the roof.
 pub fn point(tab: BrowserTab, square: (Int, Int)) {
   tab.point_at(css(".roof"), F64(square.0) + 0.5, F64(square.1) + 0.5)

@@ -1,5 +1,6 @@
 // All that the skipper tells the page, and the power and energy that follow from it.
 import json { Json }
+import ./battery { Battery }
 import ./layout { Layout }
 import ./panel { Hundredths }
 import ./roof { Square }
@@ -17,6 +18,7 @@ pub data Settings {
   sun_hours: SunHours = 5,
   max_volts: Limit = 100,
   max_amps: Limit = 50,
+  battery: Battery? = none,
 }
 
 pub Settings is Json {

@@ -1,4 +1,5 @@
 // The tool in hand, the selected panel, and the drag or the typing that's under way.
+import ../rules/battery { Battery }
 import ../rules/gestures { Gesture, Paint, Purpose }
 import ../rules/panel { Model, Panel, Rating }
 import ../rules/planning { Entry, Plan }
@@ -60,6 +61,8 @@ task save_typed_on_leaving {
     save_typed()
   }
 }
+
+pub fn choose_battery(chosen: Battery?) { saved.change(it => it.settings.battery = chosen) }
 
 pub fn choose_tool(chosen: Tool) {
   @tool = chosen

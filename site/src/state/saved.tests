@@ -1,6 +1,6 @@
 import json
 import test_tabs { BrowserTab, css, open_tab }
-import ../helpers { drag, enter, hold, panel_watts }
+import ../helpers { drag, enter, hold, panel_watts, text_of }
 
 with test_tabs
 
@@ -47,10 +47,13 @@ test "a panel that another tab removes while it's being carried stays removed" {
   expect tab.stored(:local, "plan") == json.encode(theirs)
 }
 
-test "a plan that was saved with one decimal of sun opens with the same figures" {
+test "a plan that was saved with no battery, and either form of sun, opens as it did" {
   tab = open_tab("/")
   (roof, _) = json.encode(examples.one_rope()).cut_text(`"settings"`)
-  settings = `{"fridge_watt_hours":900,"sun_hours":4.5,"max_volts":75.0,"max_amps":15.0}`
+  settings = each(
+    `{"fridge_watt_hours":900,"sun_hours":4.5,"max_volts":75.0,"max_amps":15.0}`,
+    `{"stet_version":2,"fridge_watt_hours":900,"sun_hours":4.50,"max_volts":75.0,"max_amps":15.0}`,
+  )
   tab.store(:local, "plan", roof + `"settings":` + settings + "}")
   for _ in 0..2 {
     tab.reload()
@@ -58,6 +61,7 @@ test "a plan that was saved with one decimal of sun opens with the same figures"
       field => tab.value(field)
     ) == ["900", "4.50", "75.0", "15.0"]
     expect tab.texts(css(".energy")) == ["1,823 Wh", "2,147 Wh", "2,228 Wh"]
+    expect tab.value("Battery") == "" and text_of(tab, ".amp-hours, [role=alert].warning") == ""
 
     // This saves it in today's form.
     enter(tab, fridge, "901")

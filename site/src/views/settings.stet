@@ -1,15 +1,27 @@
-// The fridge, the sun and the controller.
+// The fridge, the sun, the controller and the battery.
 import browser
 import widgets/toasts
+import ../rules/battery { Battery }
 import ../rules/entries { Quantity, written }
 import ../rules/planning { Entry }
 import ../state/editing
 import ../state/saved
 
 pub view SettingsFields() {
-  <section class="sheet fields" aria-label="Fridge, sun and controller">
+  <section class="sheet fields" aria-label="Fridge, sun, controller and battery">
     for quantity in Quantity.all { <SettingField quantity={quantity}/> }
+    <BatteryField/>
   </section>
+}
+
+view BatteryField() {
+  <label>
+    "Battery"
+    <select value={editing.plan.settings.battery} on.change={editing.choose_battery(value)}>
+      <option value="">"Not set"</option>
+      for battery in Battery.all { <option value={battery.name}>"{battery.volts} V"</option> }
+    </select>
+  </label>
 }
 
 // It's tied to text, since a field that's tied to a number takes no unit, and refuses an entry in

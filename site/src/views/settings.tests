@@ -1,5 +1,5 @@
 import test_tabs { BrowserTab, css, open_blank_tab, open_tab }
-import ../helpers { enter, text_of }
+import ../helpers { choose_battery, enter, open_example, text_of }
 import ../rules/advice
 import ../rules/examples
 import ../rules/panel { Hundredths }
@@ -282,4 +282,21 @@ test "the message names the last number that was finished, and outlasts another 
   expect text_of(first, ".problem strong") == "75.5 V is still in use."
   enter(second, max_volts, "80")
   expect first.value(max_volts) == "80.0" and first.count(css(".problem")) == 0
+}
+
+test "a battery adds amp-hours, can be undone, and outlasts a reload and an example" {
+  tab = open_tab("/")
+  expect tab.texts(css(".fields option")) == ["Not set", "12 V", "24 V", "48 V"]
+  expect tab.value("Battery") == "" and text_of(tab, ".amp-hours") == ""
+  choose_battery(tab, "12 V")
+  expect text_of(tab, ".amp-hours") == "169 Ah | 199 Ah | 206 Ah"
+  tab.click("Undo")
+  expect tab.value("Battery") == "" and text_of(tab, ".amp-hours") == ""
+  tab.click("Redo")
+  tab.reload()
+  expect tab.value("Battery") == "twelve"
+  open_example(tab, "Odd panels")
+  expect tab.value("Battery") == "twelve"
+  choose_battery(tab, "Not set")
+  expect text_of(tab, ".amp-hours") == ""
 }

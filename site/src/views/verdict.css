@@ -24,7 +24,8 @@
 .choice[aria-pressed=true] strong::before { border: .27rem solid var(--primary-text) }
 
 .line { display: flex; flex-wrap: wrap; justify-content: space-between; align-items: center; gap: .5rem; min-height: 1.3rem }
-.energy, .covered { font-size: .8rem; font-variant-numeric: tabular-nums }
+.energy, .amp-hours, .covered { font-size: .8rem; font-variant-numeric: tabular-nums }
+.amp-hours { margin-inline-end: auto }
 
 .bar { position: relative; height: .75rem; background: var(--muted) }
 .bar i { position: absolute; inset-block: 0; left: 0; transition: width .2s, left .2s }

@@ -77,6 +77,9 @@ view Choice(plan: Plan, wiring: Wiring, is_best: Bool, scale: Int) {
     </span>
     <span class="line">
       <span class="energy">{words.energy(watt_hours)}</span>
+      if plan.settings.battery is some(battery) {
+        <span class="amp-hours muted">"{battery.amp_hours(watt_hours).with_commas()} Ah"</span>
+      }
       <span class="covered" class.danger={covered < 100}>"{covered}% of the fridge's use"</span>
     </span>
   </button>
