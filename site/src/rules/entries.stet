@@ -1,4 +1,4 @@
-// The four settings as the skipper types them.
+// The settings that the skipper types.
 import unicode
 import ./panel { Hundredths }
 import ./planning { Entry, Limit, Settings, SunHours, Tenths, WattHours }
@@ -10,6 +10,7 @@ pub table Quantity | label: Str               | unit: Str | decimals: Int | rule
   sun              | "Full sun"               | "h/day"   | 2             | "Full sun is from 0.1 to 12 hours, with at most two decimals."
   max_volts        | "Controller max voltage" | "V"       | 1             | limit_rule
   max_amps         | "Controller max current" | "A"       | 1             | limit_rule
+  charge_amps      | "Charge current"         | "A"       | 1             | "The charge current is from 0.1 to 9999, with at most one decimal."
 }
 
 pub fn Quantity.entry_in(self, settings: Settings) -> Entry {
@@ -18,6 +19,7 @@ pub fn Quantity.entry_in(self, settings: Settings) -> Entry {
     :sun => :sun(settings.sun_hours)
     :max_volts => :max_volts(settings.max_volts)
     :max_amps => :max_amps(settings.max_amps)
+    :charge_amps => :charge_amps(settings.charge_amps)
   }
 }
 
@@ -25,12 +27,12 @@ pub fn written(entry: Entry) -> Text {
   match entry {
     :fridge(watt_hours) => "{watt_hours}"
     :sun(hours) => "{hours}"
-    :max_volts(limit) | :max_amps(limit) => "{limit}"
+    :max_volts(limit) | :max_amps(limit) | :charge_amps(limit) => "{limit}"
   }
 }
 
-// A limit may have its own unit after the number, in either case.
-pub fn Quantity.takes_unit(self) -> Bool { self is :max_volts | :max_amps }
+// A limit or the charge current may have its own unit after the number, in either case.
+pub fn Quantity.takes_unit(self) -> Bool { self is :max_volts | :max_amps | :charge_amps }
 
 // It's none if the text can't be used.
 pub fn Quantity.read(self, typed: Str, has_decimal_comma: Bool) -> Entry? {
@@ -46,6 +48,7 @@ pub fn Quantity.read(self, typed: Str, has_decimal_comma: Bool) -> Entry? {
     :sun => :sun(try SunHours.of(try Hundredths.read(number)))
     :max_volts => :max_volts(try Limit.of(try Tenths.read(number)))
     :max_amps => :max_amps(try Limit.of(try Tenths.read(number)))
+    :charge_amps => :charge_amps(try Limit.of(try Tenths.read(number)))
   }
 }
 

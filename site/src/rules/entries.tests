@@ -7,7 +7,8 @@ test "every setting reads back, and only a limit takes its unit" (
     number = if has_comma { written(entry).replace(".", ",") } else { written(entry).with_commas() }
     expect quantity.read(number, has_comma) == entry
     for unit in ["V", "v", "A", "a", "h/day", "Wh/day"] {
-      is_own = (quantity, unit.upper_ascii()) is (:max_volts, "V") | (:max_amps, "A")
+      is_own =
+        (quantity, unit.upper_ascii()) is (:max_volts, "V") | (:max_amps, "A") | (:charge_amps, "A")
       for gap in ["", " ", "\u{a0}"] {
         expect quantity.read("{number}{gap}{unit}", has_comma)
           == if is_own { some(entry) } else { none }

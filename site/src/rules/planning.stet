@@ -19,6 +19,7 @@ pub data Settings {
   max_volts: Limit = 100,
   max_amps: Limit = 50,
   battery: Battery? = none,
+  charge_amps: Limit = 50,
 }
 
 pub Settings is Json {
@@ -48,7 +49,12 @@ pub SettingsV1 is Json
 type SunHoursV1 = Tenths where 0.1 <= it <= 12
 
 // What one field says.
-pub type Entry = fridge(WattHours) | sun(SunHours) | max_volts(Limit) | max_amps(Limit)
+pub type Entry =
+  | fridge(WattHours)
+  | sun(SunHours)
+  | max_volts(Limit)
+  | max_amps(Limit)
+  | charge_amps(Limit)
 
 pub fn Settings.enter(edit self, entry: Entry) {
   match entry {
@@ -56,7 +62,19 @@ pub fn Settings.enter(edit self, entry: Entry) {
     :sun(hours) => @sun_hours = hours
     :max_volts(volts) => @max_volts = volts
     :max_amps(amps) => @max_amps = amps
+    :charge_amps(amps) => @charge_amps = amps
   }
+}
+
+// How much one controller passes on, of the power that it takes from its panels.
+pub fn Settings.passed_on(self, power: Int) -> Int {
+  claim match @battery {
+    none => result == power
+    some(battery) => 10 * result == min(10 * power, @charge_amps.units * battery.volts * watt)
+  }
+
+  battery = @battery else return power
+  min(power, @charge_amps.units * battery.volts * (watt / 10))
 }
 
 pub data Plan {
@@ -106,10 +124,22 @@ pub fn Plan.chains(self, time: Time) -> List<List<Chain>> {
 
 pub fn Plan.outputs(self, wiring: Wiring, time: Time) -> List<Output> { wiring.run(@chains(time)) }
 
-pub fn Plan.power(self, wiring: Wiring, time: Time) -> Int {
-  claim result == @outputs(wiring, time).sum(output => output.voltage * output.milliamps)
+// The power that each controller takes from its panels.
+pub fn Plan.intakes(self, wiring: Wiring, time: Time) -> List<Int> {
+  if wiring == :separate {
+    @outputs(wiring, time).map(output => output.power())
+  } else {
+    [wiring.power(@chains(time))]
+  }
+}
 
-  wiring.power(@chains(time))
+// The power that reaches the battery.
+pub fn Plan.power(self, wiring: Wiring, time: Time) -> Int {
+  claim if @settings.battery is none {
+    result == @outputs(wiring, time).sum(output => output.voltage * output.milliamps)
+  }
+
+  @intakes(wiring, time).sum(intake => @settings.passed_on(intake))
 }
 
 // The sun's strengths at the three times add up to two full suns. So each time counts for half of

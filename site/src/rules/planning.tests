@@ -65,19 +65,33 @@ fn saved_text() -> Text {
     + "}"
 }
 
-// The same plan, now that its hours have two decimals.
-fn saved_today() -> Text {
+// The same plan, once its hours had two decimals.
+fn saved_later() -> Text {
   saved_text().replace(`"settings":{`, `"settings":{"stet_version":2,`).replace(`:4.5,`, `:4.50,`)
 }
+
+// The same plan, now that it has a charge current.
+fn saved_today() -> Text { saved_later().replace(`:15.0}`, `:15.0,"charge_amps":50.0}`) }
 
 test "a saved plan means what it always has" {
   plan = json.decode<Plan>(saved_text())
   expect json.encode(plan) == saved_today()
-  expect json.decode<Plan>(saved_today()) == plan
+  expect json.decode<Plan>(saved_later()) == plan and json.decode<Plan>(saved_today()) == plan
+  expect plan.settings.battery is none
   expect Time.all.map(time => plan.shadows_at(time).at(Square { x: Int(time), y: 0 }))
     == [:light, :medium, :deep]
   expect plan.shadows_at(:morning).at(Square { x: 0, y: 0 }) == :light
   expect plan.watt_hours(:separate) == 1707  // That's twice 20.5 V by 9.25 A, for 4.5 hours.
+}
+
+test "a saved battery and charge current read back, unless they break a rule" {
+  (name, volts) = each(("twelve", 12), ("twenty_four", 24), ("forty_eight", 48))
+  text = saved_today().replace(`"charge_amps":50.0`, `"battery":"` + name + `","charge_amps":7.5`)
+  plan = json.decode<Plan>(text)
+  expect plan.settings.battery?.volts == volts and plan.settings.charge_amps == 7.5
+  expect json.encode(plan) == text
+  expect json.try_decode<Plan>(text.replace(":7.5", ":0")) is none
+  expect json.try_decode<Plan>(text.replace(name, "six")) is none
 }
 
 test "any hours that were saved with one decimal give the same energy" {
@@ -102,7 +116,7 @@ test "a saved plan that breaks a rule is refused" {
     (`"max_amps":15.0`, `"max_amps":0`),
     ("..#", "..##"),
   )
-  for text in [saved_text(), saved_today()] {
+  for text in [saved_text(), saved_later(), saved_today()] {
     expect json.try_decode<Plan>(text.replace(good, bad)) is none
   }
 }

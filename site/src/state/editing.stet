@@ -62,6 +62,13 @@ task save_typed_on_leaving {
   }
 }
 
+// Another tab may take the battery away, and a field that's removed is never left.
+task save_hidden_charge_current {
+  run while saved.plan.settings.battery is none and @typed is some(:charge_amps(_))
+
+  save_typed()
+}
+
 pub fn choose_battery(chosen: Battery?) { saved.change(it => it.settings.battery = chosen) }
 
 pub fn choose_tool(chosen: Tool) {

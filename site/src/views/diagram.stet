@@ -1,7 +1,7 @@
 // The wiring, from each panel down to the battery, with the reason for what each panel gives.
 import icons { Icon }
 import ../rules/explain { PanelReport }
-import ../rules/planning { Plan }
+import ../rules/planning { Plan, Settings, to_watts }
 import ../rules/shading { Time }
 import ../rules/wiring { Wiring }
 import ../state/viewing
@@ -49,15 +49,24 @@ pub view Diagram(plan: Plan, reports: [PanelReport]) {
     </p>
     <div class="circuit">
       <ol>
-        for report in reports { <PanelRow report={report} tallest={tallest}/> }
+        for report in reports { <PanelRow report={report} tallest={tallest} settings={plan.settings}/> }
         <li>
           <Wires place={:last} has_controller={viewing.wiring != :separate}/>
           <span class="battery">
             <Icon name={icons.battery_charging}/><Icon name={icons.refrigerator}/>
           </span>
-          <p class="total">
-            <strong>{words.watts(plan.power(viewing.wiring, viewing.time))}</strong>
-            " for the battery and the fridge"
+          <p>
+            <span class="total">
+              <strong>{words.watts(plan.power(viewing.wiring, viewing.time))}</strong>
+              " for the battery and the fridge"
+            </span>
+            if viewing.wiring != :separate {
+              <Unused
+                intake={reports.sum(report => report.output.power())}
+                settings={plan.settings}
+                whose="The"
+              />
+            }
           </p>
         </li>
       </ol>
@@ -66,7 +75,7 @@ pub view Diagram(plan: Plan, reports: [PanelReport]) {
   </section>
 }
 
-view PanelRow(report: PanelReport, tallest: Int) {
+view PanelRow(report: PanelReport, tallest: Int, settings: Settings) {
   output = report.output
 
   <li>
@@ -81,8 +90,25 @@ view PanelRow(report: PanelReport, tallest: Int) {
         " ({words.volts(output.voltage)} × {words.amps(output.milliamps)})"
       </span>
       <span class="why muted">{reason(report, viewing.wiring)}</span>
+      if viewing.wiring == :separate {
+        <Unused intake={output.power()} settings={settings} whose="Its"/>
+      }
     </p>
   </li>
+}
+
+// What a controller's charge current trims from the power that it takes, if anything.
+view Unused(intake: Int, settings: Settings, whose: Str) {
+  battery = settings.battery else return
+  unused = intake - settings.passed_on(intake)
+  if unused == 0 { return }
+
+  <span class="unused">
+    "{whose} controller passes on at most {words.setting(settings.charge_amps, "A")} to the "
+    "{battery.volts} V battery, which leaves "
+    <b>if to_watts(unused) == 0 { "less than 1 W" } else { "{words.watts(unused)}" }</b>
+    " unused."
+  </span>
 }
 
 view Wires(place: Place, has_controller: Bool) {

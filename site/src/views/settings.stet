@@ -9,8 +9,16 @@ import ../state/saved
 
 pub view SettingsFields() {
   <section class="sheet fields" aria-label="Fridge, sun, controller and battery">
-    for quantity in Quantity.all { <SettingField quantity={quantity}/> }
+    for quantity in [Quantity.fridge, :sun, :max_volts, :max_amps] {
+      <SettingField quantity={quantity}/>
+    }
     <BatteryField/>
+    if editing.plan.settings.battery is not none {
+      <SettingField quantity={:charge_amps}/>
+      <p class="note muted">
+        "The charge current is the most that each controller can put out, like the 15 in “100/15”."
+      </p>
+    }
   </section>
 }
 

@@ -12,6 +12,7 @@ const fridge = "Fridge uses Wh/day"
 const sun_hours = "Full sun h/day"
 const max_volts = "Controller max voltage V"
 const max_amps = "Controller max current A"
+const charge_amps = "Charge current A"
 
 test "a hungrier fridge or a duller day leaves a shortfall" {
   tab = open_tab("/")
@@ -299,4 +300,50 @@ test "a battery adds amp-hours, can be undone, and outlasts a reload and an exam
   expect tab.value("Battery") == "twelve"
   choose_battery(tab, "Not set")
   expect text_of(tab, ".amp-hours") == ""
+}
+
+test "the charge current shows and counts only with a battery, and keeps its number" {
+  set_time_limit(120s)
+  tab = open_tab("/")
+  expect not tab.is_visible(charge_amps)
+  choose_battery(tab, "12 V")
+  expect tab.is_visible(charge_amps) and tab.value(charge_amps) == "50.0"
+  enter(tab, charge_amps, "10")
+  expect text_of(tab, ".energy") == "900 Wh | 900 Wh | 2,175 Wh"
+  choose_battery(tab, "Not set")
+  expect text_of(tab, ".energy") == "2,025 Wh | 2,385 Wh | 2,475 Wh"
+  expect not tab.is_visible(charge_amps)
+  choose_battery(tab, "12 V")
+  expect tab.value(charge_amps) == "10.0"
+
+  tab.type(charge_amps, "15 V")
+  expect text_of(tab, ".problem")
+    == "The charge current is from 0.1 to 9999, with at most one decimal. It may end in A. 10 A is still in use."
+  expect text_of(tab, ".energy") == "900 Wh | 900 Wh | 2,175 Wh"
+}
+
+test "the charge current can be undone, and outlasts a reload and an example" {
+  set_time_limit(120s)
+  tab = open_tab("/")
+  choose_battery(tab, "12 V")
+  enter(tab, charge_amps, "7.5a")
+  tab.click("Undo")
+  expect tab.value(charge_amps) == "50.0"
+  tab.click("Redo")
+  open_example(tab, "Odd panels")
+  tab.reload()
+  expect tab.value(charge_amps) == "7.5"
+}
+
+test "a charge current that's being typed is kept when another tab takes the battery away" {
+  set_time_limit(120s)
+  (first, second) = (open_tab("/"), open_tab("/"))
+  choose_battery(first, "12 V")
+  first.type(charge_amps, "15")
+  choose_battery(second, "Not set")
+  choose_battery(second, "12 V")
+  enter(first, fridge, "900")
+  for tab in [first, second] {
+    expect tab.value(charge_amps) == "15.0" and tab.texts(css(".energy"))[0] == "1,350 Wh"
+  }
 }

@@ -1,7 +1,7 @@
 // How figures and choices are written.
 import ../rules/chain { volt }
 import ../rules/controller { Excess }
-import ../rules/planning { to_watts }
+import ../rules/planning { Limit, to_watts }
 import ../rules/shading { Time }
 import ../rules/wiring { Wiring }
 
@@ -18,7 +18,9 @@ pub fn at_most(thousandths: Int, unit: Str) -> Text { in_tenths(thousandths.ceil
 
 pub fn peak(excess: Excess) -> Text { at_most(excess.peak, excess.unit) }
 
-pub fn limit(excess: Excess) -> Text { in_tenths(excess.limit.units, excess.unit) }
+pub fn limit(excess: Excess) -> Text { setting(excess.limit, excess.unit) }
+
+pub fn setting(number: Limit, unit: Str) -> Text { in_tenths(number.units, unit) }
 
 fn in_tenths(tenths: Int, unit: Str) -> Text {
   if tenths % 10 == 0 { "{tenths / 10} {unit}" } else { "{tenths / 10}.{tenths % 10} {unit}" }

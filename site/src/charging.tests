@@ -1,0 +1,61 @@
+// The whole page, with a battery set.
+import test_tabs { BrowserTab, css, open_tab }
+import ./helpers { choose_battery, enter, open_plan, panel_watts, text_of }
+import ./rules/panel { Panel, Rating }
+import ./rules/planning { Plan, Settings }
+
+with test_tabs
+
+const charge_amps = "Charge current A"
+
+fn open_with(battery: Str) -> BrowserTab {
+  tab = open_tab("/")
+  choose_battery(tab, battery)
+  tab
+}
+
+test "shade's cost is measured against what the controller could pass on" {
+  tab = open_with("12 V")
+  expect text_of(tab, ".energy") == "2,025 Wh | 2,385 Wh | 2,475 Wh"
+  expect text_of(tab, ".cost")
+    == "Shade on 8 of 144 cells costs 40% of the power in series, which leaves 360 W of 600 W."
+}
+
+test "a charge current trims a shared controller, and brings no warning" {
+  set_time_limit(120s)
+  tab = open_with("12 V")
+  tab.type(charge_amps, "15 A")
+  expect tab.texts(css(".figures tbody tr")) == [
+    "Series 180 W 180 W 180 W 1,350 Wh 96.8 V 10.5 A",
+    "Parallel 180 W 180 W 180 W 1,350 Wh 24.2 V 42 A",
+    "Separate controllers 216 W 504 W 270 W 2,475 Wh 24.2 V 10.5 A",
+  ]
+  expect text_of(tab, ".amp-hours") == "113 Ah | 113 Ah | 206 Ah"
+  expect text_of(tab, ".choice .badge, .over-limit") == "Best"
+  expect panel_watts(tab) == [0, 180, 0, 180]
+  expect text_of(tab, ".total") == "180 W for the battery and the fridge"
+  expect text_of(tab, ".unused")
+    == "The controller passes on at most 15 A to the 12 V battery, which leaves 180 W unused."
+  expect not text_of(tab, ".reason").contains("One controller would do")
+  tab.click(css(".choice-separate"))
+  expect text_of(tab, ".unused") == "" and text_of(tab, ".total strong") == "504 W"
+}
+
+test "separate controllers are trimmed one by one" {
+  set_time_limit(120s)
+  tab = open_with("12 V")
+  enter(tab, charge_amps, "10")
+  tab.click(css(".choice-separate"))
+  expect text_of(tab, ".reason").starts_with("Even so, the fridge is 25 Wh short each day.")
+  expect text_of(tab, ".total strong") == "384 W" and panel_watts(tab) == [72, 180, 72, 180]
+  trimmed = "Its controller passes on at most 10 A to the 12 V battery, which leaves 60 W unused."
+  expect [1, 2, 3, 4, 5].map(row => text_of(tab, ".circuit li:nth-child({row}) .unused"))
+    == ["", trimmed, "", trimmed, ""]
+}
+
+test "a trim that's too small to round to a watt still shows" {
+  var plan = Plan { settings: Settings { battery: :twelve, charge_amps: 15 } }
+  rating = Rating { volts: 18.01, amps: 10, open_volts: 22, short_amps: 10.5 }
+  expect plan.layout.add(Panel { ..Panel(:standard, 0, 0), rating })
+  expect text_of(open_plan(plan), ".unused b") == "less than 1 W"
+}
