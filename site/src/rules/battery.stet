@@ -1,10 +1,11 @@
 // The battery that the controllers charge.
 import json { Json }
 
-pub table Battery | volts: Int {
-  twelve          | 12
-  twenty_four     | 24
-  forty_eight     | 48
+// A controller can't charge it from less than `least_volts`, unless it can step the voltage up.
+pub table Battery | volts: Int | least_volts: Int {
+  twelve          | 12 | 15
+  twenty_four     | 24 | 30
+  forty_eight     | 48 | 60
 }
 
 pub Battery is Json

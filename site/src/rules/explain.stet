@@ -61,11 +61,13 @@ spec fn PanelReport.blames_its_own_shade(self) -> Bool {
 }
 
 pub fn panel_reports(plan: Plan, wiring: Wiring, time: Time) -> List<PanelReport> {
+  spec least = plan.settings.least_voltage()
+  spec is_reached = wiring.reaches(plan.chains(time), least)
   claim result.size == plan.layout.panels.size
   claim every i, report in result {
     report.number == i + 1
       and report.panel == plan.layout.panels[i]
-      and report.output == wiring.run(plan.chains(time))[i]
+      and report.output == wiring.run(plan.chains(time), least)[i]
       and report.chains.size == report.output.chains.size
   }
 
@@ -78,8 +80,10 @@ pub fn panel_reports(plan: Plan, wiring: Wiring, time: Time) -> List<PanelReport
   }
 
   claim every report in result { report.marks_the_dead_chains() }
-  claim wiring == :parallel or every report in result {
-    every mark in report.chains { mark.state != :idle }
+  claim every report in result {
+    every mark in report.chains {
+      if is_reached { wiring == :parallel or mark.state != :idle } else { mark.state == :idle }
+    }
   }
 
   // Only in series can another panel lower this one's current.
@@ -91,18 +95,23 @@ pub fn panel_reports(plan: Plan, wiring: Wiring, time: Time) -> List<PanelReport
     chains = chain_reports(panel, output, plan.shadows_at(time))
     sunlit_milliamps = panel.lit_chain(0, Shadows(), time).limit
     report = PanelReport { number: i + 1, panel, output, chains, sunlit_milliamps }
-    proof lit_panels_work(wiring, plan.chains(time), i)
-    proof true_marks_show_the_dead_chains(report, wiring, plan.shadows_at(time))
+    proof lit_panels_work(wiring, plan.chains(time), least, i)
+    proof true_marks_show_the_dead_chains(report, wiring, is_reached, plan.shadows_at(time))
     reports.push(report)
   }
 
   reports
 }
 
-proof fn true_marks_show_the_dead_chains(report: PanelReport, wiring: Wiring, shadows: Shadows) {
+proof fn true_marks_show_the_dead_chains(
+  report: PanelReport,
+  wiring: Wiring,
+  is_reached: Bool,
+  shadows: Shadows,
+) {
   spec output = report.output
 
-  require wiring.keeps_working(output) and report.chains.size == output.chains.size <= 3
+  require wiring.keeps_working(output, is_reached) and report.chains.size == output.chains.size <= 3
   require every lit in output.chains {
     lit.voltage == output.chains[0].voltage > 0 and lit.limit > 0
   }

@@ -66,6 +66,17 @@ pub fn Settings.enter(edit self, entry: Entry) {
   }
 }
 
+// The least voltage that a shared controller can charge from.
+pub fn Settings.least_voltage(self) -> Int {
+  claim match @battery {
+    none => result == 0
+    some(battery) => 4 * result == 5 * battery.volts * volt
+  }
+
+  battery = @battery else return 0
+  battery.least_volts * volt
+}
+
 // How much one controller passes on, of the power that it takes from its panels.
 pub fn Settings.passed_on(self, power: Int) -> Int {
   claim match @battery {
@@ -122,14 +133,16 @@ pub fn Plan.chains(self, time: Time) -> List<List<Chain>> {
   })
 }
 
-pub fn Plan.outputs(self, wiring: Wiring, time: Time) -> List<Output> { wiring.run(@chains(time)) }
+pub fn Plan.outputs(self, wiring: Wiring, time: Time) -> List<Output> {
+  wiring.run(@chains(time), @settings.least_voltage())
+}
 
 // The power that each controller takes from its panels.
 pub fn Plan.intakes(self, wiring: Wiring, time: Time) -> List<Int> {
   if wiring == :separate {
     @outputs(wiring, time).map(output => output.power())
   } else {
-    [wiring.power(@chains(time))]
+    [wiring.power(@chains(time), @settings.least_voltage())]
   }
 }
 

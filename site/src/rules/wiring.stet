@@ -1,7 +1,8 @@
-// The three ways to wire the panels. Here a panel is just its list of chains.
+// The three ways to wire the panels. Here a panel is just its list of chains. `least` is the lowest
+// voltage that a shared controller can charge from, and separate controllers take no notice of it.
 import ./chain {
   Chain, Milli, best_current, carried_current, most_current_is_a_limit, carried_voltage, current_at,
-  max_milli, most_power, only_limits_are_worth_trying, power_at, voltage_at,
+  max_milli, most_power, power_at, voltage_at,
 }
 
 part proofs/wiring
@@ -49,6 +50,8 @@ fn at_current(chains: [Chain], milliamps: Milli) -> Output {
   Output { chains, voltage: voltage_at(chains, milliamps), milliamps }
 }
 
+fn idle(chains: [Chain]) -> Output { Output { chains, voltage: 0, milliamps: 0 } }
+
 // A panel that can't reach the voltage gives nothing, and takes nothing back.
 fn at_voltage(chains: [Chain], voltage: Int) -> Output {
   require voltage >= 0
@@ -61,6 +64,8 @@ fn at_voltage(chains: [Chain], voltage: Int) -> Output {
 pub data Draw { voltage: Int, milliamps: Int }
 
 pub fn Draw.power(self) -> Int { @voltage * @milliamps }
+
+pub fn Draw.can_charge(self, least: Int) -> Bool { @voltage >= least }
 
 // The voltage of the whole string, when this current passes through every panel.
 pub spec fn series_voltage(panels: [List<Chain>], milliamps: Int) -> Int {
@@ -82,13 +87,17 @@ pub spec fn Wiring.can_give(self, panels: [List<Chain>], draw: Draw) -> Bool {
   }
 }
 
-// At no current in series, and at no voltage in parallel, would the panels give more than this. No
-// panel reaches a higher voltage than all of their chains would end to end.
-pub spec fn Wiring.never_beats(self, panels: [List<Chain>], power: Int) -> Bool {
+// At no current in series, and at no voltage in parallel, would the panels give more than this
+// without falling below the least voltage. No panel reaches a higher voltage than all of their
+// chains would end to end.
+pub spec fn Wiring.never_beats(self, panels: [List<Chain>], least: Int, power: Int) -> Bool {
   match self {
-    :series => every milliamps: Milli { milliamps * series_voltage(panels, milliamps) <= power }
+    :series => every milliamps: Milli {
+      voltage = series_voltage(panels, milliamps)
+      voltage < least or milliamps * voltage <= power
+    }
     :parallel => every voltage in 1..=series_voltage(panels, 0) {
-      voltage * parallel_current(panels, voltage) <= power
+      voltage < least or voltage * parallel_current(panels, voltage) <= power
     }
     :separate => panels.sum(most_power) <= power
   }
@@ -138,43 +147,50 @@ pub fn Wiring.draws(self, panels: [List<Chain>]) -> List<Draw> {
   found.sorted_by(draw => -draw.power())
 }
 
-// Where a shared controller settles. It's the first that the page lists.
-pub fn Wiring.choice(self, panels: [List<Chain>]) -> Draw {
-  claim result == (@draws(panels).first() else Draw { voltage: 0, milliamps: 0 })
-  claim result.voltage >= 0
-  claim self == :separate or @can_give(panels, result)
-  claim self == :separate or @never_beats(panels, result.voltage * result.milliamps)
-
-  choice = @draws(panels).first() else Draw { voltage: 0, milliamps: 0 }
-  spec power = choice.voltage * choice.milliamps
-  prove if self == :series { @never_beats(panels, power) } by {
-    series_is_best_at_a_limit(panels, choice.milliamps)
+// Where a shared controller settles. It's the first that the page lists, or none if no draw can
+// charge the battery.
+pub fn Wiring.choice(self, panels: [List<Chain>], least: Int) -> Draw? {
+  claim result == @draws(panels).first_where(draw => draw.voltage >= least)
+  claim if result is some(chosen) {
+    chosen.voltage >= max(0, least) and @can_give(panels, chosen)
   }
 
-  prove if self == :parallel { @never_beats(panels, power) } by {
-    parallel_is_best_at_a_limit(panels, power)
+  claim self == :separate or @never_beats(panels, least, power_of(result))
+
+  choice = @draws(panels).first_where(draw => draw.can_charge(least))
+  spec power = power_of(choice)
+  prove if self == :series { @never_beats(panels, least, power) } by {
+    series_is_best_at_a_limit(panels, least, power)
+  }
+
+  prove if self == :parallel { @never_beats(panels, least, power) } by {
+    parallel_is_best_at_a_limit(panels, least, power)
   }
 
   choice
 }
 
+pub spec fn power_of(choice: Draw?) -> Int {
+  if choice is some(draw) { draw.voltage * draw.milliamps } else { 0 }
+}
+
 // In series, one current passes through every panel.
-fn in_series(panels: [List<Chain>]) -> List<Output> {
-  milliamps = Wiring.series.choice(panels).milliamps
-  panels.map(chains => at_current(chains, milliamps))
+fn in_series(panels: [List<Chain>], least: Int) -> List<Output> {
+  choice = Wiring.series.choice(panels, least) else return panels.map(chains => idle(chains))
+  panels.map(chains => at_current(chains, choice.milliamps))
 }
 
 // In parallel, the panels share one voltage.
-fn in_parallel(panels: [List<Chain>]) -> List<Output> {
-  voltage = Wiring.parallel.choice(panels).voltage
-  panels.map(chains => at_voltage(chains, voltage))
+fn in_parallel(panels: [List<Chain>], least: Int) -> List<Output> {
+  choice = Wiring.parallel.choice(panels, least) else return panels.map(chains => idle(chains))
+  panels.map(chains => at_voltage(chains, choice.voltage))
 }
 
 // With a controller of its own, a panel works at its own best current.
 fn alone(chains: [Chain]) -> Output { at_current(chains, best_current(chains)) }
 
 // What each panel gives, in the same order.
-pub fn Wiring.run(self, panels: [List<Chain>]) -> List<Output> {
+pub fn Wiring.run(self, panels: [List<Chain>], least: Int) -> List<Output> {
   claim result.size == panels.size
   claim every i, output in result { identical(output.chains, panels[i]) }
   claim every a in result {
@@ -188,18 +204,20 @@ pub fn Wiring.run(self, panels: [List<Chain>]) -> List<Output> {
   }
 
   // The panels work at the controller's choice, and add up to it.
-  claim if self == :series {
-    choice = @choice(panels)
+  claim if self == :series and @choice(panels, least) is some(choice) {
     result.sum(output => output.voltage) == choice.voltage
       and every output in result { output.milliamps == choice.milliamps }
   }
 
-  claim if self == :parallel {
-    choice = @choice(panels)
+  claim if self == :parallel and @choice(panels, least) is some(choice) {
     (choice.voltage == 0 or result.sum(output => output.milliamps) == choice.milliamps)
       and every output in result {
         output.voltage == if output.milliamps == 0 { 0 } else { choice.voltage }
       }
+  }
+
+  claim if self != :separate and @choice(panels, least) is none {
+    every output in result { output.voltage == 0 and output.milliamps == 0 }
   }
 
   claim if self == :separate {
@@ -213,26 +231,28 @@ pub fn Wiring.run(self, panels: [List<Chain>]) -> List<Output> {
     output.milliamps == 0 or any chain in output.chains { chain.limit == output.milliamps }
   }
 
-  claim self == :parallel or every output in result {
-    output.voltage == carried_voltage(output.chains, output.milliamps)
+  claim if self == :separate or (self == :series and @choice(panels, least) is not none) {
+    every output in result {
+      output.voltage == carried_voltage(output.chains, output.milliamps)
+    }
   }
 
   match self {
-    :series => in_series(panels)
-    :parallel => in_parallel(panels)
+    :series => in_series(panels, least)
+    :parallel => in_parallel(panels, least)
     :separate => panels.map(chains => alone(chains))
   }
 }
 
-pub fn Wiring.power(self, panels: [List<Chain>]) -> Int {
+pub fn Wiring.power(self, panels: [List<Chain>], least: Int) -> Int {
   // No wiring yields more than the panels would separately.
   claim 0 <= result <= panels.sum(most_power)
   claim if self == :separate { result == panels.sum(most_power) }
-  claim result == @run(panels).sum(output => output.voltage * output.milliamps)
-  claim self == :separate or result == @choice(panels).voltage * @choice(panels).milliamps
-  claim @never_beats(panels, result)
+  claim result == @run(panels, least).sum(output => output.voltage * output.milliamps)
+  claim self == :separate or result == power_of(@choice(panels, least))
+  claim @never_beats(panels, least, result)
 
-  outputs = @run(panels)
+  outputs = @run(panels, least)
   var total = 0
   for i, output in outputs {
     invariant 0 <= total <= panels[..i].sum(most_power)
@@ -241,7 +261,7 @@ pub fn Wiring.power(self, panels: [List<Chain>]) -> Int {
   }
 
   // What the panels share is a factor of each one's power.
-  spec choice = @choice(panels)
+  spec choice = @choice(panels, least) else Draw { voltage: 0, milliamps: 0 }
   prove if self == :series { total == choice.voltage * choice.milliamps } by {
     sum_scaled(outputs, choice.milliamps, it => it.voltage, it => it.voltage * it.milliamps)
   }
@@ -253,46 +273,78 @@ pub fn Wiring.power(self, panels: [List<Chain>]) -> Int {
   total
 }
 
-// Sharing a controller can waste panels, but never all of them.
-pub proof fn no_worse_than_one_panel(wiring: Wiring, panels: [List<Chain>], index: Size) {
+// Sharing a controller can waste panels, but never all of them. It gives as much as any one would
+// at any current that leaves the least voltage.
+pub proof fn no_worse_than_one_panel(
+  wiring: Wiring,
+  panels: [List<Chain>],
+  least: Int,
+  index: Size,
+) {
   require index < panels.size
-  claim wiring.power(panels) >= most_power(panels[index])
 
-  spec power = wiring.power(panels)
-  prove every milliamps: Milli { power_at(panels[index], milliamps) <= power } by {
-    could_follow_one_panel(wiring, panels, power, index, milliamps)
+  spec power = wiring.power(panels, least)
+  claim every milliamps: Milli {
+    carried_voltage(panels[index], milliamps) < least or power_at(panels[index], milliamps) <= power
+  }
+
+  claim if least == 0 { power >= most_power(panels[index]) }
+
+  prove every milliamps: Milli {
+    carried_voltage(panels[index], milliamps) < least or power_at(panels[index], milliamps) <= power
+  } by {
+    could_follow_one_panel(wiring, panels, least, power, index, milliamps)
   }
 }
 
 // A real chain gives a little, even with the smallest label and in the deepest shade.
-pub const least_voltage = 20
+pub const weakest_voltage = 20
 
 pub spec fn are_lit(panels: [List<Chain>]) -> Bool {
   every chains in panels {
-    chains.size > 0 and every chain in chains { chain.voltage >= least_voltage and chain.limit > 0 }
+    chains.size > 0
+      and every chain in chains { chain.voltage >= weakest_voltage and chain.limit > 0 }
   }
 }
 
-// Only in parallel can a panel be left with no current, or held below its chains' voltage.
-pub spec fn Wiring.keeps_working(self, output: Output) -> Bool {
-  if self == :parallel {
-    output.milliamps == 0 or output.voltage >= least_voltage
+// With no chain skipped, there's the least voltage. Even a dark chain makes its share.
+pub spec fn Wiring.reaches(self, panels: [List<Chain>], least: Int) -> Bool {
+  match self {
+    :series => series_voltage(panels, 0) >= least
+    :parallel => any chains in panels { carried_voltage(chains, 0) >= least }
+    :separate => true
+  }
+}
+
+// If the wiring reaches the least voltage, only in parallel can a panel be left with no current, or
+// held below its chains' voltage.
+pub spec fn Wiring.keeps_working(self, output: Output, is_reached: Bool) -> Bool {
+  if not is_reached {
+    output.milliamps == 0
+  } else if self == :parallel {
+    output.milliamps == 0 or output.voltage >= weakest_voltage
   } else {
     output.milliamps > 0 and output.voltage == carried_voltage(output.chains, output.milliamps)
   }
 }
 
-pub proof fn lit_panels_work(wiring: Wiring, panels: [List<Chain>], index: Size) {
+pub proof fn lit_panels_work(wiring: Wiring, panels: [List<Chain>], least: Int, index: Size) {
   require are_lit(panels) and index < panels.size
-  claim wiring.keeps_working(wiring.run(panels)[index])
+  claim wiring.keeps_working(wiring.run(panels, least)[index], wiring.reaches(panels, least))
 
   first = panels[index][0]
   prove carried_voltage(panels[index], first.limit) >= first.voltage
-  if wiring != :separate {
-    choice = wiring.choice(panels)
-    could_follow_one_panel(wiring, panels, choice.voltage * choice.milliamps, index, first.limit)
-    if wiring == :parallel and choice.voltage < least_voltage {
-      a_low_voltage_is_beaten(panels, choice.voltage)
+  if wiring.choice(panels, least) is some(choice) {
+    could_follow_one_panel(
+      wiring,
+      panels,
+      least,
+      choice.voltage * choice.milliamps,
+      index,
+      first.limit,
+    )
+    if wiring == :parallel and choice.voltage < weakest_voltage {
+      a_low_voltage_is_beaten(panels, least, choice.voltage)
     }
   }
 }

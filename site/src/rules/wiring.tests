@@ -6,8 +6,8 @@ fn panel(amps: [Int]) -> List<Chain> {
 }
 
 // The watts in series, in parallel and separately.
-fn watts(panels: [List<Chain>]) -> List<Int> {
-  Wiring.all.map(wiring => wiring.power(panels) / watt)
+fn watts(panels: [List<Chain>], least_volts: Int = 0) -> List<Int> {
+  Wiring.all.map(wiring => wiring.power(panels, least_volts * volt) / watt)
 }
 
 test "without shade, like panels give the same however they're wired" {
@@ -29,22 +29,35 @@ test "in parallel, unlike panels hold each other back even in full sun" {
 }
 
 test "in parallel, a panel that can't reach the shared voltage gives nothing" {
-  outputs = Wiring.parallel.run([panel([1, 1]), panel([10, 10, 10])])
+  outputs = Wiring.parallel.run([panel([1, 1]), panel([10, 10, 10])], 0)
   expect outputs.map(output => (output.voltage, output.milliamps)) == [(0, 0), (27 * volt, 10_000)]
 }
 
 test "of two equal draws, the one that the earlier chain sets is taken" {
   // 5 A at 18 V is as good as 10 A at 9 V.
   for wiring in Wiring.all {
-    expect wiring.run([panel([5, 10])])[0].milliamps == 5000
-    expect wiring.run([panel([10, 5])])[0].milliamps == 10_000
+    expect wiring.run([panel([5, 10])], 0)[0].milliamps == 5000
+    expect wiring.run([panel([10, 5])], 0)[0].milliamps == 10_000
+  }
+}
+
+test "a shared controller keeps a dark chain working to stay at the least voltage" {
+  expect [9, 10, 18, 19].map(least => watts([panel([10, 1])], least_volts: least))
+    == [[90, 90, 90], [18, 18, 90], [18, 18, 90], [0, 0, 90]]
+}
+
+test "of two equal draws that can charge, the earlier chain's is still taken" {
+  // 4 A at 27 V is as good as 6 A at 18 V, and 20 A at 9 V would be better.
+  for wiring in [Wiring.series, :parallel] {
+    expect wiring.run([panel([20, 4, 6])], 15 * volt)[0].milliamps == 4000
+    expect wiring.run([panel([20, 6, 4])], 15 * volt)[0].milliamps == 6000
   }
 }
 
 type Small = Int where 0 <= it <= 6
 
 // A slow model, which tries every current and voltage. A chain is its volts and its limit in amps.
-fn swept_watts(panels: [List<(Small, Small)>]) -> List<Int> {
+fn swept_watts(panels: [List<(Small, Small)>], least_volts: Int) -> List<Int> {
   var curves = List<List<Int>>()
   for chains in panels {
     var volts_by_amps = List.filled(7, 0)
@@ -57,10 +70,11 @@ fn swept_watts(panels: [List<(Small, Small)>]) -> List<Int> {
 
   var series = 0, parallel = 0, separate = 0
   for amps in 0..=6 {
-    series = max(series, amps * curves.sum(curve => curve[amps]))
+    volts = curves.sum(curve => curve[amps])
+    if volts >= least_volts { series = max(series, amps * volts) }
   }
 
-  for volts in 0..=curves.sum(curve => curve[0]) {
+  for volts in least_volts..=curves.sum(curve => curve[0]) {
     amps = curves.sum(curve => curve.find_last_where(reached => reached >= volts) else 0)
     parallel = max(parallel, volts * amps)
   }
@@ -74,11 +88,14 @@ fn swept_watts(panels: [List<(Small, Small)>]) -> List<Int> {
 
 test "each wiring finds the most power that a full sweep does" (
   panels: List<List<(Small, Small)>>,
+  least: Small,
 ) {
   scaled = panels.map(chains => chains.map(((volts, amps)) => Chain {
     voltage: volts * volt,
     limit: amps * 1000,
   }))
 
-  expect watts(scaled) == swept_watts(panels)
+  for least_volts in [0, least, 5 * least] {
+    expect watts(scaled, least_volts: least_volts) == swept_watts(panels, least_volts)
+  }
 }

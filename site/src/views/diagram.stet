@@ -49,7 +49,9 @@ pub view Diagram(plan: Plan, reports: [PanelReport]) {
     </p>
     <div class="circuit">
       <ol>
-        for report in reports { <PanelRow report={report} tallest={tallest} settings={plan.settings}/> }
+        for report in reports {
+          <PanelRow report={report} tallest={tallest} settings={plan.settings}/>
+        }
         <li>
           <Wires place={:last} has_controller={viewing.wiring != :separate}/>
           <span class="battery">
@@ -70,7 +72,10 @@ pub view Diagram(plan: Plan, reports: [PanelReport]) {
           </p>
         </li>
       </ol>
-      <Options draws={viewing.wiring.draws(plan.chains(viewing.time))}/>
+      <Options
+        draws={viewing.wiring.draws(plan.chains(viewing.time))}
+        least={plan.settings.least_voltage()}
+      />
     </div>
   </section>
 }
@@ -101,12 +106,15 @@ view PanelRow(report: PanelReport, tallest: Int, settings: Settings) {
 view Unused(intake: Int, settings: Settings, whose: Str) {
   battery = settings.battery else return
   unused = intake - settings.passed_on(intake)
+
   if unused == 0 { return }
 
   <span class="unused">
     "{whose} controller passes on at most {words.setting(settings.charge_amps, "A")} to the "
     "{battery.volts} V battery, which leaves "
-    <b>if to_watts(unused) == 0 { "less than 1 W" } else { "{words.watts(unused)}" }</b>
+    <b>
+      if to_watts(unused) == 0 { "less than 1 W" } else { "{words.watts(unused)}" }
+    </b>
     " unused."
   </span>
 }

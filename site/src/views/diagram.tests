@@ -182,7 +182,7 @@ test "a panel's sentence names its dark cell, and blames another only if it shou
         and output.chains.any(chain => chain.limit == output.milliamps)
       expect said.contains("Its darkest working cell") == is_at_a_dark_cells_limit
       if said.contains("It could give more, but another panel sets") {
-        expect output.power() < Wiring.separate.power([output.chains])
+        expect output.power() < Wiring.separate.power([output.chains], 0)
         expect reports.any(other => other.number != report.number and is_flat_out(other.output))
       }
     }

@@ -1,6 +1,7 @@
 // How figures and choices are written.
 import ../rules/chain { volt }
 import ../rules/controller { Excess }
+import ../rules/panel { Hundredths }
 import ../rules/planning { Limit, to_watts }
 import ../rules/shading { Time }
 import ../rules/wiring { Wiring }
@@ -10,6 +11,12 @@ pub fn watts(power: Int) -> Text { "{to_watts(power).with_commas()} W" }
 pub fn energy(watt_hours: Int) -> Text { "{watt_hours.with_commas()} Wh" }
 
 pub fn volts(voltage: Int) -> Text { in_tenths((voltage * 10 + volt / 2) / volt, "V") }
+
+// A voltage that's just short of the least has another decimal, so that it never looks like enough.
+pub fn volts_against(voltage: Int, least: Int) -> Text {
+  if voltage >= least or volts(voltage) != volts(least) { return volts(voltage) }
+  "{Hundredths.units(voltage * 100 / volt)} V"
+}
 
 pub fn amps(milliamps: Int) -> Text { in_tenths((milliamps + 50) / 100, "A") }
 

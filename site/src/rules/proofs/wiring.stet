@@ -2,51 +2,69 @@
 // some chain is just at its limit.
 part of wiring
 
-proof fn series_is_best_at_a_limit(panels: [List<Chain>], best: Milli) {
-  spec power = best * series_voltage(panels, best)
+spec fn is_no_better(panels: [List<Chain>], least: Int, power: Int, milliamps: Int) -> Bool {
+  voltage = series_voltage(panels, milliamps)
+  voltage < least or milliamps * voltage <= power
+}
 
-  require every chains in panels {
-    every chain in chains { chain.limit * series_voltage(panels, chain.limit) <= power }
-  }
-
-  claim every milliamps: Milli { milliamps * series_voltage(panels, milliamps) <= power }
-
-  // A string of panels is one long list of chains.
-  string = panels.flat_map(chains => chains)
-  prove every milliamps: Milli {
-    series_voltage(panels, milliamps) == carried_voltage(string, milliamps)
-  } by {
-    sum_by_pieces(string, panels, chain => if chain.limit >= milliamps { chain.voltage } else { 0 })
-  }
-
-  prove every milliamps: Milli { power_at(string, milliamps) <= power } by {
-    only_limits_are_worth_trying(string, best, milliamps)
+spec fn no_current_limit_beats(panels: [List<Chain>], least: Int, power: Int) -> Bool {
+  power >= 0 and every chains in panels {
+    every chain in chains { is_no_better(panels, least, power, chain.limit) }
   }
 }
 
-spec fn no_limit_beats(panels: [List<Chain>], power: Int) -> Bool {
+proof fn series_is_best_at_a_limit(panels: [List<Chain>], least: Int, power: Int) {
+  require no_current_limit_beats(panels, least, power)
+  claim Wiring.series.never_beats(panels, least, power)
+
+  prove every milliamps: Milli { is_no_better(panels, least, power, milliamps) } by {
+    raise_the_current(panels, least, power, milliamps)
+  }
+}
+
+// Any other current can be raised without losing a chain, unless it has lost them all already.
+proof fn raise_the_current(panels: [List<Chain>], least: Int, power: Int, milliamps: Milli) {
+  require no_current_limit_beats(panels, least, power)
+  claim is_no_better(panels, least, power, milliamps)
+
+  if every chains in panels {
+    every chain in chains { chain.limit < milliamps }
+  } {
+    prove every chains in panels { carried_voltage(chains, milliamps) == 0 }
+  } else if every chains in panels {
+    every chain in chains { chain.limit != milliamps }
+  } {
+    prove every chains in panels {
+      carried_voltage(chains, milliamps) == carried_voltage(chains, milliamps + 1)
+    }
+
+    raise_the_current(panels, least, power, milliamps + 1)
+  }
+}
+
+spec fn no_limit_beats(panels: [List<Chain>], least: Int, power: Int) -> Bool {
   power >= 0 and every chains in panels {
     every chain in chains {
       voltage = carried_voltage(chains, chain.limit)
-      voltage * parallel_current(panels, voltage) <= power
+      voltage < least or voltage * parallel_current(panels, voltage) <= power
     }
   }
 }
 
-proof fn parallel_is_best_at_a_limit(panels: [List<Chain>], power: Int) {
-  require no_limit_beats(panels, power)
-  claim Wiring.parallel.never_beats(panels, power)
+proof fn parallel_is_best_at_a_limit(panels: [List<Chain>], least: Int, power: Int) {
+  require no_limit_beats(panels, least, power)
+  claim Wiring.parallel.never_beats(panels, least, power)
 
   prove every voltage in 1..=series_voltage(panels, 0) {
-    voltage * parallel_current(panels, voltage) <= power
+    voltage < least or voltage * parallel_current(panels, voltage) <= power
   } by {
-    raise_to_a_limit(panels, power, voltage)
+    if voltage >= least { raise_to_a_limit(panels, least, power, voltage) }
   }
 }
 
 // Any other voltage can be raised without losing any current, unless it has lost it all already.
-proof fn raise_to_a_limit(panels: [List<Chain>], power: Int, voltage: Int) {
-  require voltage > 0 and no_limit_beats(panels, power)
+proof fn raise_to_a_limit(panels: [List<Chain>], least: Int, power: Int, voltage: Int) {
+  require voltage > 0 and voltage >= least and no_limit_beats(panels, least, power)
   decreases max(0, series_voltage(panels, 0) + 1 - voltage)
   claim voltage * parallel_current(panels, voltage) <= power
 
@@ -65,7 +83,7 @@ proof fn raise_to_a_limit(panels: [List<Chain>], power: Int, voltage: Int) {
       most_current_is_a_limit(chains, voltage)
     }
 
-    raise_to_a_limit(panels, power, voltage + 1)
+    raise_to_a_limit(panels, least, power, voltage + 1)
   }
 }
 
@@ -73,17 +91,19 @@ proof fn raise_to_a_limit(panels: [List<Chain>], power: Int, voltage: Int) {
 proof fn could_follow_one_panel(
   wiring: Wiring,
   panels: [List<Chain>],
+  least: Int,
   power: Int,
   index: Size,
   milliamps: Milli,
 ) {
-  require index < panels.size and power >= 0 and wiring.never_beats(panels, power)
-  claim power_at(panels[index], milliamps) <= power
+  require index < panels.size and power >= 0 and wiring.never_beats(panels, least, power)
+  claim carried_voltage(panels[index], milliamps) < least
+    or power_at(panels[index], milliamps) <= power
 
   voltage = carried_voltage(panels[index], milliamps)
   match wiring {
     :series => { prove voltage <= series_voltage(panels, milliamps) }
-    :parallel => if voltage > 0 {
+    :parallel => if voltage > 0 and voltage >= least {
       prove voltage <= carried_voltage(panels[index], 0) <= series_voltage(panels, 0)
       prove milliamps
         <= carried_current(panels[index], voltage)
@@ -95,16 +115,19 @@ proof fn could_follow_one_panel(
 }
 
 // Below one chain's voltage, a higher one costs no current.
-proof fn a_low_voltage_is_beaten(panels: [List<Chain>], voltage: Int) {
-  require are_lit(panels) and 0 < voltage < least_voltage and parallel_current(panels, voltage) > 0
-  claim not Wiring.parallel.never_beats(panels, voltage * parallel_current(panels, voltage))
+proof fn a_low_voltage_is_beaten(panels: [List<Chain>], least: Int, voltage: Int) {
+  require are_lit(panels)
+    and 0 < voltage < weakest_voltage
+    and parallel_current(panels, voltage) > 0
+  require voltage >= least
+  claim not Wiring.parallel.never_beats(panels, least, voltage * parallel_current(panels, voltage))
 
   prove every chains in panels {
-    carried_current(chains, voltage) <= carried_current(chains, least_voltage)
+    carried_current(chains, voltage) <= carried_current(chains, weakest_voltage)
   } by {
     spec reached = carried_voltage(chains, carried_current(chains, voltage))
-    prove reached == 0 or reached >= least_voltage
+    prove reached == 0 or reached >= weakest_voltage
   }
 
-  prove parallel_current(panels, voltage) <= parallel_current(panels, least_voltage)
+  prove parallel_current(panels, voltage) <= parallel_current(panels, weakest_voltage)
 }
