@@ -1,6 +1,8 @@
 // The whole page, with a battery set.
 import test_tabs { BrowserTab, css, open_tab }
-import ./helpers { choose_battery, enter, numbers, open_plan, panel_watts, text_of }
+import ./helpers {
+  choose_battery, drag, enter, numbers, open_example, open_plan, panel_watts, text_of,
+}
 import ./rules/panel { Panel, Rating, Reading }
 import ./rules/planning { Plan, Settings }
 
@@ -82,4 +84,56 @@ test "five draws that can charge don't crowd out one that can't" {
 
   expect text_of(open_plan(plan), ".option b, .option em")
     == "58 W | 56 W | 56 W | 51 W | 43 W | 160 W | too low to charge"
+}
+
+test "a wiring that can't reach the least voltage gives nothing, and says so" {
+  set_time_limit(120s)
+  tab = open_with("24 V")
+  tab.click(css(".choice-parallel"))
+  expect text_of(tab, ".energy") == "2,025 Wh | 0 Wh | 2,475 Wh"
+  expect text_of(tab, ".amp-hours") == "84 Ah | 0 Ah | 103 Ah"
+  expect text_of(tab, ".choice .badge") == "Can't reach 30 V | Best"
+  expect tab.count(css(".chain.idle")) == 8 and tab.is_visible("Voltage too low")
+  expect text_of(tab, ".option") == "18 V × 28 A = 504 W, too low to charge"
+  expect text_of(tab, ".chosen, .over-limit") == "" and text_of(tab, ".total strong") == "0 W"
+
+  sentence = "The panels can't reach the 30 V that the battery needs in parallel."
+  expect text_of(tab, ".cost") == sentence
+  tab.click("Clear noon")
+  expect text_of(tab, ".cost") == sentence
+  enter(tab, "Controller max current A", "30")
+  expect text_of(tab, ".choice-parallel .badge") == "Can't reach 30 V | Over the limit: 42 A"
+}
+
+test "a string can be too short as well, but a bare roof isn't marked" {
+  var plan = Plan { settings: Settings { battery: :forty_eight } }
+  expect plan.layout.add(Panel(:large, 0, 0)) and plan.layout.add(Panel(:wide, 0, 7))
+  tab = open_plan(plan)
+  expect text_of(tab, ".choice .badge") == "Can't reach 60 V | Can't reach 60 V | Best"
+  expect text_of(tab, ".cost")
+    == "The panels can't reach the 60 V that the battery needs in series."
+  expect tab.count(css(".chain.idle")) == 6
+  expect tab.texts(css(".sum")) == ["#1 gives 0 W (0 V × 0 A)", "#2 gives 0 W (0 V × 0 A)"]
+
+  open_example(tab, "A bare roof")
+  tab.click("Replace")
+  expect text_of(tab, ".choice .badge") == ""
+    and text_of(tab, ".cost").starts_with("The roof is bare.")
+}
+
+test "just the least voltage is enough, and a hundredth less isn't" {
+  set_time_limit(120s)
+  tab = open_with("24 V")
+  open_example(tab, "Odd panels")
+  expect panel_watts(tab) == [0, 0, 300]
+  expect text_of(tab, ".energy") == "3,200 Wh | 1,500 Wh | 3,200 Wh"
+  expect text_of(tab, ".choice .badge") == "Best" and text_of(tab, ".verdict h2") == "Series"
+
+  tab.click("Panels")
+  drag(tab, [(16, 7)])
+  tab.click("Edit label")
+  tab.type("Working voltage, Vmp V", "29.99")
+  tab.click("Save")
+  expect text_of(tab, ".choice-parallel :is(.badge, .energy)") == "Can't reach 30 V | 0 Wh"
+  expect tab.texts(css(".option")).has("29.99 V × 10 A = 300 W, too low to charge")
 }

@@ -9,6 +9,11 @@ pub fn is_allowed(plan: Plan, wiring: Wiring) -> Bool {
   controller.can_take(wiring, plan.layout.panels, plan.settings)
 }
 
+// It's within the limits, and can charge the battery.
+spec fn is_in_the_running(plan: Plan, wiring: Wiring) -> Bool {
+  is_allowed(plan, wiring) and not plan.is_too_low(wiring)
+}
+
 // More energy wins. A tie goes to series, and then to parallel.
 spec fn beats(plan: Plan, winner: Wiring, loser: Wiring) -> Bool {
   wins_a_tie = winner == :series or loser == :separate
@@ -22,10 +27,11 @@ spec fn would_do_on_one_controller(plan: Plan, wiring: Wiring) -> Bool {
     and plan.watt_hours(wiring) >= plan.settings.fridge_watt_hours
 }
 
-// The allowed wiring that gives the most energy. A tie goes to the simplest, which comes first.
+// Of the allowed wirings that can charge the battery, the one that gives the most energy. A tie
+// goes to the simplest, which comes first.
 pub fn best(plan: Plan) -> Wiring? {
   claim if result is some(chosen) { not overloads(chosen, plan.layout.panels, plan.settings) }
-  claim if result is some(chosen) { is_allowed(plan, chosen) }
+  claim if result is some(chosen) { is_in_the_running(plan, chosen) }
   claim every other: Wiring {
     if is_allowed(plan, other) and not plan.layout.panels.is_empty() {
       result is some(chosen) and plan.watt_hours(chosen) >= plan.watt_hours(other)
@@ -34,7 +40,7 @@ pub fn best(plan: Plan) -> Wiring? {
 
   claim if result is some(chosen) {
     every other: Wiring {
-      if other != chosen and is_allowed(plan, other) { beats(plan, chosen, other) }
+      if other != chosen and is_in_the_running(plan, other) { beats(plan, chosen, other) }
     }
   }
 
@@ -52,6 +58,7 @@ pub fn best(plan: Plan) -> Wiring? {
 pub fn enough_on_one_controller(plan: Plan) -> Wiring? {
   claim if result is some(chosen) { not overloads(chosen, plan.layout.panels, plan.settings) }
   claim if result is some(chosen) { plan.watt_hours(chosen) >= plan.settings.fridge_watt_hours }
+  claim if result is some(chosen) { not plan.is_too_low(chosen) }
   claim (result is not none) == any wiring: Wiring { would_do_on_one_controller(plan, wiring) }
   claim if result is some(chosen) {
     would_do_on_one_controller(plan, chosen) and every other: Wiring {
@@ -68,7 +75,7 @@ fn best_on_one_controller(plan: Plan) -> Wiring? {
 }
 
 fn better(plan: Plan, so_far: Wiring?, next: Wiring) -> Wiring? {
-  if not is_allowed(plan, next) { return so_far }
+  if not is_allowed(plan, next) or plan.is_too_low(next) { return so_far }
   leader = so_far else return next
   if plan.watt_hours(next) > plan.watt_hours(leader) { next } else { leader }
 }

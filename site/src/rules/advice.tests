@@ -1,5 +1,5 @@
 import ../samples { random_plan }
-import ./panel { Panel }
+import ./panel { Panel, Rating }
 import ./roof { Square }
 import ./shading { Time }
 
@@ -54,6 +54,15 @@ test "when both would do on one controller, the one with more energy is suggeste
   expect enough_on_one_controller(plan) == :parallel and best(plan) == :parallel
   plan.settings.max_amps = 30
   expect enough_on_one_controller(plan) == :series and best(plan) == :separate
+}
+
+test "a wiring that can't reach the least voltage doesn't even win a tie at 0 Wh" {
+  var plan = Plan {}
+  rating = Rating { volts: 0.1, amps: 0.1, open_volts: 0.1, short_amps: 0.1 }
+  expect plan.layout.add(Panel { ..Panel(:standard, 0, 0), rating })
+  expect plan.watt_hours(:separate) == 0 and best(plan) == :series
+  plan.settings.battery = :twelve
+  expect best(plan) == :separate and enough_on_one_controller(plan) is none
 }
 
 // The sum of a boat's nine powers, its day for each wiring, and the two recommendations.

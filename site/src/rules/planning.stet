@@ -133,6 +133,24 @@ pub fn Plan.chains(self, time: Time) -> List<List<Chain>> {
   })
 }
 
+// There are panels, but wired this way they can't reach the battery's least voltage. Even a dark
+// chain makes its voltage, so this goes by the labels.
+pub fn Plan.is_too_low(self, wiring: Wiring) -> Bool {
+  claim if result { @settings.battery is not none and wiring != :separate }
+  claim every time: Time {
+    result == (not @layout.panels.is_empty() and not wiring.reaches(@chains(time), @settings.least_voltage()))
+  }
+
+  battery = @settings.battery else return false
+  if @layout.panels.is_empty() { return false }
+  needed = battery.least_volts * 100
+  match wiring {
+    :series => @layout.panels.sum(panel => panel.rating.volts.units) < needed
+    :parallel => @layout.panels.all(panel => panel.rating.volts.units < needed)
+    :separate => false
+  }
+}
+
 pub fn Plan.outputs(self, wiring: Wiring, time: Time) -> List<Output> {
   wiring.run(@chains(time), @settings.least_voltage())
 }

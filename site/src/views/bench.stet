@@ -52,6 +52,9 @@ view Cost(plan: Plan) {
 
   if plan.layout.panels.is_empty() {
     "The roof is bare. Choose Panels, and add one to begin."
+  } else if plan.is_too_low(wiring) {
+    "The panels can't reach the {words.volts(plan.settings.least_voltage())} that the battery "
+    "needs {words.how(wiring)}."
   } else if shaded == 0 {
     "No cell is shaded {words.when(time)}, and the roof gives {power} {words.how(wiring)}."
   } else {
