@@ -5,6 +5,7 @@ import ./helpers {
 }
 import ./rules/panel { Panel, Rating, Reading }
 import ./rules/planning { Plan, Settings }
+import ./rules/roof { Square }
 
 with test_tabs
 
@@ -73,6 +74,10 @@ test "at 48 V the dark chains keep working, and the stronger draw is listed as t
     == "Shade on 8 of 144 cells costs 60% of the power in series, which leaves 288 W of 720 W."
   expect tab.texts(css(".figures tbody tr"))[0] == "Series 144 W 288 W 144 W 1,440 Wh 96.8 V 10.5 A"
   expect text_of(tab, ".choice-series .amp-hours") == "30 Ah"
+  expect tab.texts(css(".why"))[..2] == [
+    "Its darkest working cell lets only 4 A through.",
+    "It could give more, but another panel sets the current. Skipping the dark chains would leave less than the battery's 60 V.",
+  ]
 }
 
 test "five draws that can charge don't crowd out one that can't" {
@@ -96,6 +101,7 @@ test "a wiring that can't reach the least voltage gives nothing, and says so" {
   expect tab.count(css(".chain.idle")) == 8 and tab.is_visible("Voltage too low")
   expect text_of(tab, ".option") == "18 V × 28 A = 504 W, too low to charge"
   expect text_of(tab, ".chosen, .over-limit") == "" and text_of(tab, ".total strong") == "0 W"
+  expect tab.texts(css(".why")) == List.filled(4, "It can't reach the 30 V that the battery needs.")
 
   sentence = "The panels can't reach the 30 V that the battery needs in parallel."
   expect text_of(tab, ".cost") == sentence
@@ -114,6 +120,8 @@ test "a string can be too short as well, but a bare roof isn't marked" {
     == "The panels can't reach the 60 V that the battery needs in series."
   expect tab.count(css(".chain.idle")) == 6
   expect tab.texts(css(".sum")) == ["#1 gives 0 W (0 V × 0 A)", "#2 gives 0 W (0 V × 0 A)"]
+  expect tab.texts(css(".why"))
+    == List.filled(2, "The whole string can't reach the 60 V that the battery needs.")
 
   open_example(tab, "A bare roof")
   tab.click("Replace")
@@ -126,6 +134,8 @@ test "just the least voltage is enough, and a hundredth less isn't" {
   tab = open_with("24 V")
   open_example(tab, "Odd panels")
   expect panel_watts(tab) == [0, 0, 300]
+  expect tab.texts(css(".why"))[1..]
+    == ["It can't reach the 30 V that the battery needs.", "Every chain is at full power."]
   expect text_of(tab, ".energy") == "3,200 Wh | 1,500 Wh | 3,200 Wh"
   expect text_of(tab, ".choice .badge") == "Best" and text_of(tab, ".verdict h2") == "Series"
 
@@ -136,4 +146,49 @@ test "just the least voltage is enough, and a hundredth less isn't" {
   tab.click("Save")
   expect text_of(tab, ".choice-parallel :is(.badge, .energy)") == "Can't reach 30 V | 0 Wh"
   expect tab.texts(css(".option")).has("29.99 V × 10 A = 300 W, too low to charge")
+}
+
+test "a lone panel that has to keep its dark chain names the battery, unless it's stepped up" {
+  var plan = Plan { settings: Settings { battery: :twelve } }
+  expect plan.layout.add(Panel(:standard, 0, 0))
+  plan.paint(:noon, [Square { x: 0, y: 0 }], :deep)
+  tab = open_plan(plan)
+  dark = "Its darkest working cell lets only 1 A through."
+  expect text_of(tab, ".why")
+    == "{dark} Skipping the dark chain would leave less than the battery's 15 V."
+  tab.click(css(".choice-parallel"))
+  expect text_of(tab, ".why")
+    == "{dark} It would give more at 9 V, but that's less than the battery's 15 V."
+  tab.click(css(".choice-separate"))
+  expect text_of(tab, ".why") == "The current skips 1 chain that can't carry 10 A."
+}
+
+test "a weak panel's chains aren't called dark" {
+  var plan = Plan { settings: Settings { battery: :twenty_four } }
+  rating = Rating { volts: 18, amps: 2, open_volts: 22, short_amps: 2.1 }
+  expect plan.layout.add(Panel(:standard, 0, 0))
+  expect plan.layout.add(Panel { ..Panel(:standard, 0, 6), rating })
+  expect open_plan(plan).texts(css(".why")) == [
+    "It could give more, but another panel sets the current. Skipping the weaker chains would leave less than the battery's 30 V.",
+    "Every chain is at full power.",
+  ]
+}
+
+test "a panel that reaches the least voltage, but not the shared one, gives both causes" {
+  // The three give 496 W at 16 V, 352 W at 32 V and 400 W at 40 V.
+  var plan = Plan { settings: Settings { battery: :twenty_four } }
+  for (y, volts, amps) in [
+    (0, Reading(16), Reading(20)), (5, Reading(32), Reading(1)), (10, Reading(40), Reading(10)),
+  ] {
+    rating = Rating { volts, amps, open_volts: 50, short_amps: 20 }
+    expect plan.layout.add(Panel { ..Panel(:standard, 0, y), rating })
+  }
+
+  tab = open_plan(plan)
+  tab.click(css(".choice-parallel"))
+  expect tab.texts(css(".why")) == [
+    "It can't reach the 30 V that the battery needs.",
+    "It can't reach the voltage that the others work at. It would give more at 16 V, but that's less than the battery's 30 V.",
+    "Every chain is at full power.",
+  ]
 }

@@ -1,5 +1,5 @@
 // Why a chain gives what it does.
-import ./chain { carried_voltage }
+import ./chain { carried_voltage, voltage_at }
 import ./panel { Panel, modeled_milliamps }
 import ./planning { Plan }
 import ./roof { Square }
@@ -150,6 +150,68 @@ fn state_of(output: Output, index: Size, is_shaded: Bool) -> State {
   if chain.limit > output.milliamps { return :held }
   if is_shaded { return :limited }
   if output.has_volts_to_spare() { :held } else { :full }
+}
+
+// How the battery's least voltage costs a panel power.
+pub type BatteryCause =
+  // It can't reach the least voltage, and in series nor can its whole string.
+  | out_of_reach
+  // In series, this many chains would otherwise be skipped. A chain can be weak without any shade.
+  | kept_chains(count: Int, are_dark: Bool)
+  // In parallel, the controller would otherwise work at this lower voltage.
+  | better_at(voltage: Int)
+
+// There's one for each panel, in the same order.
+pub fn battery_causes(plan: Plan, wiring: Wiring, time: Time) -> List<BatteryCause?> {
+  spec least = plan.settings.least_voltage()
+  spec panels = plan.chains(time)
+  claim result.size == panels.size
+  claim every i, cause in result {
+    is_out_of_reach = match wiring {
+      :series => not wiring.reaches(panels, least)
+      else => not wiring.reaches([panels[i]], least)
+    }
+
+    (now, free) = (plan.outputs(wiring, time)[i], wiring.run(panels, 0)[i])
+    gives_less = now.voltage * now.milliamps < free.voltage * free.milliamps
+    (cause == :out_of_reach) == is_out_of_reach
+      and (cause is not none) == (is_out_of_reach or gives_less)
+  }
+
+  if plan.settings.battery is none { return List.filled(plan.layout.panels.size, none) }
+  (outputs, unbound) = (plan.outputs(wiring, time), wiring.run(plan.chains(time), 0))
+  List.filled_by(outputs.size, i => battery_cause(plan, wiring, time, outputs[i], unbound[i]))
+}
+
+// `free` is how the same panel would work with no battery set.
+fn battery_cause(
+  plan: Plan,
+  wiring: Wiring,
+  time: Time,
+  now: Output,
+  free: Output,
+) -> BatteryCause? {
+  is_short = voltage_at(now.chains, 0) < plan.settings.least_voltage()
+  if plan.is_too_low(wiring) or (wiring == :parallel and is_short) { return :out_of_reach }
+  if now.power() >= free.power() { return none }
+  if wiring == :parallel { return :better_at(free.voltage) }
+
+  shadows = plan.shadows_at(time)
+  var count = 0, are_dark = true
+  for i, chains in plan.chains(time) {
+    for index, chain in chains {
+      if chain.is_bypassed_at(now.milliamps) or not chain.is_bypassed_at(free.milliamps) {
+        continue
+      }
+
+      count += 1
+      if shadows.at(plan.layout.panels[i].darkest_cell(index, shadows)) == :clear {
+        are_dark = false
+      }
+    }
+  }
+
+  :kept_chains(count, are_dark)
 }
 
 // The share of its unshaded power that a wiring loses. A small loss isn't rounded away.

@@ -1,6 +1,6 @@
 // The wiring, from each panel down to the battery, with the reason for what each panel gives.
 import icons { Icon }
-import ../rules/explain { PanelReport }
+import ../rules/explain { BatteryCause, PanelReport }
 import ../rules/planning { Plan, Settings, to_watts }
 import ../rules/shading { Time }
 import ../rules/wiring { Wiring }
@@ -22,6 +22,7 @@ table wires(wiring: Wiring, place: Place) -> (Str, Str) {
 
 pub view Diagram(plan: Plan, reports: [PanelReport]) {
   tallest = reports.map(report => report.sunlit_milliamps).max() else return
+  causes = explain.battery_causes(plan, viewing.wiring, viewing.time)
 
   <section class="sheet diagram">
     <header>
@@ -49,8 +50,8 @@ pub view Diagram(plan: Plan, reports: [PanelReport]) {
     </p>
     <div class="circuit">
       <ol>
-        for report in reports {
-          <PanelRow report={report} tallest={tallest} settings={plan.settings}/>
+        for i, report in reports {
+          <PanelRow report={report} cause={causes[i]} tallest={tallest} settings={plan.settings}/>
         }
         <li>
           <Wires place={:last} has_controller={viewing.wiring != :separate}/>
@@ -80,7 +81,7 @@ pub view Diagram(plan: Plan, reports: [PanelReport]) {
   </section>
 }
 
-view PanelRow(report: PanelReport, tallest: Int, settings: Settings) {
+view PanelRow(report: PanelReport, cause: BatteryCause?, tallest: Int, settings: Settings) {
   output = report.output
 
   <li>
@@ -94,7 +95,9 @@ view PanelRow(report: PanelReport, tallest: Int, settings: Settings) {
         <strong>"#{report.number} gives {words.watts(output.power())}"</strong>
         " ({words.volts(output.voltage)} × {words.amps(output.milliamps)})"
       </span>
-      <span class="why muted">{reason(report, viewing.wiring)}</span>
+      <span class="why muted">
+        {reason(report, viewing.wiring, cause, settings.least_voltage())}
+      </span>
       if viewing.wiring == :separate {
         <Unused intake={output.power()} settings={settings} whose="Its"/>
       }
@@ -137,7 +140,30 @@ table principle(wiring: Wiring) -> Str {
   :separate => "With a controller of its own, each panel finds its own best current."
 }
 
-fn reason(report: PanelReport, wiring: Wiring) -> Text {
+fn reason(report: PanelReport, wiring: Wiring, cause: BatteryCause?, least: Int) -> Text {
+  on_the_roof = reason_on_the_roof(report, wiring)
+  needed = words.volts(least)
+  match cause {
+    none => on_the_roof
+    some(:out_of_reach) => if wiring == :series {
+      "The whole string can't reach the {needed} that the battery needs."
+    } else {
+      "It can't reach the {needed} that the battery needs."
+    }
+    some(:kept_chains(count, are_dark)) => {
+      chains =
+        "{if are_dark { "dark" } else { "weaker" }} {if count == 1 { "chain" } else { "chains" }}"
+      "{on_the_roof} Skipping the {chains} would leave less than the battery's {needed}."
+    }
+    some(:better_at(voltage)) => {
+      lower = words.volts_against(voltage, least)
+      "{on_the_roof} It would give more at {lower}, but that's less than the battery's {needed}."
+    }
+  }
+}
+
+// What the panel's own shade, and the other panels, do to it.
+fn reason_on_the_roof(report: PanelReport, wiring: Wiring) -> Text {
   states = report.chains.map(chain => chain.state)
   current = words.amps(report.output.milliamps)
   skipped = states.count(state => state == :bypassed)

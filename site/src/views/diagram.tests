@@ -177,7 +177,7 @@ test "a panel's sentence names its dark cell, and blames another only if it shou
   for wiring in Wiring.all {
     reports = explain.panel_reports(plan, wiring, :noon)
     for report in reports {
-      (said, output) = (reason(report, wiring), report.output)
+      (said, output) = (reason(report, wiring, none, 0), report.output)
       is_at_a_dark_cells_limit = output.milliamps < report.sunlit_milliamps
         and output.chains.any(chain => chain.limit == output.milliamps)
       expect said.contains("Its darkest working cell") == is_at_a_dark_cells_limit
