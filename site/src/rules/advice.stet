@@ -80,6 +80,20 @@ fn better(plan: Plan, so_far: Wiring?, next: Wiring) -> Wiring? {
   if plan.watt_hours(next) > plan.watt_hours(leader) { next } else { leader }
 }
 
+// The day's energy from ordinary separate controllers, if it's less than from those that can step
+// the voltage up.
+pub fn without_stepping_up(plan: Plan) -> Int? {
+  claim match result {
+    some(energy) => energy == plan.ordinary_watt_hours() < plan.watt_hours(:separate)
+    none =>
+      plan.settings.battery is none or plan.ordinary_watt_hours() == plan.watt_hours(:separate)
+  }
+
+  if plan.settings.battery is none { return none }
+  ordinary = plan.ordinary_watt_hours()
+  if ordinary < plan.watt_hours(:separate) { ordinary } else { none }
+}
+
 // How much of the fridge's daily use a wiring covers.
 pub fn percent_covered(plan: Plan, wiring: Wiring) -> Int {
   spec need = plan.settings.fridge_watt_hours

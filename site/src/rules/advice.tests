@@ -1,5 +1,6 @@
 import ../samples { random_plan }
 import ./panel { Panel, Rating }
+import ./planning { Settings }
 import ./roof { Square }
 import ./shading { Time }
 
@@ -63,6 +64,16 @@ test "a wiring that can't reach the least voltage doesn't even win a tie at 0 Wh
   expect plan.watt_hours(:separate) == 0 and best(plan) == :series
   plan.settings.battery = :twelve
   expect best(plan) == :separate and enough_on_one_controller(plan) is none
+}
+
+test "stepping up matters only if it gains a whole watt-hour" {
+  var plan = Plan { settings: Settings { battery: :twelve, sun_hours: 1 } }
+  rating = Rating { volts: 4, amps: 0.1, open_volts: 5, short_amps: 0.2 }
+  expect plan.layout.add(Panel(:standard, 0, 0))
+    and plan.layout.add(Panel { ..Panel(:standard, 0, 5), rating })
+  expect plan.watt_hours(:separate) == 180 and without_stepping_up(plan) is none
+  plan.settings.sun_hours = 2
+  expect plan.watt_hours(:separate) == 361 and without_stepping_up(plan) == 360
 }
 
 // The sum of a boat's nine powers, its day for each wiring, and the two recommendations.

@@ -138,7 +138,9 @@ pub fn Plan.chains(self, time: Time) -> List<List<Chain>> {
 pub fn Plan.is_too_low(self, wiring: Wiring) -> Bool {
   claim if result { @settings.battery is not none and wiring != :separate }
   claim every time: Time {
-    result == (not @layout.panels.is_empty() and not wiring.reaches(@chains(time), @settings.least_voltage()))
+    result
+      == (not @layout.panels.is_empty()
+        and not wiring.reaches(@chains(time), @settings.least_voltage()))
   }
 
   battery = @settings.battery else return false
@@ -181,8 +183,25 @@ pub fn Plan.watt_hours(self, wiring: Wiring) -> Int {
   spec exact = Time.all.sum(time => @power(wiring, time)) * @settings.sun_hours.units
   claim result >= 0 and -100 * watt < result * 200 * watt - exact <= 100 * watt
 
-  power = @power(wiring, :morning) + @power(wiring, :noon) + @power(wiring, :afternoon)
-  to_watts(power * @settings.sun_hours.units / (2 * 100))
+  @day_of(@power(wiring, :morning) + @power(wiring, :noon) + @power(wiring, :afternoon))
+}
+
+// The watt-hours from the three times' powers, once they're added up.
+fn Plan.day_of(self, power: Int) -> Int { to_watts(power * @settings.sun_hours.units / (2 * 100)) }
+
+// What separate controllers would pass on if they couldn't step the voltage up. Each one then has a
+// string of one panel.
+fn Plan.ordinary_power(self, time: Time) -> Int {
+  least = @settings.least_voltage()
+  @chains(time).sum(chains => @settings.passed_on(Wiring.series.power([chains], least)))
+}
+
+pub fn Plan.ordinary_watt_hours(self) -> Int {
+  spec exact = Time.all.sum(time => @ordinary_power(time)) * @settings.sun_hours.units
+  claim result >= 0 and -100 * watt < result * 200 * watt - exact <= 100 * watt
+  claim result <= @watt_hours(:separate)
+
+  @day_of(@ordinary_power(:morning) + @ordinary_power(:noon) + @ordinary_power(:afternoon))
 }
 
 pub proof fn no_day_beats_separate(plan: Plan, wiring: Wiring) {

@@ -14,7 +14,10 @@ pub view Verdict(plan: Plan) {
       <p class="reason">"Add one, and the three wirings are compared here."</p>
     } else if advice.best(plan) is some(best) {
       <h2>{best.label}</h2>
-      <p class="reason">"{coverage(plan, best)} {alternative(plan, best)}"</p>
+      <p class="reason">
+        "{coverage(plan, best)} {alternative(plan, best)}"
+        if stepping_up(plan, best) is some(note) { " {note}" }
+      </p>
     } else {
       <h2>"None is safe"</h2>
       <p class="reason">"A single panel is already over the controller's limits."</p>
@@ -35,6 +38,12 @@ fn alternative(plan: Plan, best: Wiring) -> Text {
   if best != :separate { return "More controllers would add nothing." }
   enough = advice.enough_on_one_controller(plan) else return ""
   "One controller would do too, {words.how(enough)}."
+}
+
+fn stepping_up(plan: Plan, wiring: Wiring) -> Text? {
+  if wiring != :separate { return none }
+  ordinary = words.energy(try advice.without_stepping_up(plan))
+  "Separate controllers must be able to step the voltage up. Ordinary ones would give {ordinary}."
 }
 
 pub view Comparison(plan: Plan) {
@@ -85,6 +94,7 @@ view Choice(plan: Plan, wiring: Wiring, is_best: Bool, scale: Int) {
       }
       <span class="covered" class.danger={covered < 100}>"{covered}% of the fridge's use"</span>
     </span>
+    if stepping_up(plan, wiring) is some(note) { <span class="step-up muted">{note}</span> }
   </button>
 }
 
