@@ -3,6 +3,7 @@
 import random
 import test_tabs { BrowserTab, css }
 import ./helpers { open_plan }
+import ./rules/battery { Battery }
 import ./rules/explain { PanelReport, State }
 import ./rules/panel { Hundredths, Model, Panel, Rating }
 import ./rules/planning { Plan, Settings, Tenths }
@@ -42,6 +43,15 @@ pub fn random_plan(seed: u32) -> Plan {
     }
   }
 
+  plan
+}
+
+// The same boat with one of the batteries, and a charge current from 1 to 40 A.
+pub fn random_plan_with_battery(seed: u32) -> Plan {
+  var plan = random_plan(seed)
+  var dice = random.new(seed)
+  plan.settings.battery = Battery.all[seed % 3]
+  plan.settings.charge_amps = Tenths.units(10 + dice.below(391))
   plan
 }
 

@@ -1,4 +1,4 @@
-import ../samples { random_plan }
+import ../samples { random_plan, random_plan_with_battery }
 import ./panel { Model, Rating }
 
 fn states(plan: Plan, wiring: Wiring) -> List<State> {
@@ -41,14 +41,15 @@ test "like panels don't hold each other back when each has lost a different chai
 }
 
 test "more shade never gives more power, and the loss is from 0 to 100%" (seed: u32, x: u8) {
-  plan = random_plan(seed)
-  var darker = copy plan
-  darker.paint(:noon, roof.line(roof.middle, Square { x: x % 28, y: 0 }), :deep)
-  for wiring in Wiring.all {
-    expect darker.power(wiring, :noon)
-      <= plan.power(wiring, :noon)
-      <= plan.unshaded().power(wiring, :noon)
-    expect 0 <= percent_lost(plan, wiring, :noon) <= percent_lost(darker, wiring, :noon) <= 100
+  for plan in [random_plan(seed), random_plan_with_battery(seed)] {
+    var darker = copy plan
+    darker.paint(:noon, roof.line(roof.middle, Square { x: x % 28, y: 0 }), :deep)
+    for wiring in Wiring.all {
+      expect darker.power(wiring, :noon)
+        <= plan.power(wiring, :noon)
+        <= plan.unshaded().power(wiring, :noon)
+      expect 0 <= percent_lost(plan, wiring, :noon) <= percent_lost(darker, wiring, :noon) <= 100
+    }
   }
 }
 

@@ -3,7 +3,7 @@ import ../helpers { add_panel, drag, numbers, open_plan, point, text_of }
 import ../rules/panel { Panel, Rating }
 import ../rules/roof { Square }
 import ../rules/wiring { Output }
-import ../samples { Sample, random_plan, sample_count }
+import ../samples { Sample, random_plan, random_plan_with_battery, sample_count }
 
 with test_tabs
 
@@ -172,18 +172,52 @@ fn is_flat_out(output: Output) -> Bool {
     and working.sum(chain => chain.voltage) == output.voltage
 }
 
+// The sentence for each panel at noon.
+fn reasons(plan: Plan, wiring: Wiring) -> List<Text> {
+  reports = explain.panel_reports(plan, wiring, :noon)
+  causes = explain.battery_causes(plan, wiring, :noon)
+  List.filled_by(
+    reports.size,
+    i => reason(reports[i], wiring, causes[i], plan.settings.least_voltage()),
+  )
+}
+
 test "a panel's sentence names its dark cell, and blames another only if it should" (seed: u32) {
-  plan = random_plan(seed)
+  for plan in [random_plan(seed), random_plan_with_battery(seed)] {
+    for wiring in Wiring.all {
+      reports = explain.panel_reports(plan, wiring, :noon)
+      for i, said in reasons(plan, wiring) {
+        (report, output) = (reports[i], reports[i].output)
+        is_at_a_dark_cells_limit = output.milliamps < report.sunlit_milliamps
+          and output.chains.any(chain => chain.limit == output.milliamps)
+        expect said.contains("Its darkest working cell") == is_at_a_dark_cells_limit
+        if said.contains("It could give more, but another panel sets") {
+          expect output.power() < Wiring.separate.power([output.chains], 0)
+          expect reports.any(other => other.number != report.number and is_flat_out(other.output))
+        }
+
+        if said.contains("the others work at") {
+          expect reports.any(other => other.output.power() > 0)
+        }
+      }
+    }
+  }
+}
+
+test "a panel's sentence names the battery just when that costs it power" (seed: u32) {
+  (plan, without) = (random_plan_with_battery(seed), random_plan(seed))
   for wiring in Wiring.all {
-    reports = explain.panel_reports(plan, wiring, :noon)
-    for report in reports {
-      (said, output) = (reason(report, wiring, none, 0), report.output)
-      is_at_a_dark_cells_limit = output.milliamps < report.sunlit_milliamps
-        and output.chains.any(chain => chain.limit == output.milliamps)
-      expect said.contains("Its darkest working cell") == is_at_a_dark_cells_limit
-      if said.contains("It could give more, but another panel sets") {
-        expect output.power() < Wiring.separate.power([output.chains], 0)
-        expect reports.any(other => other.number != report.number and is_flat_out(other.output))
+    expect not reasons(without, wiring).any(said => said.contains("battery"))
+    (outputs, free) = (plan.outputs(wiring, :noon), without.outputs(wiring, :noon))
+    for i, said in reasons(plan, wiring) {
+      labels = plan.layout.panels.map(panel => panel.rating.volts.units)
+      reach = if wiring == :series { labels.sum() } else { labels[i] }
+      is_short = wiring != :separate and reach < [1500, 3000, 6000][seed % 3]
+      expect said.ends_with("that the battery needs.") == is_short
+      expect said.contains("battery") == (is_short or outputs[i].power() < free[i].power())
+      if said.contains("less than the battery's") {
+        strongest = wiring.draws(plan.chains(:noon))[0]
+        expect strongest.voltage < plan.settings.least_voltage()
       }
     }
   }
