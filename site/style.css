@@ -40,8 +40,12 @@ aside { display: grid; gap: .7rem; align-self: start }
   aside { grid-area: 2 / 2 / span 4 }
 }
 
-/* The comparison stays in sight, where the window is tall enough for all of it. */
-@media (width >= 64rem) and (height >= 42rem) {
+/* The comparison stays in sight, where the window is tall enough for all of it. A battery makes it taller. */
+@media (width >= 64rem) and (height >= 44rem) {
+  aside:not(:has(.amp-hours)) { position: sticky; top: 1rem }
+}
+
+@media (width >= 64rem) and (height >= 53rem) {
   aside { position: sticky; top: 1rem }
 }
 

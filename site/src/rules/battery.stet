@@ -3,9 +3,9 @@ import json { Json }
 
 // A controller can't charge it from less than `least_volts`, unless it can step the voltage up.
 pub table Battery | volts: Int | least_volts: Int {
-  twelve          | 12 | 15
-  twenty_four     | 24 | 30
-  forty_eight     | 48 | 60
+  twelve          | 12         | 15
+  twenty_four     | 24         | 30
+  forty_eight     | 48         | 60
 }
 
 pub Battery is Json

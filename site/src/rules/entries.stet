@@ -5,12 +5,12 @@ import ./planning { Entry, Limit, Settings, SunHours, Tenths, WattHours }
 
 const limit_rule = "A limit is from 0.1 to 9999, with at most one decimal."
 
-pub table Quantity | label: Str               | unit: Str | decimals: Int | rule: Str {
-  fridge           | "Fridge uses"            | "Wh/day"  | 0             | "The fridge's use is a whole number from 1 to 99999."
-  sun              | "Full sun"               | "h/day"   | 2             | "Full sun is from 0.1 to 12 hours, with at most two decimals."
-  max_volts        | "Controller max voltage" | "V"       | 1             | limit_rule
-  max_amps         | "Controller max current" | "A"       | 1             | limit_rule
-  charge_amps      | "Charge current"         | "A"       | 1             | "The charge current is from 0.1 to 9999, with at most one decimal."
+pub table Quantity | label: Str                     | unit: Str | decimals: Int | rule: Str {
+  fridge           | "Fridge uses"                  | "Wh/day"  | 0             | "The fridge's use is a whole number from 1 to 99999."
+  sun              | "Full sun"                     | "h/day"   | 2             | "Full sun is from 0.1 to 12 hours, with at most two decimals."
+  max_volts        | "Controller max input voltage" | "V"       | 1             | limit_rule
+  max_amps         | "Controller max input current" | "A"       | 1             | limit_rule
+  charge_amps      | "Charge current"               | "A"       | 1             | "The charge current is from 0.1 to 9999, with at most one decimal."
 }
 
 pub fn Quantity.entry_in(self, settings: Settings) -> Entry {

@@ -5,7 +5,7 @@ import ../helpers { drag, enter, hold, panel_watts, text_of }
 with test_tabs
 
 const fridge = "Fridge uses Wh/day"
-const max_amps = "Controller max current A"
+const max_amps = "Controller max input current A"
 
 // Another tab lowers the limit, and the news hasn't reached this one.
 fn lower_the_limit_unheard(tab: BrowserTab) {
@@ -57,7 +57,7 @@ test "a plan that was saved with no battery, and either form of sun, opens as it
   tab.store(:local, "plan", roof + `"settings":` + settings + "}")
   for _ in 0..2 {
     tab.reload()
-    expect [fridge, "Full sun h/day", "Controller max voltage V", max_amps].map(
+    expect [fridge, "Full sun h/day", "Controller max input voltage V", max_amps].map(
       field => tab.value(field)
     ) == ["900", "4.50", "75.0", "15.0"]
     expect tab.texts(css(".energy")) == ["1,823 Wh", "2,147 Wh", "2,228 Wh"]

@@ -7,6 +7,7 @@ ol { flex: 99 1 28rem; margin: 0; padding: 0 }
 li { display: flex; align-items: center; min-height: 5.75rem; margin: 0 }
 li p { flex: 1; margin: 0 0 0 1rem }
 .why, .unused { display: block }
+.unused b { white-space: nowrap }
 
 .wires { position: relative; flex: none; align-self: stretch; width: clamp(1.6rem, 6vw, 4rem) }
 .wires svg { position: absolute; width: 100%; height: 100% }

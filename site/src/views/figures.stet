@@ -92,7 +92,22 @@ pub view Assumptions() {
       </li>
       <li>
         "Each chain has a bypass diode. A larger current goes round the chain, which then gives "
-        "nothing. A controller always finds the current that gives the most power."
+        "nothing. A controller finds the current that gives the most power."
+      </li>
+      <li>
+        "Once a battery is set, a shared controller needs at least 15, 30 or 60 V to charge one of "
+        "12, 24 or 48 V. It takes the most power that it can without going lower, even if that "
+        "keeps a dark chain working. Panels that can't reach that voltage give nothing."
+      </li>
+      <li>
+        "Separate controllers are taken to be the kind that can step the voltage up, so they have "
+        "no least voltage. Their card says when ordinary ones would give less."
+      </li>
+      <li>
+        "The two limits are on a controller's input, from the panels, and a wiring that's over one "
+        "is never recommended. The charge current is on its output, and only trims the power: each "
+        "controller passes on at most that current times the battery's voltage. Every total is "
+        "what reaches the battery."
       </li>
       <li>
         "The morning and afternoon sun is half as strong as noon's. So noon brings half of an "
@@ -101,8 +116,9 @@ pub view Assumptions() {
       </li>
       <li>"If you know the fridge's use in amp-hours, multiply that by the battery's voltage."</li>
       <li>
-        "Nothing is lost to heat, diodes, cables or the battery, and a controller can use any "
-        "voltage, however low. A real boat gets less, so check with the makers before you rewire."
+        "Nothing is lost to heat, diodes, cables or the battery, which is never full. Until a "
+        "battery is set, a controller can use any voltage, however low, and pass on any power. A "
+        "real boat gets less, so check with the makers before you rewire."
       </li>
     </ul>
   </details>

@@ -34,7 +34,7 @@ test "series suits the boom, and parallel suits the awning" {
 
 test "an example keeps the skipper's limits, and can be undone" {
   tab = open_tab("/")
-  enter(tab, "Controller max voltage V", "75")
+  enter(tab, "Controller max input voltage V", "75")
   open_example(tab, "Odd panels")
   expect panel_watts(tab) == [160, 160, 160]
   expect text_of(tab, ".choice .badge") == "Over the limit: 86.4 V | Best"
@@ -57,12 +57,12 @@ test "each example opens at noon, with its own boat, wiring and lesson" {
 
 test "a lesson says to compare the wirings, and doesn't pick one that's over a limit" {
   tab = open_tab("/")
-  enter(tab, "Controller max voltage V", "75")
+  enter(tab, "Controller max input voltage V", "75")
   open_example(tab, "Under the boom")
   expect tab.is_visible(
     "Each shaded panel needs its dark chain to keep up the voltage. Compare the wirings."
   )
-  enter(tab, "Controller max current A", "30")
+  enter(tab, "Controller max input current A", "30")
   open_example(tab, "A thin awning")
   expect tab.is_visible("Two dim panels hold back the two in full sun. Compare the wirings.")
 }

@@ -10,6 +10,7 @@ const most_shown = 5
 // If it's the only one, there was no choice to show.
 pub view Options(draws: [Draw], least: Int) {
   strongest = draws.first() else return
+
   if draws.size == 1 and strongest.can_charge(least) { return }
 
   <div class="options">

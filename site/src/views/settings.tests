@@ -10,8 +10,8 @@ with test_tabs
 
 const fridge = "Fridge uses Wh/day"
 const sun_hours = "Full sun h/day"
-const max_volts = "Controller max voltage V"
-const max_amps = "Controller max current A"
+const max_volts = "Controller max input voltage V"
+const max_amps = "Controller max input current A"
 const charge_amps = "Charge current A"
 
 test "a hungrier fridge or a duller day leaves a shortfall" {

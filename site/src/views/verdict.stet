@@ -78,7 +78,9 @@ view Choice(plan: Plan, wiring: Wiring, is_best: Bool, scale: Int) {
       <strong>{wiring.label}</strong>
       if is_best { <span class="badge success">"Best"</span> }
       if plan.is_too_low(wiring) {
-        <span class="badge warning">"Can't reach {words.volts(plan.settings.least_voltage())}"</span>
+        <span class="badge warning">
+          "Can't reach {words.volts(plan.settings.least_voltage())}"
+        </span>
       }
       if not is_allowed { <span class="badge danger">{excess(plan, wiring)}</span> }
     </span>

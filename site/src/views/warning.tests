@@ -6,8 +6,8 @@ import ../samples { Sample, sample_count }
 
 with test_tabs
 
-const max_volts = "Controller max voltage V"
-const max_amps = "Controller max current A"
+const max_volts = "Controller max input voltage V"
+const max_amps = "Controller max input current A"
 
 // The warning is both under the boat and in the diagram.
 fn expect_warning(tab: BrowserTab, why: Str) {
