@@ -1,4 +1,5 @@
-.frame { fill: #9bb0d6; stroke: #66788c; stroke-width: .2; paint-order: stroke }
+.frame { fill: #9bb0d6; stroke: #14232e; stroke-width: .14 }
+.rim { fill: none; stroke: #f1f4f7; stroke-width: .14 }
 .cells { fill: var(--cell); stroke: var(--cell); stroke-width: .2; stroke-linejoin: round }
 
 /* A chain that gives nothing goes gray, which shows how far one dark cell reaches. */

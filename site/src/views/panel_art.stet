@@ -23,10 +23,26 @@ pub view PanelArt(report: PanelReport, shadows: Shadows) {
       />
     }
     <ShadeOver squares={area.squares()} shadows={shadows}/>
+    <Rim area={area}/>
     for i, chain in report.chains key i {
       <Current cells={report.panel.chain_cells(i)} chain={chain}/>
     }
   </g>
+}
+
+// It lies over the shade and inside the panel's own edge, so two panels that touch each show
+// theirs.
+view Rim(area: Area) {
+  inset = 0.12
+
+  <rect
+    class="rim"
+    x={F64(area.left) + inset}
+    y={F64(area.top) + inset}
+    width={F64(area.right - area.left) - 2.0 * inset}
+    height={F64(area.bottom - area.top) - 2.0 * inset}
+    rx=".08"
+  />
 }
 
 pub view ShadeOver(squares: [Square], shadows: Shadows) {

@@ -1,5 +1,5 @@
 import test_tabs { BrowserTab, css }
-import ../helpers { box_of, numbers, open_plan, text_of }
+import ../helpers { box_of, numbers, open_plan, rounded, text_of }
 import ../rules/panel { Model }
 import ../rules/planning { Plan }
 import ../samples { Sample, sample_count }
@@ -48,6 +48,12 @@ test "every panel, chain and shadow is drawn where it is, and in its own state" 
     Area { left, top, right, bottom } = report.panel.area()
     art = ".roof > .panel:nth-of-type({report.number + 1})"
     expect box_of(tab, "{art} .frame") == [left, top, right - left, bottom - top].map(n => F64(n))
+    expect box_of(tab, "{art} .shade ~ .rim") == rounded([
+      F64(left) + 0.12,
+      F64(top) + 0.12,
+      F64(right - left) - 0.24,
+      F64(bottom - top) - 0.24,
+    ])
     expect_shade(tab, art, report.panel.area(), shadows)
     expect tab.count(css("{art} .chain")) == report.panel.model.chain_count
     for index in 0..report.chains.size { expect_chain(tab, art, report, index) }
