@@ -18,9 +18,9 @@ test "at noon, one rope knocks out two whole panels" {
 test "each time of day shows its own shade" {
   tab = open_tab("/")
   expect tab.count(css(".frame")) == 4
-  expect tab.attribute(css(".bare .shade-medium"), "d")?.starts_with("M11 0h1") == true
+  expect tab.attribute(css(".bare .shade-medium"), "d")?.starts_with("M11.5 0.5L") == true
   tab.click("Morning")
-  expect tab.attribute(css(".bare .shade-medium"), "d")?.starts_with("M25 0h1") == true
+  expect tab.attribute(css(".bare .shade-medium"), "d")?.starts_with("M25.5 0.5L") == true
   expect panel_watts(tab) == [90, 0, 45, 45]
   tab.click("Afternoon")
   expect panel_watts(tab) == [90, 90, 45, 45]

@@ -26,9 +26,6 @@
   user-select: none;
 }
 
-/* Shade that misses the panels costs nothing, so it's drawn softly. */
-.bare { opacity: .6 }
-
 .selection { fill: none; stroke: #f76707; stroke-width: .25 }
 .tool-panels { cursor: default }
 .tool-panels :global(.panel) { cursor: grab }

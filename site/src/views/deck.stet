@@ -7,17 +7,15 @@ import ../state/editing
 import ../state/viewing
 import ./boat { Boat }
 import ./keys
-import ./panel_art { PanelArt, PanelTag, ShadeOver }
+import ./panel_art { PanelArt, PanelTag }
+import ./stripes { Stripes }
 
 pub view Deck(reports: [PanelReport], shadows: Shadows) {
   <div class="sea sea-{viewing.time.name}">
     <div class="scene">
       <Boat/>
       <Surface>
-        <filter id="soft" filterUnits="userSpaceOnUse"><feGaussianBlur stdDeviation=".36"/></filter>
-        <g class="bare" filter="url(#soft)">
-          <ShadeOver squares={roof.whole.squares()} shadows={shadows}/>
-        </g>
+        <Stripes shadows={shadows}/>
         for report in reports { <PanelArt report={report} shadows={shadows}/> }
         if editing.selected_index is some(index) and reports.get(index) is some(chosen) {
           <Outline class="selection" area={chosen.panel.area()}/>

@@ -45,7 +45,7 @@ view Rim(area: Area) {
   />
 }
 
-pub view ShadeOver(squares: [Square], shadows: Shadows) {
+view ShadeOver(squares: [Square], shadows: Shadows) {
   for shade in [Shade.light, :medium, :deep] {
     <path
       class="shade shade-{shade.name}"

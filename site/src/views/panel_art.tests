@@ -18,6 +18,25 @@ fn expect_shade(tab: BrowserTab, within: Str, area: Area, shadows: Shadows) {
   }
 }
 
+// Each line's ends lie in two shaded squares that touch, or twice in one, and every such pair has a
+// line in the lighter of its shades.
+fn expect_stripes(tab: BrowserTab, within: Str, shadows: Shadows) {
+  shaded = roof.whole.squares().filter(square => shadows.at(square) != :clear)
+  for shade in [Shade.light, :medium, :deep] {
+    var ends = List<F64>()
+    for i, from in shaded {
+      for to in shaded[i..] {
+        lighter = Shade.all[min(Int(shadows.at(from)), Int(shadows.at(to)))]
+        if from.around(1).has(to) and lighter == shade {
+          ends.extend([from.x, from.y, to.x, to.y].map(n => F64(n)))
+        }
+      }
+    }
+
+    expect numbers(tab, "{within} .shade-{shade.name}", "d").map(it => it.floor()) == ends
+  }
+}
+
 fn expect_chain(tab: BrowserTab, art: Str, report: PanelReport, index: Size) {
   (panel, mark, cells) = (report.panel, report.chains[index], report.panel.chain_cells(index))
   expect numbers(tab, "{art} > .cells.{mark.state.name}:nth-of-type({index + 1})", "d")
@@ -41,7 +60,7 @@ test "every panel, chain and shadow is drawn where it is, and in its own state" 
   set_time_limit(120s)
   sample = Sample(each(0..sample_count))
   (tab, shadows) = (sample.open(), sample.plan.shadows_at(sample.time))
-  expect_shade(tab, ".sea-{sample.time.name} .bare", roof.whole, shadows)
+  expect_stripes(tab, ".sea-{sample.time.name} .bare", shadows)
   expect tab.count(css(".panel")) == sample.plan.layout.panels.size
 
   for report in sample.reports() {
