@@ -1,6 +1,6 @@
 // Which wiring to recommend.
 import ./controller { fits_alone, is_within_limits, overloads }
-import ./planning { Plan }
+import ./planning { Plan, no_day_beats_separate }
 import ./wiring { Wiring }
 
 pub fn is_allowed(plan: Plan, wiring: Wiring) -> Bool {
@@ -51,6 +51,8 @@ pub fn best(plan: Plan) -> Wiring? {
   claim if result is some(chosen) { plan.watt_hours(chosen) == plan.watt_hours(:separate) }
 
   if plan.layout.panels.is_empty() { return none }
+  proof no_day_beats_separate(plan, :series)
+  proof no_day_beats_separate(plan, :parallel)
   better(plan, best_on_one_controller(plan), :separate)
 }
 

@@ -166,16 +166,22 @@ pub fn battery_causes(plan: Plan, wiring: Wiring, time: Time) -> List<BatteryCau
   spec least = plan.settings.least_voltage()
   spec panels = plan.chains(time)
   claim result.size == panels.size
-  claim every i, cause in result {
-    is_out_of_reach = match wiring {
-      :series => not wiring.reaches(panels, least)
-      else => not wiring.reaches([panels[i]], least)
-    }
+  claim if plan.settings.battery is none {
+    every cause in result { cause is none }
+  }
 
-    (now, free) = (plan.outputs(wiring, time)[i], wiring.run(panels, 0)[i])
-    gives_less = now.voltage * now.milliamps < free.voltage * free.milliamps
-    (cause == :out_of_reach) == is_out_of_reach
-      and (cause is not none) == (is_out_of_reach or gives_less)
+  claim if plan.settings.battery is not none {
+    every i, cause in result {
+      is_out_of_reach = match wiring {
+        :series => not wiring.reaches(panels, least)
+        else => not wiring.reaches([panels[i]], least)
+      }
+
+      (now, free) = (plan.outputs(wiring, time)[i], wiring.run(panels, 0)[i])
+      gives_less = now.voltage * now.milliamps < free.voltage * free.milliamps
+      (cause == :out_of_reach) == is_out_of_reach
+        and (cause is not none) == (is_out_of_reach or gives_less)
+    }
   }
 
   if plan.settings.battery is none { return List.filled(plan.layout.panels.size, none) }

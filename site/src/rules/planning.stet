@@ -5,8 +5,10 @@ import ./layout { Layout }
 import ./panel { Hundredths }
 import ./roof { Square }
 import ./shading { Shade, Shadows, Time }
-import ./wiring { Output, Wiring, are_lit }
-import ./chain { Chain, volt, watt }
+import ./wiring { Output, Wiring, are_lit, lit_panels_give_power, series_voltage }
+import ./chain { Chain, carried_voltage, most_power, volt, watt }
+
+part proofs/planning
 
 pub type Tenths = Decimal(1)
 pub type SunHours = Hundredths where 0.1 <= it <= 12, "Enter from 0.1 to 12 hours."
@@ -77,15 +79,22 @@ pub fn Settings.least_voltage(self) -> Int {
   battery.least_volts * volt
 }
 
+// The rule: with a battery, a controller passes on at most its charge current times the battery's
+// voltage. The current is in tenths.
+pub spec fn Settings.trimmed(self, power: Int) -> Int {
+  match @battery {
+    none => power
+    some(battery) => min(power, @charge_amps.units * battery.volts * watt / 10)
+  }
+}
+
 // How much one controller passes on, of the power that it takes from its panels.
 pub fn Settings.passed_on(self, power: Int) -> Int {
-  claim match @battery {
-    none => result == power
-    some(battery) => 10 * result == min(10 * power, @charge_amps.units * battery.volts * watt)
-  }
+  claim result == @trimmed(power)
 
   battery = @battery else return power
-  min(power, @charge_amps.units * battery.volts * (watt / 10))
+  milliamps = @charge_amps.units * 100
+  min(power, battery.volts * volt * milliamps)
 }
 
 pub data Plan {
@@ -146,6 +155,10 @@ pub fn Plan.is_too_low(self, wiring: Wiring) -> Bool {
   battery = @settings.battery else return false
   if @layout.panels.is_empty() { return false }
   needed = battery.least_volts * 100
+  prove every time: Time { @labels_give_the_voltages(time) } by {
+    voltages_are_the_labels(self, time)
+  }
+
   match wiring {
     :series => @layout.panels.sum(panel => panel.rating.volts.units) < needed
     :parallel => @layout.panels.all(panel => panel.rating.volts.units < needed)
@@ -157,22 +170,50 @@ pub fn Plan.outputs(self, wiring: Wiring, time: Time) -> List<Output> {
   wiring.run(@chains(time), @settings.least_voltage())
 }
 
-// The power that each controller takes from its panels.
-pub fn Plan.intakes(self, wiring: Wiring, time: Time) -> List<Int> {
+// The power that reaches the battery.
+pub fn Plan.power(self, wiring: Wiring, time: Time) -> Int {
+  spec outputs = @outputs(wiring, time)
+  spec drawn = outputs.sum(output => output.voltage * output.milliamps)
+  claim 0 <= result <= drawn
+  claim (result == 0) == (@layout.panels.is_empty() or @is_too_low(wiring))
+  claim if @settings.battery is none { result == drawn }
+  claim result
+    == if wiring == :separate {
+      outputs.sum(output => @settings.trimmed(output.voltage * output.milliamps))
+    } else {
+      @settings.trimmed(drawn)
+    }
+
+  // The harms: more amps into the battery than its controllers can put out, and a charge from too
+  // low a voltage.
+  spec controllers = if wiring == :separate { @layout.panels.size } else { 1 }
+  claim if @settings.battery is some(battery) {
+    10 * result <= controllers * @settings.charge_amps.units * battery.volts * watt
+  }
+
+  claim if result > 0 {
+    match wiring {
+      :series => outputs.sum(output => output.voltage) >= @settings.least_voltage()
+      :parallel => every output in outputs {
+        output.milliamps == 0 or output.voltage >= @settings.least_voltage()
+      }
+      :separate => true
+    }
+  }
+
+  proof each_is_trimmed(@settings, outputs)
+  proof lit_panels_give_power(wiring, @chains(time), @settings.least_voltage())
   if wiring == :separate {
-    @outputs(wiring, time).map(output => output.power())
+    @outputs(wiring, time).sum(output => @settings.passed_on(output.power()))
   } else {
-    [wiring.power(@chains(time), @settings.least_voltage())]
+    @settings.passed_on(wiring.power(@chains(time), @settings.least_voltage()))
   }
 }
 
-// The power that reaches the battery.
-pub fn Plan.power(self, wiring: Wiring, time: Time) -> Int {
-  claim if @settings.battery is none {
-    result == @outputs(wiring, time).sum(output => output.voltage * output.milliamps)
-  }
+pub proof fn no_time_beats_separate(plan: Plan, wiring: Wiring, time: Time) {
+  claim plan.power(wiring, time) <= plan.power(:separate, time)
 
-  @intakes(wiring, time).sum(intake => @settings.passed_on(intake))
+  trimmed_one_by_one(plan, time)
 }
 
 // The sun's strengths at the three times add up to two full suns. So each time counts for half of
@@ -182,6 +223,7 @@ pub fn Plan.watt_hours(self, wiring: Wiring) -> Int {
   // hundredths.
   spec exact = Time.all.sum(time => @power(wiring, time)) * @settings.sun_hours.units
   claim result >= 0 and -100 * watt < result * 200 * watt - exact <= 100 * watt
+  claim if @is_too_low(wiring) { result == 0 }
 
   @day_of(@power(wiring, :morning) + @power(wiring, :noon) + @power(wiring, :afternoon))
 }
@@ -192,6 +234,9 @@ fn Plan.day_of(self, power: Int) -> Int { to_watts(power * @settings.sun_hours.u
 // What separate controllers would pass on if they couldn't step the voltage up. Each one then has a
 // string of one panel.
 fn Plan.ordinary_power(self, time: Time) -> Int {
+  claim 0 <= result <= @power(:separate, time)
+
+  proof trimmed_one_by_one(self, time)
   least = @settings.least_voltage()
   @chains(time).sum(chains => @settings.passed_on(Wiring.series.power([chains], least)))
 }
@@ -206,6 +251,10 @@ pub fn Plan.ordinary_watt_hours(self) -> Int {
 
 pub proof fn no_day_beats_separate(plan: Plan, wiring: Wiring) {
   claim plan.watt_hours(wiring) <= plan.watt_hours(:separate)
+
+  no_time_beats_separate(plan, wiring, :morning)
+  no_time_beats_separate(plan, wiring, :noon)
+  no_time_beats_separate(plan, wiring, :afternoon)
 }
 
 // Rounds a power to watts, or a power times hours to watt-hours.

@@ -87,6 +87,15 @@ pub spec fn Wiring.can_give(self, panels: [List<Chain>], draw: Draw) -> Bool {
   }
 }
 
+// With no chain skipped, there's the least voltage. Even a dark chain makes its share.
+pub spec fn Wiring.reaches(self, panels: [List<Chain>], least: Int) -> Bool {
+  match self {
+    :series => series_voltage(panels, 0) >= least
+    :parallel => any chains in panels { carried_voltage(chains, 0) >= least }
+    :separate => true
+  }
+}
+
 // At no current in series, and at no voltage in parallel, would the panels give more than this
 // without falling below the least voltage. No panel reaches a higher voltage than all of their
 // chains would end to end.
@@ -114,6 +123,7 @@ pub fn Wiring.draws(self, panels: [List<Chain>]) -> List<Draw> {
   }
 
   claim every draw in result { @can_give(panels, draw) }
+  claim every draw in result { @reaches(panels, draw.voltage) }
   claim every chains in panels {
     every chain in chains {
       match self {
@@ -140,6 +150,11 @@ pub fn Wiring.draws(self, panels: [List<Chain>]) -> List<Draw> {
       }
 
       prove @can_give(panels, draw)
+      prove every other in panels {
+        carried_voltage(other, chain.limit) <= carried_voltage(other, 0)
+      }
+
+      prove @reaches(panels, draw.voltage)
       if not found.has(draw) { found.push(draw) }
     }
   }
@@ -152,7 +167,7 @@ pub fn Wiring.draws(self, panels: [List<Chain>]) -> List<Draw> {
 pub fn Wiring.choice(self, panels: [List<Chain>], least: Int) -> Draw? {
   claim result == @draws(panels).first_where(draw => draw.voltage >= least)
   claim if result is some(chosen) {
-    chosen.voltage >= max(0, least) and @can_give(panels, chosen)
+    chosen.voltage >= max(0, least) and @can_give(panels, chosen) and @reaches(panels, least)
   }
 
   claim self == :separate or @never_beats(panels, least, power_of(result))
@@ -261,15 +276,7 @@ pub fn Wiring.power(self, panels: [List<Chain>], least: Int) -> Int {
   }
 
   // What the panels share is a factor of each one's power.
-  spec choice = @choice(panels, least) else Draw { voltage: 0, milliamps: 0 }
-  prove if self == :series { total == choice.voltage * choice.milliamps } by {
-    sum_scaled(outputs, choice.milliamps, it => it.voltage, it => it.voltage * it.milliamps)
-  }
-
-  prove if self == :parallel { total == choice.voltage * choice.milliamps } by {
-    sum_scaled(outputs, choice.voltage, it => it.milliamps, it => it.voltage * it.milliamps)
-  }
-
+  proof add_up_to_the_choice(self, outputs, @choice(panels, least))
   total
 }
 
@@ -307,15 +314,6 @@ pub spec fn are_lit(panels: [List<Chain>]) -> Bool {
   }
 }
 
-// With no chain skipped, there's the least voltage. Even a dark chain makes its share.
-pub spec fn Wiring.reaches(self, panels: [List<Chain>], least: Int) -> Bool {
-  match self {
-    :series => series_voltage(panels, 0) >= least
-    :parallel => any chains in panels { carried_voltage(chains, 0) >= least }
-    :separate => true
-  }
-}
-
 // If the wiring reaches the least voltage, only in parallel can a panel be left with no current, or
 // held below its chains' voltage.
 pub spec fn Wiring.keeps_working(self, output: Output, is_reached: Bool) -> Bool {
@@ -332,19 +330,31 @@ pub proof fn lit_panels_work(wiring: Wiring, panels: [List<Chain>], least: Int, 
   require are_lit(panels) and index < panels.size
   claim wiring.keeps_working(wiring.run(panels, least)[index], wiring.reaches(panels, least))
 
-  first = panels[index][0]
-  prove carried_voltage(panels[index], first.limit) >= first.voltage
+  if wiring != :separate { gives_power_if_it_reaches(wiring, panels, least) }
   if wiring.choice(panels, least) is some(choice) {
-    could_follow_one_panel(
-      wiring,
-      panels,
-      least,
-      choice.voltage * choice.milliamps,
-      index,
-      first.limit,
-    )
     if wiring == :parallel and choice.voltage < weakest_voltage {
       a_low_voltage_is_beaten(panels, least, choice.voltage)
     }
+  }
+
+  first = panels[index][0]
+  prove carried_voltage(panels[index], first.limit) >= first.voltage
+}
+
+pub proof fn lit_panels_give_power(wiring: Wiring, panels: [List<Chain>], least: Int) {
+  require are_lit(panels)
+
+  spec drawn = wiring.run(panels, least).sum(output => output.voltage * output.milliamps)
+  claim (drawn > 0) == (panels.size > 0 and wiring.reaches(panels, least))
+
+  outputs = wiring.run(panels, least)
+  if panels.size > 0 and wiring == :separate {
+    prove 0
+      < power_at(panels[0], 1)
+      <= most_power(panels[0])
+      == outputs[0].voltage * outputs[0].milliamps
+  } else if panels.size > 0 {
+    gives_power_if_it_reaches(wiring, panels, least)
+    add_up_to_the_choice(wiring, outputs, wiring.choice(panels, least))
   }
 }

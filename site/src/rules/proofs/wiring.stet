@@ -131,3 +131,50 @@ proof fn a_low_voltage_is_beaten(panels: [List<Chain>], least: Int, voltage: Int
 
   prove parallel_current(panels, voltage) <= parallel_current(panels, weakest_voltage)
 }
+
+spec fn work_at(wiring: Wiring, outputs: [Output], choice: Draw?) -> Bool {
+  match choice {
+    none => every output in outputs { output.voltage == 0 }
+    some(draw) => if wiring == :series {
+      outputs.sum(output => output.voltage) == draw.voltage
+        and every output in outputs { output.milliamps == draw.milliamps }
+    } else {
+      (draw.voltage == 0 or outputs.sum(output => output.milliamps) == draw.milliamps)
+        and every output in outputs {
+          output.voltage == if output.milliamps == 0 { 0 } else { draw.voltage }
+        }
+    }
+  }
+}
+
+proof fn add_up_to_the_choice(wiring: Wiring, outputs: [Output], choice: Draw?) {
+  require wiring == :separate or work_at(wiring, outputs, choice)
+  claim wiring == :separate or outputs.sum(it => it.voltage * it.milliamps) == power_of(choice)
+
+  if wiring != :separate and choice is some(draw) {
+    if wiring == :series {
+      sum_scaled(outputs, draw.milliamps, it => it.voltage, it => it.voltage * it.milliamps)
+    } else {
+      sum_scaled(outputs, draw.voltage, it => it.milliamps, it => it.voltage * it.milliamps)
+    }
+  }
+}
+
+proof fn gives_power_if_it_reaches(wiring: Wiring, panels: [List<Chain>], least: Int) {
+  require are_lit(panels) and panels.size > 0 and wiring != :separate
+
+  spec power = power_of(wiring.choice(panels, least))
+  claim (power > 0) == wiring.reaches(panels, least)
+
+  // One milliamp is little enough for every chain.
+  prove every chains in panels { carried_voltage(chains, 1) == carried_voltage(chains, 0) > 0 }
+  if wiring == :series {
+    prove series_voltage(panels, 1) == series_voltage(panels, 0) > 0
+  } else {
+    prove every index in 0..panels.size {
+      carried_voltage(panels[index], 0) < least or power > 0
+    } by {
+      could_follow_one_panel(wiring, panels, least, power, index, 1)
+    }
+  }
+}
