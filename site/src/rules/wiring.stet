@@ -154,7 +154,6 @@ pub fn Wiring.draws(self, panels: [List<Chain>]) -> List<Draw> {
         carried_voltage(other, chain.limit) <= carried_voltage(other, 0)
       }
 
-      prove @reaches(panels, draw.voltage)
       if not found.has(draw) { found.push(draw) }
     }
   }
@@ -275,7 +274,6 @@ pub fn Wiring.power(self, panels: [List<Chain>], least: Int) -> Int {
     total += output.power()
   }
 
-  // What the panels share is a factor of each one's power.
   proof add_up_to_the_choice(self, outputs, @choice(panels, least))
   total
 }

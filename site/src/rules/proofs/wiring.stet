@@ -30,6 +30,7 @@ proof fn raise_the_current(panels: [List<Chain>], least: Int, power: Int, millia
   if every chains in panels {
     every chain in chains { chain.limit < milliamps }
   } {
+    // Every chain is skipped, which ends the climb.
     prove every chains in panels { carried_voltage(chains, milliamps) == 0 }
   } else if every chains in panels {
     every chain in chains { chain.limit != milliamps }
@@ -132,6 +133,7 @@ proof fn a_low_voltage_is_beaten(panels: [List<Chain>], least: Int, voltage: Int
   prove parallel_current(panels, voltage) <= parallel_current(panels, weakest_voltage)
 }
 
+// The panels are at the controller's choice, or give nothing if it has none.
 spec fn work_at(wiring: Wiring, outputs: [Output], choice: Draw?) -> Bool {
   match choice {
     none => every output in outputs { output.voltage == 0 }
@@ -147,6 +149,7 @@ spec fn work_at(wiring: Wiring, outputs: [Output], choice: Draw?) -> Bool {
   }
 }
 
+// What the panels share is a factor of each one's power.
 proof fn add_up_to_the_choice(wiring: Wiring, outputs: [Output], choice: Draw?) {
   require wiring == :separate or work_at(wiring, outputs, choice)
   claim wiring == :separate or outputs.sum(it => it.voltage * it.milliamps) == power_of(choice)
