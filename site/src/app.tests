@@ -1,7 +1,7 @@
 import test_tabs { css, open_tab }
 import ./helpers { drag, open_plan, panel_watts, text_of }
 import ./rules/panel { Panel, Rating, Reading }
-import ./rules/planning { Plan, Settings }
+import ./rules/planning { Limit, Plan, Settings }
 import ./rules/roof { Square }
 
 with test_tabs
@@ -59,6 +59,15 @@ test "a full roof of the largest labels adds up, and has no room to turn a panel
   drag(tab, [(1, 1)])
   tab.click("Turn")
   expect tab.is_visible("There's no room to turn this panel.") and tab.is_disabled("Undo")
+}
+
+test "a full roof of the largest labels adds up with the largest and smallest charge currents" {
+  (charge_amps, energy, amp_hours) = each(
+    (Limit(9999), "8,639,136 Wh | 8,639,136 Wh | 120,947,904 Wh", "2,519,748 Ah"),
+    (Limit(0.1), "86 Wh | 86 Wh | 1,210 Wh", "25 Ah"),
+  )
+  tab = open_plan(full_roof(999.99, Settings { sun_hours: 12, battery: :forty_eight, charge_amps }))
+  expect text_of(tab, ".energy") == energy and tab.texts(css(".amp-hours"))[2] == amp_hours
 }
 
 test "the smallest labels in the deepest shade still draw" {
