@@ -76,7 +76,7 @@ pub fn best_current(chains: [Chain]) -> Milli {
   best
 }
 
-proof fn only_limits_are_worth_trying(chains: [Chain], best: Milli, milliamps: Milli) {
+pub proof fn only_limits_are_worth_trying(chains: [Chain], best: Milli, milliamps: Milli) {
   require every chain in chains { power_at(chains, chain.limit) <= power_at(chains, best) }
   claim power_at(chains, milliamps) <= power_at(chains, best)
 
