@@ -16,7 +16,7 @@ It's written in Stet, whose pages are experimental, and has been tried only in C
 3. Enter the fridge's daily use, the hours of full sun and the limits on the controller's input. Choose a **Battery** to count only what reaches it, and then enter the **Charge current**, which is the most that each controller can put out. A number counts as soon as it's typed, and a limit or the charge current may end in its own unit, as in "30 A" or "75v". While a field is blank or can't be used, a message says what it takes and which number is still in use. Leaving the field puts that number back.
 4. Pick a wiring to see it on the boat. **Follow the current** says why each panel gives what it does. A wiring that's over a limit is still drawn working, so that it can be compared, but both places say "Don't wire it this way", and why.
 
-**Examples** has boats to start from, and asks before it replaces your own. Their lessons never pick a wiring, since that could be over your limits. **Keys** shows how to work without a pointer.
+**Examples** has boats to start from, and asks before it replaces your own. Their lessons never pick a wiring, since that could be over your limits, and they take no account of your battery. **Keys** shows how to work without a pointer.
 
 ## The model, and what the brief left open
 
@@ -54,11 +54,14 @@ The proofs cover site/src/rules, from a plan to the figures and marks that are h
 |-|-|-|
 | Every cell belongs to exactly one chain | Each cell of a panel is in just one of its chains, no chain leaves its panel, and no two panels overlap. Each chain reaches the wiring once, under that time's shade, and a panel's chains add up to exactly its label's voltage. | How many cells and chains each model has. |
 | The darkest cell limits its chain | A chain's limit is the least of its cells' currents. Those follow from the label, the sun and the shade by the figures above, rounded down to a milliamp. | That more shade never gives more power. The count of shaded cells, and the percentage lost. |
-| A bypassed chain contributes no power | A panel's voltage is never more than its other chains make. A chain is marked "Bypassed" just when the current is over its limit. It gives nothing just when it's marked that or "Voltage too low", which happens only in parallel. It's marked "Limited by its darkest cell" just when it's shaded and carries all that it can. Except in series, a panel that works below its sunlit current always has such a chain. The ring is on the darkest cell. | The sentence that explains each panel. |
-| No wiring yields more than the panels would separately | That holds at each time and over the day. Separately, each panel gives the most that it could at any current. | |
-| Each wiring gives all that it can | Series gives the most that any shared current would, and parallel the most that any shared voltage would. Neither gives less than its best panel would alone. The panels work at the first draw in "The controller's choice", and add up to it. | Which of two equal draws comes first. |
+| A bypassed chain contributes no power | A panel's voltage is never more than its other chains make. A chain is marked "Bypassed" just when the current is over its limit. It gives nothing just when it's marked that or "Voltage too low", which happens only in parallel, or to every chain of a wiring that can't reach the least voltage. It's marked "Limited by its darkest cell" just when it's shaded and carries all that it can. Except in series, a panel that works below its sunlit current always has such a chain. The ring is on the darkest cell. | The sentence that explains each panel. |
+| No wiring yields more than the panels would separately | That holds at each time and over the day, with any battery and charge current. Separately, each panel gives the most that it could at any current. | |
+| Each wiring gives all that it can | Before any trimming, series gives the most that any shared current would, and parallel the most that any shared voltage would, at or above the least voltage. Neither gives less than one of its panels would alone at such a voltage. The panels work at the first draw that can charge, and add up to it. | Which of two equal draws comes first, and the list in "The controller's choice". |
+| No controller is counted for more than its charge current | With a battery, each total is the sum of what its controllers take, with each cut to the charge current times the battery's voltage. With no battery, nothing is cut. Amp-hours are rounded to the nearest, with a half going up. | That the batteries are of 12, 24 and 48 V. The power that's said to be unused. |
+| A shared controller never charges from below the least voltage | If series or parallel gives anything, it works at a quarter above the battery's voltage or more. A wiring gives nothing just when the roof is bare or its labels can't reach that. Such a wiring is never recommended or suggested. A panel is given a cause to do with the battery just when the rule under "With a battery" says so. | The words of that cause, and of the card and the sentence under the boat. |
+| Stepping up is mentioned when it matters | With a battery, a figure for ordinary controllers is given just when it's less than separate controllers' day. | That the figure is right, and where it's shown. |
 | An arrangement over a limit is never recommended | Neither the best wiring nor the one-controller suggestion has labels that exceed a limit, singly or added up as they're wired. A wiring is allowed just when it's within both limits, with 10% more voltage for cold. The list of what's too high, which its card and its warning are written from, is empty just when it's allowed. | That the limits are those in the fields, with or without a unit. That no lesson picks a wiring, and that the warning is drawn. The peaks that are shown, and which limit is said to be passed. |
-| The recommendation best covers the fridge | One is recommended unless the roof is bare or a single panel is over a limit. No allowed wiring gives more, and ties go as above. One controller is suggested just when series or parallel is allowed and covers the fridge, and it's the better of those that do. A day's energy is rounded to the nearest watt-hour, and after that a shortfall is never rounded up to 100%. | The verdict's words, and the energy that's spare or short. |
+| The recommendation best covers the fridge | One is recommended unless the roof is bare or a single panel is over a limit. No allowed wiring gives more, and ties among those that can charge go as above. One controller is suggested just when series or parallel is allowed and covers the fridge, and it's the better of those that do. A day's energy is rounded to the nearest watt-hour, and after that a shortfall is never rounded up to 100%. | The verdict's words, and the energy that's spare or short. |
 | Painting changes only what's painted | A stroke gives its shade to the roof's squares on its path, and to their neighbors if it's wide. It changes no other square, time of day, panel or setting. A rope's path is the straight line between its ends. | Finding the square under the pointer, and giving a stroke the chosen tool, shade, width and time. |
 | Changing a panel leaves the rest | A panel is accepted just where it's on the roof and clear of the others, and if it fits where it's put, it stays there. Adding, moving, turning, relabeling or removing one leaves the other panels, and dragging one leaves the shade and the settings. | That it otherwise lands in the closest free place, and turns about its middle. |
 
@@ -67,11 +70,13 @@ The proofs cover site/src/rules, from a plan to the figures and marks that are h
 **Only tested:** all that the page draws, and its pointer, keys, fields, selection, undo and saving. So is asking before an example replaces your boat.
 
 - The figures and sentences for the examples are compared with ones worked out by hand.
-- On nine random boats, one for each wiring at each time, every panel, chain, shadow, gauge and wiring's card is read back and compared with what the rules give.
+- With no battery, eight random boats are compared with the figures that they had before the page had batteries.
+- With a battery, random boats' totals and recommendations are compared with a slow model that tries every set of working chains.
+- On nine random boats with no battery, one for each wiring at each time, every panel, chain, shadow, gauge and wiring's card is read back and compared with what the rules give.
 - Shuffled sessions of painting, Undo, Redo and reloading are compared with a plain model after each step. Other tests have a second tab save in the middle of a change.
 - After 201 changes, Undo goes back just 200 steps, and Redo brings them all back.
 
-**Not checked:** colors, icons and most of the layout.
+**Not checked:** colors, icons and most of the layout. How strong a frame looks, and that a rope reads as one stripe, were judged by eye.
 
 ## The code
 
