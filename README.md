@@ -32,11 +32,20 @@ It's written in Stet, whose pages are experimental, and has been tried only in C
 The battery starts as "Not set", also in older plans, and then none of this applies. It and the charge current are saved, can be undone, and stay when an example is chosen.
 
 - **The least voltage** is 15, 30 or 60 V, for a battery of 12, 24 or 48 V. In series and in parallel, the controller takes the most powerful draw at or above it, even if that keeps a dark chain working. "The controller's choice" lists up to five such draws, and then up to five that are "too low to charge".
-- **A wiring that can't reach it** gives nothing, and is never recommended. Even a dark chain makes its voltage, so this goes by the labels, and is the same all day. A bare roof isn't marked.
+- **A wiring that can't reach it** gives nothing, and is never recommended as it stands. Even a dark chain makes its voltage, so this goes by the labels, and is the same all day. A bare roof isn't marked.
 - **Separate controllers step the voltage up,** so they have no least voltage. The day is also worked out for ordinary ones, each with the least voltage and the charge current. If that's less, in whole watt-hours, their card says so, and so does a verdict that recommends them.
 - **Each controller passes on at most** its charge current times 12, 24 or 48 V, at each time of day. That trims the power, and never rules a wiring out or brings a warning. The panels are still drawn at the controller's choice, and "Follow the current" says what's left unused.
 - **Every total is what reaches the battery.** Shade's cost is measured against the unshaded roof with the same battery and charge current. A card's amp-hours are its whole watt-hours divided by 12, 24 or 48, to the nearest whole, with a half going up.
 - **A panel's reason names the battery** if the panel gives less than it would with no battery set, or if it gives nothing and neither it nor its string can reach the least voltage.
+
+## How many more panels
+
+A card that falls short of the fridge says, for example, "Add 2 more panels like #1, in full sun, to cover the fridge." That changes no other figure, and nothing is saved.
+
+- **The new panels** are copies of the highest-numbered one, with its chains and its label. They have no shade, need no room on the roof, and join the others in that card's wiring. Your own panels keep their shade.
+- **The number** is the fewest, from 1 to 3, with which the card's whole watt-hours would be at least the fridge's use. The battery and the charge current count as above, so a string that can't reach the least voltage today may be told how many more would do.
+- **It never takes a wiring over the controller's limits,** since such an arrangement is never recommended. So "One rope" has no line for series: a fifth panel would make 121 V, and the line appears once the limit is that high.
+- **With no number to give, the card says nothing about more panels.** That's so on a bare roof, when the fridge is covered, when three wouldn't do, and when those that would do would be over a limit.
 
 ## What the model leaves out
 
