@@ -160,3 +160,7 @@ pub fn Panel.lit_chain(self, index: Size, shadows: Shadows, time: Time) -> Chain
     limit: @cell_milliamps(@darkest_cell(index, shadows), shadows, time),
   }
 }
+
+pub fn Panel.lit_chains(self, shadows: Shadows, time: Time) -> List<Chain> {
+  List.filled_by(@model.chain_count, index => @lit_chain(index, shadows, time))
+}

@@ -2,7 +2,7 @@
 import json { Json }
 import ./battery { Battery }
 import ./layout { Layout }
-import ./panel { Hundredths }
+import ./panel { Hundredths, Panel }
 import ./roof { Square }
 import ./shading { Shade, Shadows, Time }
 import ./wiring { Output, Wiring, are_lit, lit_panels_give_power, series_voltage }
@@ -97,6 +97,15 @@ pub fn Settings.passed_on(self, power: Int) -> Int {
   min(power, battery.volts * volt * milliamps)
 }
 
+// The power that reaches the battery from these panels.
+fn Settings.power(self, wiring: Wiring, panels: [List<Chain>]) -> Int {
+  if wiring == :separate {
+    wiring.run(panels, @least_voltage()).sum(output => @passed_on(output.power()))
+  } else {
+    @passed_on(wiring.power(panels, @least_voltage()))
+  }
+}
+
 pub data Plan {
   layout: Layout = Layout(),
   shadows: [Shadows; 3] = [Shadows(), Shadows(), Shadows()],
@@ -137,9 +146,7 @@ pub fn Plan.chains(self, time: Time) -> List<List<Chain>> {
     result[i].sum(lit => lit.voltage) * 100 == panel.rating.volts.units * volt
   }
 
-  @layout.panels.map(panel => {
-    List.filled_by(panel.model.chain_count, i => panel.lit_chain(i, @shadows_at(time), time))
-  })
+  @layout.panels.map(panel => panel.lit_chains(@shadows_at(time), time))
 }
 
 // There are panels, but wired this way they can't reach the battery's least voltage. Even a dark
@@ -203,11 +210,7 @@ pub fn Plan.power(self, wiring: Wiring, time: Time) -> Int {
 
   proof each_is_trimmed(@settings, outputs)
   proof lit_panels_give_power(wiring, @chains(time), @settings.least_voltage())
-  if wiring == :separate {
-    @outputs(wiring, time).sum(output => @settings.passed_on(output.power()))
-  } else {
-    @settings.passed_on(wiring.power(@chains(time), @settings.least_voltage()))
-  }
+  @settings.power(wiring, @chains(time))
 }
 
 pub proof fn no_time_beats_separate(plan: Plan, wiring: Wiring, time: Time) {
@@ -230,6 +233,16 @@ pub fn Plan.watt_hours(self, wiring: Wiring) -> Int {
 
 // The watt-hours from the three times' powers, once they're added up.
 fn Plan.day_of(self, power: Int) -> Int { to_watts(power * @settings.sun_hours.units / (2 * 100)) }
+
+// The power if these panels joined the others. They hang off the roof, where there's no shade.
+fn Plan.power_with(self, added: [Panel], wiring: Wiring, time: Time) -> Int {
+  sunlit = added.map(panel => panel.lit_chains(Shadows(), time))
+  @settings.power(wiring, @chains(time) + sunlit)
+}
+
+pub fn Plan.watt_hours_with(self, added: [Panel], wiring: Wiring) -> Int {
+  @day_of(Time.all.sum(time => @power_with(added, wiring, time)))
+}
 
 // What separate controllers would pass on if they couldn't step the voltage up. Each one then has a
 // string of one panel.
