@@ -1,4 +1,4 @@
-// Which wiring to recommend.
+// Which wiring to recommend, and how many more panels it needs.
 import ./controller { fits_alone, is_within_limits, overloads }
 import ./planning { Plan, no_day_beats_separate }
 import ./wiring { Wiring }
@@ -105,4 +105,24 @@ pub fn percent_covered(plan: Plan, wiring: Wiring) -> Int {
   claim (result >= 100) == (plan.watt_hours(wiring) >= plan.settings.fridge_watt_hours)
 
   plan.watt_hours(wiring) * 100 / plan.settings.fridge_watt_hours
+}
+
+const most_to_add = 3
+
+// The fewest copies of the last panel, in full sun, with which a wiring that falls short would
+// cover the fridge. This is advice too, so it never takes the wiring over the controller's limits.
+pub fn panels_to_add(plan: Plan, wiring: Wiring) -> Int? {
+  last = try plan.layout.panels.last()
+  need = plan.settings.fridge_watt_hours
+  if plan.watt_hours(wiring) >= need { return none }
+
+  for count in 1..=most_to_add {
+    added = List.filled(count, last)
+    if plan.watt_hours_with(added, wiring) >= need {
+      is_safe = controller.can_take(wiring, plan.layout.panels + added, plan.settings)
+      return if is_safe { count } else { none }
+    }
+  }
+
+  none
 }

@@ -76,6 +76,45 @@ test "stepping up matters only if it gains a whole watt-hour" {
   expect plan.watt_hours(:separate) == 361 and without_stepping_up(plan) == 360
 }
 
+fn to_add(plan: Plan) -> List<Int?> { Wiring.all.map(wiring => panels_to_add(plan, wiring)) }
+
+expect to_add(Plan {}) == [none, none, none]
+
+test "the fewest panels are named, up to three, and none once the fridge is covered" {
+  (need, count) = each(
+    (2700, none),
+    (2701, some(1)),
+    (3600, some(1)),
+    (3601, some(2)),
+    (5400, some(3)),
+    (5401, none),
+  )
+  var plan = three_panels()
+  plan.settings = Settings { fridge_watt_hours: need, max_volts: 200, max_amps: 100 }
+  expect to_add(plan) == [count, count, count]
+}
+
+test "more panels may bring a wiring up to a limit, but not past it" {
+  // Five panels make 121 V in series, or 52.5 A in parallel.
+  var plan = three_panels()
+  plan.settings = Settings { fridge_watt_hours: 4500, max_volts: 121, max_amps: 52.5 }
+  expect to_add(plan) == [2, 2, 2]
+  plan.settings.max_volts = 120.9
+  expect to_add(plan) == [none, 2, 2]
+  plan.settings.max_amps = 52.4
+  expect to_add(plan) == [none, none, 2]
+  plan.settings.max_amps = 10.4
+  expect to_add(plan) == [none, none, none]
+}
+
+test "no panels are named while an earlier one is over a limit" {
+  var plan = Plan { settings: Settings { fridge_watt_hours: 2500, max_volts: 30 } }
+  expect plan.layout.add(Panel(:large, 0, 0)) and plan.layout.add(Panel(:compact, 0, 7))
+  expect to_add(plan) == [none, none, none]
+  plan.settings.max_volts = 40.7
+  expect to_add(plan) == [none, 2, 1]
+}
+
 // The sum of a boat's nine powers, its day for each wiring, and the two recommendations.
 fn figures(plan: Plan) -> Text {
   powers = Wiring.all.flat_map(wiring => Time.all.map(time => plan.power(wiring, time)))

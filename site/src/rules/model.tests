@@ -1,7 +1,8 @@
 // What reaches the battery, against a slow model that tries every set of working chains.
-import ../samples { random_plan_with_battery }
+import ../samples { random_plan, random_plan_with_battery }
 import ./advice
 import ./chain { Chain, volt, watt }
+import ./planning { Plan, Tenths }
 import ./shading { Time }
 import ./wiring { Wiring }
 
@@ -13,6 +14,10 @@ fn ways(chains: [Chain]) -> List<(Int, Int)> {
       found.map(((voltage, milliamps)) => (voltage + chain.voltage, min(milliamps, chain.limit)))
     found.append(joined)
     found.push((chain.voltage, chain.limit))
+
+    // Like chains give many sets the same figures, and one of each is enough.
+    var seen = Set<(Int, Int)>()
+    found.retain(way => seen.add(way))
   }
 
   found
@@ -63,4 +68,63 @@ test "with a battery, every total and the recommendation are the slow model's" (
 
   usable = Wiring.all.filter(wiring => advice.is_allowed(plan, wiring) and days[Int(wiring)] > 0)
   expect advice.best(plan) == usable.sorted_by(wiring => -days[Int(wiring)]).first()
+}
+
+// Each wiring's day, with this many unshaded copies of the last panel.
+fn days_with(plan: Plan, count: Int) -> List<Int> {
+  last = plan.layout.panels[plan.layout.panels.size - 1]
+  (least, most) = match plan.settings.battery {
+    none => (0, Int.max_value())
+    some(it) => (it.volts * volt * 5 / 4, plan.settings.charge_amps.units * it.volts * watt / 10)
+  }
+
+  by_time = Time.all.map(time => {
+    sunlit = Chain {
+      voltage: last.rating.volts.units * volt / 100 / last.model.chain_count,
+      limit: last.rating.amps.units * if time == :noon { 10 } else { 5 },
+    }
+
+    added = List.filled(count, List.filled(last.model.chain_count, sunlit))
+    powers(plan.chains(time) + added, least, most)
+  })
+
+  List.filled_by(3, column => {
+    (by_time.sum(row => row[column]) * plan.settings.sun_hours.units + 100 * watt) / (200 * watt)
+  })
+}
+
+// The labels are in hundredths, and the limits in tenths.
+fn is_safe_with(plan: Plan, count: Int, wiring: Wiring) -> Bool {
+  own = plan.layout.panels.map(panel => panel.rating)
+  labels = own + List.filled(count, own[own.size - 1])
+  (volts, amps) = (labels.map(it => it.open_volts.units), labels.map(it => it.short_amps.units))
+  (if wiring == :series { [volts.sum()] } else { volts }).all(
+    it => it * 11 <= plan.settings.max_volts.units * 100
+  )
+    and (if wiring == :parallel { [amps.sum()] } else { amps }).all(
+      it => it <= plan.settings.max_amps.units * 10
+    )
+}
+
+test "the panels to add are the slow model's, on both sides of each number" (
+  seed: u32,
+  has_battery: Bool,
+) {
+  var plan = if has_battery { random_plan_with_battery(seed) } else { random_plan(seed) }
+
+  // The samples' own limits would seldom leave room for more panels.
+  plan.settings.max_volts = Tenths.units(2 * plan.settings.max_volts.units)
+  plan.settings.max_amps = Tenths.units(2 * plan.settings.max_amps.units)
+
+  days = List.filled_by(4, count => days_with(plan, count))
+  for column, wiring in Wiring.all {
+    for need in days.flat_map(row => [max(1, row[column]), row[column] + 1]) {
+      plan.settings.fridge_watt_hours = need
+      expected = [1, 2, 3].first_where(count => {
+        days[count - 1][column] < need <= days[count][column] and is_safe_with(plan, count, wiring)
+      })
+
+      expect advice.panels_to_add(plan, wiring) == expected
+    }
+  }
 }
