@@ -46,6 +46,11 @@ fn stepping_up(plan: Plan, wiring: Wiring) -> Text? {
   "Separate controllers must be able to step the voltage up. Ordinary ones would give {ordinary}."
 }
 
+fn more_panels(plan: Plan, wiring: Wiring) -> Text? {
+  panels = (try advice.panels_to_add(plan, wiring)).with_noun("more panel", "more panels")
+  "Add {panels} like #{plan.layout.panels.size}, in full sun, to cover the fridge."
+}
+
 pub view Comparison(plan: Plan) {
   live best = advice.best(plan)
   live scale = max(plan.unshaded().watt_hours(:separate), plan.settings.fridge_watt_hours)
@@ -96,6 +101,7 @@ view Choice(plan: Plan, wiring: Wiring, is_best: Bool, scale: Int) {
       }
       <span class="covered" class.danger={covered < 100}>"{covered}% of the fridge's use"</span>
     </span>
+    if more_panels(plan, wiring) is some(line) { <span class="more-panels">{line}</span> }
     if stepping_up(plan, wiring) is some(note) { <span class="step-up muted">{note}</span> }
   </button>
 }

@@ -1,0 +1,171 @@
+// The line on a card that says how many more panels would cover the fridge.
+import json
+import test_tabs { BrowserTab, css, open_tab }
+import ./helpers { add_panel, choose_battery, drag, enter, hold, open_example, point, text_of }
+import ./rules/panel { Panel }
+import ./rules/planning { Plan }
+import ./rules/shading { Time }
+import ./rules/wiring { Wiring }
+
+with test_tabs
+
+const fridge = "Fridge uses Wh/day"
+const standard = "180 W, 36 cells in 2 chains"
+
+fn open_bare_roof() -> BrowserTab {
+  tab = open_tab("/")
+  open_example(tab, "A bare roof")
+  tab
+}
+
+// The panel's corner is at (0, 0), and it's selected.
+fn open_one_panel() -> BrowserTab {
+  tab = open_bare_roof()
+  add_panel(tab, standard)
+  tab
+}
+
+// A count of 0 stands for a card that has no line.
+fn expect_to_add(tab: BrowserTab, counts: [Int], like: Int = 1) {
+  expected = counts.map(count => match count {
+    0 => ""
+    1 => "Add 1 more panel like #{like}, in full sun, to cover the fridge."
+    else => "Add {count} more panels like #{like}, in full sun, to cover the fridge."
+  })
+
+  expect Wiring.all.map(wiring => text_of(tab, ".choice-{wiring.name} .more-panels")) == expected
+}
+
+test "a bare roof has no line, and one panel needs two more" {
+  set_time_limit(120s)
+  tab = open_bare_roof()
+  expect not text_of(tab, ".choice").contains("more panel")
+  add_panel(tab, standard)
+  expect text_of(tab, ".energy") == "900 Wh | 900 Wh | 900 Wh"
+  expect tab.texts(css(".more-panels"))
+    == List.filled(3, "Add 2 more panels like #1, in full sun, to cover the fridge.")
+  expect text_of(tab, ".verdict h2") == "Series"
+  expect text_of(tab, ".reason")
+    == "Even so, the fridge is 1,300 Wh short each day. More controllers would add nothing."
+}
+
+test "the number follows the fridge's use as it's typed, from one to three" {
+  set_time_limit(120s)
+  tab = open_one_panel()
+  for (need, count) in [(900, 0), (901, 1), (1800, 1), (1801, 2), (3600, 3), (3601, 0)] {
+    tab.type(fridge, "{need}")
+    expect_to_add(tab, [count, count, count])
+  }
+}
+
+test "the boat's own panels keep their shade, and the new ones have none" {
+  set_time_limit(120s)
+  tab = open_one_panel()
+  tab.click("Brush")
+  tab.click("Light")
+  for time in Time.all {
+    tab.click(time.label)
+    drag(tab, [(0, 1), (0, 2)])
+  }
+
+  enter(tab, fridge, "1500")
+  expect text_of(tab, ".energy") == "630 Wh | 630 Wh | 630 Wh"
+  expect_to_add(tab, [2, 1, 1])
+  tab.click("Erase")
+  for time in Time.all {
+    tab.click(time.label)
+    drag(tab, [(0, 1), (0, 2)])
+  }
+
+  expect_to_add(tab, [1, 1, 1])
+}
+
+test "the new panels are like the highest-numbered one" {
+  set_time_limit(120s)
+  tab = open_bare_roof()
+  add_panel(tab, "300 W, 60 cells in 3 chains")
+  add_panel(tab, "160 W, 32 cells in 2 chains")
+  enter(tab, fridge, "2500")
+  expect text_of(tab, ".energy") == "2,300 Wh | 1,600 Wh | 2,300 Wh"
+  expect_to_add(tab, [1, 2, 1], like: 2)
+  tab.click("Remove")
+  expect text_of(tab, ".tag") == "#1 · 300 W"
+  expect_to_add(tab, [1, 1, 1])
+}
+
+test "the new panels have the label as it's been edited" {
+  set_time_limit(120s)
+  tab = open_one_panel()
+  enter(tab, fridge, "1000")
+  expect_to_add(tab, [1, 1, 1])
+  tab.click("Edit label")
+  tab.type("Working current, Imp A", "5")
+  tab.click("Save")
+  expect text_of(tab, ".energy") == "450 Wh | 450 Wh | 450 Wh"
+  expect_to_add(tab, [2, 2, 2])
+}
+
+test "another panel can bring a string up to the least voltage, but not panels in parallel" {
+  set_time_limit(120s)
+  tab = open_one_panel()
+  enter(tab, fridge, "1800")
+  choose_battery(tab, "24 V")
+  expect text_of(tab, ".energy") == "0 Wh | 0 Wh | 900 Wh"
+  expect text_of(tab, ".choice-series .badge") == "Can't reach 30 V"
+  expect_to_add(tab, [1, 0, 1])
+  expect text_of(tab, ".choice-separate .step-up")
+    == "Separate controllers must be able to step the voltage up. Ordinary ones would give 0 Wh."
+}
+
+test "no more panels help a shared controller that's at its charge current" {
+  set_time_limit(120s)
+  tab = open_one_panel()
+  choose_battery(tab, "12 V")
+  expect_to_add(tab, [2, 2, 2])
+  enter(tab, "Charge current A", "15")
+  expect_to_add(tab, [0, 0, 2])
+}
+
+test "a card that covers the fridge has no line" {
+  set_time_limit(120s)
+  tab = open_bare_roof()
+  open_example(tab, "A thin awning")
+  expect text_of(tab, ".energy") == "2,790 Wh | 3,195 Wh | 3,195 Wh"
+  expect_to_add(tab, [0, 0, 0])
+}
+
+test "a fifth panel isn't suggested until the controller could take it" {
+  set_time_limit(120s)
+  tab = open_tab("/")
+  enter(tab, fridge, "2500")
+  expect_to_add(tab, [0, 0, 1], like: 4)
+  enter(tab, "Controller max input voltage V", "121")
+  expect_to_add(tab, [1, 0, 1], like: 4)
+  enter(tab, "Controller max input current A", "52.5")
+  expect_to_add(tab, [1, 1, 1], like: 4)
+}
+
+test "the line keeps up in the middle of a stroke" {
+  set_time_limit(120s)
+  tab = open_one_panel()
+  enter(tab, fridge, "1800")
+  tab.click("Brush")
+  hold(tab, [(12, 1), (11, 1)])
+  expect_to_add(tab, [1, 1, 1])
+  point(tab, (8, 1))
+  expect_to_add(tab, [2, 2, 2])
+}
+
+test "the line saves nothing, and the panels that it names do cover the fridge" {
+  set_time_limit(120s)
+  tab = open_one_panel()
+  expect_to_add(tab, [2, 2, 2])
+  expect json.decode<Plan>(tab.stored(:local, "plan") else "").layout.panels
+    == [Panel(:standard, 0, 0)]
+  add_panel(tab, standard)
+  expect tab.count(css(".covered.danger")) == 3
+  expect_to_add(tab, [1, 1, 1], like: 2)
+  add_panel(tab, standard)
+  expect tab.count(css(".covered.danger")) == 0
+  expect_to_add(tab, [0, 0, 0])
+}
