@@ -169,3 +169,32 @@ test "the line saves nothing, and the panels that it names do cover the fridge" 
   expect tab.count(css(".covered.danger")) == 0
   expect_to_add(tab, [0, 0, 0])
 }
+
+test "the lines fit a phone" {
+  set_time_limit(120s)
+  tab = open_one_panel()
+  tab.resize(340, 700)
+  expect not tab.overflows_horizontally(css("html"))
+  for wiring in Wiring.all {
+    card = ".choice-{wiring.name}"
+    expect tab.is_visible(css("{card} .more-panels")) and not tab.overflows_horizontally(css(card))
+  }
+}
+
+test "the lines neither unstick the side column nor put its fields out of reach" {
+  set_time_limit(120s)
+  (battery, height, last) = each(("Not set", 704, "select"), ("12 V", 848, ".note"))
+  tab = open_tab("/")
+  choose_battery(tab, battery)
+  enter(tab, "Controller max input voltage V", "200")
+  enter(tab, "Controller max input current A", "200")
+  tab.resize(1400, height)
+  tab.hover(css(".diagram .total"))
+  tab.type(fridge, "2500")
+  expect_to_add(tab, [1, 1, 1], like: 4)
+  column = tab.bounding_box(css("aside"))
+  expect column.y == 16.0 and column.y + column.height <= F64(height)
+  tab.scroll_by(css("aside"), 0.0, 200.0)
+  field = tab.bounding_box(css("aside {last}"))
+  expect field.y + field.height <= F64(height)
+}
