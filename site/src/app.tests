@@ -70,6 +70,31 @@ test "a full roof of the largest labels adds up with the largest and smallest ch
   expect text_of(tab, ".energy") == energy and tab.texts(css(".amp-hours"))[2] == amp_hours
 }
 
+test "a full roof is told of more panels, though it has no room for them" {
+  // Each panel gives 1,200 Wh, so there are 16,800 Wh from 14 and 20,400 Wh from 17.
+  settings = Settings { fridge_watt_hours: 20_400, sun_hours: 12, max_volts: 187, max_amps: 170 }
+  expect open_plan(full_roof(10, settings)).texts(css(".more-panels"))
+    == List.filled(3, "Add 3 more panels like #14, in full sun, to cover the fridge.")
+}
+
+test "three more of the largest labels add up on a full roof" {
+  settings = Settings {
+    sun_hours: 12,
+    max_volts: 9999,
+    max_amps: 9999,
+    battery: :twelve,
+    charge_amps: 0.1,
+    fridge_watt_hours: 367,
+  }
+
+  tab = open_plan(full_roof(999.99, settings))
+
+  // A controller passes on 1.2 W, which is 21.6 Wh in a day.
+  expect text_of(tab, ".energy") == "22 Wh | 22 Wh | 302 Wh"
+  expect text_of(tab, ".more-panels")
+    == "Add 3 more panels like #14, in full sun, to cover the fridge."
+}
+
 test "the smallest labels in the deepest shade still draw" {
   var plan = full_roof(0.1, Settings { sun_hours: 0.1 })
   plan.paint(:noon, roof.whole.squares(), :deep)
