@@ -1,6 +1,7 @@
 // Which wiring to recommend, and how many more panels it needs.
 import ./controller { fits_alone, is_within_limits, overloads }
-import ./planning { Plan, no_day_beats_separate }
+import ./panel { Panel }
+import ./planning { Plan, added_panels_give_what_was_said, no_day_beats_separate }
 import ./wiring { Wiring }
 
 pub fn is_allowed(plan: Plan, wiring: Wiring) -> Bool {
@@ -109,9 +110,38 @@ pub fn percent_covered(plan: Plan, wiring: Wiring) -> Int {
 
 const most_to_add = 3
 
+// This many copies of the highest-numbered panel.
+spec fn copies(plan: Plan, count: Size) -> List<Panel> {
+  if plan.layout.panels.last() is some(last) { List.filled(count, last) } else { [] }
+}
+
+spec fn would_cover(plan: Plan, wiring: Wiring, count: Size) -> Bool {
+  plan.watt_hours_with(copies(plan, count), wiring) >= plan.settings.fridge_watt_hours
+}
+
+// The rule: the wiring falls short, this many more would cover the fridge, and fewer wouldn't.
+spec fn is_the_fewest(plan: Plan, wiring: Wiring, count: Size) -> Bool {
+  not plan.layout.panels.is_empty()
+    and plan.watt_hours(wiring) < plan.settings.fridge_watt_hours
+    and would_cover(plan, wiring, count)
+    and every fewer in 1..count { not would_cover(plan, wiring, fewer) }
+}
+
 // The fewest copies of the last panel, in full sun, with which a wiring that falls short would
 // cover the fridge. This is advice too, so it never takes the wiring over the controller's limits.
-pub fn panels_to_add(plan: Plan, wiring: Wiring) -> Int? {
+pub fn panels_to_add(plan: Plan, wiring: Wiring) -> Size? {
+  claim if result is some(count) { 1 <= count <= 3 }
+  claim every count in 1..=3 {
+    (result == count)
+      == (is_the_fewest(plan, wiring, count)
+        and is_within_limits(wiring, plan.layout.panels + copies(plan, count), plan.settings))
+  }
+
+  // The harm: he buys the panels, and they ruin his controller.
+  claim if result is some(count) {
+    not overloads(wiring, plan.layout.panels + copies(plan, count), plan.settings)
+  }
+
   last = try plan.layout.panels.last()
   need = plan.settings.fridge_watt_hours
   if plan.watt_hours(wiring) >= need { return none }
@@ -125,4 +155,26 @@ pub fn panels_to_add(plan: Plan, wiring: Wiring) -> Int? {
   }
 
   none
+}
+
+// If he really adds the panels that are named, the fridge is covered. With any fewer, it isn't.
+pub proof fn the_advice_works(plan: Plan, wiring: Wiring, added: Size, grown: Plan) {
+  claim if panels_to_add(plan, wiring) is some(count)
+      and added <= count
+      and grown.is_grown_from(plan, copies(plan, added)) {
+    grown.watt_hours(wiring) == plan.watt_hours_with(copies(plan, added), wiring)
+      and (grown.watt_hours(wiring) >= plan.settings.fridge_watt_hours) == (added == count)
+  }
+
+  count = panels_to_add(plan, wiring) else return
+  if added > count or not grown.is_grown_from(plan, copies(plan, added)) { return }
+  more = copies(plan, added)
+  said = plan.watt_hours_with(more, wiring)
+  added_panels_give_what_was_said(plan, more, grown, wiring)
+  if added == 0 {
+    added_panels_give_what_was_said(plan, more, plan, wiring)
+    prove said == plan.watt_hours(wiring)
+  }
+
+  prove (said >= plan.settings.fridge_watt_hours) == (added == count)
 }

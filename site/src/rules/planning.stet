@@ -99,6 +99,14 @@ pub fn Settings.passed_on(self, power: Int) -> Int {
 
 // The power that reaches the battery from these panels.
 fn Settings.power(self, wiring: Wiring, panels: [List<Chain>]) -> Int {
+  spec outputs = wiring.run(panels, @least_voltage())
+  claim result
+    == if wiring == :separate {
+      outputs.sum(output => @trimmed(output.voltage * output.milliamps))
+    } else {
+      @trimmed(outputs.sum(output => output.voltage * output.milliamps))
+    }
+
   if wiring == :separate {
     wiring.run(panels, @least_voltage()).sum(output => @passed_on(output.power()))
   } else {
@@ -234,14 +242,59 @@ pub fn Plan.watt_hours(self, wiring: Wiring) -> Int {
 // The watt-hours from the three times' powers, once they're added up.
 fn Plan.day_of(self, power: Int) -> Int { to_watts(power * @settings.sun_hours.units / (2 * 100)) }
 
-// The power if these panels joined the others. They hang off the roof, where there's no shade.
+// The chains if these panels joined the others. They hang off the roof, where there's no shade.
+fn Plan.chains_with(self, added: [Panel], time: Time) -> List<List<Chain>> {
+  @chains(time) + added.map(panel => panel.lit_chains(Shadows(), time))
+}
+
 fn Plan.power_with(self, added: [Panel], wiring: Wiring, time: Time) -> Int {
-  sunlit = added.map(panel => panel.lit_chains(Shadows(), time))
-  @settings.power(wiring, @chains(time) + sunlit)
+  @settings.power(wiring, @chains_with(added, time))
 }
 
 pub fn Plan.watt_hours_with(self, added: [Panel], wiring: Wiring) -> Int {
-  @day_of(Time.all.sum(time => @power_with(added, wiring, time)))
+  @day_of(
+    @power_with(added, wiring, :morning)
+      + @power_with(added, wiring, :noon)
+      + @power_with(added, wiring, :afternoon)
+  )
+}
+
+// It's the other plan with these panels added after its own, anywhere that no shade reaches them.
+// The shade on the other plan's panels is as it was.
+pub spec fn Plan.is_grown_from(self, plan: Plan, added: [Panel]) -> Bool {
+  own = plan.layout.panels
+  @settings == plan.settings
+    and @layout.panels.size == own.size + added.size
+    and (every i, panel in own { @layout.panels[i] == panel })
+    and (every i, panel in added {
+      @layout.panels[own.size + i].model == panel.model
+        and @layout.panels[own.size + i].rating == panel.rating
+    })
+    and every time: Time {
+      every i, panel in @layout.panels {
+        every square: Square {
+          if panel.area().has(square) {
+            @shadows_at(time).at(square)
+              == if i < own.size { plan.shadows_at(time).at(square) } else { Shade.clear }
+          }
+        }
+      }
+    }
+}
+
+// What's foretold is what the card shows once the panels are really there.
+pub proof fn added_panels_give_what_was_said(
+  plan: Plan,
+  added: [Panel],
+  grown: Plan,
+  wiring: Wiring,
+) {
+  require grown.is_grown_from(plan, added)
+  claim grown.watt_hours(wiring) == plan.watt_hours_with(added, wiring)
+
+  grown_gives_the_same_power(plan, added, grown, wiring, :morning)
+  grown_gives_the_same_power(plan, added, grown, wiring, :noon)
+  grown_gives_the_same_power(plan, added, grown, wiring, :afternoon)
 }
 
 // What separate controllers would pass on if they couldn't step the voltage up. Each one then has a
