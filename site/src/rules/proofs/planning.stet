@@ -69,8 +69,6 @@ proof fn grown_gives_the_same_power(
   prove every i in own..real.size { identical(real[i], said[i]) } by {
     place_does_not_matter(grown.layout.panels[i], grown.shadows_at(time), added[i - own], time)
   }
-
-  prove identical(real, said)
 }
 
 // A panel's chains depend only on the shade that lies on it.
