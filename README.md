@@ -15,6 +15,7 @@ It's written in Stet, whose pages are experimental, and has been tried only in C
 2. For morning, noon and afternoon, paint shade with **Rope** or **Brush**. Shade lies on the roof, so you can move a panel out from under it.
 3. Enter the fridge's daily use, the hours of full sun and the limits on the controller's input. Choose a **Battery** to count only what reaches it, and then enter the **Charge current**, which is the most that each controller can put out. A number counts as soon as it's typed, and a limit or the charge current may end in its own unit, as in "30 A" or "75v". While a field is blank or can't be used, a message says what it takes and which number is still in use. Leaving the field puts that number back.
 4. Pick a wiring to see it on the boat. **Follow the current** says why each panel gives what it does. A wiring that's over a limit is still drawn working, so that it can be compared, but both places say "Don't wire it this way", and why.
+5. If a wiring falls short of the fridge, its card says how many more panels would cover it, where up to three would do within your limits.
 
 **Examples** has boats to start from, and asks before it replaces your own. Their lessons never pick a wiring, since that could be over your limits, and they take no account of your battery. **Keys** shows how to work without a pointer.
 
@@ -46,6 +47,7 @@ A card that falls short of the fridge says, for example, "Add 2 more panels like
 - **The number** is the fewest, from 1 to 3, with which the card's whole watt-hours would be at least the fridge's use. The battery and the charge current count as above, so a string that can't reach the least voltage today may be told how many more would do.
 - **It never takes a wiring over the controller's limits,** since such an arrangement is never recommended. So "One rope" has no line for series: a fifth panel would make 121 V, and the line appears once the limit is that high.
 - **With no number to give, the card says nothing about more panels.** That's so on a bare roof, when the fridge is covered, when three wouldn't do, and when those that would do would be over a limit.
+- Where the side column stays in sight and these lines make it taller than the window, it scrolls.
 
 ## What the model leaves out
 
@@ -67,10 +69,11 @@ The proofs cover site/src/rules, from a plan to the figures and marks that are h
 | No wiring yields more than the panels would separately | That holds at each time and over the day, with any battery and charge current. Separately, each panel gives the most that it could at any current. | |
 | Each wiring gives all that it can | Before any trimming, series gives the most that any shared current would, and parallel the most that any shared voltage would, at or above the least voltage. Neither gives less than one of its panels would alone at such a voltage. The panels work at the first draw that can charge, and add up to it. | Which of two equal draws comes first, and the list in "The controller's choice". |
 | No controller is counted for more than its charge current | With a battery, each total is the sum of what its controllers take, with each cut to the charge current times the battery's voltage. With no battery, nothing is cut. Amp-hours are rounded to the nearest, with a half going up. | That the batteries are of 12, 24 and 48 V. The power that's said to be unused. |
-| A shared controller never charges from below the least voltage | If series or parallel gives anything, it works at a quarter above the battery's voltage or more. A wiring gives nothing just when the roof is bare or its labels can't reach that. Such a wiring is never recommended or suggested. A panel is given a cause to do with the battery just when the rule under "With a battery" says so. | The words of that cause, and of the card and the sentence under the boat. |
+| A shared controller never charges from below the least voltage | If series or parallel gives anything, it works at a quarter above the battery's voltage or more. A wiring gives nothing just when the roof is bare or its labels can't reach that. Such a wiring is never the best, or the one-controller suggestion. A panel is given a cause to do with the battery just when the rule under "With a battery" says so. | The words of that cause, and of the card and the sentence under the boat. |
 | Stepping up is mentioned when it matters | With a battery, a figure for ordinary controllers is given just when it's less than separate controllers' day. | That the figure is right, and where it's shown. |
-| An arrangement over a limit is never recommended | Neither the best wiring nor the one-controller suggestion has labels that exceed a limit, singly or added up as they're wired. A wiring is allowed just when it's within both limits, with 10% more voltage for cold. The list of what's too high, which its card and its warning are written from, is empty just when it's allowed. | That the limits are those in the fields, with or without a unit. That no lesson picks a wiring, and that the warning is drawn. The peaks that are shown, and which limit is said to be passed. |
+| An arrangement over a limit is never recommended | The best wiring, the one-controller suggestion and a wiring with the panels that its card says to add never have labels that exceed a limit, singly or added up as they're wired. A wiring is allowed just when it's within both limits, with 10% more voltage for cold. The list of what's too high, which its card and its warning are written from, is empty just when it's allowed. | That the limits are those in the fields, with or without a unit. That no lesson picks a wiring, and that the warning is drawn. The peaks that are shown, and which limit is said to be passed. |
 | The recommendation best covers the fridge | One is recommended unless the roof is bare or a single panel is over a limit. No allowed wiring gives more, and ties among those that can charge go as above. One controller is suggested just when series or parallel is allowed and covers the fridge, and it's the better of those that do. A day's energy is rounded to the nearest watt-hour, and after that a shortfall is never rounded up to 100%. | The verdict's words, and the energy that's spare or short. |
+| The panels that a card names cover the fridge | A number from 1 to 3 is given just when the roof has panels, the wiring falls short, that many copies of the last panel are the fewest that would cover the fridge, and the wiring would be within both limits with them. Put on the roof wherever no shade reaches them, they give just the watt-hours that were counted on, so the fridge is covered, and with any fewer it isn't. | The line's words, the panel's number in it, and that it's on the right card. The figures for panels that the roof has no room for, which come from the same code. |
 | Painting changes only what's painted | A stroke gives its shade to the roof's squares on its path, and to their neighbors if it's wide. It changes no other square, time of day, panel or setting. A rope's path is the straight line between its ends. | Finding the square under the pointer, and giving a stroke the chosen tool, shade, width and time. |
 | Changing a panel leaves the rest | A panel is accepted just where it's on the roof and clear of the others, and if it fits where it's put, it stays there. Adding, moving, turning, relabeling or removing one leaves the other panels, and dragging one leaves the shade and the settings. | That it otherwise lands in the closest free place, and turns about its middle. |
 
@@ -80,7 +83,7 @@ The proofs cover site/src/rules, from a plan to the figures and marks that are h
 
 - The figures and sentences for the examples are compared with ones worked out by hand.
 - With no battery, eight random boats are compared with the figures that they had before the page had batteries.
-- With a battery, random boats' totals and recommendations are compared with a slow model that tries every set of working chains.
+- With a battery, random boats' totals and recommendations are compared with a slow model that tries every set of working chains. So is the number of panels to add, with and without a battery, for fridges that are just covered and just not.
 - On nine random boats with no battery, one for each wiring at each time, every panel, chain, shadow, gauge and wiring's card is read back and compared with what the rules give.
 - Shuffled sessions of painting, Undo, Redo and reloading are compared with a plain model after each step. Other tests have a second tab save in the middle of a change.
 - After 201 changes, Undo goes back just 200 steps, and Redo brings them all back.
