@@ -59,27 +59,32 @@ A real boat gets less, so the page can say that a fridge is covered when it woul
 
 ## What's proved, and what's only tested
 
-The proofs cover site/src/rules, from a plan to the figures and marks that are handed to the views. They're about calls that return, so they don't rule out a panic. The largest and smallest labels are tested on a full roof.
+The proofs are about the model above, and not about a real boat. They cover the sums that lead from your panels, shade and settings to the figures and the recommendation, and the changes to the roof that are listed below. They don't rule out a crash, so the largest and smallest labels are tested on a full roof.
+
+**For every rule here, what goes in and what's shown are only tested.** That's reading what you type and putting it in the right setting, following the pointer and the keys, and all that the page draws or says, including the "Don't wire it this way" warning.
 
 | Rule | Proved | Only tested |
 |-|-|-|
-| Every cell belongs to exactly one chain | Each cell of a panel is in just one of its chains, no chain leaves its panel, and no two panels overlap. Each chain reaches the wiring once, under that time's shade, and a panel's chains add up to exactly its label's voltage. | How many cells and chains each model has. |
-| The darkest cell limits its chain | A chain's limit is the least of its cells' currents. Those follow from the label, the sun and the shade by the figures above, rounded down to a milliamp. | That more shade never gives more power. The count of shaded cells, and the percentage lost. |
-| A bypassed chain contributes no power | A panel's voltage is never more than its other chains make. A chain is marked "Bypassed" just when the current is over its limit. It gives nothing just when it's marked that or "Voltage too low", which happens only in parallel, or to every chain of a wiring that can't reach the least voltage. It's marked "Limited by its darkest cell" just when it's shaded and carries all that it can. Except in series, a panel that works below its sunlit current always has such a chain. The ring is on the darkest cell. | The sentence that explains each panel. |
-| No wiring yields more than the panels would separately | That holds at each time and over the day, with any battery and charge current. Separately, each panel gives the most that it could at any current. | |
-| Each wiring gives all that it can | Before any trimming, series gives the most that any shared current would, and parallel the most that any shared voltage would, at or above the least voltage. Neither gives less than one of its panels would alone at such a voltage. The panels work at the first draw that can charge, and add up to it. | Which of two equal draws comes first, and the list in "The controller's choice". |
-| No controller is counted for more than its charge current | With a battery, each total is the sum of what its controllers take, with each cut to the charge current times the battery's voltage. With no battery, nothing is cut. Amp-hours are rounded to the nearest, with a half going up. | That the batteries are of 12, 24 and 48 V. The power that's said to be unused. |
-| A shared controller never charges from below the least voltage | If series or parallel gives anything, it works at a quarter above the battery's voltage or more. A wiring gives nothing just when the roof is bare or its labels can't reach that. Such a wiring is never the best, or the one-controller suggestion. A panel is given a cause to do with the battery just when the rule under "With a battery" says so. | The words of that cause, and of the card and the sentence under the boat. |
-| Stepping up is mentioned when it matters | With a battery, a figure for ordinary controllers is given just when it's less than separate controllers' day. | That the figure is right, and where it's shown. |
-| An arrangement over a limit is never recommended | The best wiring, the one-controller suggestion and a wiring with the panels that its card says to add never have labels that exceed a limit, singly or added up as they're wired. A wiring is allowed just when it's within both limits, with 10% more voltage for cold. The list of what's too high, which its card and its warning are written from, is empty just when it's allowed. | That the limits are those in the fields, with or without a unit. That no lesson picks a wiring, and that the warning is drawn. The peaks that are shown, and which limit is said to be passed. |
-| The recommendation best covers the fridge | One is recommended unless the roof is bare or a single panel is over a limit. No allowed wiring gives more, and ties among those that can charge go as above. One controller is suggested just when series or parallel is allowed and covers the fridge, and it's the better of those that do. A day's energy is rounded to the nearest watt-hour, and after that a shortfall is never rounded up to 100%. | The verdict's words, and the energy that's spare or short. |
-| The panels that a card names cover the fridge | A number from 1 to 3 is given just when the roof has panels, the wiring falls short, that many copies of the last panel are the fewest that would cover the fridge, and the wiring would be within both limits with them. Put on the roof wherever no shade reaches them, they give just the watt-hours that were counted on, so the fridge is covered, and with any fewer it isn't. | The line's words, the panel's number in it, and that it's on the right card. The figures for panels that the roof has no room for, which come from the same code. |
-| Painting changes only what's painted | A stroke gives its shade to the roof's squares on its path, and to their neighbors if it's wide. It changes no other square, time of day, panel or setting. A rope's path is the straight line between its ends. | Finding the square under the pointer, and giving a stroke the chosen tool, shade, width and time. |
-| Changing a panel leaves the rest | A panel is accepted just where it's on the roof and clear of the others, and if it fits where it's put, it stays there. Adding, moving, turning, relabeling or removing one leaves the other panels, and dragging one leaves the shade and the settings. | That it otherwise lands in the closest free place, and turns about its middle. |
+| Every cell belongs to exactly one chain | Each cell is in just one of its panel's chains, and no two panels overlap. Each chain is counted once, under that time's shade. A panel's chains add up to its label's voltage. | How many cells and chains each kind of panel has. |
+| The darkest cell limits its chain | A chain can carry just what its darkest cell can. That follows from the label, the sun and the shade as above, rounded down to a milliamp. | That more shade never gives more power. The count of shaded cells, and the percentage lost. |
+| A bypassed chain contributes no power | All of a panel's power comes from chains that aren't bypassed. A chain is marked "Bypassed" just when the current is more than it can carry. | |
+| Each chain's mark is true | A chain gives nothing just when it's marked "Bypassed" or "Voltage too low". It's marked "Limited by its darkest cell" just when it's shaded and carries all that it can. The ring is on its darkest cell. | The sentence that explains each panel. |
+| No wiring yields more than the panels would separately | That holds at each time and over the day, with any battery and charge current. | |
+| Each wiring gives all that it can | Series takes the best shared current, and parallel the best shared voltage, among those that can charge the battery. Separate controllers take the most that each panel can give. The panels' powers add up to what's taken, before the charge current trims it. | Which of two equally good currents or voltages is taken. The list in "The controller's choice". |
+| No controller is counted for more than its charge current | With a battery, each controller's power is cut to the charge current times the battery's voltage. With none, nothing is cut. Amp-hours are rounded as above. | That the batteries are of 12, 24 and 48 V. The power that's said to be unused. |
+| A shared controller never charges from below the least voltage | Series and parallel give power only at the least voltage or above. A wiring gives nothing just when the roof is bare or its labels can't reach that voltage, and then it's never recommended. The battery is blamed for a panel's loss just when "With a battery" says so. | Which chains, or which lower voltage, the panel's reason names. |
+| Stepping up is mentioned when it matters | Only the last step: the note is given just when the figure for ordinary controllers is less than that for separate ones. | Working out the figure for ordinary controllers, and so whether you're told when you should be. |
+| An arrangement over a limit is never recommended | A wiring counts as over a limit just when its labels exceed one, added up as they're wired and with 10% more voltage for cold. Such a wiring is never the best, or the one-controller suggestion. The panels that a card says to add never take its wiring over. | That no lesson picks a wiring. The peaks that are shown, and which limit is named. |
+| The recommendation best covers the fridge | A wiring is recommended unless the roof is bare or a single panel is over a limit. None within the limits gives more, and ties go as above. If series or parallel is within the limits and covers the fridge, the better such one is the one-controller suggestion. A day is rounded to the nearest watt-hour, and a shortfall is never shown as 100%. | The energy that's spare or short. |
+| The panels that a card names cover the fridge | A card that falls short gets the fewest panels, from 1 to 3, that would cover the fridge. It gets no number if three wouldn't do, if they'd be over a limit, or if the roof is bare. Put them on the roof out of the shade, and the fridge is covered. With any fewer, it isn't. | The figures for panels that the roof has no room for, which come from the same code. |
+| Painting changes only what's painted | A stroke shades the squares on its path, and their neighbors if it's wide. It changes no other square, time of day, panel or setting. A rope's path is the straight line between its ends. | Giving a stroke the chosen tool, shade, width and time. |
+| Changing a panel leaves the rest | Every panel stays on the roof and clear of the others. Adding, moving, turning, relabeling or removing one leaves the others' places and labels. Dragging one leaves the shade and the settings. | What happens to that panel itself: where it lands, that it keeps its label when it's moved or turned, and that a new one is refused only for lack of room. |
 
-**Checked as the page runs:** each number that's typed has to be in its range. A saved plan is checked for that too, and for panels that overlap or leave the roof, and if it fails, the page says so and shows an example.
+**Checked as the page runs:** each number that's typed has to be in its range. A saved plan is checked for that too, and for panels that overlap or leave the roof. If it fails, the page says so and shows an example.
 
-**Only tested:** all that the page draws, and its pointer, keys, fields, selection, undo and saving. So is asking before an example replaces your boat.
+**Also only tested:** selection, undo, saving, and asking before an example replaces your boat.
+
+Among the tests:
 
 - The figures and sentences for the examples are compared with ones worked out by hand.
 - With no battery, eight random boats are compared with the figures that they had before the page had batteries.
