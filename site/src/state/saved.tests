@@ -1,6 +1,8 @@
 import json
-import test_tabs { BrowserTab, css, open_tab }
-import ../helpers { drag, enter, hold, panel_watts, text_of }
+import test_tabs { BrowserTab, TabStorageArea, css, open_tab }
+import ../helpers {
+  add_panel, choose_battery, drag, enter, hold, open_example, panel_watts, text_of,
+}
 
 with test_tabs
 
@@ -85,4 +87,75 @@ test "Undo keeps just the last 200 steps, and Redo brings them all back" {
   }
 
   expect tab.is_disabled("Redo")
+}
+
+type Change =
+  | setting
+  | battery
+  | stroke
+  | clear
+  | add
+  | move
+  | turn
+  | relabel
+  | remove
+  | example
+  | undo
+  | redo
+  | limit_and_finger
+
+fn make(tab: BrowserTab, change: Change) {
+  if change is :move | :turn | :relabel | :remove {
+    tab.click("Panels")
+    drag(tab, [(6, 4)])
+  }
+
+  match change {
+    :setting => enter(tab, max_amps, "15")
+    :battery => choose_battery(tab, "24 V")
+    :stroke => drag(tab, [(16, 3)])
+    :clear => tab.click("Clear noon")
+    :add => add_panel(tab, "160 W, 32 cells in 2 chains")
+    :move => drag(tab, [(6, 4), (2, 1)])
+    :turn => tab.click("Turn")
+    :relabel => {
+      tab.click("Edit label")
+      tab.type("Working current, Imp A", "5")
+      tab.click("Save")
+    }
+    :remove => tab.click("Remove")
+    :example => open_example(tab, "Odd panels")
+    :undo | :redo => {
+      enter(tab, max_amps, "15")
+      enter(tab, max_amps, "30")
+      tab.click("Undo")
+      if change == :redo { tab.click("Redo") }
+    }
+
+    // A finger that paints leaves the focus in the field.
+    :limit_and_finger => {
+      tab.type(max_amps, "15")
+      tab.finger_down(css(".roof"), 16.5, 3.5)
+      tab.finger_up()
+    }
+  }
+}
+
+// A killed browser is only sure to keep :unsent, and gives the page no chance to save.
+// test/killed_browser.mjs kills a real one.
+fn open_after_a_crash(tab: BrowserTab) -> BrowserTab {
+  for area in [TabStorageArea.local, :device] {
+    for key in tab.stored_keys(area) { tab.store(area, key, none, is_heard: false) }
+  }
+
+  open_tab("/")
+}
+
+test "every kind of change outlasts a crash" {
+  set_time_limit(120s)
+  tab = open_tab("/")
+  at_first = text_of(tab, ".figures tbody")
+  make(tab, Change.all[each(0..Change.all.size)])
+  changed = text_of(tab, ".figures tbody")
+  expect changed != at_first and text_of(open_after_a_crash(tab), ".figures tbody") == changed
 }
