@@ -7,6 +7,7 @@ It's written in Stet, whose pages are experimental, and has been tried only in C
     stet run --watch    # serves it on this computer, and needs Node 22.15 or later
     stet prove          # proves the claims
     stet test           # runs the tests, some of them in Chromium
+    stet test --scripts # also runs test/, which drives Chromium on the built site
     stet release        # writes the site to site/dist
 
 ## Using it
@@ -18,6 +19,12 @@ It's written in Stet, whose pages are experimental, and has been tried only in C
 5. If a wiring falls short of the fridge, its card says how many more panels would cover it, where up to three would do within your limits.
 
 **Examples** has boats to start from, and asks before it replaces your own. Their lessons never pick a wiring, since that could be over your limits, and they take no account of your battery. **Keys** shows how to work without a pointer.
+
+## Saving
+
+- **A change that's been saved for two seconds outlasts a killed browser.** After a crash, the page can show an earlier plan for a moment as it opens. The latest then takes its place, even if you've changed something in that moment.
+- **A number is saved when it's finished:** when you press Enter, leave its field, press on the roof or leave the page. Until then it counts, but a crash would lose it.
+- **A plan that an older page saved** opens as it was, until your first change on this page. From then on this page has its own copy, and takes no notice of what an older page saves.
 
 ## The model, and what the brief left open
 
@@ -91,6 +98,7 @@ Among the tests:
 - With a battery, random boats' totals and recommendations are compared with a slow model that tries every set of working chains. So is the number of panels to add, with and without a battery, for fridges that are just covered and just not.
 - On nine random boats with no battery, one for each wiring at each time, every panel, chain, shadow, gauge and wiring's card is read back and compared with what the rules give.
 - Shuffled sessions of painting, Undo, Redo and reloading are compared with a plain model after each step. Other tests have a second tab save in the middle of a change.
+- Every kind of change is followed by a simulated crash. A script also kills a real Chromium two seconds after a limit is lowered, on a new plan and on an older page's. A power cut isn't tried.
 - After 201 changes, Undo goes back just 200 steps, and Redo brings them all back.
 
 **Not checked:** colors, icons and most of the layout. How strong a frame looks, and that a rope reads as one stripe, were judged by eye.

@@ -31,4 +31,31 @@ async function aLowerLimitIsKept() {
   await tab.kill();
 }
 
+// A bare roof, as a page that kept its plan in plain localStorage wrote it.
+const olderPlan = JSON.stringify({
+  layout: { panels: [] },
+  shadows: Array(3).fill(".".repeat(28 * 18)),
+  settings: { stet_version: 2, fridge_watt_hours: 900, sun_hours: 5, max_volts: 100, max_amps: 30 },
+});
+
+// The kill comes so soon after the first change that the page opens on the older plan, for a moment.
+async function anOlderPagesLimitStaysReplaced() {
+  let tab = await open("older");
+  await tab.run(plan => localStorage.setItem("plan", plan), olderPlan);
+  await sleep(8000);
+  await tab.open();
+  assert.equal(await tab.value("max_amps"), "30.0");
+  await tab.enter("max_amps", "20");
+
+  for (let crashes = 0; crashes < 2; crashes++) {
+    await sleep(2000);
+    await tab.kill();
+    tab = await open("older");
+    await sleep(2000);
+    assert.deepEqual([await tab.value("fridge"), await tab.value("max_amps")], ["900", "20.0"]);
+  }
+  await tab.kill();
+}
+
 await aLowerLimitIsKept();
+await anOlderPagesLimitStaysReplaced();

@@ -1,13 +1,13 @@
 // What the page tests share. The page opens at noon, with four panels of 18 V and 10 A in series.
 // Their corners are at (4, 3), (14, 3), (4, 11) and (14, 11), and medium shade leaves a chain 4 A.
 import json
-import test_tabs { BrowserTab, css, open_blank_tab }
+import test_tabs { BrowserTab, css, open_tab }
 import ./rules/planning { Plan }
 
 pub fn open_plan(plan: Plan) -> BrowserTab {
-  tab = open_blank_tab()
-  tab.store(:local, "plan", json.encode(plan))
-  tab.visit("/")
+  tab = open_tab("/")  // A blank tab can't reach :unsent.
+  tab.store(:unsent, "plan", json.encode(plan))
+  tab.reload()
   tab
 }
 

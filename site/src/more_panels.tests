@@ -160,7 +160,7 @@ test "the line saves nothing, and the panels that it names do cover the fridge" 
   set_time_limit(120s)
   tab = open_one_panel()
   expect_to_add(tab, [2, 2, 2])
-  expect json.decode<Plan>(tab.stored(:local, "plan") else "").layout.panels
+  expect json.decode<Plan>(tab.stored(:unsent, "plan") else "").layout.panels
     == [Panel(:standard, 0, 0)]
   add_panel(tab, standard)
   expect tab.count(css(".covered.danger")) == 3

@@ -85,6 +85,8 @@ pub fn choose_shade(chosen: Shade) {
 pub fn toggle_wide() { @is_wide = not @is_wide }
 
 pub fn begin(square: Square) {
+  // A finger leaves the focus in a field, so nothing else would finish what's been typed there.
+  save_typed()
   @cursor = square
   paint = Paint { time: viewing.time, shade: @shade, is_wide: @is_wide }
   purpose: Purpose = match @tool {

@@ -159,7 +159,7 @@ test "what's saved after each step is what a plain model paints" with test_tabs 
   for step in shuffled_steps(each(1, 2, 3)) {
     take_step(tab, edit sketch, step)
     shadows = sketch.marks.chunks(504).map(marks => marks.join("")).join(`","`)
-    expect tab.stored(:local, "plan")?.contains(shadows) == true
+    expect tab.stored(:unsent, "plan")?.contains(shadows) == true
     expect tab.is_disabled("Undo") == sketch.past.is_empty()
     expect tab.is_disabled("Redo") == sketch.future.is_empty()
     expect tab.is_checked("Wide") == sketch.is_wide

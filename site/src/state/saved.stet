@@ -6,17 +6,32 @@ import ../rules/planning { Plan }
 
 var history = undo.History<Plan>.new(max_steps: 200)
 
-// Undo would erase another tab's work, so that tab's change ends the history.
-live slot = storage.slot("plan", examples.one_rope(), on.outside_change: @history.clear())
+// Only :unsent outlasts a killed browser. Undo would erase another tab's work, so that tab's change
+// ends the history.
+live slot =
+  storage.slot("plan", examples.one_rope(), area: :unsent, on.outside_change: @history.clear())
 
-pub live plan = @slot.value
-pub live is_unreadable = @slot.is_unreadable
+// Older pages saved the plan here, and it stands in until the first change. It isn't copied as the
+// page opens, since after a crash `slot` can look empty for a moment when it has a newer plan.
+live older_slot = storage.slot("plan", examples.one_rope(), area: :local)
+
+live is_slot_empty = @slot.found is none and not @slot.is_unreadable
+
+pub live plan = if @is_slot_empty { @older_slot.value } else { @slot.value }
+
+pub live is_unreadable = if @is_slot_empty {
+  @older_slot.is_unreadable
+} else {
+  @slot.is_unreadable
+}
+
 pub live can_undo = @history.can_undo()
 pub live can_redo = @history.can_redo()
 
 // The plan with any change by another tab, even one that hasn't been heard of yet.
 pub fn newest() -> Plan {
   @slot.read_again()
+  @older_slot.read_again()
   @plan
 }
 

@@ -1,8 +1,10 @@
 import json
-import test_tabs { BrowserTab, TabStorageArea, css, open_tab }
+import test_tabs { BrowserTab, TabStorageArea, css, open_blank_tab, open_tab }
 import ../helpers {
   add_panel, choose_battery, drag, enter, hold, open_example, panel_watts, text_of,
 }
+import ../rules/panel { Hundredths }
+import ../rules/planning { Settings }
 
 with test_tabs
 
@@ -11,9 +13,9 @@ const max_amps = "Controller max input current A"
 
 // Another tab lowers the limit, and the news hasn't reached this one.
 fn lower_the_limit_unheard(tab: BrowserTab) {
-  var theirs = json.decode<Plan>(tab.stored(:local, "plan") else panic("the plan was saved"))
+  var theirs = json.decode<Plan>(tab.stored(:unsent, "plan") else panic("the plan was saved"))
   theirs.settings.max_amps = 30
-  tab.store(:local, "plan", json.encode(theirs), is_heard: false)
+  tab.store(:unsent, "plan", json.encode(theirs), is_heard: false)
 }
 
 test "neither a change, Undo nor Redo loses a limit that another tab has just lowered" {
@@ -43,10 +45,10 @@ test "a panel that another tab removes while it's being carried stays removed" {
   hold(tab, [(6, 4), (6, 1)])
   var theirs = examples.one_rope()
   theirs.layout.remove(copy theirs.layout.panels[0])
-  tab.store(:local, "plan", json.encode(theirs))
+  tab.store(:unsent, "plan", json.encode(theirs))
   tab.pointer_up()
   expect panel_watts(tab) == [180, 0, 180] and tab.is_disabled("Remove")
-  expect tab.stored(:local, "plan") == json.encode(theirs)
+  expect tab.stored(:unsent, "plan") == json.encode(theirs)
 }
 
 test "a plan that was saved with no battery, and either form of sun, opens as it did" {
@@ -69,6 +71,54 @@ test "a plan that was saved with no battery, and either form of sun, opens as it
     enter(tab, fridge, "901")
     tab.click("Undo")
   }
+}
+
+fn older_plan() -> Plan {
+  Plan {
+    ..examples.Example.boom.plan(),
+    settings: Settings { max_amps: 30, battery: :twenty_four },
+  }
+}
+
+fn open_older_plan() -> BrowserTab {
+  tab = open_blank_tab()
+  tab.store(:local, "plan", json.encode(older_plan()))
+  tab.visit("/")
+  tab
+}
+
+test "a plan that an older page saved opens whole, and gives way to the first change" {
+  tab = open_older_plan()
+  expect (tab.value(max_amps), tab.value("Battery")) == ("30.0", "twenty_four")
+  expect tab.stored(:unsent, "plan") is none
+  enter(tab, max_amps, "20")
+  tab.reload()
+  var changed = older_plan()
+  changed.settings.max_amps = 20
+  expect tab.value(max_amps) == "20.0" and tab.stored(:unsent, "plan") == json.encode(changed)
+}
+
+test "the first change keeps what an older page's tab has just saved" {
+  tab = open_tab("/")
+  tab.store(:local, "plan", json.encode(older_plan()), is_heard: each(true, false))
+  enter(tab, fridge, "900")
+  expect (tab.value(fridge), tab.value(max_amps)) == ("900", "30.0")
+}
+
+test "an older page's plan doesn't come back in place of one that can't be read" {
+  tab = open_older_plan()
+  tab.store(:unsent, "plan", "[")
+  tab.reload()
+  expect tab.value(max_amps) == "50.0" and tab.screen().contains("couldn't be read")
+}
+
+test "changes to an older page's plan still count while storage is full" {
+  tab = open_older_plan()
+  tab.set_storage_full(true)
+  enter(tab, max_amps, "20")
+  enter(tab, fridge, "900")
+  expect [fridge, max_amps].map(field => Hundredths.read(tab.value(field))) == [900, 20]
+  expect tab.screen().contains("couldn't be saved")
 }
 
 test "Undo keeps just the last 200 steps, and Redo brings them all back" {

@@ -77,9 +77,9 @@ test "the keys that turn and remove a panel do nothing unless one is selected" {
   for key in ["t", "ctrl+z", "ctrl+shift+z"] { tab.press(key) }
   expect box_of(tab, ".selection") == [16.0, 1.0, 4.0, 9.0]
 
-  before = tab.stored(:local, "plan")
+  before = tab.stored(:unsent, "plan")
   for key in ["b", "t", "delete"] { tab.press(key) }
-  expect tab.stored(:local, "plan") == before and tab.count(css(".selection")) == 0
+  expect tab.stored(:unsent, "plan") == before and tab.count(css(".selection")) == 0
   expect not tab.screen().contains("no room")
 }
 

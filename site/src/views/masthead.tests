@@ -1,5 +1,5 @@
 import json
-import test_tabs { BrowserTab, css, open_tab, wait }
+import test_tabs { BrowserTab, TabStorageArea, css, open_tab, wait }
 import ../helpers { add_panel, drag, enter, open_example, open_plan, panel_watts, text_of }
 import ../rules/advice
 import ../rules/panel { Panel, usual_rating }
@@ -48,7 +48,7 @@ test "each example opens at noon, with its own boat, wiring and lesson" {
   for example in Example.all.reversed() {
     tab.click("Morning")
     open_example(tab, example.label)
-    expect tab.stored(:local, "plan") == json.encode(example.plan())
+    expect tab.stored(:unsent, "plan") == json.encode(example.plan())
     expect tab.is_visible("Clear noon") and tab.is_visible(example.lesson)
     expect text_of(tab, ".choice[aria-pressed=true] strong") == example.wiring.label
     wait(10s)
@@ -104,11 +104,11 @@ test "no change to the roof is saved over unasked, even one that another tab has
   set_time_limit(120s)
   tab = open_tab("/")
   for i, boat in own_boats() {
-    tab.store(:local, "plan", json.encode(examples.one_rope()))
-    tab.store(:local, "plan", json.encode(boat), is_heard: i % 2 == 0)
+    tab.store(:unsent, "plan", json.encode(examples.one_rope()))
+    tab.store(:unsent, "plan", json.encode(boat), is_heard: i % 2 == 0)
     open_example(tab, Example.all[i % Example.all.size].label)
     tab.press("escape")
-    expect tab.stored(:local, "plan") == json.encode(boat)
+    expect tab.stored(:unsent, "plan") == json.encode(boat)
   }
 }
 
@@ -129,7 +129,10 @@ test "a saved plan that can't be read isn't swapped for an example without a wor
   good = json.encode(examples.Example.boom.plan())
   tab = open_tab("/")
   expect not tab.screen().contains("couldn't be read")
-  tab.store(:local, "plan", each(good.first_bytes(200), good.replace(`"x":14`, `"x":5`)))
+
+  // Older pages saved to :local.
+  area = each(TabStorageArea.unsent, :local)
+  tab.store(area, "plan", each(good.first_bytes(200), good.replace(`"x":14`, `"x":5`)))
   tab.reload()
   expect text_of(tab, ".masthead [role=alert]")
     == "Your saved plan couldn't be read, so this is an example, with its own fridge and limits."

@@ -64,8 +64,8 @@ test "settings outlast a reload, and two tabs keep each other's changes" {
 test "a saved plan whose panels overlap isn't loaded" {
   tab = open_tab("/")
   enter(tab, fridge, "900")
-  good = tab.stored(:local, "plan") else panic("the plan was saved")
-  tab.store(:local, "plan", good.replace(`"x":14`, `"x":5`))
+  good = tab.stored(:unsent, "plan") else panic("the plan was saved")
+  tab.store(:unsent, "plan", good.replace(`"x":14`, `"x":5`))
   tab.reload()
   expect tab.value(fridge) == "2200"
 }
