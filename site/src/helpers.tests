@@ -16,6 +16,12 @@ pub fn open_example(tab: BrowserTab, name: Str) {
   tab.click(name)
 }
 
+pub fn open_bare_roof() -> BrowserTab {
+  tab = open_tab("/")
+  open_example(tab, "A bare roof")
+  tab
+}
+
 // The watts on each panel's tag.
 pub fn panel_watts(tab: BrowserTab) -> List<Int> {
   tab.texts(css(".tag")).map(tag => tag.words().list()[2].to_int() else panic("a tag has watts"))

@@ -1,7 +1,7 @@
 // The line on a card that says how many more panels would cover the fridge.
 import json
 import test_tabs { BrowserTab, css, open_tab }
-import ./helpers { add_panel, choose_battery, drag, enter, hold, open_example, point, text_of }
+import ./helpers { add_panel, choose_battery, drag, enter, hold, open_bare_roof, open_example, point, text_of }
 import ./rules/panel { Panel }
 import ./rules/planning { Plan }
 import ./rules/shading { Time }
@@ -11,12 +11,6 @@ with test_tabs
 
 const fridge = "Fridge uses Wh/day"
 const standard = "180 W, 36 cells in 2 chains"
-
-fn open_bare_roof() -> BrowserTab {
-  tab = open_tab("/")
-  open_example(tab, "A bare roof")
-  tab
-}
 
 // The panel's corner is at (0, 0), and it's selected.
 fn open_one_panel() -> BrowserTab {

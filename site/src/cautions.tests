@@ -1,0 +1,103 @@
+// What the verdict and the cards say beside their figures, so that nobody is misled by those.
+import test_tabs { BrowserTab, css }
+import ./helpers { add_panel, choose_battery, drag, enter, open_bare_roof, text_of }
+import ./rules/shading { Time }
+
+with test_tabs
+
+const fridge = "Fridge uses Wh/day"
+const max_volts = "Controller max input voltage V"
+
+const compact = "160 W, 32 cells in 2 chains"
+const standard = "180 W, 36 cells in 2 chains"
+const wide = "240 W, 48 cells in 3 chains"
+const large = "300 W, 60 cells in 3 chains"
+
+// The first panel's corner is at (0, 0), and the last panel is selected.
+fn open_panels(descriptions: [Str]) -> BrowserTab {
+  tab = open_bare_roof()
+  for description in descriptions { add_panel(tab, description) }
+  tab
+}
+
+fn relabel(tab: BrowserTab, working_volts: Str, open_volts: Str) {
+  tab.click("Edit label")
+  tab.type("Working voltage, Vmp V", working_volts)
+  tab.type("Open circuit, Voc V", open_volts)
+  tab.click("Save")
+}
+
+fn darken_one_cell_all_day(tab: BrowserTab) {
+  tab.click("Brush")
+  tab.click("Deep")
+  for time in Time.all {
+    tab.click(time.label)
+    drag(tab, [(0, 0)])
+  }
+}
+
+fn diode_on(panels: Str) -> Text {
+  "In parallel, put a blocking diode on {panels}, or current can flow backwards."
+}
+
+fn cards_with_a_diode(tab: BrowserTab) -> List<Text> { tab.texts(css(".choice", showing: "diode")) }
+
+fn expect_card_to_name(tab: BrowserTab, panels: Str) {
+  cards = cards_with_a_diode(tab)
+  expect cards.size == 1
+    and cards[0].starts_with("Parallel")
+    and cards[0].ends_with(diode_on(panels))
+}
+
+test "parallel is suggested with a diode for the panel that the others would drive backwards" {
+  set_time_limit(120s)
+  tab = open_panels([large, large, large, compact])
+  expect text_of(tab, ".energy") == "5,300 Wh | 4,500 Wh | 5,300 Wh"
+  expect text_of(tab, ".choice.unsafe strong") == "Series"
+  expect text_of(tab, ".verdict h2") == "Separate controllers"
+  expect text_of(tab, ".reason")
+    == "The fridge is covered, with 3,100 Wh to spare. One controller would do too, in parallel. "
+      + "In parallel, put a blocking diode on #4, or current can flow backwards."
+  expect_card_to_name(tab, "#4")
+
+  relabel(tab, "16", "29.99")
+  tab.type(fridge, "4600")
+  expect text_of(tab, ".reason") == "The fridge is covered, with 700 Wh to spare."
+  expect_card_to_name(tab, "#4")
+  relabel(tab, "16", "30")
+  expect cards_with_a_diode(tab).is_empty()
+}
+
+test "every panel that needs a diode is named, in order, as panels are removed" {
+  set_time_limit(120s)
+  tab = open_panels([compact, large, standard, wide])
+  expect text_of(tab, ".energy") == "4,400 Wh | 3,200 Wh | 4,400 Wh"
+  expect tab.has_text(css(".reason"), diode_on("#1, #3 and #4"))
+  expect_card_to_name(tab, "#1, #3 and #4")
+
+  drag(tab, [(9, 1)])
+  tab.click("Remove")
+  expect text_of(tab, ".tag") == "#1 · 160 W | #2 · 180 W | #3 · 240 W"
+  expect_card_to_name(tab, "#1 and #2")
+
+  drag(tab, [(1, 5)])
+  tab.click("Remove")
+  expect text_of(tab, ".tag") == "#1 · 160 W | #2 · 180 W"
+  expect not text_of(tab, ".verdict, .choice").contains("diode")
+}
+
+test "parallel is recommended with a diode, though shade brings the voltages together" {
+  set_time_limit(120s)
+  tab = open_panels([large, standard])
+  relabel(tab, "20", "24")
+  darken_one_cell_all_day(tab)
+  enter(tab, fridge, "1500")
+  enter(tab, max_volts, "60")
+  choose_battery(tab, "12 V")
+  expect text_of(tab, ".energy") == "2,000 Wh | 2,000 Wh | 2,000 Wh"
+  expect text_of(tab, ".choice.unsafe strong") == "Series"
+  expect text_of(tab, ".verdict h2") == "Parallel"
+  expect text_of(tab, ".reason")
+    == "The fridge is covered, with 500 Wh to spare. More controllers would add nothing. "
+      + "In parallel, put a blocking diode on #2, or current can flow backwards."
+}
