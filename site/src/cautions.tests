@@ -1,7 +1,10 @@
 // What the verdict and the cards say beside their figures, so that nobody is misled by those.
-import test_tabs { BrowserTab, css }
+import json
+import test_tabs { BrowserTab, css, open_tab }
 import ./helpers { add_panel, choose_battery, drag, enter, open_bare_roof, text_of }
+import ./rules/planning { Plan }
 import ./rules/shading { Time }
+import ./samples { random_plan, random_plan_with_battery }
 
 with test_tabs
 
@@ -100,4 +103,61 @@ test "parallel is recommended with a diode, though shade brings the voltages tog
   expect text_of(tab, ".reason")
     == "The fridge is covered, with 500 Wh to spare. More controllers would add nothing. "
       + "In parallel, put a blocking diode on #2, or current can flow backwards."
+}
+
+// Random boats, with and without a battery. On half of them, the limits rule out series and the
+// fridge is small, so that parallel is often suggested.
+fn boats() -> List<Plan> {
+  List.filled_by(24, number => {
+    seed = u32(number)
+    var plan = if number % 2 == 0 { random_plan(seed) } else { random_plan_with_battery(seed) }
+    if number % 4 < 2 {
+      plan.settings.max_volts = 50
+      plan.settings.max_amps = 60
+      plan.settings.fridge_watt_hours = 100
+    }
+
+    plan
+  })
+}
+
+// The rule as README.md gives it, for each pair of panels.
+fn driven_backwards(plan: Plan) -> List<Int> {
+  var numbers = List<Int>()
+  for i, weak in plan.layout.panels {
+    for j, strong in plan.layout.panels {
+      is_driven = i != j and weak.rating.open_volts < strong.rating.volts
+      if is_driven and not numbers.has(i + 1) { numbers.push(i + 1) }
+    }
+  }
+
+  numbers
+}
+
+fn named_for_a_diode(text: Str) -> List<Int> {
+  (_, some(rest)) = text.cut_text("blocking diode on ") else return []
+  rest.cut('.').0
+    .replace(",", "")
+    .words()
+    .list()
+    .filter_map(word => word.strip_prefix("#")?.to_int())
+}
+
+test "wherever parallel is offered, just the panels that would be driven backwards are named" {
+  set_time_limit(120s)
+  tab = open_tab("/")
+  var seen = Set<(Bool, Bool)>()
+  for plan in boats() {
+    tab.store(:unsent, "plan", json.encode(plan))
+    at_risk = driven_backwards(plan)
+    expect named_for_a_diode(text_of(tab, ".choice-parallel")) == at_risk
+    expect not text_of(tab, ".choice:not(.choice-parallel)").contains("diode")
+
+    verdict = text_of(tab, ".verdict")
+    is_offered = verdict.cut_text("In parallel, put").0.lower_ascii().contains("parallel")
+    expect named_for_a_diode(verdict) == if is_offered { at_risk } else { [] }
+    seen.add((is_offered, at_risk.is_empty()))
+  }
+
+  expect seen.size == 4
 }
