@@ -20,6 +20,8 @@ It's written in Stet, whose pages are experimental, and has been tried only in C
 
 **Examples** has boats to start from, and asks before it replaces your own. Their lessons never pick a wiring, since that could be over your limits, and they take no account of your battery. **Keys** shows how to work without a pointer.
 
+Where the side column stays in sight and its sentences make it taller than the window, it scrolls.
+
 ## Saving
 
 - **A change that's been saved for two seconds outlasts a killed browser.** After a crash, the page can show an earlier plan for a moment as it opens. The latest then takes its place, even if you've changed something in that moment.
@@ -32,8 +34,14 @@ It's written in Stet, whose pages are experimental, and has been tried only in C
 - **The limits are on the controller's input.** Shade moves, so they're compared with the labels' short-circuit current, and their open-circuit voltage plus 10% for cold. The current has no margin: enter the maker's figure, and 42 A is within 42 A. Separate controllers each have the same limits.
 - A chain is two rows of cells with one diode. It makes an equal share of its label's voltage, and carries any current up to what its darkest cell allows. Shade blocks 30%, 60% or 90% of a cell's light.
 - If two currents or voltages give the same power, a controller takes the one that's set by the earlier panel or chain.
-- In parallel, a panel that can't reach the shared voltage gives nothing, and takes nothing back.
+- In parallel, a panel that can't reach the shared voltage gives nothing, and takes nothing back. That assumes the blocking diodes below.
 - The morning and afternoon sun is half of noon's, and each of the three counts for half of the day's hours of full sun. Those are from 0.1 to 12, with up to two decimals.
+
+## Blocking diodes
+
+- **A panel needs one in parallel** if its label's open-circuit voltage is less than another panel's label's working voltage. Shade, the battery and the limits make no difference.
+- **The parallel card names every such panel,** in order, as in "In parallel, put a blocking diode on #1, #3 and #4, or current can flow backwards." So does a verdict that recommends or suggests parallel.
+- Only panels on the roof are named. If a card says to add more like one that's named, they're named once they're added.
 
 ## With a battery
 
@@ -54,7 +62,6 @@ A card that falls short of the fridge says, for example, "Add 2 more panels like
 - **The number** is the fewest, from 1 to 3, with which the card's whole watt-hours would be at least the fridge's use. The battery and the charge current count as above, so a string that can't reach the least voltage today may be told how many more would do.
 - **It never takes a wiring over the controller's limits,** since such an arrangement is never recommended. So "One rope" has no line for series: a fifth panel would make 121 V, and the line appears once the limit is that high.
 - **With no number to give, the card says nothing about more panels.** That's so on a bare roof, when the fridge is covered, when three wouldn't do, and when those that would do would be over a limit.
-- Where the side column stays in sight and these lines make it taller than the window, it scrolls.
 
 ## What the model leaves out
 
@@ -84,6 +91,7 @@ The proofs are about the model above, and not about a real boat. They cover the 
 | An arrangement over a limit is never recommended | A wiring counts as over a limit just when its labels exceed one, added up as they're wired and with 10% more voltage for cold. Such a wiring is never the best, or the one-controller suggestion. The panels that a card says to add never take its wiring over. | That no lesson picks a wiring. The peaks that are shown, and which limit is named. |
 | The recommendation best covers the fridge | A wiring is recommended unless the roof is bare or a single panel is over a limit. None within the limits gives more, and ties go as above. If series or parallel is within the limits and covers the fridge, the better such one is the one-controller suggestion. A day is rounded to the nearest watt-hour, and a shortfall is never shown as 100%. | The energy that's spare or short. |
 | The panels that a card names cover the fridge | A card that falls short gets the fewest panels, from 1 to 3, that would cover the fridge. It gets no number if three wouldn't do, if they'd be over a limit, or if the roof is bare. Put them on the roof out of the shade, and the fridge is covered. With any fewer, it isn't. | The figures for panels that the roof has no room for, which come from the same code. |
+| Each panel that needs a blocking diode is named | The panels that are found are just those that "Blocking diodes" describes, in order. In parallel, no other panel is held above its label's open-circuit voltage, at any time of day. | Writing their numbers in the sentence, and that it's on the parallel card and in each verdict that recommends or suggests parallel. |
 | Painting changes only what's painted | A stroke shades the squares on its path, and their neighbors if it's wide. It changes no other square, time of day, panel or setting. A rope's path is the straight line between its ends. | Giving a stroke the chosen tool, shade, width and time. |
 | Changing a panel leaves the rest | Every panel stays on the roof and clear of the others. Adding, moving, turning, relabeling or removing one leaves the others' places and labels. Dragging one leaves the shade and the settings. | What happens to that panel itself: where it lands, that it keeps its label when it's moved or turned, and that a new one is refused only for lack of room. |
 

@@ -41,22 +41,14 @@ aside { display: grid; gap: .7rem; align-self: start }
   aside { grid-area: 2 / 2 / span 4; grid-auto-rows: max-content; margin-inline: -.3rem; padding-inline: .3rem }
 }
 
-/* The comparison stays in sight, where the window is tall enough for all of it. A battery makes it taller. */
+/* The comparison stays in sight, where the window is tall enough. A battery makes it taller.
+   Sentences come and go as a number is typed, so it scrolls if they make it too tall, rather than come unstuck. */
 @media (width >= 64rem) and (height >= 44rem) {
-  aside:not(:has(.amp-hours)) { position: sticky; top: 1rem }
+  aside:not(:has(.amp-hours)) { position: sticky; top: 1rem; max-height: calc(100vh - 1rem); overflow-y: auto }
 }
 
 @media (width >= 64rem) and (height >= 53rem) {
-  aside { position: sticky; top: 1rem }
-}
-
-/* Lines about more panels come and go as a number is typed, so it scrolls if they make it too tall, rather than come unstuck. */
-@media (width >= 64rem) and (height >= 44rem) {
-  aside:has(.more-panels):not(:has(.amp-hours)) { max-height: calc(100vh - 1rem); overflow-y: auto }
-}
-
-@media (width >= 64rem) and (height >= 53rem) {
-  aside:has(.more-panels) { max-height: calc(100vh - 1rem); overflow-y: auto }
+  aside { position: sticky; top: 1rem; max-height: calc(100vh - 1rem); overflow-y: auto }
 }
 
 .fields { display: grid; grid-template-columns: repeat(2, minmax(0, 1fr)); gap: .6rem .75rem; align-items: end }

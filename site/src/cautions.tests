@@ -1,8 +1,10 @@
 // What the verdict and the cards say beside their figures, so that nobody is misled by those.
 import json
 import test_tabs { BrowserTab, css, open_tab }
-import ./helpers { add_panel, choose_battery, drag, enter, open_bare_roof, text_of }
-import ./rules/planning { Plan }
+import ./helpers { add_panel, choose_battery, drag, enter, open_bare_roof, open_plan, text_of }
+import ./rules/battery { Battery }
+import ./rules/panel { Panel, Rating }
+import ./rules/planning { Plan, Settings }
 import ./rules/shading { Time }
 import ./samples { random_plan, random_plan_with_battery }
 
@@ -78,12 +80,12 @@ test "every panel that needs a diode is named, in order, as panels are removed" 
   expect tab.has_text(css(".reason"), diode_on("#1, #3 and #4"))
   expect_card_to_name(tab, "#1, #3 and #4")
 
-  drag(tab, [(9, 1)])
+  drag(tab, [(1, 5)])
   tab.click("Remove")
   expect text_of(tab, ".tag") == "#1 · 160 W | #2 · 180 W | #3 · 240 W"
   expect_card_to_name(tab, "#1 and #2")
 
-  drag(tab, [(1, 5)])
+  drag(tab, [(1, 11)])
   tab.click("Remove")
   expect text_of(tab, ".tag") == "#1 · 160 W | #2 · 180 W"
   expect not text_of(tab, ".verdict, .choice").contains("diode")
@@ -105,8 +107,54 @@ test "parallel is recommended with a diode, though shade brings the voltages tog
       + "In parallel, put a blocking diode on #2, or current can flow backwards."
 }
 
+test "the help says that the figures assume a diode" {
+  tab = open_tab("/")
+  tab.click(css("summary"))
+  expect tab.has_text(css("details"), "The figures assume a blocking diode on each such panel")
+}
+
+// The longest sentence: all but the last of a full roof are named, in the verdict and on the card.
+fn crowded_roof(battery: Battery?) -> Plan {
+  var plan = Plan { settings: Settings { max_amps: 200, battery, charge_amps: 200 } }
+  while plan.layout.place_for(:compact) is some(found) {
+    is_last = plan.layout.panels.size == 13
+    rating = if is_last {
+      Rating { ..found.rating, volts: 20, open_volts: 24 }
+    } else {
+      found.rating
+    }
+
+    expect plan.layout.add(Panel { ..found, rating })
+  }
+
+  plan
+}
+
+test "the longest sentences fit a phone" {
+  set_time_limit(120s)
+  tab = open_plan(crowded_roof(none))
+  tab.resize(340, 700)
+  expect_card_to_name(tab, "#1, #2, #3, #4, #5, #6, #7, #8, #9, #10, #11, #12 and #13")
+  expect tab.has_text(css(".reason"), "#12 and #13")
+  expect not tab.overflows_horizontally(css("html, .verdict, .choice"))
+}
+
+test "the longest sentences leave all of the side column within reach" {
+  set_time_limit(120s)
+  (battery, height) = each((none, 704), (some(Battery.twelve), 848))
+  tab = open_plan(crowded_roof(battery))
+  tab.resize(1400, height)
+  tab.scroll_by(css(".cost"), 0.0, 400.0)
+  expect tab.has_text(css(".reason"), "#12 and #13")
+    and not tab.overflows_horizontally(css("aside"))
+  expect tab.bounding_box(css(".verdict")).y == 16.0
+  tab.scroll_by(css("aside"), 0.0, 400.0)
+  fields = tab.bounding_box(css("aside .fields"))
+  expect fields.y + fields.height <= F64(height) + 1.0
+}
+
 // Random boats, with and without a battery. On half of them, the limits rule out series and the
-// fridge is small, so that parallel is often suggested.
+// fridge is small, so that parallel is often suggested. A third of them need no diode.
 fn boats() -> List<Plan> {
   List.filled_by(24, number => {
     seed = u32(number)
@@ -115,6 +163,13 @@ fn boats() -> List<Plan> {
       plan.settings.max_volts = 50
       plan.settings.max_amps = 60
       plan.settings.fridge_watt_hours = 100
+    }
+
+    if number % 3 == 0 {
+      for was in copy plan.layout.panels {
+        rating = Rating { ..was.rating, open_volts: 36 }
+        expect plan.layout.exchange(was, Panel { ..was, rating }) is not none
+      }
     }
 
     plan

@@ -1,7 +1,9 @@
 // The line on a card that says how many more panels would cover the fridge.
 import json
 import test_tabs { BrowserTab, css, open_tab }
-import ./helpers { add_panel, choose_battery, drag, enter, hold, open_bare_roof, open_example, point, text_of }
+import ./helpers {
+  add_panel, choose_battery, drag, enter, hold, open_bare_roof, open_example, point, text_of,
+}
 import ./rules/panel { Panel }
 import ./rules/planning { Plan }
 import ./rules/shading { Time }

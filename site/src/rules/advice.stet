@@ -1,7 +1,9 @@
-// Which wiring to recommend, and how many more panels it needs.
+// Which wiring to recommend, and which diodes and how many more panels it needs.
+import ./chain { volt }
 import ./controller { fits_alone, is_within_limits, overloads }
 import ./panel { Panel }
 import ./planning { Plan, added_panels_give_what_was_said, no_day_beats_separate }
+import ./shading { Time }
 import ./wiring { Wiring }
 
 pub fn is_allowed(plan: Plan, wiring: Wiring) -> Bool {
@@ -95,6 +97,34 @@ pub fn without_stepping_up(plan: Plan) -> Int? {
   if plan.settings.battery is none { return none }
   ordinary = plan.ordinary_watt_hours()
   if ordinary < plan.watt_hours(:separate) { ordinary } else { none }
+}
+
+// The positions of the panels that need a blocking diode in parallel. Shade moves, so this goes by
+// the labels alone.
+pub fn needing_diodes(panels: [Panel]) -> List<Size> {
+  claim every i, panel in panels {
+    result.has(i) == any j, other in panels { j != i and panel.rating.open_volts < other.rating.volts }
+  }
+
+  claim every i in result { i < panels.size }
+  claim every later in 1..result.size { result[later - 1] < result[later] }
+
+  var found = List<Size>()
+  for i, panel in panels {
+    if panels.any(other => panel.rating.open_volts < other.rating.volts) { found.push(i) }
+  }
+
+  found
+}
+
+// The harm: in parallel, a panel that has no diode is held above its open-circuit voltage.
+pub proof fn no_other_panel_is_driven_backwards(plan: Plan, time: Time) {
+  spec panels = plan.layout.panels
+  claim every i, panel in panels {
+    needing_diodes(panels).has(i) or every output in plan.outputs(:parallel, time) {
+      output.voltage * 100 <= panel.rating.open_volts.units * volt
+    }
+  }
 }
 
 // How much of the fridge's daily use a wiring covers.

@@ -95,6 +95,11 @@ pub view Assumptions() {
         "nothing. A controller finds the current that gives the most power."
       </li>
       <li>
+        "In parallel, current can flow backwards through a panel whose open-circuit voltage is "
+        "less than another's working voltage. The figures assume a blocking diode on each such "
+        "panel, and the parallel card names them."
+      </li>
+      <li>
         "Once a battery is set, a shared controller needs at least 15, 30 or 60 V to charge one of "
         "12, 24 or 48 V. It takes the most power that it can without going lower, even if that "
         "keeps a dark chain working. Panels that can't reach that voltage give nothing."

@@ -26,7 +26,7 @@
 .line { display: flex; flex-wrap: wrap; justify-content: space-between; align-items: center; gap: .5rem; min-height: 1.3rem }
 .energy, .amp-hours, .covered { font-size: .8rem; font-variant-numeric: tabular-nums }
 .amp-hours { margin-inline-end: auto }
-.more-panels, .step-up { font-size: .75rem; line-height: 1.3 }
+.more-panels, .diodes, .step-up { font-size: .75rem; line-height: 1.3 }
 
 .bar { position: relative; height: .75rem; background: var(--muted) }
 .bar i { position: absolute; inset-block: 0; left: 0; transition: width .2s, left .2s }

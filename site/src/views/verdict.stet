@@ -16,6 +16,7 @@ pub view Verdict(plan: Plan) {
       <h2>{best.label}</h2>
       <p class="reason">
         "{coverage(plan, best)} {alternative(plan, best)}"
+        if blocking_diodes(plan, suggested(plan, best) else best) is some(note) { " {note}" }
         if stepping_up(plan, best) is some(note) { " {note}" }
       </p>
     } else {
@@ -34,10 +35,23 @@ fn coverage(plan: Plan, best: Wiring) -> Text {
   "The fridge is covered, with {if spare == 0 { "nothing" } else { words.energy(spare) }} to spare."
 }
 
+// The wiring that the verdict offers beside the best.
+fn suggested(plan: Plan, best: Wiring) -> Wiring? {
+  if best == :separate { advice.enough_on_one_controller(plan) } else { none }
+}
+
 fn alternative(plan: Plan, best: Wiring) -> Text {
   if best != :separate { return "More controllers would add nothing." }
-  enough = advice.enough_on_one_controller(plan) else return ""
+  enough = suggested(plan, best) else return ""
   "One controller would do too, {words.how(enough)}."
+}
+
+fn blocking_diodes(plan: Plan, wiring: Wiring) -> Text? {
+  if wiring != :parallel { return none }
+  var names = advice.needing_diodes(plan.layout.panels).map(index => "#{index + 1}")
+  last = try names.pop()
+  panels = if names.is_empty() { last } else { "{names.join(", ")} and {last}" }
+  "In parallel, put a blocking diode on {panels}, or current can flow backwards."
 }
 
 fn stepping_up(plan: Plan, wiring: Wiring) -> Text? {
@@ -102,6 +116,7 @@ view Choice(plan: Plan, wiring: Wiring, is_best: Bool, scale: Int) {
       <span class="covered" class.danger={covered < 100}>"{covered}% of the fridge's use"</span>
     </span>
     if more_panels(plan, wiring) is some(line) { <span class="more-panels">{line}</span> }
+    if blocking_diodes(plan, wiring) is some(note) { <span class="diodes">{note}</span> }
     if stepping_up(plan, wiring) is some(note) { <span class="step-up muted">{note}</span> }
   </button>
 }
