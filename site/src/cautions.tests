@@ -113,6 +113,29 @@ test "the help says that the figures assume a diode" {
   expect tab.has_text(css("details"), "The figures assume a blocking diode on each such panel")
 }
 
+test "with no battery set, a recommendation says that it's a best case" {
+  set_time_limit(120s)
+  tab = open_bare_roof()
+  expect not text_of(tab, ".verdict").contains("battery")
+  add_panel(tab, standard)
+  darken_one_cell_all_day(tab)
+  enter(tab, fridge, "400")
+  expect text_of(tab, ".verdict h2") == "Series"
+  hopeful = "The fridge is covered, with 50 Wh to spare. More controllers would add nothing. "
+    + "No battery is set, so these figures are a best case."
+  expect text_of(tab, ".reason") == hopeful
+
+  choose_battery(tab, "12 V")
+  expect text_of(tab, ".energy") == "90 Wh | 90 Wh | 450 Wh"
+  expect not text_of(tab, ".verdict").contains("best case")
+  choose_battery(tab, "Not set")
+  expect text_of(tab, ".reason") == hopeful
+
+  enter(tab, max_volts, "20")
+  expect text_of(tab, ".verdict h2") == "None is safe"
+  expect not text_of(tab, ".verdict").contains("battery")
+}
+
 // The longest sentence: all but the last of a full roof are named, in the verdict and on the card.
 fn crowded_roof(battery: Battery?) -> Plan {
   var plan = Plan { settings: Settings { max_amps: 200, battery, charge_amps: 200 } }
