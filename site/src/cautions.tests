@@ -3,9 +3,11 @@ import json
 import test_tabs { BrowserTab, css, open_tab }
 import ./helpers { add_panel, choose_battery, drag, enter, open_bare_roof, open_plan, text_of }
 import ./rules/battery { Battery }
+import ./rules/examples { Example }
 import ./rules/panel { Panel, Rating }
 import ./rules/planning { Plan, Settings }
 import ./rules/shading { Time }
+import ./rules/wiring { Wiring }
 import ./samples { random_plan, random_plan_with_battery }
 
 with test_tabs
@@ -238,4 +240,24 @@ test "wherever parallel is offered, just the panels that would be driven backwar
   }
 
   expect seen.size == 4
+}
+
+test "a verdict ends as a best case just when it recommends a wiring with no battery set" {
+  set_time_limit(120s)
+  tab = open_tab("/")
+  var headings = Set<Text>()
+  for plan in boats() + Example.all.map(example => example.plan()) {
+    tab.store(:unsent, "plan", json.encode(plan))
+    (heading, reason) = (text_of(tab, ".verdict h2"), text_of(tab, ".reason"))
+    if plan.settings.battery is none and Wiring.all.any(wiring => wiring.label == heading) {
+      expect reason.ends_with(". No battery is set, so these figures are a best case.")
+    } else {
+      expect not reason.contains("battery")
+    }
+
+    if plan.settings.battery is none { headings.add(heading) }
+  }
+
+  // That's each wiring, "None is safe" and "No panels yet".
+  expect headings.size == 5
 }
