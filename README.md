@@ -67,7 +67,7 @@ A card that falls short of the fridge says, for example, "Add 2 more panels like
 
 A real boat gets less, so the page can say that a fridge is covered when it wouldn't be.
 
-- **Until a battery is set, a controller has no least voltage, and its output has no limit.** So the page counts a panel that's down to 9 V, and all 720 W through a "100/15" controller.
+- **Until a battery is set, a controller has no least voltage, and its output has no limit.** So the page counts a panel that's down to 9 V, and all 720 W through a "100/15" controller. A verdict that recommends a wiring then ends "No battery is set, so these figures are a best case."
 - The battery is never full, and its voltage never changes.
 - Diodes, cables and controllers lose nothing.
 

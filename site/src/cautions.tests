@@ -1,7 +1,9 @@
 // What the verdict and the cards say beside their figures, so that nobody is misled by those.
 import json
 import test_tabs { BrowserTab, css, open_tab }
-import ./helpers { add_panel, choose_battery, drag, enter, open_bare_roof, open_plan, text_of }
+import ./helpers {
+  add_panel, best_case, choose_battery, drag, enter, open_bare_roof, open_plan, text_of,
+}
 import ./rules/battery { Battery }
 import ./rules/examples { Example }
 import ./rules/panel { Panel, Rating }
@@ -64,12 +66,12 @@ test "parallel is suggested with a diode for the panel that the others would dri
   expect text_of(tab, ".verdict h2") == "Separate controllers"
   expect text_of(tab, ".reason")
     == "The fridge is covered, with 3,100 Wh to spare. One controller would do too, in parallel. "
-      + "In parallel, put a blocking diode on #4, or current can flow backwards."
+      + "In parallel, put a blocking diode on #4, or current can flow backwards. {best_case}"
   expect_card_to_name(tab, "#4")
 
   relabel(tab, "16", "29.99")
   tab.type(fridge, "4600")
-  expect text_of(tab, ".reason") == "The fridge is covered, with 700 Wh to spare."
+  expect text_of(tab, ".reason") == "The fridge is covered, with 700 Wh to spare. {best_case}"
   expect_card_to_name(tab, "#4")
   relabel(tab, "16", "30")
   expect cards_with_a_diode(tab).is_empty()
@@ -250,7 +252,7 @@ test "a verdict ends as a best case just when it recommends a wiring with no bat
     tab.store(:unsent, "plan", json.encode(plan))
     (heading, reason) = (text_of(tab, ".verdict h2"), text_of(tab, ".reason"))
     if plan.settings.battery is none and Wiring.all.any(wiring => wiring.label == heading) {
-      expect reason.ends_with(". No battery is set, so these figures are a best case.")
+      expect reason.ends_with(". {best_case}")
     } else {
       expect not reason.contains("battery")
     }

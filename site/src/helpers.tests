@@ -4,6 +4,9 @@ import json
 import test_tabs { BrowserTab, css, open_tab }
 import ./rules/planning { Plan }
 
+// How a recommendation ends until a battery is set.
+pub const best_case = "No battery is set, so these figures are a best case."
+
 pub fn open_plan(plan: Plan) -> BrowserTab {
   tab = open_tab("/")  // A blank tab can't reach :unsent.
   tab.store(:unsent, "plan", json.encode(plan))

@@ -2,7 +2,8 @@
 import json
 import test_tabs { BrowserTab, css, open_tab }
 import ./helpers {
-  add_panel, choose_battery, drag, enter, hold, open_bare_roof, open_example, point, text_of,
+  add_panel, best_case, choose_battery, drag, enter, hold, open_bare_roof, open_example, point,
+  text_of,
 }
 import ./rules/panel { Panel }
 import ./rules/planning { Plan }
@@ -42,7 +43,7 @@ test "a bare roof has no line, and one panel needs two more" {
     == List.filled(3, "Add 2 more panels like #1, in full sun, to cover the fridge.")
   expect text_of(tab, ".verdict h2") == "Series"
   expect text_of(tab, ".reason")
-    == "Even so, the fridge is 1,300 Wh short each day. More controllers would add nothing."
+    == "Even so, the fridge is 1,300 Wh short each day. More controllers would add nothing. {best_case}"
 }
 
 test "the number follows the fridge's use as it's typed, from one to three" {

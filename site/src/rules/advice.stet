@@ -103,7 +103,8 @@ pub fn without_stepping_up(plan: Plan) -> Int? {
 // the labels alone.
 pub fn needing_diodes(panels: [Panel]) -> List<Size> {
   claim every i, panel in panels {
-    result.has(i) == any j, other in panels { j != i and panel.rating.open_volts < other.rating.volts }
+    result.has(i)
+      == any j, other in panels { j != i and panel.rating.open_volts < other.rating.volts }
   }
 
   claim every i in result { i < panels.size }

@@ -1,5 +1,5 @@
 import test_tabs { BrowserTab, css, open_blank_tab, open_tab }
-import ../helpers { choose_battery, enter, open_example, text_of }
+import ../helpers { best_case, choose_battery, enter, open_example, text_of }
 import ../rules/advice
 import ../rules/examples
 import ../rules/panel { Hundredths }
@@ -17,9 +17,9 @@ const charge_amps = "Charge current A"
 test "a hungrier fridge or a duller day leaves a shortfall" {
   tab = open_tab("/")
   enter(tab, fridge, "2475")
-  expect text_of(tab, ".reason") == "The fridge is covered, with nothing to spare."
+  expect text_of(tab, ".reason") == "The fridge is covered, with nothing to spare. {best_case}"
   enter(tab, sun_hours, "4")
-  expect text_of(tab, ".reason") == "Even so, the fridge is 495 Wh short each day."
+  expect text_of(tab, ".reason") == "Even so, the fridge is 495 Wh short each day. {best_case}"
 }
 
 test "full sun takes two decimals" {
@@ -37,7 +37,7 @@ test "a wiring that's over a limit is marked, and is never suggested" {
   tab = open_tab("/")
   enter(tab, max_amps, "41.9")
   expect text_of(tab, ".choice .badge") == "Over the limit: 42 A | Best"
-  expect text_of(tab, ".reason") == "The fridge is covered, with 275 Wh to spare."
+  expect text_of(tab, ".reason") == "The fridge is covered, with 275 Wh to spare. {best_case}"
   enter(tab, max_volts, "24")
   expect text_of(tab, ".verdict h2") == "None is safe"
   expect text_of(tab, ".choice .badge")
@@ -84,7 +84,7 @@ test "a change can be undone and redone, until another tab makes one" {
 test "a wiring isn't suggested over the limit that's in the field, even before Enter" {
   tab = open_tab("/")
   tab.type(max_amps, "30")
-  expect text_of(tab, ".reason") == "The fridge is covered, with 275 Wh to spare."
+  expect text_of(tab, ".reason") == "The fridge is covered, with 275 Wh to spare. {best_case}"
 
   // A finger that paints leaves the focus in the field.
   tab.finger_down(css(".roof"), 1.5, 1.5)
@@ -172,7 +172,7 @@ test "a limit counts with its unit, as soon as it's typed" {
   tab.type(max_amps, each("30 A", "30a"))
   expect text_of(tab, ".choice-parallel .badge") == "Over the limit: 42 A"
   expect text_of(tab, ".verdict h2") == "Separate controllers"
-  expect text_of(tab, ".reason") == "The fridge is covered, with 275 Wh to spare."
+  expect text_of(tab, ".reason") == "The fridge is covered, with 275 Wh to spare. {best_case}"
   tab.press("enter")
   tab.reload()
   expect tab.value(max_amps) == "30.0"

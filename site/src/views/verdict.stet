@@ -18,6 +18,7 @@ pub view Verdict(plan: Plan) {
         "{coverage(plan, best)} {alternative(plan, best)}"
         if blocking_diodes(plan, suggested(plan, best) else best) is some(note) { " {note}" }
         if stepping_up(plan, best) is some(note) { " {note}" }
+        if plan.settings.battery is none { " No battery is set, so these figures are a best case." }
       </p>
     } else {
       <h2>"None is safe"</h2>

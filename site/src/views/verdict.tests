@@ -1,5 +1,5 @@
 import test_tabs { css, open_tab }
-import ../helpers { enter, numbers, panel_watts, text_of }
+import ../helpers { best_case, enter, numbers, panel_watts, text_of }
 import ../samples { Sample, sample_count }
 
 with test_tabs
@@ -15,7 +15,7 @@ test "the three wirings are compared over the whole day" {
   expect text_of(tab, ".verdict h2") == "Separate controllers"
   expect text_of(tab, ".choice:has(.success) strong") == "Separate controllers"
   expect text_of(tab, ".reason")
-    == "The fridge is covered, with 275 Wh to spare. One controller would do too, in parallel."
+    == "The fridge is covered, with 275 Wh to spare. One controller would do too, in parallel. {best_case}"
 }
 
 test "a bar is drawn against the 3,600 Wh of an unshaded day" {
@@ -66,7 +66,7 @@ test "a fridge that's just covered isn't flagged, and one watt-hour more is" {
   expect text_of(tab, ".covered:not(.danger)") == "100% of the fridge's use"
   enter(tab, "Fridge uses Wh/day", "2476")
   expect text_of(tab, ".choice-separate .covered.danger") == "99% of the fridge's use"
-  expect text_of(tab, ".reason") == "Even so, the fridge is 1 Wh short each day."
+  expect text_of(tab, ".reason") == "Even so, the fridge is 1 Wh short each day. {best_case}"
 
   // A fridge that uses more than an unshaded day gives sets the bars' scale.
   enter(tab, "Fridge uses Wh/day", "7200")

@@ -1,5 +1,5 @@
 import test_tabs { BrowserTab, css, open_tab }
-import ../helpers { enter, open_example, text_of }
+import ../helpers { best_case, enter, open_example, text_of }
 import ../rules/controller
 import ../rules/planning { Tenths }
 import ../samples { Sample, sample_count }
@@ -35,7 +35,7 @@ test "the current may reach its limit, but not pass it" {
   enter(tab, max_amps, "42")
   tab.click(css(".choice-parallel"))
   expect_no_warning(tab)
-  expect text_of(tab, ".reason").ends_with("One controller would do too, in parallel.")
+  expect text_of(tab, ".reason").ends_with("One controller would do too, in parallel. {best_case}")
   enter(tab, max_amps, "41.9")
   expect_warning(tab, "42 A is over the controller's 41.9 A")
 }
