@@ -20,7 +20,7 @@ It's written in Stet, whose pages are experimental, and has been tried only in C
 
 **Examples** has boats to start from, and asks before it replaces your own. Their lessons never pick a wiring, since that could be over your limits, and they take no account of your battery. **Keys** shows how to work without a pointer.
 
-Where the side column stays in sight and its sentences make it taller than the window, it scrolls.
+With forced colors, as in a Windows contrast theme, the cards, bars and swatches take the theme's colors, and the chosen card has a thick ring. Where the side column stays in sight and its sentences make it taller than the window, it scrolls.
 
 ## Saving
 
@@ -107,9 +107,10 @@ Among the tests:
 - On nine random boats with no battery, one for each wiring at each time, every panel, chain, shadow, gauge and wiring's card is read back and compared with what the rules give.
 - Shuffled sessions of painting, Undo, Redo and reloading are compared with a plain model after each step. Other tests have a second tab save in the middle of a change.
 - Every kind of change is followed by a simulated crash. A script also kills a real Chromium two seconds after a limit is lowered, on a new plan and on an older page's. A power cut isn't tried.
+- With forced colors, light and dark, a script measures the contrast of the page's text, bars and swatches, with each card chosen. That's Chromium's emulation, and not Windows itself.
 - After 201 changes, Undo goes back just 200 steps, and Redo brings them all back.
 
-**Not checked:** colors, icons and most of the layout. How strong a frame looks, and that a rope reads as one stripe, were judged by eye.
+**Not checked:** the ordinary colors, icons and most of the layout. How strong a frame looks, and that a rope reads as one stripe, were judged by eye.
 
 ## The code
 

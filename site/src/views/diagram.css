@@ -22,3 +22,7 @@ li p { flex: 1; margin: 0 0 0 1rem }
 @media (width < 40rem) {
   li p { margin: .3rem 0 .3rem .6rem; font-size: .78rem; line-height: 1.3 }
 }
+
+@media (forced-colors: active) {
+  .controller, .battery { border: 1px solid }
+}

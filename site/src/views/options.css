@@ -8,3 +8,8 @@ p { font-size: .8rem }
 .too-low { color: var(--muted-foreground) }
 .too-low em { white-space: nowrap }
 .too-low i { background: #98a2a8 }
+
+@media (forced-colors: active) {
+  .option i { background: CanvasText }
+  .chosen i { background: Highlight }
+}

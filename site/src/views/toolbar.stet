@@ -36,7 +36,7 @@ view ShadeOptions() {
         data-tip="Blocks {100 - shade.lets_through}% of the light"
         on.click={editing.choose_shade(shade)}
       >
-        <i class="swatch" style.opacity="{100 - shade.lets_through}%"></i>
+        <span class="swatch"><i style.opacity="{100 - shade.lets_through}%"></i></span>
         {shade.label}
       </button>
     }

@@ -40,3 +40,16 @@
 .key span { display: flex; gap: .35rem; align-items: center }
 .key i { height: .75rem }
 .key i:not(.need) { width: .75rem }
+
+/* A contrast theme drops backgrounds and shadows, and Stet's look gives a pressed button the text color for a highlight. */
+@media (forced-colors: active) {
+  .choice[aria-pressed=true] { forced-color-adjust: none; border-color: Highlight; box-shadow: 0 0 0 3px Highlight; background: ButtonFace; color: ButtonText }
+  .choice[aria-pressed=true] > * { forced-color-adjust: auto }
+  .choice[aria-pressed=true] strong::before { border-color: Highlight }
+
+  .bar { outline: 1px solid CanvasText }
+  .bar i, .key i { forced-color-adjust: none }
+  .gained, .unsafe .gained { background: linear-gradient(Highlight 0 0) Canvas }
+  .possible { background: repeating-linear-gradient(135deg, CanvasText 0 1.5px, Canvas 0 5px) }
+  .need { width: 3px; background: CanvasText; box-shadow: 0 0 0 2px Canvas }
+}
