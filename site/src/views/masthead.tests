@@ -67,6 +67,22 @@ test "a lesson says to compare the wirings, and doesn't pick one that's over a l
   expect tab.is_visible("Two dim panels hold back the two in full sun. Compare the wirings.")
 }
 
+fn lessons_on_screen(tab: BrowserTab) -> List<Example> {
+  screen = tab.screen()
+  Example.all.filter(example => screen.contains(example.lesson))
+}
+
+test "a lesson goes when another example is loaded, and on Undo" {
+  tab = open_tab("/")
+  open_example(tab, "Under the boom")
+  open_example(tab, "Odd panels")
+  expect lessons_on_screen(tab) == [:odd_panels]
+  expect tab.is_visible("Even with no shade, panels of different voltages hold each other back.")
+  tab.click("Undo")
+  expect tab.stored(:unsent, "plan") == json.encode(Example.boom.plan())
+  expect lessons_on_screen(tab).is_empty()
+}
+
 test "a look at an example doesn't cost the skipper his own boat" {
   tab = open_tab("/")
   add_panel(tab, "160 W, 32 cells in 2 chains")
