@@ -83,6 +83,36 @@ test "a lesson goes when another example is loaded, and on Undo" {
   expect lessons_on_screen(tab).is_empty()
 }
 
+// Each way that the boat can be swapped for another.
+type Swap = example | undo_button | undo_key | redo_button | redo_key | other_tab
+
+test "however the boat is swapped, no lesson is left for the last one, and other notices stay" {
+  set_time_limit(120s)
+  tab = open_tab("/")
+
+  // This leaves a step to undo, a step to redo, and a lesson on screen.
+  for example in [Example.boom, :awning] { open_example(tab, example.label) }
+  tab.click("Undo")
+  wait(10s)
+  tab.type("Fridge uses Wh/day", "lots")
+  open_example(tab, Example.boom.label)
+  expect lessons_on_screen(tab) == [:boom]
+
+  swap = Swap.all[each(0..Swap.all.size)]
+  match swap {
+    :example => open_example(tab, Example.bare.label)
+    :undo_button => tab.click("Undo")
+    :undo_key => tab.press("ctrl+z")
+    :redo_button => tab.click("Redo")
+    :redo_key => tab.press("ctrl+shift+z")
+    :other_tab => tab.store(:unsent, "plan", json.encode(Example.bare.plan()))
+  }
+
+  expect tab.stored(:unsent, "plan") != json.encode(Example.boom.plan())
+  expect lessons_on_screen(tab) == if swap == :example { [:bare] } else { [] }
+  expect tab.screen().contains("That entry wasn't used.")
+}
+
 test "a look at an example doesn't cost the skipper his own boat" {
   tab = open_tab("/")
   add_panel(tab, "160 W, 32 cells in 2 chains")
