@@ -18,7 +18,7 @@ It's written in Stet, whose pages are experimental, and has been tried only in C
 4. Pick a wiring to see it on the boat. **Follow the current** says why each panel gives what it does. A wiring that's over a limit is still drawn working, so that it can be compared, but both places say "Don't wire it this way", and why.
 5. If a wiring falls short of the fridge, its card says how many more panels would cover it, where up to three would do within your limits.
 
-**Examples** has boats to start from, and asks before it replaces your own. Their lessons never pick a wiring, since that could be over your limits, and they take no account of your battery. **Keys** shows how to work without a pointer.
+**Examples** has boats to start from, and asks before it replaces your own. Their lessons never pick a wiring, since that could be over your limits, and they take no account of your battery. A lesson goes after nine seconds, or as soon as you load another example, use Undo or Redo, or change the plan in another tab. **Keys** shows how to work without a pointer.
 
 With forced colors, as in a Windows contrast theme, the cards, bars and swatches take the theme's colors, and the chosen card has a thick ring. Where the side column stays in sight and its sentences make it taller than the window, it scrolls.
 
@@ -97,7 +97,7 @@ The proofs are about the model above, and not about a real boat. They cover the 
 
 **Checked as the page runs:** each number that's typed has to be in its range. A saved plan is checked for that too, and for panels that overlap or leave the roof. If it fails, the page says so and shows an example.
 
-**Also only tested:** selection, undo, saving, and asking before an example replaces your boat.
+**Also only tested:** selection, undo, saving, when a lesson goes, and asking before an example replaces your boat.
 
 Among the tests:
 
@@ -114,6 +114,6 @@ Among the tests:
 
 ## The code
 
-site/src/rules has no vars or views. site/src/state holds the saved plan, the drag or the typing that's under way and what's being looked at, and site/src/views draws them.
+site/src/rules has no vars or views. site/src/state holds the saved plan, the drag or the typing that's under way, the lesson and what's being looked at, and site/src/views draws them. The scripts in test/ do what a page test can't: kill the browser, and force its colors.
 
 The page uses Stet's look, icons, data table, undo, tabs, menus, dialog, toasts, tooltips and shortcuts. It leaves extra/sortable, which orders lists, where panels need places on a grid. It also leaves extra/zoomable, which pans on a drag, where a drag here paints. On a phone the boat is cropped to its roof instead.

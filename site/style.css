@@ -51,6 +51,9 @@ aside { display: grid; gap: .7rem; align-self: start }
   aside { position: sticky; top: 1rem; max-height: calc(100vh - 1rem); overflow-y: auto }
 }
 
+/* A lesson's button, which has nothing to do. */
+.toast button:empty { display: none }
+
 .fields { display: grid; grid-template-columns: repeat(2, minmax(0, 1fr)); gap: .6rem .75rem; align-items: end }
 .fields label { margin: 0; font-size: .8rem }
 

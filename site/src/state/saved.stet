@@ -3,13 +3,19 @@ import storage
 import extra/undo
 import ../rules/examples
 import ../rules/planning { Plan }
+import ./lessons
 
 var history = undo.History<Plan>.new(max_steps: 200)
 
-// Only :unsent outlasts a killed browser. Undo would erase another tab's work, so that tab's change
-// ends the history.
-live slot =
-  storage.slot("plan", examples.one_rope(), area: :unsent, on.outside_change: @history.clear())
+// Only :unsent outlasts a killed browser.
+live slot = storage.slot("plan", examples.one_rope(), area: :unsent, on.outside_change: give_way())
+
+// Undo would erase another tab's work, so that tab's change ends the history. It may also have
+// replaced the boat that a lesson is about.
+fn give_way() {
+  @history.clear()
+  lessons.hide()
+}
 
 // Older pages saved the plan here, and it stands in until the first change. It isn't copied as the
 // page opens, since after a crash `slot` can look empty for a moment when it has a newer plan.
@@ -48,11 +54,15 @@ pub fn change<R: Owned>(make_change: fn(edit Plan) -> R) -> R {
 }
 
 pub fn step_back() {
+  lessons.hide()
   var next = newest()
   if @history.undo(edit next) { @slot.set(next) }
 }
 
 pub fn step_forward() {
   var next = newest()
-  if @history.redo(edit next) { @slot.set(next) }
+  if @history.redo(edit next) {
+    lessons.hide()
+    @slot.set(next)
+  }
 }

@@ -2,9 +2,9 @@
 import icons { Icon }
 import widgets/dialog
 import widgets/menus
-import widgets/toasts
 import ../rules/examples { Example }
 import ../rules/planning { Plan }
+import ../state/lessons
 import ../state/saved
 import ../state/viewing
 import ./keys
@@ -55,5 +55,5 @@ action load(example: Example) {
   saved.change(it => it = Plan { ..example.plan(), settings: it.settings })
   viewing.show_time(:noon)
   viewing.show_wiring(example.wiring)
-  toasts.show(example.lesson, duration: 9s)
+  lessons.show(example)
 }

@@ -83,6 +83,18 @@ test "a lesson goes when another example is loaded, and on Undo" {
   expect lessons_on_screen(tab).is_empty()
 }
 
+test "a lesson that's left alone stays for nine seconds, and has no button but Dismiss" {
+  tab = open_tab("/")
+  open_example(tab, "Under the boom")
+  wait(5s)
+  open_example(tab, "Odd panels")
+  tab.click("Morning")
+  wait(8s)
+  expect lessons_on_screen(tab) == [:odd_panels] and tab.texts(css(".toast button")) == ["×"]
+  wait(2s)
+  expect lessons_on_screen(tab).is_empty()
+}
+
 // Each way that the boat can be swapped for another.
 type Swap = example | undo_button | undo_key | redo_button | redo_key | other_tab
 
