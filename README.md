@@ -105,6 +105,7 @@ Among the tests:
 - With no battery, eight random boats are compared with the figures that they had before the page had batteries.
 - With a battery, random boats' totals and recommendations are compared with a slow model that tries every set of working chains. So is the number of panels to add, with and without a battery, for fridges that are just covered and just not.
 - On nine random boats with no battery, one for each wiring at each time, every panel, chain, shadow, gauge and wiring's card is read back and compared with what the rules give.
+- On 24 random boats, the panels that are named for a diode are read back from the cards and the verdict, and so is the sentence about a best case.
 - Shuffled sessions of painting, Undo, Redo and reloading are compared with a plain model after each step. Other tests have a second tab save in the middle of a change.
 - Every kind of change is followed by a simulated crash. A script also kills a real Chromium two seconds after a limit is lowered, on a new plan and on an older page's. A power cut isn't tried.
 - With forced colors, light and dark, a script measures the contrast of the page's text, bars and swatches, with each card chosen. That's Chromium's emulation, and not Windows itself.
