@@ -71,6 +71,12 @@ A real boat gets less, so the page can say that a fridge is covered when it woul
 - The battery is never full, and its voltage never changes.
 - Diodes, cables and controllers lose nothing.
 
+## Known limits
+
+- **The least voltage has no margin for heat,** though a hot panel makes less than its label says. Two 300 W panels in series make just the 60 V that a 48 V battery needs, and are recommended. With a hundredth of a volt less, they give nothing.
+- **Another tab's change ends Undo,** even for a boat that an example has just replaced. Neither tab can then bring that boat back.
+- **Large text on a phone cuts off the fridge's field and crowds the time tabs.** That was seen in a window of 375 px, with the browser's font at 24 px.
+
 ## What's proved, and what's only tested
 
 The proofs are about the model above, and not about a real boat. They cover the sums that lead from your panels, shade and settings to the figures and the recommendation, and the changes to the roof that are listed below. They don't rule out a crash, so the largest and smallest labels are tested on a full roof.
