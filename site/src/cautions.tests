@@ -2,7 +2,8 @@
 import json
 import test_tabs { BrowserTab, css, open_tab }
 import ./helpers {
-  add_panel, best_case, choose_battery, drag, enter, open_bare_roof, open_plan, text_of,
+  add_panel, best_case, choose_battery, compact, drag, enter, fridge, large, max_volts,
+  open_bare_roof, open_plan, standard, text_of, vmp, voc, wide,
 }
 import ./rules/battery { Battery }
 import ./rules/examples { Example }
@@ -14,14 +15,6 @@ import ./samples { random_plan, random_plan_with_battery }
 
 with test_tabs
 
-const fridge = "Fridge uses Wh/day"
-const max_volts = "Controller max input voltage V"
-
-const compact = "160 W, 32 cells in 2 chains"
-const standard = "180 W, 36 cells in 2 chains"
-const wide = "240 W, 48 cells in 3 chains"
-const large = "300 W, 60 cells in 3 chains"
-
 // The first panel's corner is at (0, 0), and the last panel is selected.
 fn open_panels(descriptions: [Str]) -> BrowserTab {
   tab = open_bare_roof()
@@ -31,8 +24,8 @@ fn open_panels(descriptions: [Str]) -> BrowserTab {
 
 fn relabel(tab: BrowserTab, working_volts: Str, open_volts: Str) {
   tab.click("Edit label")
-  tab.type("Working voltage, Vmp V", working_volts)
-  tab.type("Open circuit, Voc V", open_volts)
+  tab.type(vmp, working_volts)
+  tab.type(voc, open_volts)
   tab.click("Save")
 }
 

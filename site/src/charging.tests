@@ -1,7 +1,8 @@
 // The whole page, with a battery set.
 import test_tabs { BrowserTab, css, open_tab }
 import ./helpers {
-  choose_battery, drag, enter, numbers, open_example, open_plan, panel_watts, text_of,
+  charge_amps, choose_battery, drag, enter, max_amps, numbers, open_example, open_plan, panel_watts,
+  text_of, vmp,
 }
 import ./rules/panel { Panel, Rating, Reading }
 import ./rules/planning { Plan, Settings }
@@ -10,8 +11,6 @@ import ./rules/shading { Time }
 import ./rules/wiring { Wiring }
 
 with test_tabs
-
-const charge_amps = "Charge current A"
 
 fn open_with(battery: Str) -> BrowserTab {
   tab = open_tab("/")
@@ -125,7 +124,7 @@ test "a wiring that can't reach the least voltage gives nothing, and says so" {
   expect text_of(tab, ".cost") == sentence
   tab.click("Clear noon")
   expect text_of(tab, ".cost") == sentence
-  enter(tab, "Controller max input current A", "30")
+  enter(tab, max_amps, "30")
   expect text_of(tab, ".choice-parallel .badge") == "Can't reach 30 V | Over the limit: 42 A"
 }
 
@@ -163,7 +162,7 @@ test "just the least voltage is enough, and a hundredth less isn't" {
   tab.click("Panels")
   drag(tab, [(16, 7)])
   tab.click("Edit label")
-  tab.type("Working voltage, Vmp V", "29.99")
+  tab.type(vmp, "29.99")
   tab.click("Save")
   expect text_of(tab, ".choice-parallel :is(.badge, .energy)") == "Can't reach 30 V | 0 Wh"
   expect tab.texts(css(".option")).has("29.99 V × 10 A = 300 W, too low to charge")

@@ -4,6 +4,25 @@ import json
 import test_tabs { BrowserTab, css, open_tab }
 import ./rules/planning { Plan }
 
+// The settings' fields.
+pub const fridge = "Fridge uses Wh/day"
+pub const sun_hours = "Full sun h/day"
+pub const max_volts = "Controller max input voltage V"
+pub const max_amps = "Controller max input current A"
+pub const charge_amps = "Charge current A"
+
+// The fields in "Edit label".
+pub const vmp = "Working voltage, Vmp V"
+pub const imp = "Working current, Imp A"
+pub const voc = "Open circuit, Voc V"
+pub const isc = "Short circuit, Isc A"
+
+// The choices in "Add panel".
+pub const compact = "160 W, 32 cells in 2 chains"
+pub const standard = "180 W, 36 cells in 2 chains"
+pub const wide = "240 W, 48 cells in 3 chains"
+pub const large = "300 W, 60 cells in 3 chains"
+
 // How a recommendation ends until a battery is set.
 pub const best_case = "No battery is set, so these figures are a best case."
 

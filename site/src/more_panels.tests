@@ -2,8 +2,8 @@
 import json
 import test_tabs { BrowserTab, css, open_tab }
 import ./helpers {
-  add_panel, best_case, choose_battery, drag, enter, hold, open_bare_roof, open_example, point,
-  text_of,
+  add_panel, best_case, charge_amps, choose_battery, compact, drag, enter, fridge, hold, imp, large,
+  max_amps, max_volts, open_bare_roof, open_example, point, standard, text_of,
 }
 import ./rules/panel { Panel }
 import ./rules/planning { Plan }
@@ -11,9 +11,6 @@ import ./rules/shading { Time }
 import ./rules/wiring { Wiring }
 
 with test_tabs
-
-const fridge = "Fridge uses Wh/day"
-const standard = "180 W, 36 cells in 2 chains"
 
 // The panel's corner is at (0, 0), and it's selected.
 fn open_one_panel() -> BrowserTab {
@@ -80,8 +77,8 @@ test "the boat's own panels keep their shade, and the new ones have none" {
 test "the new panels are like the highest-numbered one" {
   set_time_limit(120s)
   tab = open_bare_roof()
-  add_panel(tab, "300 W, 60 cells in 3 chains")
-  add_panel(tab, "160 W, 32 cells in 2 chains")
+  add_panel(tab, large)
+  add_panel(tab, compact)
   enter(tab, fridge, "2500")
   expect text_of(tab, ".energy") == "2,300 Wh | 1,600 Wh | 2,300 Wh"
   expect_to_add(tab, [1, 2, 1], like: 2)
@@ -96,7 +93,7 @@ test "the new panels have the label as it's been edited" {
   enter(tab, fridge, "1000")
   expect_to_add(tab, [1, 1, 1])
   tab.click("Edit label")
-  tab.type("Working current, Imp A", "5")
+  tab.type(imp, "5")
   tab.click("Save")
   expect text_of(tab, ".energy") == "450 Wh | 450 Wh | 450 Wh"
   expect_to_add(tab, [2, 2, 2])
@@ -119,7 +116,7 @@ test "no more panels help a shared controller that's at its charge current" {
   tab = open_one_panel()
   choose_battery(tab, "12 V")
   expect_to_add(tab, [2, 2, 2])
-  enter(tab, "Charge current A", "15")
+  enter(tab, charge_amps, "15")
   expect_to_add(tab, [0, 0, 2])
 }
 
@@ -136,9 +133,9 @@ test "a fifth panel isn't suggested until the controller could take it" {
   tab = open_tab("/")
   enter(tab, fridge, "2500")
   expect_to_add(tab, [0, 0, 1], like: 4)
-  enter(tab, "Controller max input voltage V", "121")
+  enter(tab, max_volts, "121")
   expect_to_add(tab, [1, 0, 1], like: 4)
-  enter(tab, "Controller max input current A", "52.5")
+  enter(tab, max_amps, "52.5")
   expect_to_add(tab, [1, 1, 1], like: 4)
 }
 
@@ -183,8 +180,8 @@ test "the lines neither unstick the side column nor put its fields out of reach"
   (battery, height, last) = each(("Not set", 704, "select"), ("12 V", 848, ".note"))
   tab = open_tab("/")
   choose_battery(tab, battery)
-  enter(tab, "Controller max input voltage V", "200")
-  enter(tab, "Controller max input current A", "200")
+  enter(tab, max_volts, "200")
+  enter(tab, max_amps, "200")
   tab.resize(1400, height)
   tab.hover(css(".diagram .total"))
   tab.type(fridge, "2500")

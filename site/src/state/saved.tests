@@ -1,15 +1,13 @@
 import json
 import test_tabs { BrowserTab, TabStorageArea, css, open_blank_tab, open_tab }
 import ../helpers {
-  add_panel, choose_battery, drag, enter, hold, open_example, panel_watts, text_of,
+  add_panel, choose_battery, compact, drag, enter, fridge, hold, imp, max_amps, max_volts,
+  open_example, panel_watts, sun_hours, text_of,
 }
 import ../rules/panel { Hundredths }
 import ../rules/planning { Settings }
 
 with test_tabs
-
-const fridge = "Fridge uses Wh/day"
-const max_amps = "Controller max input current A"
 
 // Another tab lowers the limit, and the news hasn't reached this one.
 fn lower_the_limit_unheard(tab: BrowserTab) {
@@ -61,9 +59,8 @@ test "a plan that was saved with no battery, and either form of sun, opens as it
   tab.store(:local, "plan", roof + `"settings":` + settings + "}")
   for _ in 0..2 {
     tab.reload()
-    expect [fridge, "Full sun h/day", "Controller max input voltage V", max_amps].map(
-      field => tab.value(field)
-    ) == ["900", "4.50", "75.0", "15.0"]
+    expect [fridge, sun_hours, max_volts, max_amps].map(field => tab.value(field))
+      == ["900", "4.50", "75.0", "15.0"]
     expect tab.texts(css(".energy")) == ["1,823 Wh", "2,147 Wh", "2,228 Wh"]
     expect tab.value("Battery") == "" and text_of(tab, ".amp-hours, [role=alert].warning") == ""
 
@@ -165,12 +162,12 @@ fn make(tab: BrowserTab, change: Change) {
     :battery => choose_battery(tab, "24 V")
     :stroke => drag(tab, [(16, 3)])
     :clear => tab.click("Clear noon")
-    :add => add_panel(tab, "160 W, 32 cells in 2 chains")
+    :add => add_panel(tab, compact)
     :move => drag(tab, [(6, 4), (2, 1)])
     :turn => tab.click("Turn")
     :relabel => {
       tab.click("Edit label")
-      tab.type("Working current, Imp A", "5")
+      tab.type(imp, "5")
       tab.click("Save")
     }
     :remove => tab.click("Remove")

@@ -1,5 +1,5 @@
 import test_tabs { BrowserTab, css, open_tab }
-import ../helpers { add_panel, drag, numbers, open_plan, point, text_of }
+import ../helpers { add_panel, compact, drag, numbers, open_plan, point, text_of }
 import ../rules/panel { Panel, Rating }
 import ../rules/roof { Square }
 import ../rules/wiring { Output }
@@ -46,7 +46,7 @@ test "a sunlit panel says when another holds it back" {
   tab.click("Light")
   drag(tab, [(5, 0), (5, 17)])
   expect tab.texts(css(".why"))[1] == "It could give more, but another panel sets the current."
-  add_panel(tab, "160 W, 32 cells in 2 chains")
+  add_panel(tab, compact)
   tab.type("Wiring in the diagram", "Parallel")
   expect tab.texts(css(".sum"))[1] == "#2 gives 160 W (16 V × 10 A)"
   expect tab.texts(css(".why"))[1] == "It could give more, but another panel sets the voltage."

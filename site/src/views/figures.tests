@@ -1,10 +1,10 @@
 import test_tabs { css, open_tab }
-import ../helpers { enter, text_of }
+import ../helpers { enter, max_amps, max_volts, text_of }
 
 test "the table has every figure, and says which limit is passed" with test_tabs {
   tab = open_tab("/")
-  enter(tab, "Controller max input voltage V", "75")
-  enter(tab, "Controller max input current A", "15")
+  enter(tab, max_volts, "75")
+  enter(tab, max_amps, "15")
   expect tab.texts(css(".figures tbody tr")) == [
     "Series 180 W 360 W 270 W 2,025 Wh 96.8 V, too high 10.5 A",
     "Parallel 198 W 504 W 252 W 2,385 Wh 24.2 V 42 A, too high",

@@ -1,5 +1,5 @@
 import test_tabs { css, open_tab }
-import ../helpers { box_of, drag, hold, panel_watts, point, text_of }
+import ../helpers { box_of, drag, fridge, hold, panel_watts, point, text_of }
 
 with test_tabs
 
@@ -43,7 +43,7 @@ test "a drag by keys is called off when the focus leaves the roof" {
 
 test "digits that are typed in a field don't change the time" {
   tab = open_tab("/")
-  tab.type("Fridge uses Wh/day", "1300")
+  tab.type(fridge, "1300")
   expect tab.is_visible("Clear noon")
   tab.click("Keys")
   expect tab.is_visible("Turn the selected panel")

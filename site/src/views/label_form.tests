@@ -1,5 +1,5 @@
 import test_tabs { BrowserTab, css, open_tab }
-import ../helpers { drag, panel_watts, text_of }
+import ../helpers { drag, imp, isc, panel_watts, text_of, vmp, voc }
 
 with test_tabs
 
@@ -13,9 +13,9 @@ fn open_second_panel() -> BrowserTab {
 
 test "a panel's own label sets its power, and counts against the limits" {
   tab = open_second_panel()
-  tab.type("Working voltage, Vmp V", "24")
+  tab.type(vmp, "24")
   expect tab.is_disabled("Save") and tab.has_text(css("dialog"), "Voc can't be below Vmp")
-  tab.type("Open circuit, Voc V", "25.01")
+  tab.type(voc, "25.01")
   expect tab.is_visible("That makes 240 W in full sun.")
   tab.click("Save")
   expect panel_watts(tab) == [0, 240, 0, 180]
@@ -26,11 +26,11 @@ test "a panel's own label sets its power, and counts against the limits" {
 
 test "a half-filled label can't be saved, and is forgotten" {
   tab = open_second_panel()
-  tab.type("Working current, Imp A", "")
+  tab.type(imp, "")
   expect tab.is_disabled("Save") and tab.has_text(css("dialog"), "Enter all four")
   tab.press("escape")
   tab.click("Edit label")
-  expect tab.value("Working current, Imp A") == "10.00"
+  expect tab.value(imp) == "10.00"
 }
 
 test "the form closes for good if another tab moves its panel" {
@@ -43,10 +43,7 @@ test "the form closes for good if another tab moves its panel" {
 
 test "each of the four figures goes to its own place, and comes back from it" {
   tab = open_second_panel()
-  figures = [
-    ("Working voltage, Vmp V", "20.00"), ("Working current, Imp A", "11.00"),
-    ("Open circuit, Voc V", "30.00"), ("Short circuit, Isc A", "12.00"),
-  ]
+  figures = [(vmp, "20.00"), (imp, "11.00"), (voc, "30.00"), (isc, "12.00")]
   for (field, figure) in figures[..3] { tab.type(field, figure) }
   expect tab.is_disabled("Save")
   expect text_of(tab, "dialog .danger") == "Voc can't be below Vmp, and Isc can't be below Imp."
@@ -60,8 +57,8 @@ test "each of the four figures goes to its own place, and comes back from it" {
 
 test "a label may have equal figures, and Cancel saves nothing" {
   tab = open_second_panel()
-  tab.type("Open circuit, Voc V", "18")
-  tab.type("Short circuit, Isc A", "10")
+  tab.type(voc, "18")
+  tab.type(isc, "10")
   expect tab.is_enabled("Save")
 
   // The page's shortcuts don't reach the panel behind the form.
@@ -72,12 +69,7 @@ test "a label may have equal figures, and Cancel saves nothing" {
 
 test "the form asks for all four figures, whichever one is missing" {
   tab = open_second_panel()
-  for field in [
-    "Working voltage, Vmp V",
-    "Working current, Imp A",
-    "Open circuit, Voc V",
-    "Short circuit, Isc A",
-  ] {
+  for field in [vmp, imp, voc, isc] {
     figure = tab.value(field)
     tab.type(field, "")
     expect tab.is_disabled("Save") and tab.has_text(css("dialog"), "Enter all four")
@@ -87,12 +79,7 @@ test "the form asks for all four figures, whichever one is missing" {
 
 test "a figure that's in range but too exact is told what's wrong with it" {
   tab = open_second_panel()
-  for field in [
-    "Working voltage, Vmp V",
-    "Working current, Imp A",
-    "Open circuit, Voc V",
-    "Short circuit, Isc A",
-  ] {
+  for field in [vmp, imp, voc, isc] {
     figure = tab.value(field)
     tab.type(field, "{figure}5")
     expect tab.is_disabled("Save") and tab.has_text(css("dialog"), "at most two decimals")

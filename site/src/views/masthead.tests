@@ -1,6 +1,9 @@
 import json
 import test_tabs { BrowserTab, TabStorageArea, css, open_tab, wait }
-import ../helpers { add_panel, drag, enter, open_example, open_plan, panel_watts, text_of }
+import ../helpers {
+  add_panel, compact, drag, enter, fridge, max_amps, max_volts, open_example, open_plan,
+  panel_watts, text_of,
+}
 import ../rules/advice
 import ../rules/panel { Panel, usual_rating }
 import ../rules/planning { Limit, Settings }
@@ -34,7 +37,7 @@ test "series suits the boom, and parallel suits the awning" {
 
 test "an example keeps the skipper's limits, and can be undone" {
   tab = open_tab("/")
-  enter(tab, "Controller max input voltage V", "75")
+  enter(tab, max_volts, "75")
   open_example(tab, "Odd panels")
   expect panel_watts(tab) == [160, 160, 160]
   expect text_of(tab, ".choice .badge") == "Over the limit: 86.4 V | Best"
@@ -57,12 +60,12 @@ test "each example opens at noon, with its own boat, wiring and lesson" {
 
 test "a lesson says to compare the wirings, and doesn't pick one that's over a limit" {
   tab = open_tab("/")
-  enter(tab, "Controller max input voltage V", "75")
+  enter(tab, max_volts, "75")
   open_example(tab, "Under the boom")
   expect tab.is_visible(
     "Each shaded panel needs its dark chain to keep up the voltage. Compare the wirings."
   )
-  enter(tab, "Controller max input current A", "30")
+  enter(tab, max_amps, "30")
   open_example(tab, "A thin awning")
   expect tab.is_visible("Two dim panels hold back the two in full sun. Compare the wirings.")
 }
@@ -106,7 +109,7 @@ test "however the boat is swapped, no lesson is left for the last one, and other
   for example in [Example.boom, :awning] { open_example(tab, example.label) }
   tab.click("Undo")
   wait(10s)
-  tab.type("Fridge uses Wh/day", "lots")
+  tab.type(fridge, "lots")
   open_example(tab, Example.boom.label)
   expect lessons_on_screen(tab) == [:boom]
 
@@ -127,7 +130,7 @@ test "however the boat is swapped, no lesson is left for the last one, and other
 
 test "a look at an example doesn't cost the skipper his own boat" {
   tab = open_tab("/")
-  add_panel(tab, "160 W, 32 cells in 2 chains")
+  add_panel(tab, compact)
   open_example(tab, "Odd panels")
   tab.reload()
   expect tab.count(css(".frame")) == 5
@@ -172,7 +175,7 @@ test "no change to the roof is saved over unasked, even one that another tab has
 
 test "his own boat is replaced if he agrees, and Undo brings it back" {
   tab = open_tab("/")
-  add_panel(tab, "160 W, 32 cells in 2 chains")
+  add_panel(tab, compact)
   open_example(tab, "Odd panels")
   tab.click("Cancel")
   expect tab.count(css(".frame")) == 5 and not tab.is_visible(Example.odd_panels.lesson)
@@ -206,9 +209,8 @@ fn mentions(tab: BrowserTab, selector: Str, wiring: Wiring) -> Int {
 // would cover it.
 test "a wiring that's over a limit is named only where it's marked as over" {
   set_time_limit(120s)
-  (max_volts, max_amps) =
-    each((Limit(60), Limit(50)), (Limit(100), Limit(15)), (Limit(20), Limit(5)))
-  settings = Settings { fridge_watt_hours: 100, max_volts, max_amps }
+  (volts, amps) = each((Limit(60), Limit(50)), (Limit(100), Limit(15)), (Limit(20), Limit(5)))
+  settings = Settings { fridge_watt_hours: 100, max_volts: volts, max_amps: amps }
   tab = open_plan(Plan { settings })
   for example in Example.all {
     open_example(tab, example.label)

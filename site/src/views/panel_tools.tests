@@ -1,10 +1,10 @@
 import test_tabs { BrowserTab, css, open_tab }
-import ../helpers { add_panel, box_of, drag, open_plan, panel_watts, text_of }
+import ../helpers {
+  add_panel, box_of, compact, drag, large, open_plan, panel_watts, standard, text_of,
+}
 import ../rules/planning { Plan }
 
 with test_tabs
-
-const large = "300 W, 60 cells in 3 chains"
 
 fn has_panel_at(tab: BrowserTab, x: Int, y: Int, width: Int = 9) -> Bool {
   tab.count(css(".frame[x='{x}'][y='{y}'][width='{width}']")) == 1
@@ -53,7 +53,7 @@ test "a press on the bare roof selects nothing" {
 
 test "a fifth panel is too much for one controller, and at last the roof is full" {
   tab = open_tab("/")
-  add_panel(tab, "180 W, 36 cells in 2 chains")
+  add_panel(tab, standard)
   expect text_of(tab, ".choice .badge") == "Over the limit: 121 V | Over the limit: 52.5 A | Best"
   add_panel(tab, large)
   expect tab.count(css(".frame")) == 5
@@ -75,7 +75,7 @@ test "a bare roof gets no recommendation, until it has a panel" {
 
 test "a new panel is selected, until Undo takes it away" {
   tab = open_tab("/")
-  add_panel(tab, "160 W, 32 cells in 2 chains")
+  add_panel(tab, compact)
   buttons = ["Edit label", "Turn", "Remove"]
   expect box_of(tab, ".selection") == [0.0, 7.0, 8.0, 4.0]
   expect buttons.all(button => tab.is_enabled(button)) and not tab.screen().contains("no room")
@@ -85,7 +85,7 @@ test "a new panel is selected, until Undo takes it away" {
 
 test "a press on a panel's tag doesn't select its neighbor" {
   tab = open_plan(Plan {})
-  for _ in 0..2 { add_panel(tab, "180 W, 36 cells in 2 chains") }
+  for _ in 0..2 { add_panel(tab, standard) }
   tab.click(css(".tag", text: "#1 · 180 W"))
   expect box_of(tab, ".selection") == [0.0, 0.0, 9.0, 4.0]
 }

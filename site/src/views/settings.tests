@@ -1,5 +1,8 @@
 import test_tabs { BrowserTab, css, open_blank_tab, open_tab }
-import ../helpers { best_case, choose_battery, enter, open_example, text_of }
+import ../helpers {
+  best_case, charge_amps, choose_battery, enter, fridge, max_amps, max_volts, open_example,
+  sun_hours, text_of,
+}
 import ../rules/advice
 import ../rules/examples
 import ../rules/panel { Hundredths }
@@ -7,12 +10,6 @@ import ../rules/planning { Plan, Settings, Tenths }
 import ../rules/wiring { Wiring }
 
 with test_tabs
-
-const fridge = "Fridge uses Wh/day"
-const sun_hours = "Full sun h/day"
-const max_volts = "Controller max input voltage V"
-const max_amps = "Controller max input current A"
-const charge_amps = "Charge current A"
 
 test "a hungrier fridge or a duller day leaves a shortfall" {
   tab = open_tab("/")

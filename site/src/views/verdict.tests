@@ -1,5 +1,5 @@
 import test_tabs { css, open_tab }
-import ../helpers { best_case, enter, numbers, panel_watts, text_of }
+import ../helpers { best_case, enter, fridge, numbers, panel_watts, text_of }
 import ../samples { Sample, sample_count }
 
 with test_tabs
@@ -62,14 +62,14 @@ test "each card has its own wiring's figures, and only the best is called that" 
 
 test "a fridge that's just covered isn't flagged, and one watt-hour more is" {
   tab = open_tab("/")
-  enter(tab, "Fridge uses Wh/day", "2475")
+  enter(tab, fridge, "2475")
   expect text_of(tab, ".covered:not(.danger)") == "100% of the fridge's use"
-  enter(tab, "Fridge uses Wh/day", "2476")
+  enter(tab, fridge, "2476")
   expect text_of(tab, ".choice-separate .covered.danger") == "99% of the fridge's use"
   expect text_of(tab, ".reason") == "Even so, the fridge is 1 Wh short each day. {best_case}"
 
   // A fridge that uses more than an unshaded day gives sets the bars' scale.
-  enter(tab, "Fridge uses Wh/day", "7200")
+  enter(tab, fridge, "7200")
   expect numbers(tab, ".choice-series .need", "style") == [100.0]
   expect numbers(tab, ".choice-series .possible", "style") == [50.0]
 }

@@ -1,13 +1,10 @@
 import test_tabs { BrowserTab, css, open_tab }
-import ../helpers { best_case, enter, open_example, text_of }
+import ../helpers { best_case, enter, max_amps, max_volts, open_example, text_of }
 import ../rules/controller
 import ../rules/planning { Tenths }
 import ../samples { Sample, sample_count }
 
 with test_tabs
-
-const max_volts = "Controller max input voltage V"
-const max_amps = "Controller max input current A"
 
 // The warning is both under the boat and in the diagram.
 fn expect_warning(tab: BrowserTab, why: Str) {
