@@ -3,6 +3,7 @@ import ./helpers { drag, open_plan, panel_watts, text_of }
 import ./rules/panel { Panel, Rating, Reading }
 import ./rules/planning { Limit, Plan, Settings }
 import ./rules/roof { Square }
+import ./samples { full_roof }
 
 with test_tabs
 
@@ -41,19 +42,14 @@ test "random use breaks nothing" {
   open_tab("/").run_random_steps(60)
 }
 
-// Fourteen small panels, with the same figure in all four places on their labels.
-fn full_roof(figure: Reading, settings: Settings) -> Plan {
-  rating = Rating { volts: figure, amps: figure, open_volts: figure, short_amps: figure }
-  var plan = Plan { settings }
-  while plan.layout.place_for(:compact) is some(found) {
-    expect plan.layout.add(Panel { ..found, rating })
-  }
-
-  plan
+// A label with the same figure in all four places. Fourteen compact panels fill the roof.
+fn label_of(figure: Reading) -> Rating {
+  Rating { volts: figure, amps: figure, open_volts: figure, short_amps: figure }
 }
 
 test "a full roof of the largest labels adds up, and has no room to turn a panel" {
-  tab = open_plan(full_roof(999.99, Settings { fridge_watt_hours: 1, sun_hours: 12 }))
+  settings = Settings { fridge_watt_hours: 1, sun_hours: 12 }
+  tab = open_plan(full_roof(:compact, label_of(999.99), settings))
   expect tab.texts(css(".energy")) == List.filled(3, "167,996,640 Wh")
   tab.click("Panels")
   drag(tab, [(1, 1)])
@@ -66,14 +62,15 @@ test "a full roof of the largest labels adds up with the largest and smallest ch
     (Limit(9999), "8,639,136 Wh | 8,639,136 Wh | 120,947,904 Wh", "2,519,748 Ah"),
     (Limit(0.1), "86 Wh | 86 Wh | 1,210 Wh", "25 Ah"),
   )
-  tab = open_plan(full_roof(999.99, Settings { sun_hours: 12, battery: :forty_eight, charge_amps }))
+  settings = Settings { sun_hours: 12, battery: :forty_eight, charge_amps }
+  tab = open_plan(full_roof(:compact, label_of(999.99), settings))
   expect text_of(tab, ".energy") == energy and tab.texts(css(".amp-hours"))[2] == amp_hours
 }
 
 test "a full roof is told of more panels, though it has no room for them" {
   // Each panel gives 1,200 Wh, so there are 16,800 Wh from 14 and 20,400 Wh from 17.
   settings = Settings { fridge_watt_hours: 20_400, sun_hours: 12, max_volts: 187, max_amps: 170 }
-  expect open_plan(full_roof(10, settings)).texts(css(".more-panels"))
+  expect open_plan(full_roof(:compact, label_of(10), settings)).texts(css(".more-panels"))
     == List.filled(3, "Add 3 more panels like #14, in full sun, to cover the fridge.")
 }
 
@@ -87,7 +84,7 @@ test "three more of the largest labels add up on a full roof" {
     fridge_watt_hours: 367,
   }
 
-  tab = open_plan(full_roof(999.99, settings))
+  tab = open_plan(full_roof(:compact, label_of(999.99), settings))
 
   // A controller passes on 1.2 W, which is 21.6 Wh in a day.
   expect text_of(tab, ".energy") == "22 Wh | 22 Wh | 302 Wh"
@@ -96,7 +93,7 @@ test "three more of the largest labels add up on a full roof" {
 }
 
 test "the smallest labels in the deepest shade still draw" {
-  var plan = full_roof(0.1, Settings { sun_hours: 0.1 })
+  var plan = full_roof(:compact, label_of(0.1), Settings { sun_hours: 0.1 })
   plan.paint(:noon, roof.whole.squares(), :deep)
   tab = open_plan(plan)
   expect text_of(tab, ".cost strong") == "448 of 448 cells | 90% of the power"

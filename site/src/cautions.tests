@@ -1,41 +1,23 @@
 // What the verdict and the cards say beside their figures, so that nobody is misled by those.
-import json
 import test_tabs { BrowserTab, css, open_tab }
 import ./helpers {
-  add_panel, best_case, choose_battery, compact, drag, enter, fridge, large, max_volts,
-  open_bare_roof, open_plan, standard, text_of, vmp, voc, wide,
+  add_panel, best_case, choose_battery, compact, drag, drag_all_day, enter, fridge, large,
+  max_volts, open_bare_roof, open_panels, open_plan, relabel, standard, store_plan, text_of, vmp,
+  voc, wide,
 }
 import ./rules/battery { Battery }
 import ./rules/examples { Example }
-import ./rules/panel { Panel, Rating }
+import ./rules/panel { Panel, Rating, usual_rating }
 import ./rules/planning { Plan, Settings }
-import ./rules/shading { Time }
 import ./rules/wiring { Wiring }
-import ./samples { random_plan, random_plan_with_battery }
+import ./samples { full_roof, random_plan, random_plan_with_battery }
 
 with test_tabs
-
-// The first panel's corner is at (0, 0), and the last panel is selected.
-fn open_panels(descriptions: [Str]) -> BrowserTab {
-  tab = open_bare_roof()
-  for description in descriptions { add_panel(tab, description) }
-  tab
-}
-
-fn relabel(tab: BrowserTab, working_volts: Str, open_volts: Str) {
-  tab.click("Edit label")
-  tab.type(vmp, working_volts)
-  tab.type(voc, open_volts)
-  tab.click("Save")
-}
 
 fn darken_one_cell_all_day(tab: BrowserTab) {
   tab.click("Brush")
   tab.click("Deep")
-  for time in Time.all {
-    tab.click(time.label)
-    drag(tab, [(0, 0)])
-  }
+  drag_all_day(tab, [(0, 0)])
 }
 
 fn diode_on(panels: Str) -> Text {
@@ -62,11 +44,11 @@ test "parallel is suggested with a diode for the panel that the others would dri
       + "In parallel, put a blocking diode on #4, or current can flow backwards. {best_case}"
   expect_card_to_name(tab, "#4")
 
-  relabel(tab, "16", "29.99")
+  relabel(tab, [(vmp, "16"), (voc, "29.99")])
   tab.type(fridge, "4600")
   expect text_of(tab, ".reason") == "The fridge is covered, with 700 Wh to spare. {best_case}"
   expect_card_to_name(tab, "#4")
-  relabel(tab, "16", "30")
+  relabel(tab, [(vmp, "16"), (voc, "30")])
   expect cards_with_a_diode(tab).is_empty()
 }
 
@@ -91,7 +73,7 @@ test "every panel that needs a diode is named, in order, as panels are removed" 
 test "parallel is recommended with a diode, though shade brings the voltages together" {
   set_time_limit(120s)
   tab = open_panels([large, standard])
-  relabel(tab, "20", "24")
+  relabel(tab, [(vmp, "20"), (voc, "24")])
   darken_one_cell_all_day(tab)
   enter(tab, fridge, "1500")
   enter(tab, max_volts, "60")
@@ -135,18 +117,10 @@ test "with no battery set, a recommendation says that it's a best case" {
 
 // The longest sentence: all but the last of a full roof are named, in the verdict and on the card.
 fn crowded_roof(battery: Battery?) -> Plan {
-  var plan = Plan { settings: Settings { max_amps: 200, battery, charge_amps: 200 } }
-  while plan.layout.place_for(:compact) is some(found) {
-    is_last = plan.layout.panels.size == 13
-    rating = if is_last {
-      Rating { ..found.rating, volts: 20, open_volts: 24 }
-    } else {
-      found.rating
-    }
-
-    expect plan.layout.add(Panel { ..found, rating })
-  }
-
+  usual = usual_rating(:compact)
+  var plan = full_roof(:compact, usual, Settings { max_amps: 200, battery, charge_amps: 200 })
+  rating = Rating { ..usual, volts: 20, open_volts: 24 }
+  expect plan.layout.replace(13, Panel { ..plan.layout.panels[13], rating })
   plan
 }
 
@@ -223,7 +197,7 @@ test "wherever parallel is offered, just the panels that would be driven backwar
   tab = open_tab("/")
   var seen = Set<(Bool, Bool)>()
   for plan in boats() {
-    tab.store(:unsent, "plan", json.encode(plan))
+    store_plan(tab, plan)
     at_risk = driven_backwards(plan)
     expect named_for_a_diode(text_of(tab, ".choice-parallel")) == at_risk
     expect not text_of(tab, ".choice:not(.choice-parallel)").contains("diode")
@@ -242,7 +216,7 @@ test "a verdict ends as a best case just when it recommends a wiring with no bat
   tab = open_tab("/")
   var headings = Set<Text>()
   for plan in boats() + Example.all.map(example => example.plan()) {
-    tab.store(:unsent, "plan", json.encode(plan))
+    store_plan(tab, plan)
     (heading, reason) = (text_of(tab, ".verdict h2"), text_of(tab, ".reason"))
     if plan.settings.battery is none and Wiring.all.any(wiring => wiring.label == heading) {
       expect reason.ends_with(". {best_case}")

@@ -1,8 +1,8 @@
 // The whole page, with a battery set.
-import test_tabs { BrowserTab, css, open_tab }
+import test_tabs { css }
 import ./helpers {
-  charge_amps, choose_battery, drag, enter, max_amps, numbers, open_example, open_plan, panel_watts,
-  text_of, vmp,
+  charge_amps, choose_battery, drag, enter, max_amps, numbers, open_example, open_plan,
+  open_with_battery, panel_watts, relabel, text_of, vmp,
 }
 import ./rules/panel { Panel, Rating, Reading }
 import ./rules/planning { Plan, Settings }
@@ -12,18 +12,12 @@ import ./rules/wiring { Wiring }
 
 with test_tabs
 
-fn open_with(battery: Str) -> BrowserTab {
-  tab = open_tab("/")
-  choose_battery(tab, battery)
-  tab
-}
-
 fn stepping_up(ordinary: Str) -> Text {
   "Separate controllers must be able to step the voltage up. Ordinary ones would give {ordinary}."
 }
 
 test "the verdict and the card say what ordinary controllers would give" {
-  tab = open_with("12 V")
+  tab = open_with_battery("12 V")
   expect text_of(tab, ".verdict h2") == "Separate controllers"
   expect text_of(tab, ".reason")
     == "The fridge is covered, with 275 Wh to spare. One controller would do too, in parallel. Separate controllers must be able to step the voltage up. Ordinary ones would give 2,385 Wh."
@@ -32,7 +26,7 @@ test "the verdict and the card say what ordinary controllers would give" {
 }
 
 test "shade's cost is measured against what the controller could pass on" {
-  tab = open_with("12 V")
+  tab = open_with_battery("12 V")
   expect text_of(tab, ".energy") == "2,025 Wh | 2,385 Wh | 2,475 Wh"
   expect text_of(tab, ".cost")
     == "Shade on 8 of 144 cells costs 40% of the power in series, which leaves 360 W of 600 W."
@@ -40,7 +34,7 @@ test "shade's cost is measured against what the controller could pass on" {
 
 test "a charge current trims a shared controller, and brings no warning" {
   set_time_limit(120s)
-  tab = open_with("12 V")
+  tab = open_with_battery("12 V")
   tab.type(charge_amps, "15 A")
   expect tab.texts(css(".figures tbody tr")) == [
     "Series 180 W 180 W 180 W 1,350 Wh 96.8 V 10.5 A",
@@ -61,7 +55,7 @@ test "a charge current trims a shared controller, and brings no warning" {
 
 test "separate controllers are trimmed one by one" {
   set_time_limit(120s)
-  tab = open_with("12 V")
+  tab = open_with_battery("12 V")
   enter(tab, charge_amps, "10")
   tab.click(css(".choice-separate"))
   expect text_of(tab, ".reason")
@@ -80,7 +74,7 @@ test "a trim that's too small to round to a watt still shows" {
 }
 
 test "at 48 V the dark chains keep working, and the stronger draw is listed as too low" {
-  tab = open_with("48 V")
+  tab = open_with_battery("48 V")
   expect tab.texts(css(".option"))
     == ["72 V × 4 A = 288 W", "36 V × 10 A = 360 W, too low to charge"]
   expect text_of(tab, ".chosen b") == "288 W" and tab.count(css(".chain.bypassed")) == 0
@@ -109,7 +103,7 @@ test "five draws that can charge don't crowd out one that can't" {
 
 test "a wiring that can't reach the least voltage gives nothing, and says so" {
   set_time_limit(120s)
-  tab = open_with("24 V")
+  tab = open_with_battery("24 V")
   tab.click(css(".choice-parallel"))
   expect text_of(tab, ".energy") == "2,025 Wh | 0 Wh | 2,475 Wh"
   expect text_of(tab, ".amp-hours") == "84 Ah | 0 Ah | 103 Ah"
@@ -148,7 +142,7 @@ test "a string can be too short as well, but a bare roof isn't marked" {
 
 test "just the least voltage is enough, and a hundredth less isn't" {
   set_time_limit(120s)
-  tab = open_with("24 V")
+  tab = open_with_battery("24 V")
   open_example(tab, "Odd panels")
   expect panel_watts(tab) == [0, 0, 300]
   expect tab.texts(css(".why"))[1..]
@@ -161,9 +155,7 @@ test "just the least voltage is enough, and a hundredth less isn't" {
 
   tab.click("Panels")
   drag(tab, [(16, 7)])
-  tab.click("Edit label")
-  tab.type(vmp, "29.99")
-  tab.click("Save")
+  relabel(tab, [(vmp, "29.99")])
   expect text_of(tab, ".choice-parallel :is(.badge, .energy)") == "Can't reach 30 V | 0 Wh"
   expect tab.texts(css(".option")).has("29.99 V × 10 A = 300 W, too low to charge")
 }
@@ -240,7 +232,7 @@ test "one panel with a dark cell covers a small fridge only if its voltage is st
 
 test "a battery's words fit a phone, and the comparison sticks only where all of it shows" {
   set_time_limit(120s)
-  tab = open_with("12 V")
+  tab = open_with_battery("12 V")
   tab.resize(340, 700)
   expect not tab.overflows_horizontally(css("html"))
   for (battery, height) in [("12 V", 704), ("12 V", 848), ("Not set", 704)] {

@@ -3,6 +3,7 @@
 import json
 import test_tabs { BrowserTab, css, open_tab }
 import ./rules/planning { Plan }
+import ./rules/shading { Time }
 
 // The settings' fields.
 pub const fridge = "Fridge uses Wh/day"
@@ -26,9 +27,24 @@ pub const large = "300 W, 60 cells in 3 chains"
 // How a recommendation ends until a battery is set.
 pub const best_case = "No battery is set, so these figures are a best case."
 
+// The page hears this as another tab's change. With `is_heard: false`, the news hasn't come yet.
+pub fn store_plan(tab: BrowserTab, plan: Plan, is_heard: Bool = true) {
+  store_text(tab, json.encode(plan), is_heard: is_heard)
+}
+
+pub fn store_text(tab: BrowserTab, text: Str, is_heard: Bool = true) {
+  tab.store(:unsent, "plan", text, is_heard: is_heard)
+}
+
+pub fn stored_text(tab: BrowserTab) -> Text? { tab.stored(:unsent, "plan") }
+
+pub fn stored_plan(tab: BrowserTab) -> Plan {
+  json.decode<Plan>(stored_text(tab) else panic("the plan was saved"))
+}
+
 pub fn open_plan(plan: Plan) -> BrowserTab {
   tab = open_tab("/")  // A blank tab can't reach :unsent.
-  tab.store(:unsent, "plan", json.encode(plan))
+  store_plan(tab, plan)
   tab.reload()
   tab
 }
@@ -41,6 +57,19 @@ pub fn open_example(tab: BrowserTab, name: Str) {
 pub fn open_bare_roof() -> BrowserTab {
   tab = open_tab("/")
   open_example(tab, "A bare roof")
+  tab
+}
+
+// The first panel's corner is at (0, 0), and the last panel is selected.
+pub fn open_panels(descriptions: [Str]) -> BrowserTab {
+  tab = open_bare_roof()
+  for description in descriptions { add_panel(tab, description) }
+  tab
+}
+
+pub fn open_with_battery(battery: Str) -> BrowserTab {
+  tab = open_tab("/")
+  choose_battery(tab, battery)
   tab
 }
 
@@ -75,10 +104,25 @@ pub fn drag(tab: BrowserTab, path: [(Int, Int)]) {
   tab.pointer_up()
 }
 
+// Makes the same stroke at each time of day, and leaves the afternoon showing.
+pub fn drag_all_day(tab: BrowserTab, path: [(Int, Int)]) {
+  for time in Time.all {
+    tab.click(time.label)
+    drag(tab, path)
+  }
+}
+
 pub fn add_panel(tab: BrowserTab, description: Str) {
   tab.click("Panels")
   tab.click("Add panel")
   tab.click(description)
+}
+
+// Types each figure into its field of the selected panel's label, and saves that.
+pub fn relabel(tab: BrowserTab, figures: [(Str, Str)]) {
+  tab.click("Edit label")
+  for (field, figure) in figures { tab.type(field, figure) }
+  tab.click("Save")
 }
 
 // The numbers in an attribute, such as a path or a style, each to three decimals.

@@ -1,23 +1,14 @@
 // The line on a card that says how many more panels would cover the fridge.
-import json
 import test_tabs { BrowserTab, css, open_tab }
 import ./helpers {
-  add_panel, best_case, charge_amps, choose_battery, compact, drag, enter, fridge, hold, imp, large,
-  max_amps, max_volts, open_bare_roof, open_example, point, standard, text_of,
+  add_panel, best_case, charge_amps, choose_battery, compact, drag_all_day, enter, fridge, hold,
+  imp, large, max_amps, max_volts, open_bare_roof, open_example, open_panels, point, relabel,
+  standard, stored_plan, text_of,
 }
 import ./rules/panel { Panel }
-import ./rules/planning { Plan }
-import ./rules/shading { Time }
 import ./rules/wiring { Wiring }
 
 with test_tabs
-
-// The panel's corner is at (0, 0), and it's selected.
-fn open_one_panel() -> BrowserTab {
-  tab = open_bare_roof()
-  add_panel(tab, standard)
-  tab
-}
 
 // A count of 0 stands for a card that has no line.
 fn expect_to_add(tab: BrowserTab, counts: [Int], like: Int = 1) {
@@ -45,7 +36,7 @@ test "a bare roof has no line, and one panel needs two more" {
 
 test "the number follows the fridge's use as it's typed, from one to three" {
   set_time_limit(120s)
-  tab = open_one_panel()
+  tab = open_panels([standard])
   for (need, count) in [(900, 0), (901, 1), (1800, 1), (1801, 2), (3600, 3), (3601, 0)] {
     tab.type(fridge, "{need}")
     expect_to_add(tab, [count, count, count])
@@ -54,31 +45,21 @@ test "the number follows the fridge's use as it's typed, from one to three" {
 
 test "the boat's own panels keep their shade, and the new ones have none" {
   set_time_limit(120s)
-  tab = open_one_panel()
+  tab = open_panels([standard])
   tab.click("Brush")
   tab.click("Light")
-  for time in Time.all {
-    tab.click(time.label)
-    drag(tab, [(0, 1), (0, 2)])
-  }
-
+  drag_all_day(tab, [(0, 1), (0, 2)])
   enter(tab, fridge, "1500")
   expect text_of(tab, ".energy") == "630 Wh | 630 Wh | 630 Wh"
   expect_to_add(tab, [2, 1, 1])
   tab.click("Erase")
-  for time in Time.all {
-    tab.click(time.label)
-    drag(tab, [(0, 1), (0, 2)])
-  }
-
+  drag_all_day(tab, [(0, 1), (0, 2)])
   expect_to_add(tab, [1, 1, 1])
 }
 
 test "the new panels are like the highest-numbered one" {
   set_time_limit(120s)
-  tab = open_bare_roof()
-  add_panel(tab, large)
-  add_panel(tab, compact)
+  tab = open_panels([large, compact])
   enter(tab, fridge, "2500")
   expect text_of(tab, ".energy") == "2,300 Wh | 1,600 Wh | 2,300 Wh"
   expect_to_add(tab, [1, 2, 1], like: 2)
@@ -89,19 +70,17 @@ test "the new panels are like the highest-numbered one" {
 
 test "the new panels have the label as it's been edited" {
   set_time_limit(120s)
-  tab = open_one_panel()
+  tab = open_panels([standard])
   enter(tab, fridge, "1000")
   expect_to_add(tab, [1, 1, 1])
-  tab.click("Edit label")
-  tab.type(imp, "5")
-  tab.click("Save")
+  relabel(tab, [(imp, "5")])
   expect text_of(tab, ".energy") == "450 Wh | 450 Wh | 450 Wh"
   expect_to_add(tab, [2, 2, 2])
 }
 
 test "another panel can bring a string up to the least voltage, but not panels in parallel" {
   set_time_limit(120s)
-  tab = open_one_panel()
+  tab = open_panels([standard])
   enter(tab, fridge, "1800")
   choose_battery(tab, "24 V")
   expect text_of(tab, ".energy") == "0 Wh | 0 Wh | 900 Wh"
@@ -113,7 +92,7 @@ test "another panel can bring a string up to the least voltage, but not panels i
 
 test "no more panels help a shared controller that's at its charge current" {
   set_time_limit(120s)
-  tab = open_one_panel()
+  tab = open_panels([standard])
   choose_battery(tab, "12 V")
   expect_to_add(tab, [2, 2, 2])
   enter(tab, charge_amps, "15")
@@ -141,7 +120,7 @@ test "a fifth panel isn't suggested until the controller could take it" {
 
 test "the line keeps up in the middle of a stroke" {
   set_time_limit(120s)
-  tab = open_one_panel()
+  tab = open_panels([standard])
   enter(tab, fridge, "1800")
   tab.click("Brush")
   hold(tab, [(12, 1), (11, 1)])
@@ -152,10 +131,9 @@ test "the line keeps up in the middle of a stroke" {
 
 test "the line saves nothing, and the panels that it names do cover the fridge" {
   set_time_limit(120s)
-  tab = open_one_panel()
+  tab = open_panels([standard])
   expect_to_add(tab, [2, 2, 2])
-  expect json.decode<Plan>(tab.stored(:unsent, "plan") else "").layout.panels
-    == [Panel(:standard, 0, 0)]
+  expect stored_plan(tab).layout.panels == [Panel(:standard, 0, 0)]
   add_panel(tab, standard)
   expect tab.count(css(".covered.danger")) == 3
   expect_to_add(tab, [1, 1, 1], like: 2)
@@ -166,7 +144,7 @@ test "the line saves nothing, and the panels that it names do cover the fridge" 
 
 test "the lines fit a phone" {
   set_time_limit(120s)
-  tab = open_one_panel()
+  tab = open_panels([standard])
   tab.resize(340, 700)
   expect not tab.overflows_horizontally(css("html"))
   for wiring in Wiring.all {

@@ -55,6 +55,16 @@ pub fn random_plan_with_battery(seed: u32) -> Plan {
   plan
 }
 
+// As many panels of one model as the roof has room for, all with this label.
+pub fn full_roof(model: Model, rating: Rating, settings: Settings) -> Plan {
+  var plan = Plan { settings }
+  while plan.layout.place_for(model) is some(found) {
+    expect plan.layout.add(Panel { ..found, rating })
+  }
+
+  plan
+}
+
 pub data Sample { plan: Plan, wiring: Wiring, time: Time }
 
 // There's one for each wiring at each time of day.

@@ -1,7 +1,7 @@
 // The painting tools, Undo and saving, against a plain model that shares no code with them.
 import random
 import test_tabs { BrowserTab }
-import ../helpers { drag, hold, open_plan, text_of }
+import ../helpers { drag, hold, open_plan, stored_text, text_of }
 
 // A drag goes `reach` squares forward from (x, y), and then as far to starboard.
 data Stroke { x: Int, y: Int, reach: Int }
@@ -159,7 +159,7 @@ test "what's saved after each step is what a plain model paints" with test_tabs 
   for step in shuffled_steps(each(1, 2, 3)) {
     take_step(tab, edit sketch, step)
     shadows = sketch.marks.chunks(504).map(marks => marks.join("")).join(`","`)
-    expect tab.stored(:unsent, "plan")?.contains(shadows) == true
+    expect stored_text(tab)?.contains(shadows) == true
     expect tab.is_disabled("Undo") == sketch.past.is_empty()
     expect tab.is_disabled("Redo") == sketch.future.is_empty()
     expect tab.is_checked("Wide") == sketch.is_wide

@@ -2,7 +2,8 @@ import json
 import test_tabs { BrowserTab, TabStorageArea, css, open_blank_tab, open_tab }
 import ../helpers {
   add_panel, choose_battery, compact, drag, enter, fridge, hold, imp, max_amps, max_volts,
-  open_example, panel_watts, sun_hours, text_of,
+  open_example, panel_watts, relabel, store_plan, store_text, stored_plan, stored_text, sun_hours,
+  text_of,
 }
 import ../rules/panel { Hundredths }
 import ../rules/planning { Settings }
@@ -11,9 +12,9 @@ with test_tabs
 
 // Another tab lowers the limit, and the news hasn't reached this one.
 fn lower_the_limit_unheard(tab: BrowserTab) {
-  var theirs = json.decode<Plan>(tab.stored(:unsent, "plan") else panic("the plan was saved"))
+  var theirs = stored_plan(tab)
   theirs.settings.max_amps = 30
-  tab.store(:unsent, "plan", json.encode(theirs), is_heard: false)
+  store_plan(tab, theirs, is_heard: false)
 }
 
 test "neither a change, Undo nor Redo loses a limit that another tab has just lowered" {
@@ -43,10 +44,10 @@ test "a panel that another tab removes while it's being carried stays removed" {
   hold(tab, [(6, 4), (6, 1)])
   var theirs = examples.one_rope()
   theirs.layout.remove(copy theirs.layout.panels[0])
-  tab.store(:unsent, "plan", json.encode(theirs))
+  store_plan(tab, theirs)
   tab.pointer_up()
   expect panel_watts(tab) == [180, 0, 180] and tab.is_disabled("Remove")
-  expect tab.stored(:unsent, "plan") == json.encode(theirs)
+  expect stored_text(tab) == json.encode(theirs)
 }
 
 test "a plan that was saved with no battery, and either form of sun, opens as it did" {
@@ -87,12 +88,12 @@ fn open_older_plan() -> BrowserTab {
 test "a plan that an older page saved opens whole, and gives way to the first change" {
   tab = open_older_plan()
   expect (tab.value(max_amps), tab.value("Battery")) == ("30.0", "twenty_four")
-  expect tab.stored(:unsent, "plan") is none
+  expect stored_text(tab) is none
   enter(tab, max_amps, "20")
   tab.reload()
   var changed = older_plan()
   changed.settings.max_amps = 20
-  expect tab.value(max_amps) == "20.0" and tab.stored(:unsent, "plan") == json.encode(changed)
+  expect tab.value(max_amps) == "20.0" and stored_text(tab) == json.encode(changed)
 }
 
 test "the first change keeps what an older page's tab has just saved" {
@@ -104,7 +105,7 @@ test "the first change keeps what an older page's tab has just saved" {
 
 test "an older page's plan doesn't come back in place of one that can't be read" {
   tab = open_older_plan()
-  tab.store(:unsent, "plan", "[")
+  store_text(tab, "[")
   tab.reload()
   expect tab.value(max_amps) == "50.0" and tab.screen().contains("couldn't be read")
 }
@@ -165,11 +166,7 @@ fn make(tab: BrowserTab, change: Change) {
     :add => add_panel(tab, compact)
     :move => drag(tab, [(6, 4), (2, 1)])
     :turn => tab.click("Turn")
-    :relabel => {
-      tab.click("Edit label")
-      tab.type(imp, "5")
-      tab.click("Save")
-    }
+    :relabel => relabel(tab, [(imp, "5")])
     :remove => tab.click("Remove")
     :example => open_example(tab, "Odd panels")
     :undo | :redo => {

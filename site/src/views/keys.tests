@@ -1,5 +1,5 @@
 import test_tabs { css, open_tab }
-import ../helpers { box_of, drag, fridge, hold, panel_watts, point, text_of }
+import ../helpers { box_of, drag, fridge, hold, panel_watts, point, stored_text, text_of }
 
 with test_tabs
 
@@ -77,9 +77,9 @@ test "the keys that turn and remove a panel do nothing unless one is selected" {
   for key in ["t", "ctrl+z", "ctrl+shift+z"] { tab.press(key) }
   expect box_of(tab, ".selection") == [16.0, 1.0, 4.0, 9.0]
 
-  before = tab.stored(:unsent, "plan")
+  before = stored_text(tab)
   for key in ["b", "t", "delete"] { tab.press(key) }
-  expect tab.stored(:unsent, "plan") == before and tab.count(css(".selection")) == 0
+  expect stored_text(tab) == before and tab.count(css(".selection")) == 0
   expect not tab.screen().contains("no room")
 }
 

@@ -2,7 +2,7 @@ import json
 import test_tabs { BrowserTab, TabStorageArea, css, open_tab, wait }
 import ../helpers {
   add_panel, compact, drag, enter, fridge, max_amps, max_volts, open_example, open_plan,
-  panel_watts, text_of,
+  panel_watts, store_plan, stored_text, text_of,
 }
 import ../rules/advice
 import ../rules/panel { Panel, usual_rating }
@@ -51,7 +51,7 @@ test "each example opens at noon, with its own boat, wiring and lesson" {
   for example in Example.all.reversed() {
     tab.click("Morning")
     open_example(tab, example.label)
-    expect tab.stored(:unsent, "plan") == json.encode(example.plan())
+    expect stored_text(tab) == json.encode(example.plan())
     expect tab.is_visible("Clear noon") and tab.is_visible(example.lesson)
     expect text_of(tab, ".choice[aria-pressed=true] strong") == example.wiring.label
     wait(10s)
@@ -82,7 +82,7 @@ test "a lesson goes when another example is loaded, and on Undo" {
   expect lessons_on_screen(tab) == [:odd_panels]
   expect tab.is_visible("Even with no shade, panels of different voltages hold each other back.")
   tab.click("Undo")
-  expect tab.stored(:unsent, "plan") == json.encode(Example.boom.plan())
+  expect stored_text(tab) == json.encode(Example.boom.plan())
   expect lessons_on_screen(tab).is_empty()
 }
 
@@ -120,10 +120,10 @@ test "however the boat is swapped, no lesson is left for the last one, and other
     :undo_key => tab.press("ctrl+z")
     :redo_button => tab.click("Redo")
     :redo_key => tab.press("ctrl+shift+z")
-    :other_tab => tab.store(:unsent, "plan", json.encode(Example.bare.plan()))
+    :other_tab => store_plan(tab, Example.bare.plan())
   }
 
-  expect tab.stored(:unsent, "plan") != json.encode(Example.boom.plan())
+  expect stored_text(tab) != json.encode(Example.boom.plan())
   expect lessons_on_screen(tab) == if swap == :example { [:bare] } else { [] }
   expect tab.screen().contains("That entry wasn't used.")
 }
@@ -165,11 +165,11 @@ test "no change to the roof is saved over unasked, even one that another tab has
   set_time_limit(120s)
   tab = open_tab("/")
   for i, boat in own_boats() {
-    tab.store(:unsent, "plan", json.encode(examples.one_rope()))
-    tab.store(:unsent, "plan", json.encode(boat), is_heard: i % 2 == 0)
+    store_plan(tab, examples.one_rope())
+    store_plan(tab, boat, is_heard: i % 2 == 0)
     open_example(tab, Example.all[i % Example.all.size].label)
     tab.press("escape")
-    expect tab.stored(:unsent, "plan") == json.encode(boat)
+    expect stored_text(tab) == json.encode(boat)
   }
 }
 

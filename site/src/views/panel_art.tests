@@ -1,8 +1,8 @@
 import test_tabs { BrowserTab, css }
 import ../helpers { box_of, numbers, open_plan, rounded, text_of }
-import ../rules/panel { Model }
-import ../rules/planning { Plan }
-import ../samples { Sample, sample_count }
+import ../rules/panel { Model, usual_rating }
+import ../rules/planning { Settings }
+import ../samples { Sample, full_roof, sample_count }
 
 with test_tabs
 
@@ -103,8 +103,7 @@ fn overlap(from: F64, size: F64, square: Int) -> F64 {
 test "on a full roof, no tag lies on another panel, or hides more than half of a cell" {
   set_time_limit(120s)
   model = Model.all[each(0..4)]
-  var plan = Plan {}
-  while plan.layout.place_for(model) is some(found) { expect plan.layout.add(found) }
+  plan = full_roof(model, usual_rating(model), Settings {})
   (tab, panels) = (open_plan(plan), plan.layout.panels)
   for owner in 0..panels.size {
     tag = ".roof > .tag:nth-of-type({2 + panels.size + owner})"

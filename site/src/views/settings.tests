@@ -1,7 +1,7 @@
 import test_tabs { BrowserTab, css, open_blank_tab, open_tab }
 import ../helpers {
   best_case, charge_amps, choose_battery, enter, fridge, max_amps, max_volts, open_example,
-  sun_hours, text_of,
+  store_text, stored_text, sun_hours, text_of,
 }
 import ../rules/advice
 import ../rules/examples
@@ -61,8 +61,8 @@ test "settings outlast a reload, and two tabs keep each other's changes" {
 test "a saved plan whose panels overlap isn't loaded" {
   tab = open_tab("/")
   enter(tab, fridge, "900")
-  good = tab.stored(:unsent, "plan") else panic("the plan was saved")
-  tab.store(:unsent, "plan", good.replace(`"x":14`, `"x":5`))
+  good = stored_text(tab) else panic("the plan was saved")
+  store_text(tab, good.replace(`"x":14`, `"x":5`))
   tab.reload()
   expect tab.value(fridge) == "2200"
 }
