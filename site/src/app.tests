@@ -29,14 +29,6 @@ test "each time of day shows its own shade" {
     == "Shade on 18 of 144 cells costs 25% of the power in series, which leaves 270 W of 360 W."
 }
 
-test "the page fits a phone" {
-  tab = open_tab("/")
-  tab.resize(340, 700)
-  expect not tab.overflows_horizontally(css("html"))
-  surface = tab.bounding_box(css(".roof"))
-  expect surface.x > 0.0 and surface.width > 280.0 and surface.x + surface.width < 340.0
-}
-
 test "random use breaks nothing" {
   set_time_limit(120s)
   open_tab("/").run_random_steps(60)

@@ -1,16 +1,15 @@
 // What the verdict and the cards say beside their figures, so that nobody is misled by those.
 import test_tabs { BrowserTab, css, open_tab }
 import ./helpers {
-  add_panel, best_case, choose_battery, compact, drag, drag_all_day, enter, fridge, large,
-  max_volts, open_bare_roof, open_panels, open_plan, relabel, standard, store_plan, text_of, vmp,
-  voc, wide,
+  add_panel, best_case, cards_with_a_diode, choose_battery, compact, diode_on, drag, drag_all_day,
+  enter, expect_card_to_name, fridge, large, max_volts, open_bare_roof, open_panels, relabel,
+  standard, store_plan, text_of, vmp, voc, wide,
 }
-import ./rules/battery { Battery }
 import ./rules/examples { Example }
-import ./rules/panel { Panel, Rating, usual_rating }
-import ./rules/planning { Plan, Settings }
+import ./rules/panel { Panel, Rating }
+import ./rules/planning { Plan }
 import ./rules/wiring { Wiring }
-import ./samples { full_roof, random_plan, random_plan_with_battery }
+import ./samples { random_plan, random_plan_with_battery }
 
 with test_tabs
 
@@ -18,19 +17,6 @@ fn darken_one_cell_all_day(tab: BrowserTab) {
   tab.click("Brush")
   tab.click("Deep")
   drag_all_day(tab, [(0, 0)])
-}
-
-fn diode_on(panels: Str) -> Text {
-  "In parallel, put a blocking diode on {panels}, or current can flow backwards."
-}
-
-fn cards_with_a_diode(tab: BrowserTab) -> List<Text> { tab.texts(css(".choice", showing: "diode")) }
-
-fn expect_card_to_name(tab: BrowserTab, panels: Str) {
-  cards = cards_with_a_diode(tab)
-  expect cards.size == 1
-    and cards[0].starts_with("Parallel")
-    and cards[0].ends_with(diode_on(panels))
 }
 
 test "parallel is suggested with a diode for the panel that the others would drive backwards" {
@@ -113,38 +99,6 @@ test "with no battery set, a recommendation says that it's a best case" {
   enter(tab, max_volts, "20")
   expect text_of(tab, ".verdict h2") == "None is safe"
   expect not text_of(tab, ".verdict").contains("battery")
-}
-
-// The longest sentence: all but the last of a full roof are named, in the verdict and on the card.
-fn crowded_roof(battery: Battery?) -> Plan {
-  usual = usual_rating(:compact)
-  var plan = full_roof(:compact, usual, Settings { max_amps: 200, battery, charge_amps: 200 })
-  rating = Rating { ..usual, volts: 20, open_volts: 24 }
-  expect plan.layout.replace(13, Panel { ..plan.layout.panels[13], rating })
-  plan
-}
-
-test "the longest sentences fit a phone" {
-  set_time_limit(120s)
-  tab = open_plan(crowded_roof(none))
-  tab.resize(340, 700)
-  expect_card_to_name(tab, "#1, #2, #3, #4, #5, #6, #7, #8, #9, #10, #11, #12 and #13")
-  expect tab.has_text(css(".reason"), "#12 and #13")
-  expect not tab.overflows_horizontally(css("html, .verdict, .choice"))
-}
-
-test "the longest sentences leave all of the side column within reach" {
-  set_time_limit(120s)
-  (battery, height) = each((none, 704), (some(Battery.twelve), 848))
-  tab = open_plan(crowded_roof(battery))
-  tab.resize(1400, height)
-  tab.scroll_by(css(".cost"), 0.0, 400.0)
-  expect tab.has_text(css(".reason"), "#12 and #13")
-    and not tab.overflows_horizontally(css("aside"))
-  expect tab.bounding_box(css(".verdict")).y == 16.0
-  tab.scroll_by(css("aside"), 0.0, 400.0)
-  fields = tab.bounding_box(css("aside .fields"))
-  expect fields.y + fields.height <= F64(height) + 1.0
 }
 
 // Random boats, with and without a battery. On half of them, the limits rule out series and the

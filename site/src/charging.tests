@@ -229,18 +229,3 @@ test "one panel with a dark cell covers a small fridge only if its voltage is st
   expect text_of(tab, ".amp-hours") == "75 Ah | 75 Ah | 75 Ah"
   expect not text_of(tab, ".verdict, .choice").contains("step")
 }
-
-test "a battery's words fit a phone, and the comparison sticks only where all of it shows" {
-  set_time_limit(120s)
-  tab = open_with_battery("12 V")
-  tab.resize(340, 700)
-  expect not tab.overflows_horizontally(css("html"))
-  for (battery, height) in [("12 V", 704), ("12 V", 848), ("Not set", 704)] {
-    choose_battery(tab, battery)
-    tab.resize(1400, height)
-    tab.hover(css(".diagram .total"))
-    box = tab.bounding_box(css("aside"))
-    is_stuck = box.y == 16.0
-    expect is_stuck == (box.height + 16.0 <= F64(height))
-  }
-}

@@ -4,6 +4,7 @@ import json
 import test_tabs { BrowserTab, css, open_tab }
 import ./rules/planning { Plan }
 import ./rules/shading { Time }
+import ./rules/wiring { Wiring }
 
 // The settings' fields.
 pub const fridge = "Fridge uses Wh/day"
@@ -141,4 +142,28 @@ pub fn rounded(figures: [F64]) -> List<F64> { figures.map(it => (it * 1000.0).ro
 // A rectangle's x, y, width and height.
 pub fn box_of(tab: BrowserTab, selector: Str) -> List<F64> {
   ["x", "y", "width", "height"].flat_map(name => numbers(tab, selector, name))
+}
+
+pub fn diode_on(panels: Str) -> Text {
+  "In parallel, put a blocking diode on {panels}, or current can flow backwards."
+}
+
+pub fn cards_with_a_diode(tab: BrowserTab) -> List<Text> { tab.texts(css(".choice", showing: "diode")) }
+
+pub fn expect_card_to_name(tab: BrowserTab, panels: Str) {
+  cards = cards_with_a_diode(tab)
+  expect cards.size == 1
+    and cards[0].starts_with("Parallel")
+    and cards[0].ends_with(diode_on(panels))
+}
+
+// How many more panels each card says to add. A count of 0 stands for a card that has no line.
+pub fn expect_to_add(tab: BrowserTab, counts: [Int], like: Int = 1) {
+  expected = counts.map(count => match count {
+    0 => ""
+    1 => "Add 1 more panel like #{like}, in full sun, to cover the fridge."
+    else => "Add {count} more panels like #{like}, in full sun, to cover the fridge."
+  })
+
+  expect Wiring.all.map(wiring => text_of(tab, ".choice-{wiring.name} .more-panels")) == expected
 }

@@ -1,25 +1,13 @@
 // The line on a card that says how many more panels would cover the fridge.
-import test_tabs { BrowserTab, css, open_tab }
+import test_tabs { css, open_tab }
 import ./helpers {
-  add_panel, best_case, charge_amps, choose_battery, compact, drag_all_day, enter, fridge, hold,
-  imp, large, max_amps, max_volts, open_bare_roof, open_example, open_panels, point, relabel,
-  standard, stored_plan, text_of,
+  add_panel, best_case, charge_amps, choose_battery, compact, drag_all_day, enter, expect_to_add,
+  fridge, hold, imp, large, max_amps, max_volts, open_bare_roof, open_example, open_panels, point,
+  relabel, standard, stored_plan, text_of,
 }
 import ./rules/panel { Panel }
-import ./rules/wiring { Wiring }
 
 with test_tabs
-
-// A count of 0 stands for a card that has no line.
-fn expect_to_add(tab: BrowserTab, counts: [Int], like: Int = 1) {
-  expected = counts.map(count => match count {
-    0 => ""
-    1 => "Add 1 more panel like #{like}, in full sun, to cover the fridge."
-    else => "Add {count} more panels like #{like}, in full sun, to cover the fridge."
-  })
-
-  expect Wiring.all.map(wiring => text_of(tab, ".choice-{wiring.name} .more-panels")) == expected
-}
 
 test "a bare roof has no line, and one panel needs two more" {
   set_time_limit(120s)
@@ -140,33 +128,4 @@ test "the line saves nothing, and the panels that it names do cover the fridge" 
   add_panel(tab, standard)
   expect tab.count(css(".covered.danger")) == 0
   expect_to_add(tab, [0, 0, 0])
-}
-
-test "the lines fit a phone" {
-  set_time_limit(120s)
-  tab = open_panels([standard])
-  tab.resize(340, 700)
-  expect not tab.overflows_horizontally(css("html"))
-  for wiring in Wiring.all {
-    card = ".choice-{wiring.name}"
-    expect tab.is_visible(css("{card} .more-panels")) and not tab.overflows_horizontally(css(card))
-  }
-}
-
-test "the lines neither unstick the side column nor put its fields out of reach" {
-  set_time_limit(120s)
-  (battery, height, last) = each(("Not set", 704, "select"), ("12 V", 848, ".note"))
-  tab = open_tab("/")
-  choose_battery(tab, battery)
-  enter(tab, max_volts, "200")
-  enter(tab, max_amps, "200")
-  tab.resize(1400, height)
-  tab.hover(css(".diagram .total"))
-  tab.type(fridge, "2500")
-  expect_to_add(tab, [1, 1, 1], like: 4)
-  column = tab.bounding_box(css("aside"))
-  expect column.y == 16.0 and column.y + column.height <= F64(height)
-  tab.scroll_by(css("aside"), 0.0, 200.0)
-  field = tab.bounding_box(css("aside {last}"))
-  expect field.y + field.height <= F64(height)
 }

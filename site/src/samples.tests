@@ -5,7 +5,7 @@ import test_tabs { BrowserTab, css }
 import ./helpers { open_plan }
 import ./rules/battery { Battery }
 import ./rules/explain { PanelReport, State }
-import ./rules/panel { Hundredths, Model, Panel, Rating }
+import ./rules/panel { Hundredths, Model, Panel, Rating, usual_rating }
 import ./rules/planning { Plan, Settings, Tenths }
 import ./rules/roof { Square }
 import ./rules/shading { Shade, Time }
@@ -62,6 +62,15 @@ pub fn full_roof(model: Model, rating: Rating, settings: Settings) -> Plan {
     expect plan.layout.add(Panel { ..found, rating })
   }
 
+  plan
+}
+
+// The longest sentence: all but the last of a full roof are named, in the verdict and on the card.
+pub fn crowded_roof(battery: Battery?) -> Plan {
+  usual = usual_rating(:compact)
+  var plan = full_roof(:compact, usual, Settings { max_amps: 200, battery, charge_amps: 200 })
+  rating = Rating { ..usual, volts: 20, open_volts: 24 }
+  expect plan.layout.replace(13, Panel { ..plan.layout.panels[13], rating })
   plan
 }
 
