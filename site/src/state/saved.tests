@@ -1,14 +1,90 @@
+// Saving: reloads, Undo, other tabs, plans that are older or can't be read, and crashes.
 import json
 import test_tabs { BrowserTab, TabStorageArea, css, open_blank_tab, open_tab }
 import ../helpers {
-  add_panel, choose_battery, compact, drag, enter, fridge, hold, imp, max_amps, max_volts,
-  open_example, panel_watts, relabel, store_plan, store_text, stored_plan, stored_text, sun_hours,
-  text_of,
+  add_panel, charge_amps, choose_battery, compact, drag, enter, fridge, hold, imp, max_amps,
+  max_volts, open_example, panel_watts, relabel, store_plan, store_text, stored_plan, stored_text,
+  sun_hours, text_of,
 }
 import ../rules/panel { Hundredths }
 import ../rules/planning { Settings }
 
 with test_tabs
+
+test "settings outlast a reload, and two tabs keep each other's changes" {
+  (first, second) = (open_tab("/"), open_tab("/"))
+  first.type(fridge, "900")
+  enter(second, max_amps, "30")
+  first.press("enter")
+  second.reload()
+  expect (second.value(fridge), second.value(max_amps)) == ("900", "30.0")
+}
+
+test "a limit that's still being typed outlasts a reload" {
+  tab = open_tab("/")
+  tab.type(max_amps, "30")
+  tab.reload()
+  expect tab.value(max_amps) == "30.0"
+}
+
+test "a battery adds amp-hours, can be undone, and outlasts a reload and an example" {
+  tab = open_tab("/")
+  expect tab.texts(css(".fields option")) == ["Not set", "12 V", "24 V", "48 V"]
+  expect tab.value("Battery") == "" and text_of(tab, ".amp-hours") == ""
+  choose_battery(tab, "12 V")
+  expect text_of(tab, ".amp-hours") == "169 Ah | 199 Ah | 206 Ah"
+  tab.click("Undo")
+  expect tab.value("Battery") == "" and text_of(tab, ".amp-hours") == ""
+  tab.click("Redo")
+  tab.reload()
+  expect tab.value("Battery") == "twelve"
+  open_example(tab, "Odd panels")
+  expect tab.value("Battery") == "twelve"
+  choose_battery(tab, "Not set")
+  expect text_of(tab, ".amp-hours") == ""
+}
+
+test "the charge current can be undone, and outlasts a reload and an example" {
+  set_time_limit(120s)
+  tab = open_tab("/")
+  choose_battery(tab, "12 V")
+  enter(tab, charge_amps, "7.5a")
+  tab.click("Undo")
+  expect tab.value(charge_amps) == "50.0"
+  tab.click("Redo")
+  open_example(tab, "Odd panels")
+  tab.reload()
+  expect tab.value(charge_amps) == "7.5"
+}
+
+test "a change can be undone and redone, until another tab makes one" {
+  (first, second) = (open_tab("/"), open_tab("/"))
+  enter(first, fridge, "900")
+  first.click("Undo")
+  expect first.value(fridge) == "2200" and first.is_disabled("Undo")
+  first.click("Redo")
+  expect first.value(fridge) == "900" and first.is_enabled("Undo")
+  enter(second, max_amps, "30")
+  expect first.is_disabled("Undo")
+}
+
+test "Undo keeps just the last 200 steps, and Redo brings them all back" {
+  set_time_limit(10m)
+  tab = open_tab("/")
+  for use in 1001..=1201 { enter(tab, fridge, "{use}") }
+  for use in reverse 1001..=1200 {
+    tab.click("Undo")
+    expect tab.value(fridge) == "{use}"
+  }
+
+  expect tab.is_disabled("Undo")
+  for use in 1002..=1201 {
+    tab.click("Redo")
+    expect tab.value(fridge) == "{use}"
+  }
+
+  expect tab.is_disabled("Redo")
+}
 
 // Another tab lowers the limit, and the news hasn't reached this one.
 fn lower_the_limit_unheard(tab: BrowserTab) {
@@ -48,6 +124,43 @@ test "a panel that another tab removes while it's being carried stays removed" {
   tab.pointer_up()
   expect panel_watts(tab) == [180, 0, 180] and tab.is_disabled("Remove")
   expect stored_text(tab) == json.encode(theirs)
+}
+
+test "a charge current that's being typed is kept when another tab takes the battery away" {
+  set_time_limit(120s)
+  (first, second) = (open_tab("/"), open_tab("/"))
+  choose_battery(first, "12 V")
+  first.type(charge_amps, "15")
+  choose_battery(second, "Not set")
+  choose_battery(second, "12 V")
+  enter(first, fridge, "900")
+  for tab in [first, second] {
+    expect tab.value(charge_amps) == "15.0" and tab.texts(css(".energy"))[0] == "1,350 Wh"
+  }
+}
+
+test "a saved plan whose panels overlap isn't loaded" {
+  tab = open_tab("/")
+  enter(tab, fridge, "900")
+  good = stored_text(tab) else panic("the plan was saved")
+  store_text(tab, good.replace(`"x":14`, `"x":5`))
+  tab.reload()
+  expect tab.value(fridge) == "2200"
+}
+
+test "a saved plan that can't be read isn't swapped for an example without a word" {
+  good = json.encode(examples.Example.boom.plan())
+  tab = open_tab("/")
+  expect not tab.screen().contains("couldn't be read")
+
+  // Older pages saved to :local.
+  area = each(TabStorageArea.unsent, :local)
+  tab.store(area, "plan", each(good.first_bytes(200), good.replace(`"x":14`, `"x":5`)))
+  tab.reload()
+  expect text_of(tab, ".masthead [role=alert]")
+    == "Your saved plan couldn't be read, so this is an example, with its own fridge and limits."
+  tab.click("Clear noon")
+  expect not tab.screen().contains("couldn't be read")
 }
 
 test "a plan that was saved with no battery, and either form of sun, opens as it did" {
@@ -117,24 +230,6 @@ test "changes to an older page's plan still count while storage is full" {
   enter(tab, fridge, "900")
   expect [fridge, max_amps].map(field => Hundredths.read(tab.value(field))) == [900, 20]
   expect tab.screen().contains("couldn't be saved")
-}
-
-test "Undo keeps just the last 200 steps, and Redo brings them all back" {
-  set_time_limit(10m)
-  tab = open_tab("/")
-  for use in 1001..=1201 { enter(tab, fridge, "{use}") }
-  for use in reverse 1001..=1200 {
-    tab.click("Undo")
-    expect tab.value(fridge) == "{use}"
-  }
-
-  expect tab.is_disabled("Undo")
-  for use in 1002..=1201 {
-    tab.click("Redo")
-    expect tab.value(fridge) == "{use}"
-  }
-
-  expect tab.is_disabled("Redo")
 }
 
 type Change =

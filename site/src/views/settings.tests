@@ -1,7 +1,6 @@
 import test_tabs { BrowserTab, css, open_blank_tab, open_tab }
 import ../helpers {
-  best_case, charge_amps, choose_battery, enter, fridge, max_amps, max_volts, open_example,
-  store_text, stored_text, sun_hours, text_of,
+  best_case, charge_amps, choose_battery, enter, fridge, max_amps, max_volts, sun_hours, text_of,
 }
 import ../rules/advice
 import ../rules/examples
@@ -47,35 +46,6 @@ test "an entry that makes no sense changes nothing" {
     enter(tab, fridge, typed)
     expect tab.has_text(css(".reason"), "275 Wh to spare")
   }
-}
-
-test "settings outlast a reload, and two tabs keep each other's changes" {
-  (first, second) = (open_tab("/"), open_tab("/"))
-  first.type(fridge, "900")
-  enter(second, max_amps, "30")
-  first.press("enter")
-  second.reload()
-  expect (second.value(fridge), second.value(max_amps)) == ("900", "30.0")
-}
-
-test "a saved plan whose panels overlap isn't loaded" {
-  tab = open_tab("/")
-  enter(tab, fridge, "900")
-  good = stored_text(tab) else panic("the plan was saved")
-  store_text(tab, good.replace(`"x":14`, `"x":5`))
-  tab.reload()
-  expect tab.value(fridge) == "2200"
-}
-
-test "a change can be undone and redone, until another tab makes one" {
-  (first, second) = (open_tab("/"), open_tab("/"))
-  enter(first, fridge, "900")
-  first.click("Undo")
-  expect first.value(fridge) == "2200" and first.is_disabled("Undo")
-  first.click("Redo")
-  expect first.value(fridge) == "900" and first.is_enabled("Undo")
-  enter(second, max_amps, "30")
-  expect first.is_disabled("Undo")
 }
 
 test "a wiring isn't suggested over the limit that's in the field, even before Enter" {
@@ -155,13 +125,6 @@ test "an entry that's refused is put back, with a notice that says why" {
   expect text_of(tab, ".problem").starts_with(rule)
   tab.press("tab")
   expect tab.value(field) == before and tab.is_visible("That entry wasn't used. {rule}")
-}
-
-test "a limit that's still being typed outlasts a reload" {
-  tab = open_tab("/")
-  tab.type(max_amps, "30")
-  tab.reload()
-  expect tab.value(max_amps) == "30.0"
 }
 
 test "a limit counts with its unit, as soon as it's typed" {
@@ -282,23 +245,6 @@ test "the message names the last number that was finished, and outlasts another 
   expect first.value(max_volts) == "80.0" and first.count(css(".problem")) == 0
 }
 
-test "a battery adds amp-hours, can be undone, and outlasts a reload and an example" {
-  tab = open_tab("/")
-  expect tab.texts(css(".fields option")) == ["Not set", "12 V", "24 V", "48 V"]
-  expect tab.value("Battery") == "" and text_of(tab, ".amp-hours") == ""
-  choose_battery(tab, "12 V")
-  expect text_of(tab, ".amp-hours") == "169 Ah | 199 Ah | 206 Ah"
-  tab.click("Undo")
-  expect tab.value("Battery") == "" and text_of(tab, ".amp-hours") == ""
-  tab.click("Redo")
-  tab.reload()
-  expect tab.value("Battery") == "twelve"
-  open_example(tab, "Odd panels")
-  expect tab.value("Battery") == "twelve"
-  choose_battery(tab, "Not set")
-  expect text_of(tab, ".amp-hours") == ""
-}
-
 test "the charge current shows and counts only with a battery, and keeps its number" {
   set_time_limit(120s)
   tab = open_tab("/")
@@ -317,30 +263,4 @@ test "the charge current shows and counts only with a battery, and keeps its num
   expect text_of(tab, ".problem")
     == "The charge current is from 0.1 to 9999, with at most one decimal. It may end in A. 10 A is still in use."
   expect text_of(tab, ".energy") == "900 Wh | 900 Wh | 2,175 Wh"
-}
-
-test "the charge current can be undone, and outlasts a reload and an example" {
-  set_time_limit(120s)
-  tab = open_tab("/")
-  choose_battery(tab, "12 V")
-  enter(tab, charge_amps, "7.5a")
-  tab.click("Undo")
-  expect tab.value(charge_amps) == "50.0"
-  tab.click("Redo")
-  open_example(tab, "Odd panels")
-  tab.reload()
-  expect tab.value(charge_amps) == "7.5"
-}
-
-test "a charge current that's being typed is kept when another tab takes the battery away" {
-  set_time_limit(120s)
-  (first, second) = (open_tab("/"), open_tab("/"))
-  choose_battery(first, "12 V")
-  first.type(charge_amps, "15")
-  choose_battery(second, "Not set")
-  choose_battery(second, "12 V")
-  enter(first, fridge, "900")
-  for tab in [first, second] {
-    expect tab.value(charge_amps) == "15.0" and tab.texts(css(".energy"))[0] == "1,350 Wh"
-  }
 }
