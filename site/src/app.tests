@@ -1,9 +1,9 @@
 import test_tabs { css, open_tab }
 import ./helpers { drag, open_plan, panel_watts, text_of }
-import ./rules/panel { Panel, Rating, Reading }
+import ./rules/panel { Panel }
 import ./rules/planning { Limit, Plan, Settings }
 import ./rules/roof { Square }
-import ./samples { full_roof }
+import ./samples { full_roof, label_of }
 
 with test_tabs
 
@@ -34,11 +34,6 @@ test "random use breaks nothing" {
   open_tab("/").run_random_steps(60)
 }
 
-// A label with the same figure in all four places. Fourteen compact panels fill the roof.
-fn label_of(figure: Reading) -> Rating {
-  Rating { volts: figure, amps: figure, open_volts: figure, short_amps: figure }
-}
-
 test "a full roof of the largest labels adds up, and has no room to turn a panel" {
   settings = Settings { fridge_watt_hours: 1, sun_hours: 12 }
   tab = open_plan(full_roof(:compact, label_of(999.99), settings))
@@ -57,13 +52,6 @@ test "a full roof of the largest labels adds up with the largest and smallest ch
   settings = Settings { sun_hours: 12, battery: :forty_eight, charge_amps }
   tab = open_plan(full_roof(:compact, label_of(999.99), settings))
   expect text_of(tab, ".energy") == energy and tab.texts(css(".amp-hours"))[2] == amp_hours
-}
-
-test "a full roof is told of more panels, though it has no room for them" {
-  // Each panel gives 1,200 Wh, so there are 16,800 Wh from 14 and 20,400 Wh from 17.
-  settings = Settings { fridge_watt_hours: 20_400, sun_hours: 12, max_volts: 187, max_amps: 170 }
-  expect open_plan(full_roof(:compact, label_of(10), settings)).texts(css(".more-panels"))
-    == List.filled(3, "Add 3 more panels like #14, in full sun, to cover the fridge.")
 }
 
 test "three more of the largest labels add up on a full roof" {

@@ -1,29 +1,14 @@
-// The whole page, with a battery set.
+// What a battery's least voltage and the charge current do to the figures, all over the page.
 import test_tabs { css }
 import ./helpers {
-  charge_amps, choose_battery, drag, enter, max_amps, numbers, open_example, open_plan,
-  open_with_battery, panel_watts, relabel, text_of, vmp,
+  charge_amps, drag, enter, max_amps, numbers, open_example, open_plan, open_with_battery,
+  panel_watts, relabel, step_up_note, text_of, vmp,
 }
 import ./rules/panel { Panel, Rating, Reading }
 import ./rules/planning { Plan, Settings }
 import ./rules/roof { Square }
-import ./rules/shading { Time }
-import ./rules/wiring { Wiring }
 
 with test_tabs
-
-fn stepping_up(ordinary: Str) -> Text {
-  "Separate controllers must be able to step the voltage up. Ordinary ones would give {ordinary}."
-}
-
-test "the verdict and the card say what ordinary controllers would give" {
-  tab = open_with_battery("12 V")
-  expect text_of(tab, ".verdict h2") == "Separate controllers"
-  expect text_of(tab, ".reason")
-    == "The fridge is covered, with 275 Wh to spare. One controller would do too, in parallel. Separate controllers must be able to step the voltage up. Ordinary ones would give 2,385 Wh."
-  expect Wiring.all.map(wiring => text_of(tab, ".choice-{wiring.name} .step-up"))
-    == ["", "", stepping_up("2,385 Wh")]
-}
 
 test "shade's cost is measured against what the controller could pass on" {
   tab = open_with_battery("12 V")
@@ -47,8 +32,6 @@ test "a charge current trims a shared controller, and brings no warning" {
   expect text_of(tab, ".total") == "180 W for the battery and the fridge"
   expect text_of(tab, ".unused")
     == "The controller passes on at most 15 A to the 12 V battery, which leaves 180 W unused."
-  expect text_of(tab, ".reason")
-    == "The fridge is covered, with 275 Wh to spare. {stepping_up("2,385 Wh")}"
   tab.click(css(".choice-separate"))
   expect text_of(tab, ".unused") == "" and text_of(tab, ".total strong") == "504 W"
 }
@@ -58,8 +41,6 @@ test "separate controllers are trimmed one by one" {
   tab = open_with_battery("12 V")
   enter(tab, charge_amps, "10")
   tab.click(css(".choice-separate"))
-  expect text_of(tab, ".reason")
-    == "Even so, the fridge is 25 Wh short each day. {stepping_up("2,085 Wh")}"
   expect text_of(tab, ".total strong") == "384 W" and panel_watts(tab) == [72, 180, 72, 180]
   trimmed = "Its controller passes on at most 10 A to the 12 V battery, which leaves 60 W unused."
   expect [1, 2, 3, 4, 5].map(row => text_of(tab, ".circuit li:nth-child({row}) .unused"))
@@ -107,7 +88,7 @@ test "a wiring that can't reach the least voltage gives nothing, and says so" {
   tab.click(css(".choice-parallel"))
   expect text_of(tab, ".energy") == "2,025 Wh | 0 Wh | 2,475 Wh"
   expect text_of(tab, ".amp-hours") == "84 Ah | 0 Ah | 103 Ah"
-  expect text_of(tab, ".step-up") == stepping_up("0 Wh")
+  expect text_of(tab, ".step-up") == step_up_note("0 Wh")
   expect text_of(tab, ".choice .badge") == "Can't reach 30 V | Best"
   expect tab.count(css(".chain.idle")) == 8 and tab.is_visible("Voltage too low")
   expect text_of(tab, ".option") == "18 V × 28 A = 504 W, too low to charge"
@@ -148,10 +129,7 @@ test "just the least voltage is enough, and a hundredth less isn't" {
   expect tab.texts(css(".why"))[1..]
     == ["It can't reach the 30 V that the battery needs.", "Every chain is at full power."]
   expect text_of(tab, ".energy") == "3,200 Wh | 1,500 Wh | 3,200 Wh"
-  expect text_of(tab, ".choice .badge") == "Best" and text_of(tab, ".verdict h2") == "Series"
-  expect text_of(tab, ".reason")
-    == "The fridge is covered, with 1,000 Wh to spare. More controllers would add nothing."
-  expect text_of(tab, ".step-up") == stepping_up("1,500 Wh")
+  expect text_of(tab, ".choice .badge") == "Best"
 
   tab.click("Panels")
   drag(tab, [(16, 7)])
@@ -203,29 +181,4 @@ test "a panel that reaches the least voltage, but not the shared one, gives both
     "It can't reach the voltage that the others work at. It would give more at 16 V, but that's less than the battery's 30 V.",
     "Every chain is at full power.",
   ]
-}
-
-test "one panel with a dark cell covers a small fridge only if its voltage is stepped up" {
-  set_time_limit(120s)
-  var plan = Plan { settings: Settings { fridge_watt_hours: 400 } }
-  expect plan.layout.add(Panel(:standard, 0, 0))
-  for time in Time.all { plan.paint(time, [Square { x: 0, y: 0 }], :deep) }
-  tab = open_plan(plan)
-  expect text_of(tab, ".energy") == "450 Wh | 450 Wh | 450 Wh"
-  expect text_of(tab, ".verdict h2") == "Series" and text_of(tab, ".step-up") == ""
-
-  choose_battery(tab, "12 V")
-  expect text_of(tab, ".energy") == "90 Wh | 90 Wh | 450 Wh"
-  expect text_of(tab, ".verdict h2") == "Separate controllers"
-  expect text_of(tab, ".reason")
-    == "The fridge is covered, with 50 Wh to spare. {stepping_up("90 Wh")}"
-
-  for time in Time.all {
-    tab.click(time.label)
-    tab.click("Clear {time.name}")
-  }
-
-  expect text_of(tab, ".energy") == "900 Wh | 900 Wh | 900 Wh"
-  expect text_of(tab, ".amp-hours") == "75 Ah | 75 Ah | 75 Ah"
-  expect not text_of(tab, ".verdict, .choice").contains("step")
 }

@@ -144,6 +144,10 @@ pub fn box_of(tab: BrowserTab, selector: Str) -> List<F64> {
   ["x", "y", "width", "height"].flat_map(name => numbers(tab, selector, name))
 }
 
+pub fn step_up_note(ordinary: Str) -> Text {
+  "Separate controllers must be able to step the voltage up. Ordinary ones would give {ordinary}."
+}
+
 pub fn diode_on(panels: Str) -> Text {
   "In parallel, put a blocking diode on {panels}, or current can flow backwards."
 }

@@ -5,7 +5,7 @@ import test_tabs { BrowserTab, css }
 import ./helpers { open_plan }
 import ./rules/battery { Battery }
 import ./rules/explain { PanelReport, State }
-import ./rules/panel { Hundredths, Model, Panel, Rating, usual_rating }
+import ./rules/panel { Hundredths, Model, Panel, Rating, Reading, usual_rating }
 import ./rules/planning { Plan, Settings, Tenths }
 import ./rules/roof { Square }
 import ./rules/shading { Shade, Time }
@@ -55,7 +55,12 @@ pub fn random_plan_with_battery(seed: u32) -> Plan {
   plan
 }
 
-// As many panels of one model as the roof has room for, all with this label.
+// A label with the same figure in all four places.
+pub fn label_of(figure: Reading) -> Rating {
+  Rating { volts: figure, amps: figure, open_volts: figure, short_amps: figure }
+}
+
+// As many panels of one model as the roof has room for, all with this label. Fourteen compact ones fit.
 pub fn full_roof(model: Model, rating: Rating, settings: Settings) -> Plan {
   var plan = Plan { settings }
   while plan.layout.place_for(model) is some(found) {

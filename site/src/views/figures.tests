@@ -19,3 +19,9 @@ test "the columns are named in the figures' order, and sort by their own figure"
   tab.click("Peak current")
   expect tab.texts(css(".figures tbody tr"))[2] == "Parallel 198 W 504 W 252 W 2,385 Wh 24.2 V 42 A"
 }
+
+test "the help says that the figures assume a diode" with test_tabs {
+  tab = open_tab("/")
+  tab.click(css("summary"))
+  expect tab.has_text(css("details"), "The figures assume a blocking diode on each such panel")
+}

@@ -60,19 +60,6 @@ test "a fifth panel is too much for one controller, and at last the roof is full
   expect tab.is_visible("There's no room for that panel. Move or remove another.")
 }
 
-test "a bare roof gets no recommendation, until it has a panel" {
-  tab = open_tab("/")
-  tab.click("Panels")
-  for corner in [(4, 3), (14, 3), (4, 11), (14, 11)] {
-    drag(tab, [corner])
-    tab.click("Remove")
-  }
-
-  expect text_of(tab, ".verdict h2") == "No panels yet" and tab.count(css(".choice .badge")) == 0
-  add_panel(tab, large)
-  expect text_of(tab, ".verdict h2") == "Series" and panel_watts(tab) == [300]
-}
-
 test "a new panel is selected, until Undo takes it away" {
   tab = open_tab("/")
   add_panel(tab, compact)

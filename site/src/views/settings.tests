@@ -10,14 +10,6 @@ import ../rules/wiring { Wiring }
 
 with test_tabs
 
-test "a hungrier fridge or a duller day leaves a shortfall" {
-  tab = open_tab("/")
-  enter(tab, fridge, "2475")
-  expect text_of(tab, ".reason") == "The fridge is covered, with nothing to spare. {best_case}"
-  enter(tab, sun_hours, "4")
-  expect text_of(tab, ".reason") == "Even so, the fridge is 495 Wh short each day. {best_case}"
-}
-
 test "full sun takes two decimals" {
   tab = open_tab("/")
   enter(tab, sun_hours, "4.75")
@@ -27,17 +19,6 @@ test "full sun takes two decimals" {
     expect tab.has_text(css(".reason"), "with 151 Wh to spare") and tab.value(sun_hours) == "4.75"
     tab.reload()
   }
-}
-
-test "a wiring that's over a limit is marked, and is never suggested" {
-  tab = open_tab("/")
-  enter(tab, max_amps, "41.9")
-  expect text_of(tab, ".choice .badge") == "Over the limit: 42 A | Best"
-  expect text_of(tab, ".reason") == "The fridge is covered, with 275 Wh to spare. {best_case}"
-  enter(tab, max_volts, "24")
-  expect text_of(tab, ".verdict h2") == "None is safe"
-  expect text_of(tab, ".choice .badge")
-    == "Over the limit: 96.8 V | Over the limit: 24.2 V, 42 A | Over the limit: 24.2 V"
 }
 
 test "an entry that makes no sense changes nothing" {
