@@ -32,6 +32,16 @@ test "a lesson goes when another example is loaded, and on Undo" {
   expect lessons_on_screen(tab).is_empty()
 }
 
+test "with no step to take either way, Redo leaves a lesson and Undo takes it away" {
+  tab = open_tab("/")
+  open_example(tab, "One rope")
+  expect lessons_on_screen(tab) == [:one_rope] and tab.is_disabled("Undo")
+  tab.press("ctrl+shift+z")
+  expect lessons_on_screen(tab) == [:one_rope]
+  tab.press("ctrl+z")
+  expect lessons_on_screen(tab).is_empty()
+}
+
 test "a lesson that's left alone stays for nine seconds, and has no button but Dismiss" {
   tab = open_tab("/")
   open_example(tab, "Under the boom")

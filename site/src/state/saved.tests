@@ -68,6 +68,18 @@ test "a change can be undone and redone, until another tab makes one" {
   expect first.is_disabled("Undo")
 }
 
+test "a limit that a finger's stroke finishes is a step of its own, before the stroke" {
+  tab = open_tab("/")
+  tab.type(max_amps, "15")
+  tab.finger_down(css(".roof"), 16.5, 3.5)
+  tab.finger_up()
+  expect tab.texts(css(".cost strong"))[0] == "9 of 144 cells"
+  tab.click("Undo")
+  expect tab.texts(css(".cost strong"))[0] == "8 of 144 cells" and tab.value(max_amps) == "15"
+  tab.click("Undo")
+  expect tab.value(max_amps) == "50.0" and tab.is_disabled("Undo")
+}
+
 test "Undo keeps just the last 200 steps, and Redo brings them all back" {
   set_time_limit(10m)
   tab = open_tab("/")

@@ -33,6 +33,17 @@ test "a shortcut calls off the drag that's under way, and leaves earlier ones" {
   }
 }
 
+test "Escape puts back a panel that's being carried" {
+  tab = open_tab("/")
+  tab.click("Panels")
+  hold(tab, [(6, 4), (16, 8)])
+  expect panel_watts(tab) == [180, 180, 0, 180]
+  tab.press("escape")
+  tab.pointer_up()
+  expect box_of(tab, ".selection") == [4.0, 3.0, 9.0, 4.0]
+  expect panel_watts(tab) == [0, 180, 0, 180] and tab.is_disabled("Undo")
+}
+
 test "a drag by keys is called off when the focus leaves the roof" {
   tab = open_tab("/")
   tab.focus(css(".roof"))

@@ -1,5 +1,7 @@
 import test_tabs { BrowserTab, css, open_tab }
-import ../helpers { drag, imp, isc, panel_watts, text_of, vmp, voc }
+import ../helpers {
+  box_of, drag, imp, isc, large, open_panels, panel_watts, relabel, text_of, vmp, voc,
+}
 
 with test_tabs
 
@@ -85,4 +87,32 @@ test "a figure that's in range but too exact is told what's wrong with it" {
     expect tab.is_disabled("Save") and tab.has_text(css("dialog"), "at most two decimals")
     tab.type(field, figure)
   }
+}
+
+// The roof has just one panel, whose label says 32 V and 8 A, with a Voc of 40 V and an Isc of 8.5
+// A.
+fn expect_the_new_label(tab: BrowserTab) {
+  expect text_of(tab, ".tag") == "#1 · 256 W"
+  expect text_of(tab, ".energy") == "1,280 Wh | 1,280 Wh | 1,280 Wh"
+  expect tab.texts(css(".figures tbody tr")).count(row => row.ends_with(" 44 V 8.5 A")) == 3
+}
+
+test "a panel keeps its label when it's moved and turned, and after a reload" {
+  set_time_limit(120s)
+  tab = open_panels([large])
+  relabel(tab, [(vmp, "32"), (imp, "8"), (voc, "40"), (isc, "8.5")])
+  expect_the_new_label(tab)
+  drag(tab, [(1, 1), (11, 7)])
+  expect box_of(tab, ".frame") == [10.0, 6.0, 10.0, 6.0]
+  expect_the_new_label(tab)
+  tab.click("Turn")
+  expect box_of(tab, ".frame") == [12.0, 4.0, 6.0, 10.0]
+  expect_the_new_label(tab)
+  tab.reload()
+  expect_the_new_label(tab)
+
+  tab.click("Panels")
+  drag(tab, [(13, 7)])
+  tab.click("Edit label")
+  expect [vmp, imp, voc, isc].map(field => tab.value(field)) == ["32.00", "8.00", "40.00", "8.50"]
 }

@@ -1,8 +1,8 @@
 import json
 import test_tabs { BrowserTab, css, open_tab, wait }
 import ../helpers {
-  add_panel, compact, drag, enter, max_volts, open_example, open_plan, panel_watts, store_plan,
-  stored_text, text_of,
+  add_panel, compact, drag, enter, fridge, max_volts, open_example, open_plan, panel_watts,
+  store_plan, stored_text, sun_hours, text_of,
 }
 import ../rules/advice
 import ../rules/panel { Panel, usual_rating }
@@ -44,6 +44,17 @@ test "an example keeps the skipper's limits, and can be undone" {
   expect text_of(tab, ".verdict h2") == "Separate controllers"
   tab.click("Undo")
   expect tab.count(css(".frame")) == 4
+}
+
+test "an example keeps the skipper's fridge and hours of sun" {
+  tab = open_tab("/")
+  enter(tab, fridge, "1500")
+  enter(tab, sun_hours, "4")
+  open_example(tab, "Odd panels")
+  expect (tab.value(fridge), tab.value(sun_hours)) == ("1500", "4")
+  expect text_of(tab, ".energy") == "2,560 Wh | 1,920 Wh | 2,560 Wh"
+  expect text_of(tab, ".verdict h2") == "Series"
+  expect tab.has_text(css(".reason"), "with 1,060 Wh to spare")
 }
 
 test "each example opens at noon, with its own boat, wiring and lesson" {

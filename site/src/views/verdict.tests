@@ -56,6 +56,16 @@ test "a wiring that's over a limit is marked, and is never suggested" {
     == "Over the limit: 96.8 V | Over the limit: 24.2 V, 42 A | Over the limit: 24.2 V"
 }
 
+test "series is suggested when parallel gives more but is over a limit" {
+  tab = open_tab("/")
+  enter(tab, fridge, "2000")
+  enter(tab, max_amps, "30")
+  expect text_of(tab, ".choice.unsafe strong") == "Parallel"
+  expect text_of(tab, ".verdict h2") == "Separate controllers"
+  expect text_of(tab, ".reason")
+    == "The fridge is covered, with 475 Wh to spare. One controller would do too, in series. {best_case}"
+}
+
 test "a bare roof gets no recommendation, until it has a panel" {
   tab = open_tab("/")
   tab.click("Panels")
@@ -182,6 +192,31 @@ test "parallel is recommended with a diode, though shade brings the voltages tog
   expect text_of(tab, ".reason")
     == "The fridge is covered, with 500 Wh to spare. More controllers would add nothing. "
       + "In parallel, put a blocking diode on #2, or current can flow backwards."
+}
+
+test "the suggestion's diode comes before the best wiring's stepping up" {
+  set_time_limit(120s)
+  tab = open_panels([large, large, large, compact])
+  choose_battery(tab, "24 V")
+  expect text_of(tab, ".energy") == "5,300 Wh | 4,500 Wh | 5,300 Wh"
+  expect text_of(tab, ".amp-hours") == "221 Ah | 188 Ah | 221 Ah"
+  expect text_of(tab, ".verdict h2") == "Separate controllers"
+  expect text_of(tab, ".reason")
+    == "The fridge is covered, with 3,100 Wh to spare. One controller would do too, in parallel. "
+      + "{diode_on("#4")} {step_up_note("4,500 Wh")}"
+}
+
+test "a verdict for series leaves the diodes to the card, which names them last" {
+  tab = open_tab("/")
+  open_example(tab, "Odd panels")
+  enter(tab, fridge, "3000")
+  expect text_of(tab, ".choice-parallel .energy") == "2,400 Wh"
+  expect text_of(tab, ".choice-parallel").ends_with(
+    "Add 1 more panel like #3, in full sun, to cover the fridge. {diode_on("#1 and #2")}"
+  )
+  expect text_of(tab, ".verdict h2") == "Series"
+  expect text_of(tab, ".reason")
+    == "The fridge is covered, with 200 Wh to spare. More controllers would add nothing. {best_case}"
 }
 
 test "with no battery set, a recommendation says that it's a best case" {
