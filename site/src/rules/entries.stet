@@ -1,10 +1,19 @@
 // The settings that the skipper types.
 import unicode
 import ./panel { Hundredths }
-import ./planning { Entry, Limit, Settings, SunHours, Tenths, WattHours }
+import ./planning { Limit, Settings, SunHours, Tenths, WattHours }
+
+// What one field says.
+pub type Entry =
+  | fridge(WattHours)
+  | sun(SunHours)
+  | max_volts(Limit)
+  | max_amps(Limit)
+  | charge_amps(Limit)
 
 const limit_rule = "A limit is from 0.1 to 9999, with at most one decimal."
 
+// One field. `rule` is what it says about an entry that can't be used.
 pub table Quantity | label: Str                     | unit: Str | decimals: Int | rule: Str {
   fridge           | "Fridge uses"                  | "Wh/day"  | 0             | "The fridge's use is a whole number from 1 to 99999."
   sun              | "Full sun"                     | "h/day"   | 2             | "Full sun is from 0.1 to 12 hours, with at most two decimals."
@@ -20,6 +29,16 @@ pub fn Quantity.entry_in(self, settings: Settings) -> Entry {
     :max_volts => :max_volts(settings.max_volts)
     :max_amps => :max_amps(settings.max_amps)
     :charge_amps => :charge_amps(settings.charge_amps)
+  }
+}
+
+pub fn Entry.apply(self, edit settings: Settings) {
+  match self {
+    :fridge(watt_hours) => settings.fridge_watt_hours = watt_hours
+    :sun(hours) => settings.sun_hours = hours
+    :max_volts(volts) => settings.max_volts = volts
+    :max_amps(amps) => settings.max_amps = amps
+    :charge_amps(amps) => settings.charge_amps = amps
   }
 }
 

@@ -50,24 +50,6 @@ pub SettingsV1 is Json
 
 type SunHoursV1 = Tenths where 0.1 <= it <= 12
 
-// What one field says.
-pub type Entry =
-  | fridge(WattHours)
-  | sun(SunHours)
-  | max_volts(Limit)
-  | max_amps(Limit)
-  | charge_amps(Limit)
-
-pub fn Settings.enter(edit self, entry: Entry) {
-  match entry {
-    :fridge(watt_hours) => @fridge_watt_hours = watt_hours
-    :sun(hours) => @sun_hours = hours
-    :max_volts(volts) => @max_volts = volts
-    :max_amps(amps) => @max_amps = amps
-    :charge_amps(amps) => @charge_amps = amps
-  }
-}
-
 // The least voltage that a shared controller can charge from.
 pub fn Settings.least_voltage(self) -> Int {
   claim match @battery {

@@ -1,8 +1,9 @@
 // The tool in hand, the selected panel, and the drag or the typing that's under way.
 import ../rules/battery { Battery }
+import ../rules/entries { Entry }
 import ../rules/gestures { Gesture, Paint, Purpose }
 import ../rules/panel { Model, Panel, Rating }
-import ../rules/planning { Entry, Plan }
+import ../rules/planning { Plan }
 import ../rules/roof { Square }
 import ../rules/shading { Shade }
 import ./saved
@@ -43,7 +44,7 @@ pub live plan = preview(saved.plan, @gesture, @typed)
 
 fn preview(take shown: Plan, drag: Gesture?, entry: Entry?) -> Plan {
   if drag is some(unfinished) { _ = unfinished.apply(edit shown) }
-  if entry is some(unfinished) { shown.settings.enter(unfinished) }
+  if entry is some(unfinished) { unfinished.apply(edit shown.settings) }
   shown
 }
 
@@ -52,7 +53,7 @@ pub fn set_typed(entry: Entry?) { @typed = entry }
 
 pub fn save_typed() {
   entry = @typed.take() else return
-  saved.change(it => it.settings.enter(entry))
+  saved.change(it => entry.apply(edit it.settings))
 }
 
 task save_typed_on_leaving {

@@ -2,8 +2,7 @@
 import browser
 import widgets/toasts
 import ../rules/battery { Battery }
-import ../rules/entries { Quantity, written }
-import ../rules/planning { Entry }
+import ../rules/entries { Entry, Quantity, written }
 import ../state/editing
 import ../state/saved
 
