@@ -9,7 +9,7 @@ import ./views/diagram { Diagram }
 import ./views/figures { Assumptions, FiguresTable }
 import ./views/keys { KeyHelp }
 import ./views/masthead { Masthead }
-import ./views/settings { SettingsFields }
+import ./views/settings_fields { SettingsFields }
 import ./views/verdict { Comparison, Verdict }
 
 view Page() {

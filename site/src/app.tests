@@ -1,8 +1,9 @@
 import test_tabs { css, open_tab }
 import ./helpers { drag, open_plan, panel_watts, text_of }
 import ./rules/panel { Panel }
-import ./rules/planning { Limit, Plan, Settings }
+import ./rules/planning { Plan }
 import ./rules/roof { Square }
+import ./rules/settings { ChargeCurrent, Settings }
 import ./samples { full_roof, label_of }
 
 with test_tabs
@@ -46,8 +47,8 @@ test "a full roof of the largest labels adds up, and has no room to turn a panel
 
 test "a full roof of the largest labels adds up with the largest and smallest charge currents" {
   (charge_amps, energy, amp_hours) = each(
-    (Limit(9999), "8,639,136 Wh | 8,639,136 Wh | 120,947,904 Wh", "2,519,748 Ah"),
-    (Limit(0.1), "86 Wh | 86 Wh | 1,210 Wh", "25 Ah"),
+    (ChargeCurrent(9999), "8,639,136 Wh | 8,639,136 Wh | 120,947,904 Wh", "2,519,748 Ah"),
+    (ChargeCurrent(0.1), "86 Wh | 86 Wh | 1,210 Wh", "25 Ah"),
   )
   settings = Settings { sun_hours: 12, battery: :forty_eight, charge_amps }
   tab = open_plan(full_roof(:compact, label_of(999.99), settings))

@@ -5,8 +5,9 @@ import ./helpers {
   panel_watts, relabel, step_up_note, text_of, vmp,
 }
 import ./rules/panel { Panel, Rating, Reading }
-import ./rules/planning { Plan, Settings }
+import ./rules/planning { Plan }
 import ./rules/roof { Square }
+import ./rules/settings { Settings }
 
 with test_tabs
 

@@ -152,7 +152,9 @@ pub fn diode_on(panels: Str) -> Text {
   "In parallel, put a blocking diode on {panels}, or current can flow backwards."
 }
 
-pub fn cards_with_a_diode(tab: BrowserTab) -> List<Text> { tab.texts(css(".choice", showing: "diode")) }
+pub fn cards_with_a_diode(tab: BrowserTab) -> List<Text> {
+  tab.texts(css(".choice", showing: "diode"))
+}
 
 pub fn expect_card_to_name(tab: BrowserTab, panels: Str) {
   cards = cards_with_a_diode(tab)

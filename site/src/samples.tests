@@ -6,8 +6,9 @@ import ./helpers { open_plan }
 import ./rules/battery { Battery }
 import ./rules/explain { PanelReport, State }
 import ./rules/panel { Hundredths, Model, Panel, Rating, Reading, usual_rating }
-import ./rules/planning { Plan, Settings, Tenths }
+import ./rules/planning { Plan }
 import ./rules/roof { Square }
+import ./rules/settings { Settings, Tenths }
 import ./rules/shading { Shade, Time }
 import ./rules/wiring { Wiring }
 
@@ -60,7 +61,8 @@ pub fn label_of(figure: Reading) -> Rating {
   Rating { volts: figure, amps: figure, open_volts: figure, short_amps: figure }
 }
 
-// As many panels of one model as the roof has room for, all with this label. Fourteen compact ones fit.
+// As many panels of one model as the roof has room for, all with this label. Fourteen compact ones
+// fit.
 pub fn full_roof(model: Model, rating: Rating, settings: Settings) -> Plan {
   var plan = Plan { settings }
   while plan.layout.place_for(model) is some(found) {

@@ -1,7 +1,7 @@
 import ../samples { random_plan }
 import ./panel { Panel, Rating }
-import ./planning { Settings }
 import ./roof { Square }
+import ./settings { Settings }
 import ./shading { Time }
 
 fn three_panels() -> Plan {

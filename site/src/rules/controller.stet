@@ -1,7 +1,7 @@
 // What a wiring could put on a controller. Shade moves, so this goes by the labels alone: the
 // open-circuit voltage and the short-circuit current, in full sun.
 import ./panel { Panel }
-import ./planning { Limit, Settings }
+import ./settings { Limit, Settings }
 import ./wiring { Wiring }
 
 // A cold panel makes a higher voltage than its label says.

@@ -1,7 +1,7 @@
 // The settings that the skipper types.
 import unicode
 import ./panel { Hundredths }
-import ./planning { Limit, Settings, SunHours, Tenths, WattHours }
+import ./settings { ChargeCurrent, Limit, Settings, SunHours, Tenths, WattHours }
 
 // What one field says.
 pub type Entry =
@@ -9,7 +9,7 @@ pub type Entry =
   | sun(SunHours)
   | max_volts(Limit)
   | max_amps(Limit)
-  | charge_amps(Limit)
+  | charge_amps(ChargeCurrent)
 
 const limit_rule = "A limit is from 0.1 to 9999, with at most one decimal."
 
@@ -46,7 +46,8 @@ pub fn written(entry: Entry) -> Text {
   match entry {
     :fridge(watt_hours) => "{watt_hours}"
     :sun(hours) => "{hours}"
-    :max_volts(limit) | :max_amps(limit) | :charge_amps(limit) => "{limit}"
+    :max_volts(limit) | :max_amps(limit) => "{limit}"
+    :charge_amps(amps) => "{amps}"
   }
 }
 
@@ -67,7 +68,7 @@ pub fn Quantity.read(self, typed: Str, has_decimal_comma: Bool) -> Entry? {
     :sun => :sun(try SunHours.of(try Hundredths.read(number)))
     :max_volts => :max_volts(try Limit.of(try Tenths.read(number)))
     :max_amps => :max_amps(try Limit.of(try Tenths.read(number)))
-    :charge_amps => :charge_amps(try Limit.of(try Tenths.read(number)))
+    :charge_amps => :charge_amps(try ChargeCurrent.of(try Tenths.read(number)))
   }
 }
 

@@ -2,7 +2,8 @@
 import ../samples { random_plan, random_plan_with_battery }
 import ./advice
 import ./chain { Chain, volt, watt }
-import ./planning { Plan, Tenths }
+import ./planning { Plan }
+import ./settings { Tenths }
 import ./shading { Time }
 import ./wiring { Wiring }
 

@@ -1,100 +1,15 @@
 // All that the skipper tells the page, and the power and energy that follow from it.
 import json { Json }
-import ./battery { Battery }
+import ./chain { Chain, carried_voltage, most_power, volt, watt }
 import ./layout { Layout }
-import ./panel { Hundredths, Panel }
+import ./panel { Panel }
 import ./roof { Square }
 import ./shading { Shade, Shadows, Time }
 import ./wiring { Output, Wiring, are_lit, lit_panels_give_power, series_voltage }
-import ./chain { Chain, carried_voltage, most_power, volt, watt }
+import ./charging { delivered, passed_on, trimmed }
+import ./settings { Settings }
 
 part proofs/planning
-
-pub type Tenths = Decimal(1)
-pub type SunHours = Hundredths where 0.1 <= it <= 12, "Enter from 0.1 to 12 hours."
-pub type WattHours = Int where 1 <= it <= 99_999, "Enter a whole number from 1 to 99999."
-pub type Limit = Tenths where 0.1 <= it <= 9999, "Enter a number from 0.1 to 9999."
-
-pub data Settings {
-  fridge_watt_hours: WattHours = 2200,
-  sun_hours: SunHours = 5,
-  max_volts: Limit = 100,
-  max_amps: Limit = 50,
-  battery: Battery? = none,
-  charge_amps: Limit = 50,
-}
-
-pub Settings is Json {
-  version = 2
-
-  fn upgrade(take old: SettingsV1) -> Settings {
-    SettingsV1 { fridge_watt_hours, sun_hours, max_volts, max_amps } = old
-    Settings {
-      fridge_watt_hours,
-      sun_hours: Hundredths.units(sun_hours.units * 10),
-      max_volts,
-      max_amps,
-    }
-  }
-}
-
-// The settings in older plans, whose hours have one decimal.
-data SettingsV1 {
-  fridge_watt_hours: WattHours = 2200,
-  sun_hours: SunHoursV1 = 5,
-  max_volts: Limit = 100,
-  max_amps: Limit = 50,
-}
-
-pub SettingsV1 is Json
-
-type SunHoursV1 = Tenths where 0.1 <= it <= 12
-
-// The least voltage that a shared controller can charge from.
-pub fn Settings.least_voltage(self) -> Int {
-  claim match @battery {
-    none => result == 0
-    some(battery) => 4 * result == 5 * battery.volts * volt
-  }
-
-  battery = @battery else return 0
-  battery.least_volts * volt
-}
-
-// The rule: with a battery, a controller passes on at most its charge current times the battery's
-// voltage. The current is in tenths.
-pub spec fn Settings.trimmed(self, power: Int) -> Int {
-  match @battery {
-    none => power
-    some(battery) => min(power, @charge_amps.units * battery.volts * watt / 10)
-  }
-}
-
-// How much one controller passes on, of the power that it takes from its panels.
-pub fn Settings.passed_on(self, power: Int) -> Int {
-  claim result == @trimmed(power)
-
-  battery = @battery else return power
-  milliamps = @charge_amps.units * 100
-  min(power, battery.volts * volt * milliamps)
-}
-
-// The power that reaches the battery from these panels.
-fn Settings.power(self, wiring: Wiring, panels: [List<Chain>]) -> Int {
-  spec outputs = wiring.run(panels, @least_voltage())
-  claim result
-    == if wiring == :separate {
-      outputs.sum(output => @trimmed(output.voltage * output.milliamps))
-    } else {
-      @trimmed(outputs.sum(output => output.voltage * output.milliamps))
-    }
-
-  if wiring == :separate {
-    wiring.run(panels, @least_voltage()).sum(output => @passed_on(output.power()))
-  } else {
-    @passed_on(wiring.power(panels, @least_voltage()))
-  }
-}
 
 pub data Plan {
   layout: Layout = Layout(),
@@ -176,9 +91,9 @@ pub fn Plan.power(self, wiring: Wiring, time: Time) -> Int {
   claim if @settings.battery is none { result == drawn }
   claim result
     == if wiring == :separate {
-      outputs.sum(output => @settings.trimmed(output.voltage * output.milliamps))
+      outputs.sum(output => trimmed(output.voltage * output.milliamps, @settings))
     } else {
-      @settings.trimmed(drawn)
+      trimmed(drawn, @settings)
     }
 
   // The harms: more amps into the battery than its controllers can put out, and a charge from too
@@ -200,7 +115,7 @@ pub fn Plan.power(self, wiring: Wiring, time: Time) -> Int {
 
   proof each_is_trimmed(@settings, outputs)
   proof lit_panels_give_power(wiring, @chains(time), @settings.least_voltage())
-  @settings.power(wiring, @chains(time))
+  delivered(wiring, @chains(time), @settings)
 }
 
 pub proof fn no_time_beats_separate(plan: Plan, wiring: Wiring, time: Time) {
@@ -230,7 +145,7 @@ fn Plan.chains_with(self, added: [Panel], time: Time) -> List<List<Chain>> {
 }
 
 fn Plan.power_with(self, added: [Panel], wiring: Wiring, time: Time) -> Int {
-  @settings.power(wiring, @chains_with(added, time))
+  delivered(wiring, @chains_with(added, time), @settings)
 }
 
 pub fn Plan.watt_hours_with(self, added: [Panel], wiring: Wiring) -> Int {
@@ -286,7 +201,7 @@ fn Plan.ordinary_power(self, time: Time) -> Int {
 
   proof trimmed_one_by_one(self, time)
   least = @settings.least_voltage()
-  @chains(time).sum(chains => @settings.passed_on(Wiring.series.power([chains], least)))
+  @chains(time).sum(chains => passed_on(Wiring.series.power([chains], least), @settings))
 }
 
 pub fn Plan.ordinary_watt_hours(self) -> Int {

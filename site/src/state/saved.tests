@@ -7,7 +7,7 @@ import ../helpers {
   sun_hours, text_of,
 }
 import ../rules/panel { Hundredths }
-import ../rules/planning { Settings }
+import ../rules/settings { Settings }
 
 with test_tabs
 

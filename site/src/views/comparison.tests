@@ -7,7 +7,7 @@ import ../helpers {
 }
 import ../rules/advice
 import ../rules/panel { Panel }
-import ../rules/planning { Settings }
+import ../rules/settings { Settings }
 import ../rules/wiring { Wiring }
 import ../samples { Sample, full_roof, label_of, sample_count }
 

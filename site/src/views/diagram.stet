@@ -1,7 +1,9 @@
 // The wiring, from each panel down to the battery, with the reason for what each panel gives.
 import icons { Icon }
+import ../rules/charging { passed_on }
 import ../rules/explain { BatteryCause, PanelReport }
-import ../rules/planning { Plan, Settings, to_watts }
+import ../rules/planning { Plan, to_watts }
+import ../rules/settings { Settings }
 import ../rules/shading { Time }
 import ../rules/wiring { Wiring }
 import ../state/viewing
@@ -108,7 +110,7 @@ view PanelRow(report: PanelReport, cause: BatteryCause?, tallest: Int, settings:
 // What a controller's charge current trims from the power that it takes, if anything.
 view Unused(intake: Int, settings: Settings, whose: Str) {
   battery = settings.battery else return
-  unused = intake - settings.passed_on(intake)
+  unused = intake - passed_on(intake, settings)
 
   if unused == 0 { return }
 

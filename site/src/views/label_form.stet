@@ -1,7 +1,7 @@
 // A form for the figures on the back of a real panel.
 import widgets/dialog
 import ../rules/panel { Rating, Reading }
-import ./settings { Field }
+import ./settings_fields { Field }
 import ./words
 
 pub view LabelForm(rating: Rating, on.save: Rating, on.close) {

@@ -6,8 +6,8 @@ import ../helpers {
 }
 import ../rules/advice
 import ../rules/panel { Panel, usual_rating }
-import ../rules/planning { Limit, Settings }
 import ../rules/roof { Square }
+import ../rules/settings { Limit, Settings }
 import ../rules/shading { Time }
 import ../rules/wiring { Wiring }
 

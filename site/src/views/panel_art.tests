@@ -1,7 +1,7 @@
 import test_tabs { BrowserTab, css }
 import ../helpers { box_of, numbers, open_plan, rounded, text_of }
 import ../rules/panel { Model, usual_rating }
-import ../rules/planning { Settings }
+import ../rules/settings { Settings }
 import ../samples { Sample, full_roof, sample_count }
 
 with test_tabs

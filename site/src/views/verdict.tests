@@ -9,8 +9,8 @@ import ../helpers {
 }
 import ../rules/examples { Example }
 import ../rules/panel { Panel, Rating }
-import ../rules/planning { Settings }
 import ../rules/roof { Square }
+import ../rules/settings { Settings }
 import ../rules/shading { Time }
 import ../samples { random_plan, random_plan_with_battery }
 

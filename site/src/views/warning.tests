@@ -1,7 +1,7 @@
 import test_tabs { BrowserTab, css, open_tab }
 import ../helpers { best_case, enter, max_amps, max_volts, open_example, text_of }
 import ../rules/controller
-import ../rules/planning { Tenths }
+import ../rules/settings { Tenths }
 import ../samples { Sample, sample_count }
 
 with test_tabs

@@ -2,7 +2,8 @@
 import ../rules/chain { volt }
 import ../rules/controller { Excess }
 import ../rules/panel { Hundredths }
-import ../rules/planning { Limit, to_watts }
+import ../rules/planning { to_watts }
+import ../rules/settings { Tenths }
 import ../rules/shading { Time }
 import ../rules/wiring { Wiring }
 
@@ -27,7 +28,7 @@ pub fn peak(excess: Excess) -> Text { at_most(excess.peak, excess.unit) }
 
 pub fn limit(excess: Excess) -> Text { setting(excess.limit, excess.unit) }
 
-pub fn setting(number: Limit, unit: Str) -> Text { in_tenths(number.units, unit) }
+pub fn setting(number: Tenths, unit: Str) -> Text { in_tenths(number.units, unit) }
 
 fn in_tenths(tenths: Int, unit: Str) -> Text {
   if tenths % 10 == 0 { "{tenths / 10} {unit}" } else { "{tenths / 10}.{tenths % 10} {unit}" }

@@ -18,8 +18,8 @@ proof fn voltages_are_the_labels(plan: Plan, time: Time) {
 proof fn trimmed_one_by_one(plan: Plan, time: Time) {
   spec panels = plan.chains(time)
   claim plan.power(:separate, time)
-    == panels.sum(chains => plan.settings.trimmed(most_power(chains)))
-  claim plan.power(:separate, time) >= plan.settings.trimmed(panels.sum(most_power))
+    == panels.sum(chains => trimmed(most_power(chains), plan.settings))
+  claim plan.power(:separate, time) >= trimmed(panels.sum(most_power), plan.settings)
 
   outputs = plan.outputs(:separate, time)
   prove every i, output in outputs { output.voltage * output.milliamps == most_power(panels[i]) }
@@ -28,15 +28,15 @@ proof fn trimmed_one_by_one(plan: Plan, time: Time) {
 }
 
 proof fn parts_lose_less(settings: Settings, panels: [List<Chain>]) {
-  claim panels.sum(chains => settings.trimmed(most_power(chains)))
-    >= settings.trimmed(panels.sum(most_power))
+  claim panels.sum(chains => trimmed(most_power(chains), settings))
+    >= trimmed(panels.sum(most_power), settings)
     >= 0
 
   if panels.size > 0 { parts_lose_less(settings, panels[1..]) }
 }
 
 proof fn each_is_trimmed(settings: Settings, outputs: [Output]) {
-  spec total = outputs.sum(output => settings.trimmed(output.voltage * output.milliamps))
+  spec total = outputs.sum(output => trimmed(output.voltage * output.milliamps, settings))
   claim if settings.battery is some(battery) {
     10 * total <= outputs.size * settings.charge_amps.units * battery.volts * watt
   }

@@ -5,7 +5,8 @@ import ../helpers {
 import ../rules/advice
 import ../rules/examples
 import ../rules/panel { Hundredths }
-import ../rules/planning { Plan, Settings, Tenths }
+import ../rules/planning { Plan }
+import ../rules/settings { Settings, Tenths }
 import ../rules/wiring { Wiring }
 
 with test_tabs
