@@ -1,8 +1,9 @@
 // Which wiring to recommend, and which diodes and how many more panels it needs.
+import ./added_panels { added_panels_give_what_was_said, is_grown_from, watt_hours_with }
 import ./chain { volt }
 import ./controller { fits_alone, is_within_limits, overloads }
 import ./panel { Panel }
-import ./planning { Plan, added_panels_give_what_was_said, no_day_beats_separate }
+import ./planning { Plan, no_day_beats_separate }
 import ./shading { Time }
 import ./wiring { Wiring }
 
@@ -147,7 +148,7 @@ spec fn copies(plan: Plan, count: Size) -> List<Panel> {
 }
 
 spec fn would_cover(plan: Plan, wiring: Wiring, count: Size) -> Bool {
-  plan.watt_hours_with(copies(plan, count), wiring) >= plan.settings.fridge_watt_hours
+  watt_hours_with(plan, copies(plan, count), wiring) >= plan.settings.fridge_watt_hours
 }
 
 // The rule: the wiring falls short, this many more would cover the fridge, and fewer wouldn't.
@@ -179,7 +180,7 @@ pub fn panels_to_add(plan: Plan, wiring: Wiring) -> Size? {
 
   for count in 1..=most_to_add {
     added = List.filled(count, last)
-    if plan.watt_hours_with(added, wiring) >= need {
+    if watt_hours_with(plan, added, wiring) >= need {
       is_safe = controller.can_take(wiring, plan.layout.panels + added, plan.settings)
       return if is_safe { count } else { none }
     }
@@ -192,15 +193,15 @@ pub fn panels_to_add(plan: Plan, wiring: Wiring) -> Size? {
 pub proof fn the_advice_works(plan: Plan, wiring: Wiring, added: Size, grown: Plan) {
   claim if panels_to_add(plan, wiring) is some(count)
       and added <= count
-      and grown.is_grown_from(plan, copies(plan, added)) {
-    grown.watt_hours(wiring) == plan.watt_hours_with(copies(plan, added), wiring)
+      and is_grown_from(grown, plan, copies(plan, added)) {
+    grown.watt_hours(wiring) == watt_hours_with(plan, copies(plan, added), wiring)
       and (grown.watt_hours(wiring) >= plan.settings.fridge_watt_hours) == (added == count)
   }
 
   count = panels_to_add(plan, wiring) else return
-  if added > count or not grown.is_grown_from(plan, copies(plan, added)) { return }
+  if added > count or not is_grown_from(grown, plan, copies(plan, added)) { return }
   more = copies(plan, added)
-  said = plan.watt_hours_with(more, wiring)
+  said = watt_hours_with(plan, more, wiring)
   added_panels_give_what_was_said(plan, more, grown, wiring)
   if added == 0 {
     added_panels_give_what_was_said(plan, more, plan, wiring)

@@ -1,13 +1,12 @@
 // All that the skipper tells the page, and the power and energy that follow from it.
 import json { Json }
 import ./chain { Chain, carried_voltage, most_power, volt, watt }
+import ./charging { delivered, passed_on, trimmed }
 import ./layout { Layout }
-import ./panel { Panel }
 import ./roof { Square }
+import ./settings { Settings }
 import ./shading { Shade, Shadows, Time }
 import ./wiring { Output, Wiring, are_lit, lit_panels_give_power, series_voltage }
-import ./charging { delivered, passed_on, trimmed }
-import ./settings { Settings }
 
 part proofs/planning
 
@@ -124,8 +123,13 @@ pub proof fn no_time_beats_separate(plan: Plan, wiring: Wiring, time: Time) {
   trimmed_one_by_one(plan, time)
 }
 
-// The sun's strengths at the three times add up to two full suns. So each time counts for half of
-// the day's hours of full sun, and an unshaded panel gives its rated power for just those hours.
+// The watt-hours in a day, from the power at each time. The sun's strengths at the three times add
+// up to two full suns. So each time counts for half of the day's hours of full sun, and an unshaded
+// panel gives its rated power for just those hours.
+pub fn Plan.over_the_day(self, power_at: fn(Time) -> Int) -> Int {
+  to_watts(Time.all.sum(time => power_at(time)) * @settings.sun_hours.units / (2 * 100))
+}
+
 pub fn Plan.watt_hours(self, wiring: Wiring) -> Int {
   // It's the nearest whole watt-hour. `exact` is 200 times the energy, as the hours are in
   // hundredths.
@@ -133,65 +137,7 @@ pub fn Plan.watt_hours(self, wiring: Wiring) -> Int {
   claim result >= 0 and -100 * watt < result * 200 * watt - exact <= 100 * watt
   claim if @is_too_low(wiring) { result == 0 }
 
-  @day_of(@power(wiring, :morning) + @power(wiring, :noon) + @power(wiring, :afternoon))
-}
-
-// The watt-hours from the three times' powers, once they're added up.
-fn Plan.day_of(self, power: Int) -> Int { to_watts(power * @settings.sun_hours.units / (2 * 100)) }
-
-// The chains if these panels joined the others. They hang off the roof, where there's no shade.
-fn Plan.chains_with(self, added: [Panel], time: Time) -> List<List<Chain>> {
-  @chains(time) + added.map(panel => panel.lit_chains(Shadows(), time))
-}
-
-fn Plan.power_with(self, added: [Panel], wiring: Wiring, time: Time) -> Int {
-  delivered(wiring, @chains_with(added, time), @settings)
-}
-
-pub fn Plan.watt_hours_with(self, added: [Panel], wiring: Wiring) -> Int {
-  @day_of(
-    @power_with(added, wiring, :morning)
-      + @power_with(added, wiring, :noon)
-      + @power_with(added, wiring, :afternoon)
-  )
-}
-
-// It's the other plan with these panels added after its own, anywhere that no shade reaches them.
-// The shade on the other plan's panels is as it was.
-pub spec fn Plan.is_grown_from(self, plan: Plan, added: [Panel]) -> Bool {
-  own = plan.layout.panels
-  @settings == plan.settings
-    and @layout.panels.size == own.size + added.size
-    and (every i, panel in own { @layout.panels[i] == panel })
-    and (every i, panel in added {
-      @layout.panels[own.size + i].model == panel.model
-        and @layout.panels[own.size + i].rating == panel.rating
-    })
-    and every time: Time {
-      every i, panel in @layout.panels {
-        every square: Square {
-          if panel.area().has(square) {
-            @shadows_at(time).at(square)
-              == if i < own.size { plan.shadows_at(time).at(square) } else { Shade.clear }
-          }
-        }
-      }
-    }
-}
-
-// What's foretold is what the card shows once the panels are really there.
-pub proof fn added_panels_give_what_was_said(
-  plan: Plan,
-  added: [Panel],
-  grown: Plan,
-  wiring: Wiring,
-) {
-  require grown.is_grown_from(plan, added)
-  claim grown.watt_hours(wiring) == plan.watt_hours_with(added, wiring)
-
-  grown_gives_the_same_power(plan, added, grown, wiring, :morning)
-  grown_gives_the_same_power(plan, added, grown, wiring, :noon)
-  grown_gives_the_same_power(plan, added, grown, wiring, :afternoon)
+  @over_the_day(time => @power(wiring, time))
 }
 
 // What separate controllers would pass on if they couldn't step the voltage up. Each one then has a
@@ -209,7 +155,7 @@ pub fn Plan.ordinary_watt_hours(self) -> Int {
   claim result >= 0 and -100 * watt < result * 200 * watt - exact <= 100 * watt
   claim result <= @watt_hours(:separate)
 
-  @day_of(@ordinary_power(:morning) + @ordinary_power(:noon) + @ordinary_power(:afternoon))
+  @over_the_day(time => @ordinary_power(time))
 }
 
 pub proof fn no_day_beats_separate(plan: Plan, wiring: Wiring) {

@@ -1,5 +1,7 @@
+import ./panel { Panel }
+
 // One panel of 18 V and 10 A. Its chains are rows 0 and 1, and rows 2 and 3.
-fn one_panel() -> Plan {
+pub fn one_panel() -> Plan {
   var plan = Plan {}
   expect plan.layout.add(Panel(:standard, 0, 0))
   plan
@@ -43,24 +45,6 @@ test "each panel's chains come in the layout's order, under their own time's sha
     [[10_000, 10_000], [10_000, 4000, 10_000]],
     [[5000, 5000], [5000, 5000, 500]],
   ]
-}
-
-test "an added panel has no shade, while the one that it copies keeps its own" {
-  var plan = one_panel()
-  for time in Time.all { plan.paint(time, roof.whole.squares(), :light) }
-  expect Wiring.all.map(wiring => plan.watt_hours_with([], wiring)) == [630, 630, 630]
-  expect Wiring.all.map(wiring => plan.watt_hours_with(plan.layout.panels, wiring))
-    == [1260, 1530, 1530]
-}
-
-test "added panels count toward the least voltage, and are trimmed with the rest" {
-  var plan = one_panel()
-  added = List.filled(2, Panel(:standard, 0, 0))
-  plan.settings.battery = :twenty_four
-  expect Wiring.all.map(wiring => plan.watt_hours_with(added, wiring)) == [2700, 0, 2700]
-  plan.settings.battery = :twelve
-  plan.settings.charge_amps = 15
-  expect Wiring.all.map(wiring => plan.watt_hours_with(added, wiring)) == [1350, 1350, 2700]
 }
 
 // It's written by hand, so a change to the format can't go unnoticed by changing both ways at once.
