@@ -5,12 +5,13 @@ import ./rules/explain
 import ./state/editing
 import ./state/viewing
 import ./views/bench { Bench }
+import ./views/comparison { Comparison }
 import ./views/diagram { Diagram }
 import ./views/figures { Assumptions, FiguresTable }
 import ./views/keys { KeyHelp }
 import ./views/masthead { Masthead }
 import ./views/settings_fields { SettingsFields }
-import ./views/verdict { Comparison, Verdict }
+import ./views/verdict { Verdict }
 
 view Page() {
   live plan = editing.plan

@@ -5,10 +5,8 @@ import ../helpers {
   imp, large, max_amps, max_volts, numbers, open_bare_roof, open_example, open_panels, open_plan,
   panel_watts, point, relabel, standard, stored_plan, text_of,
 }
-import ../rules/advice
 import ../rules/panel { Panel }
 import ../rules/settings { Settings }
-import ../rules/wiring { Wiring }
 import ../samples { Sample, full_roof, label_of, sample_count }
 
 with test_tabs
