@@ -63,7 +63,6 @@ pub fn best(plan: Plan) -> Wiring? {
 // A wiring that runs the fridge without the cost of more controllers, if there is one.
 pub fn enough_on_one_controller(plan: Plan) -> Wiring? {
   claim if result is some(chosen) { not overloads(chosen, plan.layout.panels, plan.settings) }
-  claim if result is some(chosen) { plan.watt_hours(chosen) >= plan.settings.fridge_watt_hours }
   claim if result is some(chosen) { not plan.is_too_low(chosen) }
   claim (result is not none) == any wiring: Wiring { would_do_on_one_controller(plan, wiring) }
   claim if result is some(chosen) {
@@ -74,6 +73,16 @@ pub fn enough_on_one_controller(plan: Plan) -> Wiring? {
 
   chosen = try best_on_one_controller(plan)
   if plan.watt_hours(chosen) >= plan.settings.fridge_watt_hours { chosen } else { none }
+}
+
+// The cheaper wiring to offer beside the best. There's none if the best has just one controller.
+pub fn suggested_beside(plan: Plan, best_wiring: Wiring) -> Wiring? {
+  claim (result is not none)
+    == (best_wiring == :separate
+      and any wiring: Wiring { would_do_on_one_controller(plan, wiring) })
+  claim result is none or result == enough_on_one_controller(plan)
+
+  if best_wiring == :separate { enough_on_one_controller(plan) } else { none }
 }
 
 fn best_on_one_controller(plan: Plan) -> Wiring? {

@@ -43,6 +43,12 @@ test "one controller is enough only if it covers all of the fridge's use" {
   expect enough_on_one_controller(plan) is none and percent_covered(plan, :series) == 99
 }
 
+test "one controller is suggested only beside separate ones" {
+  expect suggested_beside(shaded(), :separate) == :series
+  expect enough_on_one_controller(three_panels()) == :series
+  expect suggested_beside(three_panels(), :series) is none
+}
+
 expect best(Plan {}) is none
 
 test "when both would do on one controller, the one with more energy is suggested" {

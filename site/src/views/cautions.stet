@@ -1,4 +1,4 @@
-// What a wiring needs before it can be trusted. Its card says so, and so does a verdict that offers it.
+// What a wiring's figures take for granted. Its card says so, and so does a verdict that offers it.
 import ../rules/advice
 import ../rules/planning { Plan }
 import ../rules/wiring { Wiring }

@@ -13,17 +13,30 @@ pub view Verdict(plan: Plan) {
       <p class="reason">"Add one, and the three wirings are compared here."</p>
     } else if advice.best(plan) is some(best) {
       <h2>{best.label}</h2>
-      <p class="reason">
-        "{coverage(plan, best)} {alternative(plan, best)}"
-        if blocking_diodes(plan, suggested(plan, best) else best) is some(note) { " {note}" }
-        if stepping_up(plan, best) is some(note) { " {note}" }
-        if plan.settings.battery is none { " No battery is set, so these figures are a best case." }
-      </p>
+      <p class="reason">{sentences(plan, best).join(" ")}</p>
     } else {
       <h2>"None is safe"</h2>
       <p class="reason">"A single panel is already over the controller's limits."</p>
     }
   </section>
+}
+
+// All that's said about a recommendation, in order.
+fn sentences(plan: Plan, best: Wiring) -> List<Text> {
+  suggested = advice.suggested_beside(plan, best)
+
+  // He may wire his boat either way, so the cautions cover both.
+  offered: List<Wiring> = if suggested is some(other) { [best, other] } else { [best] }
+
+  var said: List<Text> = [coverage(plan, best)]
+  if alternative(best, suggested) is some(sentence) { said.push(sentence) }
+  said.append(offered.filter_map(wiring => blocking_diodes(plan, wiring)))
+  said.append(offered.filter_map(wiring => stepping_up(plan, wiring)))
+  if plan.settings.battery is none {
+    said.push("No battery is set, so these figures are a best case.")
+  }
+
+  said
 }
 
 fn coverage(plan: Plan, best: Wiring) -> Text {
@@ -35,13 +48,7 @@ fn coverage(plan: Plan, best: Wiring) -> Text {
   "The fridge is covered, with {if spare == 0 { "nothing" } else { words.energy(spare) }} to spare."
 }
 
-// The wiring that the verdict offers beside the best.
-fn suggested(plan: Plan, best: Wiring) -> Wiring? {
-  if best == :separate { advice.enough_on_one_controller(plan) } else { none }
-}
-
-fn alternative(plan: Plan, best: Wiring) -> Text {
+fn alternative(best: Wiring, suggested: Wiring?) -> Text? {
   if best != :separate { return "More controllers would add nothing." }
-  enough = suggested(plan, best) else return ""
-  "One controller would do too, {words.how(enough)}."
+  "One controller would do too, {words.how(try suggested)}."
 }
