@@ -1,9 +1,9 @@
-// Why a chain gives what it does.
+// Why each panel and each chain gives what it does.
 import ./chain { carried_voltage, voltage_at }
 import ./panel { Panel, modeled_milliamps }
 import ./planning { Plan }
 import ./roof { Square }
-import ./shading { Shadows, Time }
+import ./shading { Shade, Shadows, Time }
 import ./wiring { Output, Wiring, lit_panels_work }
 
 pub table State | label: Str {
@@ -17,6 +17,15 @@ pub table State | label: Str {
 // `darkest` is none for a chain that has no shade on it.
 pub data ChainReport { state: State, darkest: Square? }
 
+// How the battery's least voltage costs a panel power.
+pub type BatteryCause =
+  // It can't reach the least voltage, and in series nor can its whole string.
+  | out_of_reach
+  // In series, this many chains would otherwise be skipped. A chain can be weak without any shade.
+  | kept_chains(count: Int, are_dark: Bool)
+  // In parallel, the controller would otherwise work at this lower voltage.
+  | better_at(voltage: Int)
+
 // `sunlit_milliamps` is what each of its chains could carry at this time with no shade.
 pub data PanelReport {
   key number: Int,
@@ -24,6 +33,7 @@ pub data PanelReport {
   output: Output,
   chains: List<ChainReport>,
   sunlit_milliamps: Int,
+  battery_cause: BatteryCause?,
 }
 
 // What a mark tells the skipper about one of a panel's chains.
@@ -60,6 +70,27 @@ spec fn PanelReport.blames_its_own_shade(self) -> Bool {
   }
 }
 
+// The battery is blamed just when the panel can't reach its least voltage, or would give more with
+// no battery set. In series, it's the whole string that has to reach that voltage.
+spec fn is_blamed_rightly(
+  cause: BatteryCause?,
+  plan: Plan,
+  wiring: Wiring,
+  time: Time,
+  index: Size,
+) -> Bool {
+  (panels, least) = (plan.chains(time), plan.settings.least_voltage())
+  is_out_of_reach = match wiring {
+    :series => not wiring.reaches(panels, least)
+    else => not wiring.reaches([panels[index]], least)
+  }
+
+  (now, without_battery) = (plan.outputs(wiring, time)[index], wiring.run(panels, 0)[index])
+  gives_less = now.voltage * now.milliamps < without_battery.voltage * without_battery.milliamps
+  (cause == :out_of_reach) == is_out_of_reach
+    and (cause is not none) == (is_out_of_reach or gives_less)
+}
+
 pub fn panel_reports(plan: Plan, wiring: Wiring, time: Time) -> List<PanelReport> {
   spec least = plan.settings.least_voltage()
   spec is_reached = wiring.reaches(plan.chains(time), least)
@@ -89,12 +120,33 @@ pub fn panel_reports(plan: Plan, wiring: Wiring, time: Time) -> List<PanelReport
   // Only in series can another panel lower this one's current.
   claim wiring == :series or every report in result { report.blames_its_own_shade() }
 
+  claim every i, report in result {
+    if plan.settings.battery is none {
+      report.battery_cause is none
+    } else {
+      is_blamed_rightly(report.battery_cause, plan, wiring, time, i)
+    }
+  }
+
+  // The same panels are worked out with no least voltage, if there's a battery to blame.
+  without_battery = if plan.settings.battery is none {
+    none
+  } else {
+    some(wiring.run(plan.chains(time), 0))
+  }
+
   var reports = List<PanelReport>()
   for i, output in plan.outputs(wiring, time) {
     panel = plan.layout.panels[i]
     chains = chain_reports(panel, output, plan.shadows_at(time))
     sunlit_milliamps = panel.lit_chain(0, Shadows(), time).limit
-    report = PanelReport { number: i + 1, panel, output, chains, sunlit_milliamps }
+    battery_cause = if without_battery is some(outputs) {
+      pick_battery_cause(plan, wiring, time, output, outputs[i])
+    } else {
+      none
+    }
+
+    report = PanelReport { number: i + 1, panel, output, chains, sunlit_milliamps, battery_cause }
     proof lit_panels_work(wiring, plan.chains(time), least, i)
     proof true_marks_show_the_dead_chains(report, wiring, is_reached, plan.shadows_at(time))
     reports.push(report)
@@ -152,72 +204,37 @@ fn state_of(output: Output, index: Size, is_shaded: Bool) -> State {
   if output.has_volts_to_spare() { :held } else { :full }
 }
 
-// How the battery's least voltage costs a panel power.
-pub type BatteryCause =
-  // It can't reach the least voltage, and in series nor can its whole string.
-  | out_of_reach
-  // In series, this many chains would otherwise be skipped. A chain can be weak without any shade.
-  | kept_chains(count: Int, are_dark: Bool)
-  // In parallel, the controller would otherwise work at this lower voltage.
-  | better_at(voltage: Int)
-
-// There's one for each panel, in the same order.
-pub fn battery_causes(plan: Plan, wiring: Wiring, time: Time) -> List<BatteryCause?> {
-  spec least = plan.settings.least_voltage()
-  spec panels = plan.chains(time)
-  claim result.size == panels.size
-  claim if plan.settings.battery is none {
-    every cause in result { cause is none }
-  }
-
-  claim if plan.settings.battery is not none {
-    every i, cause in result {
-      is_out_of_reach = match wiring {
-        :series => not wiring.reaches(panels, least)
-        else => not wiring.reaches([panels[i]], least)
-      }
-
-      (now, free) = (plan.outputs(wiring, time)[i], wiring.run(panels, 0)[i])
-      gives_less = now.voltage * now.milliamps < free.voltage * free.milliamps
-      (cause == :out_of_reach) == is_out_of_reach
-        and (cause is not none) == (is_out_of_reach or gives_less)
-    }
-  }
-
-  if plan.settings.battery is none { return List.filled(plan.layout.panels.size, none) }
-  (outputs, unbound) = (plan.outputs(wiring, time), wiring.run(plan.chains(time), 0))
-  List.filled_by(outputs.size, i => battery_cause(plan, wiring, time, outputs[i], unbound[i]))
-}
-
-// `free` is how the same panel would work with no battery set.
-fn battery_cause(
+// `now` is how one panel works, and `without_battery` is how it would with no battery set.
+fn pick_battery_cause(
   plan: Plan,
   wiring: Wiring,
   time: Time,
   now: Output,
-  free: Output,
+  without_battery: Output,
 ) -> BatteryCause? {
   is_short = voltage_at(now.chains, 0) < plan.settings.least_voltage()
   if plan.is_too_low(wiring) or (wiring == :parallel and is_short) { return :out_of_reach }
-  if now.power() >= free.power() { return none }
-  if wiring == :parallel { return :better_at(free.voltage) }
+  if now.power() >= without_battery.power() { return none }
+  if wiring == :parallel { return :better_at(without_battery.voltage) }
 
+  kept = kept_chains_shades(plan, time, now.milliamps, without_battery.milliamps)
+  :kept_chains(count: kept.size, are_dark: not kept.has(:clear))
+}
+
+// The darkest shade on each chain of the string that carries one current, but would be skipped at
+// the other.
+fn kept_chains_shades(plan: Plan, time: Time, carried: Int, skipped_at: Int) -> List<Shade> {
   shadows = plan.shadows_at(time)
-  var count = 0, are_dark = true
+  var shades = List<Shade>()
   for i, chains in plan.chains(time) {
     for index, chain in chains {
-      if chain.is_bypassed_at(now.milliamps) or not chain.is_bypassed_at(free.milliamps) {
-        continue
-      }
-
-      count += 1
-      if shadows.at(plan.layout.panels[i].darkest_cell(index, shadows)) == :clear {
-        are_dark = false
+      if not chain.is_bypassed_at(carried) and chain.is_bypassed_at(skipped_at) {
+        shades.push(shadows.at(plan.layout.panels[i].darkest_cell(index, shadows)))
       }
     }
   }
 
-  :kept_chains(count, are_dark)
+  shades
 }
 
 // The share of its unshaded power that a wiring loses. A small loss isn't rounded away.

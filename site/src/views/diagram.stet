@@ -1,7 +1,7 @@
 // The wiring, from each panel down to the battery, with the reason for what each panel gives.
 import icons { Icon }
 import ../rules/charging { passed_on }
-import ../rules/explain { BatteryCause, PanelReport }
+import ../rules/explain { PanelReport }
 import ../rules/planning { Plan, to_watts }
 import ../rules/settings { Settings }
 import ../rules/shading { Time }
@@ -24,7 +24,6 @@ table wires(wiring: Wiring, place: Place) -> (Str, Str) {
 
 pub view Diagram(plan: Plan, reports: [PanelReport]) {
   tallest = reports.map(report => report.sunlit_milliamps).max() else return
-  causes = explain.battery_causes(plan, viewing.wiring, viewing.time)
 
   <section class="sheet diagram">
     <header>
@@ -52,8 +51,8 @@ pub view Diagram(plan: Plan, reports: [PanelReport]) {
     </p>
     <div class="circuit">
       <ol>
-        for i, report in reports {
-          <PanelRow report={report} cause={causes[i]} tallest={tallest} settings={plan.settings}/>
+        for report in reports {
+          <PanelRow report={report} tallest={tallest} settings={plan.settings}/>
         }
         <li>
           <Wires place={:last} has_controller={viewing.wiring != :separate}/>
@@ -83,7 +82,7 @@ pub view Diagram(plan: Plan, reports: [PanelReport]) {
   </section>
 }
 
-view PanelRow(report: PanelReport, cause: BatteryCause?, tallest: Int, settings: Settings) {
+view PanelRow(report: PanelReport, tallest: Int, settings: Settings) {
   output = report.output
 
   <li>
@@ -97,9 +96,7 @@ view PanelRow(report: PanelReport, cause: BatteryCause?, tallest: Int, settings:
         <strong>"#{report.number} gives {words.watts(output.power())}"</strong>
         " ({words.volts(output.voltage)} × {words.amps(output.milliamps)})"
       </span>
-      <span class="why muted">
-        {reason(report, viewing.wiring, cause, settings.least_voltage())}
-      </span>
+      <span class="why muted">{reason(report, viewing.wiring, settings.least_voltage())}</span>
       if viewing.wiring == :separate {
         <Unused intake={output.power()} settings={settings} whose="Its"/>
       }
@@ -142,10 +139,10 @@ table principle(wiring: Wiring) -> Str {
   :separate => "With a controller of its own, each panel finds its own best current."
 }
 
-fn reason(report: PanelReport, wiring: Wiring, cause: BatteryCause?, least: Int) -> Text {
+fn reason(report: PanelReport, wiring: Wiring, least: Int) -> Text {
   on_the_roof = reason_on_the_roof(report, wiring)
   needed = words.volts(least)
-  match cause {
+  match report.battery_cause {
     none => on_the_roof
     some(:out_of_reach) => if wiring == :series {
       "The whole string can't reach the {needed} that the battery needs."

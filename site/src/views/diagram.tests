@@ -174,12 +174,8 @@ fn is_flat_out(output: Output) -> Bool {
 
 // The sentence for each panel at noon.
 fn reasons(plan: Plan, wiring: Wiring) -> List<Text> {
-  reports = explain.panel_reports(plan, wiring, :noon)
-  causes = explain.battery_causes(plan, wiring, :noon)
-  List.filled_by(
-    reports.size,
-    i => reason(reports[i], wiring, causes[i], plan.settings.least_voltage()),
-  )
+  least = plan.settings.least_voltage()
+  explain.panel_reports(plan, wiring, :noon).map(report => reason(report, wiring, least))
 }
 
 test "a panel's sentence names its dark cell, and blames another only if it should" (seed: u32) {
