@@ -1,8 +1,6 @@
 import test_tabs { css, open_tab }
 import ./helpers { drag, open_plan, panel_watts, text_of }
-import ./rules/panel { Panel }
-import ./rules/planning { Plan }
-import ./rules/roof { Square }
+import ./rules/roof
 import ./rules/settings { ChargeCurrent, Settings }
 import ./samples { full_roof, label_of }
 
@@ -79,15 +77,4 @@ test "the smallest labels in the deepest shade still draw" {
   tab = open_plan(plan)
   expect text_of(tab, ".cost strong") == "448 of 448 cells | 90% of the power"
   expect tab.count(css(".gauge")) == 14
-}
-
-test "a panel that can't reach the shared voltage says so, on the roof and in the diagram" {
-  var plan = Plan {}
-  expect plan.layout.add(Panel(:compact, 0, 0)) and plan.layout.add(Panel(:large, 0, 5))
-  plan.paint(:noon, [Square { x: 2, y: 0 }], :light)
-  tab = open_plan(plan)
-  expect not tab.is_visible("Voltage too low")
-  tab.click(css(".choice-parallel"))
-  expect tab.is_visible("Voltage too low") and panel_watts(tab) == [0, 300]
-  expect tab.texts(css(".why"))[0] == "It can't reach the voltage that the others work at."
 }

@@ -6,7 +6,6 @@ import ./helpers {
 }
 import ./rules/panel { Panel, Rating, Reading }
 import ./rules/planning { Plan }
-import ./rules/roof { Square }
 import ./rules/settings { Settings }
 
 with test_tabs
@@ -137,49 +136,4 @@ test "just the least voltage is enough, and a hundredth less isn't" {
   relabel(tab, [(vmp, "29.99")])
   expect text_of(tab, ".choice-parallel :is(.badge, .energy)") == "Can't reach 30 V | 0 Wh"
   expect tab.texts(css(".option")).has("29.99 V × 10 A = 300 W, too low to charge")
-}
-
-test "a lone panel that has to keep its dark chain names the battery, unless it's stepped up" {
-  var plan = Plan { settings: Settings { battery: :twelve } }
-  expect plan.layout.add(Panel(:standard, 0, 0))
-  plan.paint(:noon, [Square { x: 0, y: 0 }], :deep)
-  tab = open_plan(plan)
-  dark = "Its darkest working cell lets only 1 A through."
-  expect text_of(tab, ".why")
-    == "{dark} Skipping the dark chain would leave less than the battery's 15 V."
-  tab.click(css(".choice-parallel"))
-  expect text_of(tab, ".why")
-    == "{dark} It would give more at 9 V, but that's less than the battery's 15 V."
-  tab.click(css(".choice-separate"))
-  expect text_of(tab, ".why") == "The current skips 1 chain that can't carry 10 A."
-}
-
-test "a weak panel's chains aren't called dark" {
-  var plan = Plan { settings: Settings { battery: :twenty_four } }
-  rating = Rating { volts: 18, amps: 2, open_volts: 22, short_amps: 2.1 }
-  expect plan.layout.add(Panel(:standard, 0, 0))
-  expect plan.layout.add(Panel { ..Panel(:standard, 0, 6), rating })
-  expect open_plan(plan).texts(css(".why")) == [
-    "It could give more, but another panel sets the current. Skipping the weaker chains would leave less than the battery's 30 V.",
-    "Every chain is at full power.",
-  ]
-}
-
-test "a panel that reaches the least voltage, but not the shared one, gives both causes" {
-  // The three give 496 W at 16 V, 352 W at 32 V and 400 W at 40 V.
-  var plan = Plan { settings: Settings { battery: :twenty_four } }
-  for (y, volts, amps) in [
-    (0, Reading(16), Reading(20)), (5, Reading(32), Reading(1)), (10, Reading(40), Reading(10)),
-  ] {
-    rating = Rating { volts, amps, open_volts: 50, short_amps: 20 }
-    expect plan.layout.add(Panel { ..Panel(:standard, 0, y), rating })
-  }
-
-  tab = open_plan(plan)
-  tab.click(css(".choice-parallel"))
-  expect tab.texts(css(".why")) == [
-    "It can't reach the 30 V that the battery needs.",
-    "It can't reach the voltage that the others work at. It would give more at 16 V, but that's less than the battery's 30 V.",
-    "Every chain is at full power.",
-  ]
 }

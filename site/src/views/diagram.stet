@@ -9,6 +9,7 @@ import ../rules/wiring { Wiring }
 import ../state/viewing
 import ./gauge { Gauge }
 import ./options { Options }
+import ./reasons { reason }
 import ./warning { Warning }
 import ./words
 
@@ -137,56 +138,4 @@ table principle(wiring: Wiring) -> Str {
   :series   => "In series, one current has to pass through every panel."
   :parallel => "In parallel, every panel has to work at the same voltage."
   :separate => "With a controller of its own, each panel finds its own best current."
-}
-
-fn reason(report: PanelReport, wiring: Wiring, least: Int) -> Text {
-  on_the_roof = reason_on_the_roof(report, wiring)
-  needed = words.volts(least)
-  match report.battery_cause {
-    none => on_the_roof
-    some(:out_of_reach) => if wiring == :series {
-      "The whole string can't reach the {needed} that the battery needs."
-    } else {
-      "It can't reach the {needed} that the battery needs."
-    }
-    some(:kept_chains(count, are_dark)) => {
-      chains =
-        "{if are_dark { "dark" } else { "weaker" }} {if count == 1 { "chain" } else { "chains" }}"
-      "{on_the_roof} Skipping the {chains} would leave less than the battery's {needed}."
-    }
-    some(:better_at(voltage)) => {
-      lower = words.volts_against(voltage, least)
-      "{on_the_roof} It would give more at {lower}, but that's less than the battery's {needed}."
-    }
-  }
-}
-
-// What the panel's own shade, and the other panels, do to it.
-fn reason_on_the_roof(report: PanelReport, wiring: Wiring) -> Text {
-  states = report.chains.map(chain => chain.state)
-  current = words.amps(report.output.milliamps)
-  skipped = states.count(state => state == :bypassed)
-  if states.has(:idle) { return "It can't reach the voltage that the others work at." }
-  if skipped == states.size {
-    return "No chain can carry {current}, so the current skips the whole panel."
-  }
-
-  var causes = List<Text>()
-  if skipped > 0 {
-    causes.push(
-      "The current skips {skipped.with_noun("chain", "chains")} that can't carry {current}."
-    )
-  }
-
-  is_limited = states.has(:limited)
-  if is_limited {
-    causes.push("Its darkest working cell lets only {current} through.")
-  }
-
-  if report.output.has_volts_to_spare() or (states.has(:held) and not is_limited) {
-    shared = if wiring == :series { "current" } else { "voltage" }
-    causes.push("It could give more, but another panel sets the {shared}.")
-  }
-
-  if causes.is_empty() { "Every chain is at full power." } else { causes.join(" ") }
 }

@@ -1,9 +1,6 @@
 import test_tabs { BrowserTab, css, open_tab }
-import ../helpers { add_panel, compact, drag, numbers, open_plan, point, text_of }
-import ../rules/panel { Panel, Rating }
-import ../rules/roof { Square }
-import ../rules/wiring { Output }
-import ../samples { Sample, random_plan, random_plan_with_battery, sample_count }
+import ../helpers { drag, numbers, text_of }
+import ../samples { Sample, sample_count }
 
 with test_tabs
 
@@ -38,18 +35,6 @@ test "separately, the shaded panels keep working at a lower current" {
   tab.type("Time in the diagram", "in the afternoon")
   expect tab.texts(css(".why"))[2] == "The current skips 1 chain that can't carry 5 A."
   expect first_bar(tab, "taken") == [66.0, 52.0]
-}
-
-test "a sunlit panel says when another holds it back" {
-  tab = open_tab("/")
-  tab.click("Clear noon")
-  tab.click("Light")
-  drag(tab, [(5, 0), (5, 17)])
-  expect tab.texts(css(".why"))[1] == "It could give more, but another panel sets the current."
-  add_panel(tab, compact)
-  tab.type("Wiring in the diagram", "Parallel")
-  expect tab.texts(css(".sum"))[1] == "#2 gives 160 W (16 V × 10 A)"
-  expect tab.texts(css(".why"))[1] == "It could give more, but another panel sets the voltage."
 }
 
 test "a shared controller's choices are listed, if it has more than one" {
@@ -135,86 +120,4 @@ test "each wiring has its own principle, wires and controllers" {
     }
 
   expect wires_of(tab, 5) == ["M12 0V65H60", "M36 0V35H60"]
-}
-
-test "a panel with two causes gives both" {
-  tab = open_tab("/")
-  tab.click("Clear noon")
-  tab.click("Light")
-  drag(tab, [(5, 0), (5, 17)])
-  tab.click("Deep")
-  drag(tab, [(6, 3), (16, 3)])
-  expect tab.texts(css(".why"))[..2] == [
-    "The current skips 1 chain that can't carry 7 A. Its darkest working cell lets only 7 A through.",
-    "The current skips 1 chain that can't carry 7 A. It could give more, but another panel sets the current.",
-  ]
-}
-
-test "in parallel, a dark cell is named even if its panel has a little voltage to spare" {
-  rating = Rating { volts: 18.1, amps: 10, open_volts: 22, short_amps: 10.5 }
-  var plan = Plan {}
-  expect plan.layout.add(Panel { ..Panel(:standard, 0, 0), rating })
-  expect plan.layout.add(Panel(:standard, 0, 6)) and plan.layout.add(Panel(:standard, 0, 12))
-  plan.paint(:noon, [Square { x: 3, y: 0 }], :deep)
-  tab = open_plan(plan)
-  tab.click(css(".choice-parallel"))
-  expect tab.texts(css(".sum strong")) == ["#1 gives 18 W", "#2 gives 180 W", "#3 gives 180 W"]
-  expect tab.texts(css(".why"))[0]
-    == "Its darkest working cell lets only 1 A through. It could give more, but another panel sets the voltage."
-  point(tab, (3, 0))
-  expect text_of(tab, ".hint") == "Deep shade here. Chain 1 of #1: limited by its darkest cell."
-}
-
-// It's at one chain's limit, and gives all the voltage of the chains that can carry that.
-fn is_flat_out(output: Output) -> Bool {
-  working = output.chains.filter(chain => chain.limit >= output.milliamps)
-  working.any(chain => chain.limit == output.milliamps)
-    and working.sum(chain => chain.voltage) == output.voltage
-}
-
-// The sentence for each panel at noon.
-fn reasons(plan: Plan, wiring: Wiring) -> List<Text> {
-  least = plan.settings.least_voltage()
-  explain.panel_reports(plan, wiring, :noon).map(report => reason(report, wiring, least))
-}
-
-test "a panel's sentence names its dark cell, and blames another only if it should" (seed: u32) {
-  for plan in [random_plan(seed), random_plan_with_battery(seed)] {
-    for wiring in Wiring.all {
-      reports = explain.panel_reports(plan, wiring, :noon)
-      for i, said in reasons(plan, wiring) {
-        (report, output) = (reports[i], reports[i].output)
-        is_at_a_dark_cells_limit = output.milliamps < report.sunlit_milliamps
-          and output.chains.any(chain => chain.limit == output.milliamps)
-        expect said.contains("Its darkest working cell") == is_at_a_dark_cells_limit
-        if said.contains("It could give more, but another panel sets") {
-          expect output.power() < Wiring.separate.power([output.chains], 0)
-          expect reports.any(other => other.number != report.number and is_flat_out(other.output))
-        }
-
-        if said.contains("the others work at") {
-          expect reports.any(other => other.output.power() > 0)
-        }
-      }
-    }
-  }
-}
-
-test "a panel's sentence names the battery just when that costs it power" (seed: u32) {
-  (plan, without) = (random_plan_with_battery(seed), random_plan(seed))
-  for wiring in Wiring.all {
-    expect not reasons(without, wiring).any(said => said.contains("battery"))
-    (outputs, free) = (plan.outputs(wiring, :noon), without.outputs(wiring, :noon))
-    for i, said in reasons(plan, wiring) {
-      labels = plan.layout.panels.map(panel => panel.rating.volts.units)
-      reach = if wiring == :series { labels.sum() } else { labels[i] }
-      is_short = wiring != :separate and reach < [1500, 3000, 6000][seed % 3]
-      expect said.ends_with("that the battery needs.") == is_short
-      expect said.contains("battery") == (is_short or outputs[i].power() < free[i].power())
-      if said.contains("less than the battery's") {
-        strongest = wiring.draws(plan.chains(:noon))[0]
-        expect strongest.voltage < plan.settings.least_voltage()
-      }
-    }
-  }
 }
