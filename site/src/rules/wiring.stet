@@ -163,7 +163,7 @@ pub fn Wiring.draws(self, panels: [List<Chain>]) -> List<Draw> {
 
 // Where a shared controller settles. It's the first that the page lists, or none if no draw can
 // charge the battery.
-pub fn Wiring.choice(self, panels: [List<Chain>], least: Int) -> Draw? {
+pub fn Wiring.controller_choice(self, panels: [List<Chain>], least: Int) -> Draw? {
   claim result == @draws(panels).first_where(draw => draw.voltage >= least)
   claim if result is some(chosen) {
     chosen.voltage >= max(0, least) and @can_give(panels, chosen) and @reaches(panels, least)
@@ -190,13 +190,15 @@ pub spec fn power_of(choice: Draw?) -> Int {
 
 // In series, one current passes through every panel.
 fn in_series(panels: [List<Chain>], least: Int) -> List<Output> {
-  choice = Wiring.series.choice(panels, least) else return panels.map(chains => idle(chains))
+  choice =
+    Wiring.series.controller_choice(panels, least) else return panels.map(chains => idle(chains))
   panels.map(chains => at_current(chains, choice.milliamps))
 }
 
 // In parallel, the panels share one voltage.
 fn in_parallel(panels: [List<Chain>], least: Int) -> List<Output> {
-  choice = Wiring.parallel.choice(panels, least) else return panels.map(chains => idle(chains))
+  choice =
+    Wiring.parallel.controller_choice(panels, least) else return panels.map(chains => idle(chains))
   panels.map(chains => at_voltage(chains, choice.voltage))
 }
 
@@ -218,19 +220,19 @@ pub fn Wiring.run(self, panels: [List<Chain>], least: Int) -> List<Output> {
   }
 
   // The panels work at the controller's choice, and add up to it.
-  claim if self == :series and @choice(panels, least) is some(choice) {
+  claim if self == :series and @controller_choice(panels, least) is some(choice) {
     result.sum(output => output.voltage) == choice.voltage
       and every output in result { output.milliamps == choice.milliamps }
   }
 
-  claim if self == :parallel and @choice(panels, least) is some(choice) {
+  claim if self == :parallel and @controller_choice(panels, least) is some(choice) {
     (choice.voltage == 0 or result.sum(output => output.milliamps) == choice.milliamps)
       and every output in result {
         output.voltage == if output.milliamps == 0 { 0 } else { choice.voltage }
       }
   }
 
-  claim if self != :separate and @choice(panels, least) is none {
+  claim if self != :separate and @controller_choice(panels, least) is none {
     every output in result { output.voltage == 0 and output.milliamps == 0 }
   }
 
@@ -245,7 +247,8 @@ pub fn Wiring.run(self, panels: [List<Chain>], least: Int) -> List<Output> {
     output.milliamps == 0 or any chain in output.chains { chain.limit == output.milliamps }
   }
 
-  claim if self == :separate or (self == :series and @choice(panels, least) is not none) {
+  claim if self == :separate
+      or (self == :series and @controller_choice(panels, least) is not none) {
     every output in result {
       output.voltage == carried_voltage(output.chains, output.milliamps)
     }
@@ -263,7 +266,7 @@ pub fn Wiring.power(self, panels: [List<Chain>], least: Int) -> Int {
   claim 0 <= result <= panels.sum(most_power)
   claim if self == :separate { result == panels.sum(most_power) }
   claim result == @run(panels, least).sum(output => output.voltage * output.milliamps)
-  claim self == :separate or result == power_of(@choice(panels, least))
+  claim self == :separate or result == power_of(@controller_choice(panels, least))
   claim @never_beats(panels, least, result)
 
   outputs = @run(panels, least)
@@ -274,7 +277,7 @@ pub fn Wiring.power(self, panels: [List<Chain>], least: Int) -> Int {
     total += output.power()
   }
 
-  proof add_up_to_the_choice(self, outputs, @choice(panels, least))
+  proof add_up_to_the_choice(self, outputs, @controller_choice(panels, least))
   total
 }
 
@@ -329,7 +332,7 @@ pub proof fn lit_panels_work(wiring: Wiring, panels: [List<Chain>], least: Int, 
   claim wiring.keeps_working(wiring.run(panels, least)[index], wiring.reaches(panels, least))
 
   if wiring != :separate { gives_power_if_it_reaches(wiring, panels, least) }
-  if wiring.choice(panels, least) is some(choice) {
+  if wiring.controller_choice(panels, least) is some(choice) {
     if wiring == :parallel and choice.voltage < weakest_voltage {
       a_low_voltage_is_beaten(panels, least, choice.voltage)
     }
@@ -353,6 +356,6 @@ pub proof fn lit_panels_give_power(wiring: Wiring, panels: [List<Chain>], least:
       == outputs[0].voltage * outputs[0].milliamps
   } else if panels.size > 0 {
     gives_power_if_it_reaches(wiring, panels, least)
-    add_up_to_the_choice(wiring, outputs, wiring.choice(panels, least))
+    add_up_to_the_choice(wiring, outputs, wiring.controller_choice(panels, least))
   }
 }

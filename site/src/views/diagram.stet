@@ -8,7 +8,7 @@ import ../rules/shading { Time }
 import ../rules/wiring { Wiring }
 import ../state/viewing
 import ./gauge { Gauge }
-import ./options { Options }
+import ./controller_choice { ControllerChoice }
 import ./reasons { reason }
 import ./warning { Warning }
 import ./words
@@ -75,7 +75,7 @@ pub view Diagram(plan: Plan, reports: [PanelReport]) {
           </p>
         </li>
       </ol>
-      <Options
+      <ControllerChoice
         draws={viewing.wiring.draws(plan.chains(viewing.time))}
         least={plan.settings.least_voltage()}
       />

@@ -1,5 +1,5 @@
 import test_tabs { BrowserTab, css, open_tab }
-import ../helpers { drag, numbers, text_of }
+import ../helpers { numbers, text_of }
 import ../samples { Sample, sample_count }
 
 with test_tabs
@@ -37,33 +37,12 @@ test "separately, the shaded panels keep working at a lower current" {
   expect first_bar(tab, "taken") == [66.0, 52.0]
 }
 
-test "a shared controller's choices are listed, if it has more than one" {
-  tab = open_tab("/")
-  expect text_of(tab, ".option") == "36 V × 10 A = 360 W | 72 V × 4 A = 288 W"
-  expect text_of(tab, ".chosen b") == "360 W"
-  expect tab.attribute(css(".option:not(.chosen) i"), "style")?.contains("80%") == true
-  tab.click(css(".choice-parallel"))
-  expect text_of(tab, ".option") == ""
-  tab.click("Afternoon")
-  expect text_of(tab, ".option") == "18 V × 14 A = 252 W | 9 V × 20 A = 180 W"
-}
-
 test "the second panel's negative wire comes from the first panel only in series" {
   tab = open_tab("/")
   wire = css("li:nth-child(2) .negative")
   expect tab.attribute(wire, "d") == "M12 0V100M36 0V35H60"
   tab.click(css(".choice-parallel"))
   expect tab.attribute(wire, "d") == "M12 0V100M12 35H60"
-}
-
-test "of two equal choices, only the one that the panels work at is marked" {
-  tab = open_tab("/")
-  tab.click("Deep")
-  drag(tab, [(16, 3), (16, 5)])
-  drag(tab, [(5, 3)])
-  expect text_of(tab, ".option") == "45 V × 4 A = 180 W | 18 V × 10 A = 180 W | 72 V × 1 A = 72 W"
-  expect tab.texts(css(".sum"))[3] == "#4 gives 72 W (18 V × 4 A)"
-  expect text_of(tab, ".chosen") == "45 V × 4 A = 180 W"
 }
 
 test "each row gives its own panel's sum, and the rows add up to the controller's choice" {

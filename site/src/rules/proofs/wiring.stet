@@ -166,7 +166,7 @@ proof fn add_up_to_the_choice(wiring: Wiring, outputs: [Output], choice: Draw?) 
 proof fn gives_power_if_it_reaches(wiring: Wiring, panels: [List<Chain>], least: Int) {
   require are_lit(panels) and panels.size > 0 and wiring != :separate
 
-  spec power = power_of(wiring.choice(panels, least))
+  spec power = power_of(wiring.controller_choice(panels, least))
   claim (power > 0) == wiring.reaches(panels, least)
 
   // One milliamp is little enough for every chain.

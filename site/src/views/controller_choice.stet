@@ -8,7 +8,7 @@ const most_shown = 5
 
 // The draws come with the most powerful first, and the panels work at the first that can charge.
 // If it's the only one, there was no choice to show.
-pub view Options(draws: [Draw], least: Int) {
+pub view ControllerChoice(draws: [Draw], least: Int) {
   strongest = draws.first() else return
 
   if draws.size == 1 and strongest.can_charge(least) { return }
