@@ -89,7 +89,7 @@ for (const theme of ["light", "dark"]) {
   await tab.call("Emulation.setEmulatedMedia", { features: Object.entries(media).map(([name, value]) => ({ name, value })) });
   await tab.open();
 
-  const onChosenCard = () => tab.texts(".choice[aria-pressed=true] :is(strong, .energy, .more-panels)");
+  const onChosenCard = () => tab.texts(".wiring[aria-pressed=true] :is(strong, .energy, .more-panels)");
   assert.deepEqual(await onChosenCard(), ["Series", "2,025 Wh"]);
   await expectAllToShow(tab);
   await expectToTellApart(tab, ".key i");
@@ -97,13 +97,13 @@ for (const theme of ["light", "dark"]) {
 
   await tab.enter("fridge", "3000");
   await tab.enter("max_amps", "60");
-  await expectChoosingToShow(tab, ".choice-parallel");
+  await expectChoosingToShow(tab, ".wiring-parallel");
   assert.deepEqual(await onChosenCard(), ["Parallel", "2,385 Wh", "Add 1 more panel like #4, in full sun, to cover the fridge."]);
 
   // The other cards, with series over a limit, and another shade's button pressed.
   await tab.enter("max_volts", "75");
   await tab.click(".toolbar button", "Light");
-  await expectChoosingToShow(tab, ".choice-separate");
-  await expectChoosingToShow(tab, ".choice-series");
+  await expectChoosingToShow(tab, ".wiring-separate");
+  await expectChoosingToShow(tab, ".wiring-series");
   await tab.kill();
 }

@@ -26,7 +26,7 @@ async function aLowerLimitIsKept() {
   await sleep(2000);
   assert.deepEqual([await tab.value("fridge"), await tab.value("max_amps")], ["2000", "15.0"]);
   assert.equal((await tab.texts(".cost strong"))[0], "9 of 144 cells");
-  assert.deepEqual(await tab.texts(".choice-parallel .badge"), ["Over the limit: 42 A"]);
+  assert.deepEqual(await tab.texts(".wiring-parallel .badge"), ["Over the limit: 42 A"]);
   assert.doesNotMatch((await tab.texts(".verdict"))[0], /parallel/i);
   await tab.kill();
 }

@@ -27,12 +27,12 @@ test "a charge current trims a shared controller, and brings no warning" {
     "Separate controllers 216 W 504 W 270 W 2,475 Wh 24.2 V 10.5 A",
   ]
   expect text_of(tab, ".amp-hours") == "113 Ah | 113 Ah | 206 Ah"
-  expect text_of(tab, ".choice .badge, .over-limit") == "Best"
+  expect text_of(tab, ".wiring .badge, .over-limit") == "Best"
   expect panel_watts(tab) == [0, 180, 0, 180]
   expect text_of(tab, ".total") == "180 W for the battery and the fridge"
   expect text_of(tab, ".unused")
     == "The controller passes on at most 15 A to the 12 V battery, which leaves 180 W unused."
-  tab.click(css(".choice-separate"))
+  tab.click(css(".wiring-separate"))
   expect text_of(tab, ".unused") == "" and text_of(tab, ".total strong") == "504 W"
 }
 
@@ -40,7 +40,7 @@ test "separate controllers are trimmed one by one" {
   set_time_limit(120s)
   tab = open_with_battery("12 V")
   enter(tab, charge_amps, "10")
-  tab.click(css(".choice-separate"))
+  tab.click(css(".wiring-separate"))
   expect text_of(tab, ".total strong") == "384 W" and panel_watts(tab) == [72, 180, 72, 180]
   trimmed = "Its controller passes on at most 10 A to the 12 V battery, which leaves 60 W unused."
   expect [1, 2, 3, 4, 5].map(row => text_of(tab, ".circuit li:nth-child({row}) .unused"))
@@ -57,11 +57,11 @@ test "a trim that's too small to round to a watt still shows" {
 test "a wiring that can't reach the least voltage gives nothing, and says so" {
   set_time_limit(120s)
   tab = open_with_battery("24 V")
-  tab.click(css(".choice-parallel"))
+  tab.click(css(".wiring-parallel"))
   expect text_of(tab, ".energy") == "2,025 Wh | 0 Wh | 2,475 Wh"
   expect text_of(tab, ".amp-hours") == "84 Ah | 0 Ah | 103 Ah"
   expect text_of(tab, ".step-up") == step_up_note("0 Wh")
-  expect text_of(tab, ".choice .badge") == "Can't reach 30 V | Best"
+  expect text_of(tab, ".wiring .badge") == "Can't reach 30 V | Best"
   expect tab.count(css(".chain.idle")) == 8 and tab.is_visible("Voltage too low")
   expect text_of(tab, ".option") == "18 V × 28 A = 504 W, too low to charge"
   expect text_of(tab, ".chosen, .over-limit") == "" and text_of(tab, ".total strong") == "0 W"
@@ -72,14 +72,14 @@ test "a wiring that can't reach the least voltage gives nothing, and says so" {
   tab.click("Clear noon")
   expect text_of(tab, ".cost") == sentence
   enter(tab, max_amps, "30")
-  expect text_of(tab, ".choice-parallel .badge") == "Can't reach 30 V | Over the limit: 42 A"
+  expect text_of(tab, ".wiring-parallel .badge") == "Can't reach 30 V | Over the limit: 42 A"
 }
 
 test "a string can be too short as well, but a bare roof isn't marked" {
   var plan = Plan { settings: Settings { battery: :forty_eight } }
   expect plan.layout.add(Panel(:large, 0, 0)) and plan.layout.add(Panel(:wide, 0, 7))
   tab = open_plan(plan)
-  expect text_of(tab, ".choice .badge") == "Can't reach 60 V | Can't reach 60 V | Best"
+  expect text_of(tab, ".wiring .badge") == "Can't reach 60 V | Can't reach 60 V | Best"
   expect text_of(tab, ".cost")
     == "The panels can't reach the 60 V that the battery needs in series."
   expect tab.count(css(".chain.idle")) == 6
@@ -89,7 +89,7 @@ test "a string can be too short as well, but a bare roof isn't marked" {
 
   open_example(tab, "A bare roof")
   tab.click("Replace")
-  expect text_of(tab, ".choice .badge") == ""
+  expect text_of(tab, ".wiring .badge") == ""
     and text_of(tab, ".cost").starts_with("The roof is bare.")
 }
 
@@ -101,11 +101,11 @@ test "just the least voltage is enough, and a hundredth less isn't" {
   expect tab.texts(css(".why"))[1..]
     == ["It can't reach the 30 V that the battery needs.", "Every chain is at full power."]
   expect text_of(tab, ".energy") == "3,200 Wh | 1,500 Wh | 3,200 Wh"
-  expect text_of(tab, ".choice .badge") == "Best"
+  expect text_of(tab, ".wiring .badge") == "Best"
 
   tab.click("Panels")
   drag(tab, [(16, 7)])
   relabel(tab, [(vmp, "29.99")])
-  expect text_of(tab, ".choice-parallel :is(.badge, .energy)") == "Can't reach 30 V | 0 Wh"
+  expect text_of(tab, ".wiring-parallel :is(.badge, .energy)") == "Can't reach 30 V | 0 Wh"
   expect tab.texts(css(".option")).has("29.99 V × 10 A = 300 W, too low to charge")
 }

@@ -153,7 +153,7 @@ pub fn diode_on(panels: Str) -> Text {
 }
 
 pub fn cards_with_a_diode(tab: BrowserTab) -> List<Text> {
-  tab.texts(css(".choice", showing: "diode"))
+  tab.texts(css(".wiring", showing: "diode"))
 }
 
 pub fn expect_card_to_name(tab: BrowserTab, panels: Str) {
@@ -171,5 +171,5 @@ pub fn expect_to_add(tab: BrowserTab, counts: [Int], like: Int = 1) {
     else => "Add {count} more panels like #{like}, in full sun, to cover the fridge."
   })
 
-  expect Wiring.all.map(wiring => text_of(tab, ".choice-{wiring.name} .more-panels")) == expected
+  expect Wiring.all.map(wiring => text_of(tab, ".wiring-{wiring.name} .more-panels")) == expected
 }

@@ -31,7 +31,7 @@ test "the lines about more panels fit a phone" {
   shrink_to_a_phone(tab)
   expect not tab.overflows_horizontally(css("html"))
   for wiring in Wiring.all {
-    card = ".choice-{wiring.name}"
+    card = ".wiring-{wiring.name}"
     expect tab.is_visible(css("{card} .more-panels")) and not tab.overflows_horizontally(css(card))
   }
 }
@@ -42,5 +42,5 @@ test "the longest sentences fit a phone" {
   shrink_to_a_phone(tab)
   expect_card_to_name(tab, "#1, #2, #3, #4, #5, #6, #7, #8, #9, #10, #11, #12 and #13")
   expect tab.has_text(css(".reason"), "#12 and #13")
-  expect not tab.overflows_horizontally(css("html, .verdict, .choice"))
+  expect not tab.overflows_horizontally(css("html, .verdict, .wiring"))
 }

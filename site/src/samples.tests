@@ -99,7 +99,7 @@ pub fn Sample.reports(self) -> List<PanelReport> { explain.panel_reports(@plan, 
 pub fn Sample.open(self) -> BrowserTab {
   tab = open_plan(@plan)
   tab.click(@time.label)
-  tab.click(css(".choice-{@wiring.name}"))
+  tab.click(css(".wiring-{@wiring.name}"))
   tab
 }
 

@@ -80,7 +80,7 @@ class Tab {
 
   async open() {
     await this.call("Page.navigate", { url: site });
-    while ((await this.texts(".choice")).length === 0) await sleep(20);
+    while ((await this.texts(".wiring")).length === 0) await sleep(20);
   }
 
   texts(selector) {

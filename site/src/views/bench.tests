@@ -21,7 +21,7 @@ test "what unlike panels lose to each other isn't blamed on the shade" {
   var plan = examples.Example.odd_panels.plan()
   plan.paint(:noon, roof.whole.squares(), :light)
   tab = open_plan(plan)
-  tab.click(css(".choice-parallel"))
+  tab.click(css(".wiring-parallel"))
 
   // Their labels add up to 640 W, but in parallel all three are held to 16 V.
   expect text_of(tab, ".cost")

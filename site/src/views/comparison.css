@@ -1,6 +1,6 @@
 .comparison { display: grid; gap: .45rem }
 
-.choice {
+.wiring {
   display: grid;
   grid-template-columns: minmax(0, 1fr);
   gap: .35rem;
@@ -10,13 +10,13 @@
   background: var(--card);
   cursor: pointer;
 }
-.choice:hover { border-color: var(--primary-text) }
-.choice[aria-pressed=true] { border-color: var(--primary-text); box-shadow: 0 0 0 1.5px var(--primary-text) }
+.wiring:hover { border-color: var(--primary-text) }
+.wiring[aria-pressed=true] { border-color: var(--primary-text); box-shadow: 0 0 0 1.5px var(--primary-text) }
 
 /* A dot like a radio button's shows which wiring is on the boat. */
-.choice strong { display: flex; gap: .45rem; align-items: center }
-.choice strong::before { content: ""; flex: none; width: .85rem; height: .85rem; border: 1.5px solid var(--muted-foreground); border-radius: 50% }
-.choice[aria-pressed=true] strong::before { border: .27rem solid var(--primary-text) }
+.wiring strong { display: flex; gap: .45rem; align-items: center }
+.wiring strong::before { content: ""; flex: none; width: .85rem; height: .85rem; border: 1.5px solid var(--muted-foreground); border-radius: 50% }
+.wiring[aria-pressed=true] strong::before { border: .27rem solid var(--primary-text) }
 
 .line { display: flex; flex-wrap: wrap; justify-content: space-between; align-items: center; gap: .5rem; min-height: 1.3rem }
 .energy, .amp-hours, .covered { font-size: .8rem; font-variant-numeric: tabular-nums }
@@ -38,9 +38,9 @@
 
 /* A contrast theme drops backgrounds and shadows, and Stet's look gives a pressed button the text color for a highlight. */
 @media (forced-colors: active) {
-  .choice[aria-pressed=true] { forced-color-adjust: none; border-color: Highlight; box-shadow: 0 0 0 3px Highlight; background: ButtonFace; color: ButtonText }
-  .choice[aria-pressed=true] > * { forced-color-adjust: auto }
-  .choice[aria-pressed=true] strong::before { border-color: Highlight }
+  .wiring[aria-pressed=true] { forced-color-adjust: none; border-color: Highlight; box-shadow: 0 0 0 3px Highlight; background: ButtonFace; color: ButtonText }
+  .wiring[aria-pressed=true] > * { forced-color-adjust: auto }
+  .wiring[aria-pressed=true] strong::before { border-color: Highlight }
 
   .bar { outline: 1px solid CanvasText }
   .bar i, .key i { forced-color-adjust: none }

@@ -30,7 +30,7 @@ view WiringCard(plan: Plan, wiring: Wiring, is_best: Bool, scale: Int) {
   is_allowed = advice.is_allowed(plan, wiring)
 
   <button
-    class="plain choice choice-{wiring.name}"
+    class="plain wiring wiring-{wiring.name}"
     class.unsafe={not is_allowed}
     aria-pressed={viewing.wiring == wiring}
     on.click={viewing.show_wiring(wiring)}

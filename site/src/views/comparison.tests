@@ -19,24 +19,24 @@ test "the three wirings are compared over the whole day" {
   expect text_of(tab, ".energy") == "2,025 Wh | 2,385 Wh | 2,475 Wh"
   expect tab.texts(css(".covered")) == [92, 108, 112].map(n => "{n}% of the fridge's use")
   expect text_of(tab, ".covered.danger") == "92% of the fridge's use"
-  expect text_of(tab, ".choice:has(.success) strong") == "Separate controllers"
+  expect text_of(tab, ".wiring:has(.success) strong") == "Separate controllers"
 }
 
 test "a bar is drawn against the 3,600 Wh of an unshaded day" {
   tab = open_tab("/")
   styles = ["possible", "gained", "need"].map(
-    part => tab.attribute(css(".choice-series .{part}"), "style") else ""
+    part => tab.attribute(css(".wiring-series .{part}"), "style") else ""
   )
   expect styles[0].contains("100%") and styles[1].contains("56.2%") and styles[2].contains("61.1%")
 }
 
 test "choosing a wiring shows it on the boat" {
   tab = open_tab("/")
-  tab.click(css(".choice-parallel"))
+  tab.click(css(".wiring-parallel"))
   expect panel_watts(tab) == [72, 180, 72, 180]
   tab.click("Afternoon")
   expect panel_watts(tab) == [90, 90, 36, 36]
-  tab.click(css(".choice-separate"))
+  tab.click(css(".wiring-separate"))
   expect panel_watts(tab) == [90, 90, 45, 45]
 }
 
@@ -46,15 +46,15 @@ test "each card has its own wiring's figures, and only the best is called that" 
   (tab, plan, need) = (sample.open(), sample.plan, sample.plan.settings.fridge_watt_hours)
   full_bar = max(need, plan.unshaded().watt_hours(:separate))
   expect text_of(tab, ".verdict h2") == (advice.best(plan)?.label else "None is safe")
-  expect text_of(tab, ".choice:has(.success) strong") == (advice.best(plan)?.label else "")
-  expect text_of(tab, ".choice[aria-pressed=true] strong") == sample.wiring.label
+  expect text_of(tab, ".wiring:has(.success) strong") == (advice.best(plan)?.label else "")
+  expect text_of(tab, ".wiring[aria-pressed=true] strong") == sample.wiring.label
 
   refused = Wiring.all.filter(wiring => not advice.is_allowed(plan, wiring)).map(it => it.label)
-  expect text_of(tab, ".choice.unsafe strong") == refused.join(" | ")
-  expect text_of(tab, ".choice:has(.badge.danger) strong") == refused.join(" | ")
+  expect text_of(tab, ".wiring.unsafe strong") == refused.join(" | ")
+  expect text_of(tab, ".wiring:has(.badge.danger) strong") == refused.join(" | ")
 
   for wiring in Wiring.all {
-    (card, gained) = (".choice-{wiring.name}", plan.watt_hours(wiring))
+    (card, gained) = (".wiring-{wiring.name}", plan.watt_hours(wiring))
     expect text_of(tab, "{card} .energy") == "{gained.with_commas()} Wh"
     expect text_of(tab, "{card} .covered") == "{100 * gained / need}% of the fridge's use"
     possible = plan.unshaded().watt_hours(wiring)
@@ -69,18 +69,18 @@ test "a fridge that's just covered isn't flagged, and one watt-hour more is" {
   enter(tab, fridge, "2475")
   expect text_of(tab, ".covered:not(.danger)") == "100% of the fridge's use"
   enter(tab, fridge, "2476")
-  expect text_of(tab, ".choice-separate .covered.danger") == "99% of the fridge's use"
+  expect text_of(tab, ".wiring-separate .covered.danger") == "99% of the fridge's use"
 
   // A fridge that uses more than an unshaded day gives sets the bars' scale.
   enter(tab, fridge, "7200")
-  expect numbers(tab, ".choice-series .need", "style") == [100.0]
-  expect numbers(tab, ".choice-series .possible", "style") == [50.0]
+  expect numbers(tab, ".wiring-series .need", "style") == [100.0]
+  expect numbers(tab, ".wiring-series .possible", "style") == [50.0]
 }
 
 test "a bare roof has no line, and one panel needs two more" {
   set_time_limit(120s)
   tab = open_bare_roof()
-  expect not text_of(tab, ".choice").contains("more panel")
+  expect not text_of(tab, ".wiring").contains("more panel")
   add_panel(tab, standard)
   expect text_of(tab, ".energy") == "900 Wh | 900 Wh | 900 Wh"
   expect tab.texts(css(".more-panels"))
@@ -137,9 +137,9 @@ test "another panel can bring a string up to the least voltage, but not panels i
   enter(tab, fridge, "1800")
   choose_battery(tab, "24 V")
   expect text_of(tab, ".energy") == "0 Wh | 0 Wh | 900 Wh"
-  expect text_of(tab, ".choice-series .badge") == "Can't reach 30 V"
+  expect text_of(tab, ".wiring-series .badge") == "Can't reach 30 V"
   expect_to_add(tab, [1, 0, 1])
-  expect text_of(tab, ".choice-separate .step-up")
+  expect text_of(tab, ".wiring-separate .step-up")
     == "Separate controllers must be able to step the voltage up. Ordinary ones would give 0 Wh."
 }
 

@@ -11,7 +11,7 @@ test "a shared controller's choices are listed, if it has more than one" {
   expect text_of(tab, ".option") == "36 V × 10 A = 360 W | 72 V × 4 A = 288 W"
   expect text_of(tab, ".chosen b") == "360 W"
   expect tab.attribute(css(".option:not(.chosen) i"), "style")?.contains("80%") == true
-  tab.click(css(".choice-parallel"))
+  tab.click(css(".wiring-parallel"))
   expect text_of(tab, ".option") == ""
   tab.click("Afternoon")
   expect text_of(tab, ".option") == "18 V × 14 A = 252 W | 9 V × 20 A = 180 W"
@@ -37,7 +37,7 @@ test "at 48 V the dark chains keep working, and the stronger draw is listed as t
   expect text_of(tab, ".cost")
     == "Shade on 8 of 144 cells costs 60% of the power in series, which leaves 288 W of 720 W."
   expect tab.texts(css(".figures tbody tr"))[0] == "Series 144 W 288 W 144 W 1,440 Wh 96.8 V 10.5 A"
-  expect text_of(tab, ".choice-series .amp-hours") == "30 Ah"
+  expect text_of(tab, ".wiring-series .amp-hours") == "30 Ah"
   expect tab.texts(css(".why"))[..2] == [
     "Its darkest working cell lets only 4 A through.",
     "It could give more, but another panel sets the current. Skipping the dark chains would leave less than the battery's 60 V.",

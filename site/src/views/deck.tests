@@ -37,7 +37,7 @@ test "light shade holds a panel back where deep shade is bypassed" {
   tab = open_tab("/")
   tab.click("Clear noon")
   expect text_of(tab, ".cost") == "No cell is shaded at noon, and the roof gives 720 W in series."
-  tab.click(css(".choice-separate"))
+  tab.click(css(".wiring-separate"))
   tab.click("Light")
   drag(tab, [(5, 3)])
   tab.click("Deep")

@@ -41,7 +41,7 @@ test "the second panel's negative wire comes from the first panel only in series
   tab = open_tab("/")
   wire = css("li:nth-child(2) .negative")
   expect tab.attribute(wire, "d") == "M12 0V100M36 0V35H60"
-  tab.click(css(".choice-parallel"))
+  tab.click(css(".wiring-parallel"))
   expect tab.attribute(wire, "d") == "M12 0V100M12 35H60"
 }
 
@@ -85,7 +85,7 @@ test "each wiring has its own principle, wires and controllers" {
     ("separate", "With a controller of its own", [1, 1, 1, 1, 0]),
   )
   tab = open_tab("/")
-  tab.click(css(".choice-{wiring}"))
+  tab.click(css(".wiring-{wiring}"))
   expect text_of(tab, ".diagram > p").starts_with(opening)
   expect [1, 2, 3, 4, 5].map(row => tab.count(css("li:nth-child({row}) .controller")))
     == controllers

@@ -23,7 +23,7 @@ test "a panel's own label sets its power, and counts against the limits" {
   expect panel_watts(tab) == [0, 240, 0, 180]
 
   // 22 + 25.01 + 22 + 22 V, with a tenth more for the cold, is 100.111 V.
-  expect text_of(tab, ".choice-series .badge") == "Over the limit: 100.2 V"
+  expect text_of(tab, ".wiring-series .badge") == "Over the limit: 100.2 V"
 }
 
 test "a half-filled label can't be saved, and is forgotten" {

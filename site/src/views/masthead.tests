@@ -27,7 +27,7 @@ test "series suits the boom, and parallel suits the awning" {
   tab = open_tab("/")
   open_example(tab, "Under the boom")
   expect panel_watts(tab) == [18, 18, 180, 180]
-  tab.click(css(".choice-series"))
+  tab.click(css(".wiring-series"))
   expect panel_watts(tab) == [90, 90, 180, 180]
   open_example(tab, "A thin awning")
   expect panel_watts(tab) == [126, 126, 126, 126]
@@ -40,7 +40,7 @@ test "an example keeps the skipper's limits, and can be undone" {
   enter(tab, max_volts, "75")
   open_example(tab, "Odd panels")
   expect panel_watts(tab) == [160, 160, 160]
-  expect text_of(tab, ".choice .badge") == "Over the limit: 86.4 V | Best"
+  expect text_of(tab, ".wiring .badge") == "Over the limit: 86.4 V | Best"
   expect text_of(tab, ".verdict h2") == "Separate controllers"
   tab.click("Undo")
   expect tab.count(css(".frame")) == 4
@@ -64,7 +64,7 @@ test "each example opens at noon, with its own boat, wiring and lesson" {
     open_example(tab, example.label)
     expect stored_text(tab) == json.encode(example.plan())
     expect tab.is_visible("Clear noon") and tab.is_visible(example.lesson)
-    expect text_of(tab, ".choice[aria-pressed=true] strong") == example.wiring.label
+    expect text_of(tab, ".wiring[aria-pressed=true] strong") == example.wiring.label
     wait(10s)
   }
 }
@@ -143,10 +143,10 @@ test "a wiring that's over a limit is named only where it's marked as over" {
     plan = Plan { ..example.plan(), settings }
     for over in Wiring.all.filter(wiring => not advice.is_allowed(plan, wiring)) {
       // The wiring that's on show is named in its own figures, so another is shown.
-      tab.click(css(if over == :series { ".choice-parallel" } else { ".choice-series" }))
+      tab.click(css(if over == :series { ".wiring-parallel" } else { ".wiring-series" }))
       expect tab.is_visible(example.lesson)
       expect mentions(tab, "body", over)
-        == mentions(tab, ".choice.unsafe, .figures tr:has(.danger)", over)
+        == mentions(tab, ".wiring.unsafe, .figures tr:has(.danger)", over)
     }
 
     wait(10s)

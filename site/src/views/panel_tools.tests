@@ -54,7 +54,7 @@ test "a press on the bare roof selects nothing" {
 test "a fifth panel is too much for one controller, and at last the roof is full" {
   tab = open_tab("/")
   add_panel(tab, standard)
-  expect text_of(tab, ".choice .badge") == "Over the limit: 121 V | Over the limit: 52.5 A | Best"
+  expect text_of(tab, ".wiring .badge") == "Over the limit: 121 V | Over the limit: 52.5 A | Best"
   add_panel(tab, large)
   expect tab.count(css(".frame")) == 5
   expect tab.is_visible("There's no room for that panel. Move or remove another.")

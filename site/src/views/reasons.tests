@@ -41,7 +41,7 @@ test "in parallel, a dark cell is named even if its panel has a little voltage t
   expect plan.layout.add(Panel(:standard, 0, 6)) and plan.layout.add(Panel(:standard, 0, 12))
   plan.paint(:noon, [Square { x: 3, y: 0 }], :deep)
   tab = open_plan(plan)
-  tab.click(css(".choice-parallel"))
+  tab.click(css(".wiring-parallel"))
   expect tab.texts(css(".sum strong")) == ["#1 gives 18 W", "#2 gives 180 W", "#3 gives 180 W"]
   expect tab.texts(css(".why"))[0]
     == "Its darkest working cell lets only 1 A through. It could give more, but another panel sets the voltage."
@@ -55,7 +55,7 @@ test "a panel that can't reach the shared voltage says so, on the roof and in th
   plan.paint(:noon, [Square { x: 2, y: 0 }], :light)
   tab = open_plan(plan)
   expect not tab.is_visible("Voltage too low")
-  tab.click(css(".choice-parallel"))
+  tab.click(css(".wiring-parallel"))
   expect tab.is_visible("Voltage too low") and panel_watts(tab) == [0, 300]
   expect tab.texts(css(".why"))[0] == "It can't reach the voltage that the others work at."
 }
@@ -68,10 +68,10 @@ test "a lone panel that has to keep its dark chain names the battery, unless it'
   dark = "Its darkest working cell lets only 1 A through."
   expect text_of(tab, ".why")
     == "{dark} Skipping the dark chain would leave less than the battery's 15 V."
-  tab.click(css(".choice-parallel"))
+  tab.click(css(".wiring-parallel"))
   expect text_of(tab, ".why")
     == "{dark} It would give more at 9 V, but that's less than the battery's 15 V."
-  tab.click(css(".choice-separate"))
+  tab.click(css(".wiring-separate"))
   expect text_of(tab, ".why") == "The current skips 1 chain that can't carry 10 A."
 }
 
@@ -97,7 +97,7 @@ test "a panel that reaches the least voltage, but not the shared one, gives both
   }
 
   tab = open_plan(plan)
-  tab.click(css(".choice-parallel"))
+  tab.click(css(".wiring-parallel"))
   expect tab.texts(css(".why")) == [
     "It can't reach the 30 V that the battery needs.",
     "It can't reach the voltage that the others work at. It would give more at 16 V, but that's less than the battery's 30 V.",

@@ -40,7 +40,7 @@ test "a wiring isn't suggested over the limit that's in the field, even before E
   tab.finger_move(css(".roof"), 1.5, 8.5)
   tab.finger_up()
   expect tab.value(max_amps) == "30"
-  expect text_of(tab, ".choice-parallel .badge") == "Over the limit: 42 A"
+  expect text_of(tab, ".wiring-parallel .badge") == "Over the limit: 42 A"
 }
 
 fn tenths_in(tab: BrowserTab, field: Str) -> Tenths {
@@ -64,7 +64,7 @@ fn expect_cards(tab: BrowserTab, settings: Settings) {
   expect tab.texts(css(".covered"))
     == Wiring.all.map(wiring => "{advice.percent_covered(plan, wiring)}% of the fridge's use")
   refused = Wiring.all.filter(wiring => not advice.is_allowed(plan, wiring)).map(it => it.label)
-  expect text_of(tab, ".choice.unsafe strong") == refused.join(" | ")
+  expect text_of(tab, ".wiring.unsafe strong") == refused.join(" | ")
 }
 
 test "the comparison goes by what the fields show, however an entry begins and ends" {
@@ -112,7 +112,7 @@ test "an entry that's refused is put back, with a notice that says why" {
 test "a limit counts with its unit, as soon as it's typed" {
   tab = open_tab("/")
   tab.type(max_amps, each("30 A", "30a"))
-  expect text_of(tab, ".choice-parallel .badge") == "Over the limit: 42 A"
+  expect text_of(tab, ".wiring-parallel .badge") == "Over the limit: 42 A"
   expect text_of(tab, ".verdict h2") == "Separate controllers"
   expect text_of(tab, ".reason") == "The fridge is covered, with 275 Wh to spare. {best_case}"
   tab.press("enter")

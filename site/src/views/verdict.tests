@@ -48,11 +48,11 @@ test "a lone panel falls short, and more controllers wouldn't help it" {
 test "a wiring that's over a limit is marked, and is never suggested" {
   tab = open_tab("/")
   enter(tab, max_amps, "41.9")
-  expect text_of(tab, ".choice .badge") == "Over the limit: 42 A | Best"
+  expect text_of(tab, ".wiring .badge") == "Over the limit: 42 A | Best"
   expect text_of(tab, ".reason") == "The fridge is covered, with 275 Wh to spare. {best_case}"
   enter(tab, max_volts, "24")
   expect text_of(tab, ".verdict h2") == "None is safe"
-  expect text_of(tab, ".choice .badge")
+  expect text_of(tab, ".wiring .badge")
     == "Over the limit: 96.8 V | Over the limit: 24.2 V, 42 A | Over the limit: 24.2 V"
 }
 
@@ -60,7 +60,7 @@ test "series is suggested when parallel gives more but is over a limit" {
   tab = open_tab("/")
   enter(tab, fridge, "2000")
   enter(tab, max_amps, "30")
-  expect text_of(tab, ".choice.unsafe strong") == "Parallel"
+  expect text_of(tab, ".wiring.unsafe strong") == "Parallel"
   expect text_of(tab, ".verdict h2") == "Separate controllers"
   expect text_of(tab, ".reason")
     == "The fridge is covered, with 475 Wh to spare. One controller would do too, in series. {best_case}"
@@ -74,7 +74,7 @@ test "a bare roof gets no recommendation, until it has a panel" {
     tab.click("Remove")
   }
 
-  expect text_of(tab, ".verdict h2") == "No panels yet" and tab.count(css(".choice .badge")) == 0
+  expect text_of(tab, ".verdict h2") == "No panels yet" and tab.count(css(".wiring .badge")) == 0
   add_panel(tab, large)
   expect text_of(tab, ".verdict h2") == "Series" and panel_watts(tab) == [300]
 }
@@ -84,7 +84,7 @@ test "the verdict and the card say what ordinary controllers would give" {
   expect text_of(tab, ".verdict h2") == "Separate controllers"
   expect text_of(tab, ".reason")
     == "The fridge is covered, with 275 Wh to spare. One controller would do too, in parallel. Separate controllers must be able to step the voltage up. Ordinary ones would give 2,385 Wh."
-  expect Wiring.all.map(wiring => text_of(tab, ".choice-{wiring.name} .step-up"))
+  expect Wiring.all.map(wiring => text_of(tab, ".wiring-{wiring.name} .step-up"))
     == ["", "", step_up_note("2,385 Wh")]
 }
 
@@ -95,7 +95,7 @@ test "the verdict counts only what the charge current passes on" {
   expect text_of(tab, ".reason")
     == "The fridge is covered, with 275 Wh to spare. {step_up_note("2,385 Wh")}"
   enter(tab, charge_amps, "10")
-  tab.click(css(".choice-separate"))
+  tab.click(css(".wiring-separate"))
   expect text_of(tab, ".reason")
     == "Even so, the fridge is 25 Wh short each day. {step_up_note("2,085 Wh")}"
 }
@@ -132,7 +132,7 @@ test "one panel with a dark cell covers a small fridge only if its voltage is st
 
   expect text_of(tab, ".energy") == "900 Wh | 900 Wh | 900 Wh"
   expect text_of(tab, ".amp-hours") == "75 Ah | 75 Ah | 75 Ah"
-  expect not text_of(tab, ".verdict, .choice").contains("step")
+  expect not text_of(tab, ".verdict, .wiring").contains("step")
 }
 
 fn darken_one_cell_all_day(tab: BrowserTab) {
@@ -145,7 +145,7 @@ test "parallel is suggested with a diode for the panel that the others would dri
   set_time_limit(120s)
   tab = open_panels([large, large, large, compact])
   expect text_of(tab, ".energy") == "5,300 Wh | 4,500 Wh | 5,300 Wh"
-  expect text_of(tab, ".choice.unsafe strong") == "Series"
+  expect text_of(tab, ".wiring.unsafe strong") == "Series"
   expect text_of(tab, ".verdict h2") == "Separate controllers"
   expect text_of(tab, ".reason")
     == "The fridge is covered, with 3,100 Wh to spare. One controller would do too, in parallel. "
@@ -175,7 +175,7 @@ test "every panel that needs a diode is named, in order, as panels are removed" 
   drag(tab, [(1, 11)])
   tab.click("Remove")
   expect text_of(tab, ".tag") == "#1 · 160 W | #2 · 180 W"
-  expect not text_of(tab, ".verdict, .choice").contains("diode")
+  expect not text_of(tab, ".verdict, .wiring").contains("diode")
 }
 
 test "parallel is recommended with a diode, though shade brings the voltages together" {
@@ -187,7 +187,7 @@ test "parallel is recommended with a diode, though shade brings the voltages tog
   enter(tab, max_volts, "60")
   choose_battery(tab, "12 V")
   expect text_of(tab, ".energy") == "2,000 Wh | 2,000 Wh | 2,000 Wh"
-  expect text_of(tab, ".choice.unsafe strong") == "Series"
+  expect text_of(tab, ".wiring.unsafe strong") == "Series"
   expect text_of(tab, ".verdict h2") == "Parallel"
   expect text_of(tab, ".reason")
     == "The fridge is covered, with 500 Wh to spare. More controllers would add nothing. "
@@ -210,8 +210,8 @@ test "a verdict for series leaves the diodes to the card, which names them last"
   tab = open_tab("/")
   open_example(tab, "Odd panels")
   enter(tab, fridge, "3000")
-  expect text_of(tab, ".choice-parallel .energy") == "2,400 Wh"
-  expect text_of(tab, ".choice-parallel").ends_with(
+  expect text_of(tab, ".wiring-parallel .energy") == "2,400 Wh"
+  expect text_of(tab, ".wiring-parallel").ends_with(
     "Add 1 more panel like #3, in full sun, to cover the fridge. {diode_on("#1 and #2")}"
   )
   expect text_of(tab, ".verdict h2") == "Series"
@@ -294,8 +294,8 @@ test "wherever parallel is offered, just the panels that would be driven backwar
   for plan in boats() {
     store_plan(tab, plan)
     at_risk = driven_backwards(plan)
-    expect named_for_a_diode(text_of(tab, ".choice-parallel")) == at_risk
-    expect not text_of(tab, ".choice:not(.choice-parallel)").contains("diode")
+    expect named_for_a_diode(text_of(tab, ".wiring-parallel")) == at_risk
+    expect not text_of(tab, ".wiring:not(.wiring-parallel)").contains("diode")
 
     verdict = text_of(tab, ".verdict")
     is_offered = verdict.cut_text("In parallel, put").0.lower_ascii().contains("parallel")

@@ -23,14 +23,14 @@ test "a voltage that's just over the limit has a warning, and the same figures" 
   expect_warning(tab, "96.8 V is over the controller's 96.7 V")
   expect text_of(tab, ".total") == "360 W for the battery and the fridge"
   expect text_of(tab, ".cost").ends_with("leaves 360 W of 720 W.")
-  tab.click(css(".choice-parallel"))
+  tab.click(css(".wiring-parallel"))
   expect_no_warning(tab)
 }
 
 test "the current may reach its limit, but not pass it" {
   tab = open_tab("/")
   enter(tab, max_amps, "42")
-  tab.click(css(".choice-parallel"))
+  tab.click(css(".wiring-parallel"))
   expect_no_warning(tab)
   expect text_of(tab, ".reason").ends_with("One controller would do too, in parallel. {best_case}")
   enter(tab, max_amps, "41.9")
@@ -41,7 +41,7 @@ test "with both over, the voltage comes first, and a bare roof has no warning" {
   tab = open_tab("/")
   enter(tab, max_volts, "20")
   enter(tab, max_amps, "30")
-  tab.click(css(".choice-parallel"))
+  tab.click(css(".wiring-parallel"))
   expect_warning(tab, "24.2 V is over the controller's 20 V, and 42 A is over its 30 A")
   open_example(tab, "A bare roof")
   expect_no_warning(tab)
@@ -65,7 +65,7 @@ test "any boat has the warning just when it's over a limit, with the peaks on it
   (volts, amps) = (peak.millivolts.ceil_div(100), peak.milliamps.ceil_div(100))
   (peak_volts, low_volts) = (figure(volts, "V"), figure(volts - 1, "V"))
   (peak_amps, low_amps) = (figure(amps, "A"), figure(amps - 1, "A"))
-  badge = ".choice-{wiring.name} .badge.danger"
+  badge = ".wiring-{wiring.name} .badge.danger"
 
   tab.type(max_volts, peak_volts)
   tab.type(max_amps, peak_amps)
