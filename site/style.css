@@ -41,14 +41,15 @@ aside { display: grid; gap: .7rem; align-self: start }
   aside { grid-area: 2 / 2 / span 4; grid-auto-rows: max-content; margin-inline: -.3rem; padding-inline: .3rem }
 }
 
-/* The comparison stays in sight, where the window is tall enough. A battery makes it taller.
+/* The side column stays in sight, where the window is tall enough.
    Sentences come and go as a number is typed, so it scrolls if they make it too tall, rather than come unstuck. */
 @media (width >= 64rem) and (height >= 44rem) {
-  aside:not(:has(.amp-hours)) { position: sticky; top: 1rem; max-height: calc(100vh - 1rem); overflow-y: auto }
+  aside { position: sticky; top: 1rem; max-height: calc(100vh - 1rem); overflow-y: auto }
 }
 
-@media (width >= 64rem) and (height >= 53rem) {
-  aside { position: sticky; top: 1rem; max-height: calc(100vh - 1rem); overflow-y: auto }
+/* A battery adds to the cards and the fields, so the column then needs a taller window to stick. */
+@media (height < 53rem) {
+  aside.has-battery { position: static; max-height: none; overflow-y: visible }
 }
 
 /* A lesson's button, which has nothing to do. */

@@ -20,7 +20,7 @@ view Page() {
   <main on.keydown={keys.on_page(event)}>
     <Masthead/>
     <Bench plan={@plan} reports={@reports}/>
-    <aside>
+    <aside class.has-battery={@plan.settings.battery is not none}>
       <Verdict plan={@plan}/>
       <Comparison plan={@plan}/>
       <SettingsFields/>

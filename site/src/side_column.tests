@@ -36,6 +36,17 @@ test "the column sticks only where all of it shows" {
   }
 }
 
+test "the column sticks in its least height, and not in a pixel less" {
+  set_time_limit(120s)
+  (battery, least) = each(("Not set", least_height), ("12 V", least_height_with_battery))
+  tab = open_with_battery(battery)
+  for height in [least, least - 1] {
+    tab.resize(window_width, height)
+    tab.hover(css(".diagram .total"))
+    expect (tab.bounding_box(css("aside")).y == stuck_y) == (height == least)
+  }
+}
+
 test "the lines about more panels neither unstick the column nor put its fields out of reach" {
   set_time_limit(120s)
   (battery, height, last) =
