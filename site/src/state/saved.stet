@@ -53,12 +53,15 @@ pub fn change<R: Owned>(make_change: fn(edit Plan) -> R) -> R {
   outcome
 }
 
+// Undo takes back a lesson as well as a step. Choosing the example that's already there shows its
+// lesson and makes no step, so the lesson goes even if there's no step to undo.
 pub fn step_back() {
   lessons.hide()
   var next = newest()
   if @history.undo(edit next) { @slot.set(next) }
 }
 
+// With no step to redo, the boat stays as it is, and so does its lesson.
 pub fn step_forward() {
   var next = newest()
   if @history.redo(edit next) {
