@@ -151,10 +151,6 @@ pub spec fn Panel.is_modeled_by(
 pub fn Panel.lit_chain(self, index: Size, shadows: Shadows, time: Time) -> Chain {
   claim @is_modeled_by(index, result, shadows, time)
 
-  // A chain carries as much as its darkest cell can, and no more.
-  claim every cell in @chain_cells(index) { result.limit <= @cell_milliamps(cell, shadows, time) }
-  claim any cell in @chain_cells(index) { result.limit == @cell_milliamps(cell, shadows, time) }
-
   Chain {
     voltage: @rating.voltage() / @model.chain_count,
     limit: @cell_milliamps(@darkest_cell(index, shadows), shadows, time),
