@@ -127,7 +127,8 @@ pub proof fn no_time_beats_separate(plan: Plan, wiring: Wiring, time: Time) {
 // up to two full suns. So each time counts for half of the day's hours of full sun, and an unshaded
 // panel gives its rated power for just those hours.
 pub fn Plan.over_the_day(self, power_at: fn(Time) -> Int) -> Int {
-  to_watts(Time.all.sum(time => power_at(time)) * @settings.sun_hours.units / (2 * 100))
+  power = power_at(:morning) + power_at(:noon) + power_at(:afternoon)
+  to_watts(power * @settings.sun_hours.units / (2 * 100))
 }
 
 pub fn Plan.watt_hours(self, wiring: Wiring) -> Int {
