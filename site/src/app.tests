@@ -1,7 +1,11 @@
 import test_tabs { css, open_tab }
-import ./helpers { drag, open_plan, panel_watts, text_of }
+import ./helpers {
+  charge_amps, choose_battery, drag, enter, fridge, max_amps, max_volts, open_plan, panel_watts,
+  sun_hours, text_of,
+}
 import ./rules/roof
 import ./rules/settings { ChargeCurrent, Settings }
+import ./rules/wiring { Wiring }
 import ./samples { full_roof, label_of }
 
 with test_tabs
@@ -13,6 +17,24 @@ test "at noon, one rope knocks out two whole panels" {
   expect tab.count(css(`.chain .darkest[cx="10"][cy="3"]`)) == 1
   expect text_of(tab, ".cost")
     == "Shade on 8 of 144 cells costs 50% of the power in series, which leaves 360 W of 720 W."
+}
+
+test "the example in README.md runs as shown" {
+  tab = open_tab("/")
+  enter(tab, fridge, "2000")
+  enter(tab, max_amps, "30")
+  choose_battery(tab, "12 V")
+  expect [sun_hours, max_volts, charge_amps].map(field => tab.value(field))
+    == ["5.00", "100.0", "50.0"]
+  expect Wiring.all.map(wiring => text_of(tab, ".wiring-{wiring.name} .line > *")) == [
+    "Series | 2,025 Wh | 169 Ah | 101% of the fridge's use",
+    "Parallel | Over the limit: 42 A | 2,385 Wh | 199 Ah | 119% of the fridge's use",
+    "Separate controllers | Best | 2,475 Wh | 206 Ah | 123% of the fridge's use",
+  ]
+  expect text_of(tab, ".verdict h2") == "Separate controllers"
+  expect text_of(tab, ".reason")
+    == "The fridge is covered, with 475 Wh to spare. One controller would do too, in series. "
+      + "Separate controllers must be able to step the voltage up. Ordinary ones would give 2,385 Wh."
 }
 
 test "each time of day shows its own shade" {
@@ -44,11 +66,11 @@ test "a full roof of the largest labels adds up, and has no room to turn a panel
 }
 
 test "a full roof of the largest labels adds up with the largest and smallest charge currents" {
-  (charge_amps, energy, amp_hours) = each(
+  (amps, energy, amp_hours) = each(
     (ChargeCurrent(9999), "8,639,136 Wh | 8,639,136 Wh | 120,947,904 Wh", "2,519,748 Ah"),
     (ChargeCurrent(0.1), "86 Wh | 86 Wh | 1,210 Wh", "25 Ah"),
   )
-  settings = Settings { sun_hours: 12, battery: :forty_eight, charge_amps }
+  settings = Settings { sun_hours: 12, battery: :forty_eight, charge_amps: amps }
   tab = open_plan(full_roof(:compact, label_of(999.99), settings))
   expect text_of(tab, ".energy") == energy and tab.texts(css(".amp-hours"))[2] == amp_hours
 }

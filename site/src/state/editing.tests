@@ -1,7 +1,7 @@
 // The painting tools, Undo and saving, against a plain model that shares no code with them.
 import random
 import test_tabs { BrowserTab }
-import ../helpers { drag, hold, open_plan, stored_text, text_of }
+import ../helpers { drag, hold, open_plan, stored_text, text_of, wide }
 
 // A drag goes `reach` squares forward from (x, y), and then as far to starboard.
 data Stroke { x: Int, y: Int, reach: Int }
