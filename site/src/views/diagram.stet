@@ -7,8 +7,8 @@ import ../rules/settings { Settings }
 import ../rules/shading { Time }
 import ../rules/wiring { Wiring }
 import ../state/viewing
-import ./gauge { Gauge }
 import ./controller_choice { ControllerChoice }
+import ./gauge { Gauge }
 import ./reasons { reason }
 import ./warning { Warning }
 import ./words
